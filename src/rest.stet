@@ -1,0 +1,66 @@
+// Spans of time, and the rule about rest between them.
+
+pub type Minutes = u32
+
+// Whole minutes since the start of 1970 in UTC. The range holds any Moment.
+pub type Instant = Int where -10_000_000_000 <= it <= 10_000_000_000
+
+pub data Span { start: Instant, end: Instant } where start < end
+
+pub fn Span.minutes(self) -> Int { @end - @start }
+
+pub fn Span.overlaps(self, other: Span) -> Bool { @start < other.end and other.start < @end }
+
+fn Span.contains(self, other: Span) -> Bool { @start <= other.start and other.end <= @end }
+
+// A stretch runs from one full rest to the next, and includes any shorter breaks.
+pub data RestRule { min_rest_minutes: Minutes, max_stretch_minutes: Minutes }
+
+pub fn RestRule.separates(self, a: Span, b: Span) -> Bool {
+  a.end + @min_rest_minutes <= b.start or b.end + @min_rest_minutes <= a.start
+}
+
+// There is a full rest from all of `work` just before the stretch, and another just after it, and
+// the shift is inside it.
+spec fn rests_around(rule: RestRule, work: [Span], shift: Span, stretch: Span) -> Bool {
+  stretch.start <= shift.start and shift.end <= stretch.end and every duty in work {
+    duty.end + rule.min_rest_minutes <= stretch.start
+      or (stretch.start <= duty.start and duty.end <= stretch.end)
+      or stretch.end + rule.min_rest_minutes <= duty.start
+  }
+}
+
+// The shift lies between two full rests that are no further apart than the longest stretch.
+pub spec fn is_rested(rule: RestRule, work: [Span], shift: Span) -> Bool {
+  any stretch: Span {
+    rests_around(rule, work, shift, stretch)
+      and stretch.end - stretch.start <= rule.max_stretch_minutes
+  }
+}
+
+// Returns the stretch that the shift would be part of. `work` may be in any order.
+fn RestRule.stretch(self, work: [Span], shift: Span) -> Span {
+  claim rests_around(self, work, shift, result)
+  claim every other: Span {
+    if rests_around(self, work, shift, other) { other.contains(result) }
+  }
+
+  var stretch = shift
+  loop {
+    invariant stretch.contains(shift)
+    invariant every other: Span {
+      if rests_around(self, work, shift, other) { other.contains(stretch) }
+    }
+
+    near = work.first_where(duty => not @separates(stretch, duty) and not stretch.contains(duty))
+      else return stretch
+    stretch = Span { start: min(stretch.start, near.start), end: max(stretch.end, near.end) }
+  }
+}
+
+// Says whether someone who has this work would still get their rest if they took the shift.
+pub fn RestRule.allows(self, work: [Span], shift: Span) -> Bool {
+  claim result == is_rested(self, work, shift)
+
+  @stretch(work, shift).minutes() <= @max_stretch_minutes
+}
