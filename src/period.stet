@@ -1,0 +1,39 @@
+// All that a pay clerk supplies about one batch of open shifts.
+import ./rest { Minutes, RestRule, Span }
+
+// A position in a period's staff, so a lower id is a more senior person.
+pub type PersonId = Size
+
+// A position in a period's shifts.
+pub type ShiftId = Size
+
+pub data Agreement { rest: RestRule }
+
+pub data Person {
+  name: Text,
+  qualifications: List<Text> = [],
+  opening_minutes: Minutes = 0,  // The overtime total before any of these shifts.
+  roster: List<Span> = [],
+  leave: List<Span> = [],
+}
+
+// What a volunteer says if the offer reaches them.
+pub type Answer = accepts | refuses
+
+pub data Shift {
+  name: Text,
+  span: Span,
+  requires: List<Text> = [],
+  volunteers: Map<PersonId, Answer> = Map(),
+}
+
+pub data Period {
+  agreement: Agreement,
+  staff: List<Person>,       // The most senior is first.
+  rotation: List<PersonId>,  // The next to be compelled is first. Anyone left out is exempt.
+  shifts: List<Shift>,
+}
+  where every id in rotation { id < staff.size },
+    every shift in shifts {
+      every id, _ in shift.volunteers { id < staff.size }
+    }
