@@ -1,4 +1,5 @@
 // All that a pay clerk supplies about one batch of open shifts.
+import ./charges { ChargeRule }
 import ./rest { Minutes, RestRule, Span }
 
 // A position in a period's staff, so a lower id is a more senior person.
@@ -7,7 +8,7 @@ pub type PersonId = Size
 // A position in a period's shifts.
 pub type ShiftId = Size
 
-pub data Agreement { rest: RestRule }
+pub data Agreement { rest: RestRule, charges: ChargeRule }
 
 pub data Person {
   name: Text,

@@ -1,0 +1,159 @@
+// Decides one shift at a time, and keeps the totals and the work that later shifts depend on.
+import ./charges { Charge }
+import ./eligibility { Obstacle, find_obstacle, is_eligible }
+import ./period { Period, PersonId, Shift, ShiftId }
+import ./rest { Span }
+
+pub type Outcome = volunteered(PersonId) | uncovered
+
+pub fn Outcome.worker(self) -> PersonId? {
+  match self {
+    :volunteered(id) => id
+    :uncovered => none
+  }
+}
+
+// The charges are keyed by person, so that nobody can be charged twice for one shift.
+pub data Decision { shift: ShiftId, outcome: Outcome, charges: Map<PersonId, Charge> }
+
+pub fn Decision.minutes_charged(self, id: PersonId) -> Int {
+  if @charges.get(id) is some(charge) { charge.minutes } else { 0 }
+}
+
+fn Decision.add_charges_to(self, edit totals: [Int]) {
+  claim every id in 0..totals.size { totals[id] == (old totals)[id] + @minutes_charged(id) }
+
+  for id, charge in @charges {
+    invariant every each in 0..totals.size {
+      totals[each] == (old totals)[each] + if _rest.has(each) { 0 } else { @minutes_charged(each) }
+    }
+
+    totals[id] += charge.minutes
+  }
+}
+
+pub type Ledger {
+  pub readonly period: read Period,
+  pub readonly totals: List<Int>,       // Each person's minutes.
+  pub readonly work: List<List<Span>>,  // Each person's roster, followed by their overtime.
+}
+  claim @totals.size == @period.staff.size and @work.size == @period.staff.size
+
+pub fn Ledger.new(period: Period) -> Ledger {
+  Ledger {
+    period,
+    totals: period.staff.map(person => Int(person.opening_minutes)),
+    work: period.staff.map(person => person.roster),
+  }
+}
+
+pub spec fn Ledger.may_work(self, id: PersonId, shift: Shift) -> Bool {
+  id < @period.staff.size
+    and id < @work.size
+    and is_eligible(@period.agreement.rest, @period.staff[id], @work[id], shift)
+}
+
+pub fn Ledger.obstacle(self, id: PersonId, shift: Shift) -> Obstacle? {
+  claim (result is none) == @may_work(id, shift)
+
+  find_obstacle(@period.agreement.rest, @period.staff[id], @work[id], shift)
+}
+
+// An offer goes to the lower total first, and in a tie to the more senior person.
+pub fn Ledger.is_asked_before(self, a: PersonId, b: PersonId) -> Bool {
+  @totals[a] < @totals[b] or (@totals[a] == @totals[b] and a < b)
+}
+
+fn Ledger.first_to_accept(self, shift: Shift) -> PersonId? {
+  claim if result is some(id) {
+    shift.volunteers.get(id) == :accepts and @may_work(id, shift)
+  }
+
+  claim every other, answer in shift.volunteers {
+    if answer == :accepts and @may_work(other, shift) {
+      result is some(id) and not @is_asked_before(other, id)
+    }
+  }
+
+  var first: PersonId? = none
+  for id, answer in shift.volunteers {
+    if first is some(best) and @is_asked_before(best, id) { continue }
+    if answer == :accepts and @obstacle(id, shift) is none { first = id }
+  }
+
+  first
+}
+
+fn Ledger.choose(self, shift: Shift) -> Outcome {
+  if @first_to_accept(shift) is some(id) { return :volunteered(id) }
+  :uncovered
+}
+
+// The offer stops at the first volunteer who accepts it.
+fn Ledger.offer_reaches(self, id: PersonId, outcome: Outcome) -> Bool {
+  if outcome is :volunteered(worker) { @is_asked_before(id, worker) } else { true }
+}
+
+fn Ledger.charges(self, shift: Shift, outcome: Outcome) -> Map<PersonId, Charge> {
+  rule = @period.agreement.charges
+  var charges = Map<PersonId, Charge>()
+  for id, answer in shift.volunteers {
+    if answer == :refuses and @offer_reaches(id, outcome) and @obstacle(id, shift) is none {
+      charges[id] = rule.charge(:refused, shift.span)
+    }
+  }
+
+  match outcome {
+    :volunteered(id) => charges[id] = rule.charge(:worked, shift.span)
+    :uncovered => {}
+  }
+
+  charges
+}
+
+// Says who should work the shift and who is charged for it, as things stand.
+pub fn Ledger.decide(self, shift_id: ShiftId) -> Decision {
+  require shift_id < @period.shifts.size
+  spec open = @period.shifts[shift_id]
+
+  claim result.shift == shift_id
+  claim if result.outcome.worker() is some(id) { @may_work(id, open) }
+
+  // No volunteer who could and would work loses the shift to a higher total, or a tie to a junior.
+  claim every other, answer in open.volunteers {
+    if answer == :accepts and @may_work(other, open) {
+      result.outcome is :volunteered(id)
+        and @totals[id] <= @totals[other]
+        and (@totals[id] < @totals[other] or id <= other)
+    }
+  }
+
+  claim if result.outcome is :volunteered(id) { open.volunteers.get(id) == :accepts }
+
+  // An offer that someone wasn't eligible to accept never counts as their refusal.
+  claim every id, charge in result.charges {
+    if charge.reason == :refused {
+      @may_work(id, open) and open.volunteers.get(id) == :refuses
+    } else {
+      result.outcome.worker() == id
+    }
+  }
+
+  shift = @period.shifts[shift_id]
+  outcome = @choose(shift)
+  Decision { shift: shift_id, outcome, charges: @charges(shift, outcome) }
+}
+
+// Decides the shift, and enters its charges and its work.
+pub fn Ledger.settle(edit self, shift_id: ShiftId) -> Decision {
+  require shift_id < @period.shifts.size
+  claim identical(result, (old self).decide(shift_id))
+  claim every id in 0..@totals.size {
+    @totals[id] == (old @totals)[id] + result.minutes_charged(id)
+  }
+
+  decision = @decide(shift_id)
+  decision.add_charges_to(edit @totals)
+  if decision.outcome.worker() is some(id) { @work[id].push(@period.shifts[shift_id].span) }
+  decision
+}

@@ -1,0 +1,40 @@
+import ./samples { ann, bo, cy, hours, open_shift, ward }
+
+test "the lowest total gets the shift, and the more senior person wins a tie" {
+  period = ward([60, 0, 0], [open_shift(hours(0, 8), accepts: [cy, bo, ann])])
+  expect Ledger(period).decide(0).outcome == :volunteered(bo)
+}
+
+test "one shift's charge decides who gets the next" {
+  period = ward([0, 60], [open_shift(hours(0, 8), [ann, bo]), open_shift(hours(24, 32), [ann, bo])])
+  var ledger = Ledger(period)
+  expect ledger.settle(0).outcome == :volunteered(ann)
+  expect ledger.settle(1).outcome == :volunteered(bo)
+  expect ledger.totals == [480, 540]
+}
+
+test "overtime needs rest after it, as rostered work does" {
+  period = ward([0, 9000], [open_shift(hours(0, 8), [ann]), open_shift(hours(15, 23), [ann, bo])])
+  var ledger = Ledger(period)
+  expect ledger.settle(0).outcome == :volunteered(ann)
+  expect ledger.settle(1).outcome == :volunteered(bo)
+}
+
+test "a refusal is charged only if the offer got that far" {
+  period = ward([0, 10, 20], [open_shift(hours(0, 8), accepts: [bo], refuses: [ann, cy])])
+  var ledger = Ledger(period)
+  expect ledger.settle(0).outcome == :volunteered(bo)
+  expect ledger.totals == [240, 490, 20]
+}
+
+test "an offer that couldn't be accepted isn't a refusal" {
+  var period = ward([0, 10], [open_shift(hours(10, 18), accepts: [bo], refuses: [ann])])
+  match each(Obstacle.all) {
+    :unqualified => period.staff[ann].qualifications = []
+    :on_leave => period.staff[ann].leave = [hours(0, 24)]
+    :already_working => period.staff[ann].roster = [hours(9, 11)]
+    :unrested => period.staff[ann].roster = [hours(0, 8)]
+  }
+
+  expect Ledger(period).decide(0).charges.keys() == [bo]
+}
