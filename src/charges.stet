@@ -4,9 +4,13 @@ import ./rest { Span }
 pub type Percent = u16
 
 // The share of a shift's length that is charged in each case.
-pub data ChargeRule { worked_percent: Percent, refused_percent: Percent }
+pub data ChargeRule {
+  worked_percent: Percent,
+  refused_percent: Percent,
+  compelled_percent: Percent,
+}
 
-pub type Reason = worked | refused
+pub type Reason = worked | refused | compelled
 pub data Charge { reason: Reason, minutes: Size }
 
 pub fn ChargeRule.charge(self, reason: Reason, shift: Span) -> Charge {
@@ -15,6 +19,7 @@ pub fn ChargeRule.charge(self, reason: Reason, shift: Span) -> Charge {
   percent = match reason {
     :worked => @worked_percent
     :refused => @refused_percent
+    :compelled => @compelled_percent
   }
 
   Charge { reason, minutes: (shift.minutes() * percent + 50) / 100 }

@@ -1,14 +1,14 @@
-// Decides one shift at a time, and keeps the totals and the work that later shifts depend on.
+// Decides one shift at a time, and keeps the totals, work and rotation that later shifts depend on.
 import ./charges { Charge }
 import ./eligibility { Obstacle, find_obstacle, is_eligible }
 import ./period { Period, PersonId, Shift, ShiftId }
 import ./rest { Span }
 
-pub type Outcome = volunteered(PersonId) | uncovered
+pub type Outcome = volunteered(PersonId) | compelled(PersonId) | uncovered
 
 pub fn Outcome.worker(self) -> PersonId? {
   match self {
-    :volunteered(id) => id
+    :volunteered(id) | :compelled(id) => id
     :uncovered => none
   }
 }
@@ -36,6 +36,7 @@ pub type Ledger {
   pub readonly period: read Period,
   pub readonly totals: List<Int>,       // Each person's minutes.
   pub readonly work: List<List<Span>>,  // Each person's roster, followed by their overtime.
+  pub readonly rotation: List<PersonId>,
 }
   claim @totals.size == @period.staff.size and @work.size == @period.staff.size
 
@@ -44,6 +45,7 @@ pub fn Ledger.new(period: Period) -> Ledger {
     period,
     totals: period.staff.map(person => Int(person.opening_minutes)),
     work: period.staff.map(person => person.roster),
+    rotation: period.rotation,
   }
 }
 
@@ -86,6 +88,7 @@ fn Ledger.first_to_accept(self, shift: Shift) -> PersonId? {
 
 fn Ledger.choose(self, shift: Shift) -> Outcome {
   if @first_to_accept(shift) is some(id) { return :volunteered(id) }
+  if @rotation.first_where(id => @obstacle(id, shift) is none) is some(id) { return :compelled(id) }
   :uncovered
 }
 
@@ -105,6 +108,7 @@ fn Ledger.charges(self, shift: Shift, outcome: Outcome) -> Map<PersonId, Charge>
 
   match outcome {
     :volunteered(id) => charges[id] = rule.charge(:worked, shift.span)
+    :compelled(id) => charges[id] = rule.charge(:compelled, shift.span)  // Replaces a refusal.
     :uncovered => {}
   }
 
@@ -130,6 +134,17 @@ pub fn Ledger.decide(self, shift_id: ShiftId) -> Decision {
 
   claim if result.outcome is :volunteered(id) { open.volunteers.get(id) == :accepts }
 
+  // Everyone ahead of a compelled person was ineligible, as is everyone if a shift is uncovered.
+  claim if result.outcome is :compelled(id) {
+    any place in 0..@rotation.size {
+      @rotation[place] == id and every ahead in 0..place { not @may_work(@rotation[ahead], open) }
+    }
+  }
+
+  claim if result.outcome == :uncovered {
+    every id in @rotation { not @may_work(id, open) }
+  }
+
   // An offer that someone wasn't eligible to accept never counts as their refusal.
   claim every id, charge in result.charges {
     if charge.reason == :refused {
@@ -152,8 +167,21 @@ pub fn Ledger.settle(edit self, shift_id: ShiftId) -> Decision {
     @totals[id] == (old @totals)[id] + result.minutes_charged(id)
   }
 
+  // Only someone who is compelled moves in the rotation, and they go to the back.
+  claim @rotation
+    == if result.outcome is :compelled(id) {
+      (old @rotation).filter(other => other != id) + [id]
+    } else {
+      old @rotation
+    }
+
   decision = @decide(shift_id)
   decision.add_charges_to(edit @totals)
   if decision.outcome.worker() is some(id) { @work[id].push(@period.shifts[shift_id].span) }
+  if decision.outcome is :compelled(id) {
+    @rotation.retain(other => other != id)
+    @rotation.push(id)
+  }
+
   decision
 }

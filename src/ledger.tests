@@ -38,3 +38,36 @@ test "an offer that couldn't be accepted isn't a refusal" {
 
   expect Ledger(period).decide(0).charges.keys() == [bo]
 }
+
+test "with no volunteer, people are compelled in turn, whatever their totals" {
+  period = ward([9000, 0], List.filled_by(3, day => open_shift(hours(day * 24, day * 24 + 8))))
+  var ledger = Ledger(period)
+  expect ledger.settle(0).outcome == :compelled(ann)
+  expect ledger.settle(1).outcome == :compelled(bo)
+  expect ledger.settle(2).outcome == :compelled(ann)
+  expect ledger.totals == [9240, 120]
+}
+
+test "someone who can't be compelled keeps their place" {
+  var period = ward([0, 0, 0], [open_shift(hours(0, 8))])
+  period.staff[ann].leave = [hours(0, 24)]
+  var ledger = Ledger(period)
+  expect ledger.settle(0).outcome == :compelled(bo)
+  expect ledger.rotation == [ann, cy, bo]
+}
+
+test "someone who refuses and is then compelled is charged once" {
+  period = ward([0, 0], [open_shift(hours(0, 8), refuses: [ann, bo])])
+  var ledger = Ledger(period)
+  expect ledger.settle(0).outcome == :compelled(ann)
+  expect ledger.totals == [120, 240]
+}
+
+test "a shift is left uncovered before anyone ineligible or exempt is compelled" {
+  var period = ward([0, 0], [open_shift(hours(0, 8))])
+  period.staff[ann].qualifications = []
+  period.rotation = [ann]
+  var ledger = Ledger(period)
+  expect ledger.settle(0).outcome == :uncovered
+  expect ledger.totals == [0, 0]
+}
