@@ -1,6 +1,6 @@
 // Who may work a shift.
 import ./period { Person, Shift }
-import ./rest { RestRule, Span, is_rested }
+import ./rest { RestRule, Span, is_clear_of, is_rested }
 
 pub table Obstacle | description: Str {
   unqualified      | "not qualified"
@@ -11,10 +11,6 @@ pub table Obstacle | description: Str {
 
 pub spec fn is_qualified(person: Person, shift: Shift) -> Bool {
   every needed in shift.requires { person.qualifications.has(needed) }
-}
-
-pub spec fn is_clear_of(spans: [Span], shift: Span) -> Bool {
-  every span in spans { span.end <= shift.start or shift.end <= span.start }
 }
 
 pub spec fn is_eligible(rule: RestRule, person: Person, work: [Span], shift: Shift) -> Bool {

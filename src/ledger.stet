@@ -2,7 +2,7 @@
 import ./charges { Charge }
 import ./eligibility { Obstacle, find_obstacle, is_eligible }
 import ./period { Period, PersonId, Shift, ShiftId }
-import ./rest { Span }
+import ./rest { Span, is_safe, stays_safe }
 
 pub type Outcome = volunteered(PersonId) | compelled(PersonId) | uncovered
 
@@ -39,6 +39,9 @@ pub type Ledger {
   pub readonly rotation: List<PersonId>,
 }
   claim @totals.size == @period.staff.size and @work.size == @period.staff.size
+  claim every id, person in @period.staff {
+    is_safe(@period.agreement.rest, @work[id], person.roster.size)
+  }
 
 pub fn Ledger.new(period: Period) -> Ledger {
   Ledger {
@@ -167,6 +170,15 @@ pub fn Ledger.settle(edit self, shift_id: ShiftId) -> Decision {
     @totals[id] == (old @totals)[id] + result.minutes_charged(id)
   }
 
+  claim every id in 0..@work.size {
+    @work[id]
+      == if result.outcome.worker() == id {
+        (old @work)[id] + [@period.shifts[shift_id].span]
+      } else {
+        (old @work)[id]
+      }
+  }
+
   // Only someone who is compelled moves in the rotation, and they go to the back.
   claim @rotation
     == if result.outcome is :compelled(id) {
@@ -177,7 +189,12 @@ pub fn Ledger.settle(edit self, shift_id: ShiftId) -> Decision {
 
   decision = @decide(shift_id)
   decision.add_charges_to(edit @totals)
-  if decision.outcome.worker() is some(id) { @work[id].push(@period.shifts[shift_id].span) }
+  if decision.outcome.worker() is some(id) {
+    span = @period.shifts[shift_id].span
+    proof stays_safe(@period.agreement.rest, @work[id], @period.staff[id].roster.size, span)
+    @work[id].push(span)
+  }
+
   if decision.outcome is :compelled(id) {
     @rotation.retain(other => other != id)
     @rotation.push(id)

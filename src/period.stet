@@ -38,3 +38,12 @@ pub data Period {
     every shift in shifts {
       every id, _ in shift.volunteers { id < staff.size }
     }
+
+// Shifts that start together keep the order that they were listed in.
+pub fn Period.shifts_by_start(self) -> List<ShiftId> {
+  claim is_permutation(result, range_list(0, @shifts.size))
+
+  ids: List<ShiftId> = List.filled_by(@shifts.size, id => id)
+  prove ids == range_list(0, @shifts.size)
+  ids.sorted_by(id => @shifts[id].span.start)
+}

@@ -1,4 +1,5 @@
 // Spans of time, and the rule about rest between them.
+part proofs/rest
 
 pub type Minutes = u32
 
@@ -20,6 +21,10 @@ pub fn RestRule.separates(self, a: Span, b: Span) -> Bool {
   a.end + @min_rest_minutes <= b.start or b.end + @min_rest_minutes <= a.start
 }
 
+pub spec fn is_clear_of(spans: [Span], shift: Span) -> Bool {
+  every span in spans { span.end <= shift.start or shift.end <= span.start }
+}
+
 // There is a full rest from all of `work` just before the stretch, and another just after it, and
 // the shift is inside it.
 spec fn rests_around(rule: RestRule, work: [Span], shift: Span, stretch: Span) -> Bool {
@@ -35,6 +40,18 @@ pub spec fn is_rested(rule: RestRule, work: [Span], shift: Span) -> Bool {
   any stretch: Span {
     rests_around(rule, work, shift, stretch)
       and stretch.end - stretch.start <= rule.max_stretch_minutes
+  }
+}
+
+// `work` is a roster of `rostered` duties, followed by overtime. No overtime overlaps anything else
+// in it, and each piece has its rest when all of the others are counted.
+pub spec fn is_safe(rule: RestRule, work: [Span], rostered: Int) -> Bool {
+  every at in 0..work.size {
+    if at >= rostered {
+      is_rested(rule, work, work[at]) and every other in 0..at {
+        work[other].end <= work[at].start or work[at].end <= work[other].start
+      }
+    }
   }
 }
 

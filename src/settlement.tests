@@ -1,0 +1,21 @@
+import ./ledger { Outcome }
+import ./samples { ann, bo, hours, open_shift, ward }
+
+fn outcomes(period: Period) -> List<(ShiftId, Outcome)> {
+  settle(period).decisions.map(decision => (decision.shift, decision.outcome))
+}
+
+test "shifts are settled in order of their starts, however they're listed" {
+  period = ward([0, 60], [open_shift(hours(24, 32), [ann, bo]), open_shift(hours(0, 8), [ann, bo])])
+  expect outcomes(period) == [(1, :volunteered(ann)), (0, :volunteered(bo))]
+}
+
+test "nobody gets two shifts at the same time" {
+  period = ward([0, 9000], List.filled(3, open_shift(hours(0, 8), [ann])))
+  expect outcomes(period) == [(0, :volunteered(ann)), (1, :compelled(bo)), (2, :uncovered)]
+}
+
+test "a period may have no shifts, or no staff" {
+  expect settle(ward([5], [])) == Settlement { decisions: [], totals: [5], rotation: [ann] }
+  expect outcomes(ward([], [open_shift(hours(0, 8))])) == [(0, :uncovered)]
+}
