@@ -1,6 +1,7 @@
 // Settles all of a period's shifts.
 import ./eligibility { is_qualified }
 import ./ledger { Decision, Ledger }
+import ./ordering { settling_order }
 import ./period { Period, PersonId, ShiftId }
 import ./rest { Span, is_clear_of, is_safe }
 
@@ -52,7 +53,7 @@ pub fn settle(period: Period) -> Settlement {
   claim everyone_rests(period, result.decisions)
   claim totals_add_up(period, result.decisions, result.totals)
 
-  settle_in_order(period, period.shifts_by_start())
+  settle_in_order(period, settling_order(period))
 }
 
 fn settle_in_order(period: Period, order: [ShiftId]) -> Settlement {
