@@ -1,4 +1,5 @@
 // Short ways to write a period in a test.
+import random
 import ./charges { ChargeRule }
 import ./period { Agreement, Answer, Period, Person, PersonId, Shift }
 import ./rest { Minutes, RestRule, Span }
@@ -26,4 +27,40 @@ pub fn ward(totals: [Minutes], take shifts: List<Shift>) -> Period {
   staff =
     totals.map(total => Person { name: "nurse", qualifications: ["RN"], opening_minutes: total })
   Period { agreement, staff, rotation: List.filled_by(totals.size, id => id), shifts }
+}
+
+fn random_span(edit rng: random.Rng) -> Span {
+  start = rng.below(18) * 4
+  hours(start, start + 4 + rng.below(3) * 4)
+}
+
+// Three crowded days on a small ward, where ties, clashes and refusals are all common.
+pub fn random_ward(seed: u64) -> Period {
+  var rng = random.new(seed)
+  var staff = List<Person>(), rotation = List<PersonId>(), shifts = List<Shift>()
+  for id in 0..1 + rng.below(6) {
+    staff.push(Person {
+      name: "nurse {id}",
+      qualifications: if rng.below(2) == 0 { ["RN"] } else { ["RN", "ICU"] },
+      opening_minutes: u32(rng.below(3) * 240),
+      roster: List.filled_by(rng.below(3), _ => random_span(edit rng)),
+      leave: List.filled_by(rng.below(2), _ => random_span(edit rng)),
+    })
+
+    if rng.below(4) > 0 { rotation.push(id) }
+  }
+
+  for _ in 0..rng.below(14) {
+    var shift = open_shift(random_span(edit rng))
+    if rng.below(3) == 0 { shift.requires.push("ICU") }
+    for _ in 0..rng.below(6) {
+      id = rng.below(staff.size)
+      shift.volunteers[id] = if rng.below(3) == 0 { :refuses } else { :accepts }
+    }
+
+    shifts.push(shift)
+  }
+
+  rng.shuffle(edit rotation)
+  Period { agreement, staff, rotation, shifts }
 }
