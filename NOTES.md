@@ -10,6 +10,9 @@
   is allowed, but only up to the longest stretch.
 - **Is anything owed for a shift that nobody worked, or to someone compelled out of turn?** Here
   both are reported and nothing is owed, since nobody was passed over for someone else.
+- **Does a shift that someone got out of turn offset one that they missed?** Here it does, minute for
+  minute, if they had volunteered for it. Otherwise two people who got each other's shifts would
+  both be owed one, and a single early mistake would be paid for on every shift that it displaced.
 - **What is charged to someone who refuses a shift and is then compelled to work it?** Here the
   compulsory charge alone, even where the agreement makes that the smaller of the two.
 

@@ -1,5 +1,5 @@
 // All that a pay clerk supplies about one batch of open shifts.
-import ./charges { ChargeRule }
+import ./charges { ChargeRule, Percent }
 import ./rest { Minutes, RestRule, Span }
 
 // A position in a period's staff, so a lower id is a more senior person.
@@ -8,12 +8,18 @@ pub type PersonId = Size
 // A position in a period's shifts.
 pub type ShiftId = Size
 
-pub data Agreement { rest: RestRule, charges: ChargeRule }
+pub type HourlyRate = Decimal(4) where it >= 0
+
+// How a missed shift is made good. Pay is a percentage of the person's own rate.
+pub type RemedyRule = makeup_turns | pay_percent(Percent)
+
+pub data Agreement { rest: RestRule, charges: ChargeRule, remedy: RemedyRule }
 
 pub data Person {
   name: Text,
   qualifications: List<Text> = [],
   opening_minutes: Minutes = 0,  // The overtime total before any of these shifts.
+  hourly_rate: HourlyRate? = none,
   roster: List<Span> = [],
   leave: List<Span> = [],
 }
@@ -46,4 +52,8 @@ pub fn Period.shifts_by_start(self) -> List<ShiftId> {
   ids: List<ShiftId> = List.filled_by(@shifts.size, id => id)
   prove ids == range_list(0, @shifts.size)
   ids.sorted_by(id => @shifts[id].span.start)
+}
+
+pub fn Period.lengths(self, ids: [ShiftId]) -> List<Size> {
+  ids.map(id => @shifts[id].span.minutes())
 }

@@ -8,7 +8,7 @@ pub type Instant = Int where -10_000_000_000 <= it <= 10_000_000_000
 
 pub data Span { start: Instant, end: Instant } where start < end
 
-pub fn Span.minutes(self) -> Int { @end - @start }
+pub fn Span.minutes(self) -> Size { @end - @start }
 
 pub fn Span.overlaps(self, other: Span) -> Bool { @start < other.end and other.start < @end }
 

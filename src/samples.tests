@@ -11,6 +11,7 @@ pub const cy = 2
 pub const agreement = Agreement {
   rest: RestRule { min_rest_minutes: 480, max_stretch_minutes: 720 },
   charges: ChargeRule { worked_percent: 100, refused_percent: 50, compelled_percent: 25 },
+  remedy: :makeup_turns,
 }
 
 pub fn hours(from: Int, to: Int) -> Span { Span { start: from * 60, end: to * 60 } }

@@ -1,0 +1,61 @@
+import ./period { HourlyRate, PersonId }
+import ./remedies { Remedy }
+import ./rest { Span }
+import ./samples { ann, bo, hours, open_shift, ward }
+import ./settlement { settle }
+
+// `workers` says who actually got each shift.
+fn owed(period: Period, workers: [PersonId]) -> List<(PersonId, Remedy)> {
+  var awards = Awards()
+  for shift, id in workers { awards[shift] = id }
+  audit(period, settle(period), awards).passed_over.map(found => (found.person, found.remedy))
+}
+
+// Ann and Bo volunteer for every shift, and Ann is due them all.
+fn due_to_ann(spans: [Span]) -> Period {
+  ward([0, 9000], spans.map(span => open_shift(span, [ann, bo])))
+}
+
+test "each missed shift is made up with a turn of its length" {
+  period = due_to_ann([hours(0, 8), hours(24, 36)])
+  expect owed(period, [bo, bo]) == [(ann, :makeup_turns([480, 720]))]
+}
+
+test "two people who got each other's shifts are owed only the difference" {
+  period = ward([0, 0], [open_shift(hours(0, 12), [ann, bo]), open_shift(hours(0, 8), [ann, bo])])
+  expect owed(period, [bo, ann]) == [(ann, :makeup_turns([240])), (bo, :nothing)]
+}
+
+test "an extra shift cancels the shortest missed one" {
+  var period = due_to_ann([hours(0, 12), hours(24, 28), hours(48, 52)])
+  period.staff[bo].opening_minutes = 900
+  expect owed(period, [bo, bo, ann]) == [(ann, :makeup_turns([720])), (bo, :nothing)]
+}
+
+test "being compelled out of turn doesn't cancel a missed shift, and escaping it earns nothing" {
+  var period = ward([0, 9000], [open_shift(hours(0, 8), [ann, bo]), open_shift(hours(24, 32))])
+  period.rotation = [bo, ann]
+  expect owed(period, [bo, ann]) == [(ann, :makeup_turns([480]))]
+}
+
+test "nothing is owed for a shift that nobody worked" {
+  expect owed(due_to_ann([hours(0, 8)]), []).is_empty()
+}
+
+fn paying(rate: HourlyRate?, percent: u16) -> Period {
+  var period = due_to_ann([hours(0, 1), hours(24, 25)])
+  period.agreement.remedy = :pay_percent(percent)
+  period.staff[ann].hourly_rate = rate
+  period
+}
+
+test "pay is at the agreement's share of the person's rate, and is rounded once" {
+  expect owed(paying(41.25, 150), [bo, ann]) == [(ann, :pay(61.88))]
+  expect owed(paying(41.25, 150), [bo, bo]) == [(ann, :pay(123.75))]
+}
+
+test "pay that can't be worked out is a failure, but only if it's owed" {
+  expect owed(paying(none, 150), [ann, ann]).is_empty()
+  expect owed(paying(none, 150), [bo, bo]) fails :no_rate("nurse")
+  expect owed(paying(900_000_000_000_000, 65_535), [bo, bo]) fails :too_large("nurse")
+}

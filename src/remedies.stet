@@ -1,0 +1,112 @@
+// What is owed to the volunteers who were passed over.
+import ./charges { Percent }
+import ./comparison { Difference }
+import ./period { HourlyRate, Period, Person, PersonId, RemedyRule, ShiftId }
+
+pub type Money = Decimal(2)
+
+// Makeup turns are given by their lengths in minutes.
+pub type Remedy = nothing | makeup_turns(List<Size>) | pay(Money)
+
+pub data PassedOver {
+  person: PersonId,
+  missed: List<ShiftId>,  // They were due these, and someone else got them.
+  extra: List<ShiftId>,   // They volunteered for these, and got them out of turn.
+  remedy: Remedy,
+}
+
+// Each case holds the person's name.
+pub type PayError = no_rate(Text) | too_large(Text)
+
+pub PayError is Shown {
+  fn text(self) -> LogLine {
+    match self {
+      :no_rate(name) => "{name} is owed pay, but has no hourly_rate"
+      :too_large(name) => "the pay owed to {name} is too large to count"
+    }
+  }
+}
+
+fn passes_over(difference: Difference, id: PersonId) -> Bool {
+  difference.due == :volunteered(id) and difference.actual is not none
+}
+
+fn favors(period: Period, difference: Difference, id: PersonId) -> Bool {
+  difference.actual == id and period.shifts[difference.shift].volunteers.get(id) == :accepts
+}
+
+// Sets extra minutes against the missed shifts, and returns what's left of each. Without this, two
+// people who got each other's shifts would both be owed one. The shortest shifts are canceled
+// first, which leaves the fewest turns to make up.
+fn turns_owed(missed: [Size], extra: Size) -> List<Size> {
+  claim result.sum() == max(0, missed.sum() - extra)
+  claim every minutes in result { minutes > 0 }
+
+  shortest_first = missed.sorted()
+  var turns = List<Size>(), credit = extra
+  for at, minutes in shortest_first {
+    invariant turns.sum() - credit == shortest_first[..at].sum() - extra
+    invariant credit == 0 or turns.is_empty()
+
+    if minutes > credit { turns.push(minutes - credit) }
+    credit -= min(credit, minutes)
+  }
+
+  turns
+}
+
+// Rounds once, to the nearest cent.
+fn pay_for(minutes: Int, rate: HourlyRate, percent: Percent) -> Money? {
+  // There are 60 minutes in an hour, 100 percent in a whole, and 100 of a rate's units in a cent.
+  cents = try rate.units.mul_div(try minutes.checked_mul(percent), 60 * 100 * 100, :half_up)
+  Money.units(cents)
+}
+
+fn remedy_for(rule: RemedyRule, person: Person, turns: [Size]) -> Remedy {
+  if turns.is_empty() { return :nothing }
+  match rule {
+    :makeup_turns => :makeup_turns(turns)
+    :pay_percent(percent) => {
+      rate = person.hourly_rate else fail PayError.no_rate(person.name)
+      :pay(pay_for(turns.sum(), rate, percent) else fail PayError.too_large(person.name))
+    }
+  }
+}
+
+fn review(period: Period, differences: [Difference], id: PersonId) -> PassedOver? {
+  claim if succeeds {
+    (result is not none) == differences.any(each => passes_over(each, id))
+  }
+
+  claim if succeeds and result is some(found) { found.person == id }
+
+  missed = differences.filter(each => passes_over(each, id)).map(each => each.shift)
+  if missed.is_empty() { return none }
+
+  extra = differences.filter(each => favors(period, each, id)).map(each => each.shift)
+  turns = turns_owed(period.lengths(missed), period.lengths(extra).sum())
+  remedy = remedy_for(period.agreement.remedy, period.staff[id], turns)
+  PassedOver { person: id, missed, extra, remedy }
+}
+
+// Lists those who were passed over, in order of seniority.
+pub fn passed_over(period: Period, differences: [Difference]) -> List<PassedOver> {
+  claim if succeeds {
+    every id in 0..period.staff.size {
+      result.count(found => found.person == id)
+        == if differences.any(each => passes_over(each, id)) { 1 } else { 0 }
+    }
+  }
+
+  var listed = List<PassedOver>()
+  for next in 0..period.staff.size {
+    invariant every id in 0..period.staff.size {
+      listed.count(found => found.person == id)
+        == if id < next and differences.any(each => passes_over(each, id)) { 1 } else { 0 }
+    }
+
+    if review(period, differences, next) is some(found) { listed.push(found) }
+  }
+
+  listed
+}
