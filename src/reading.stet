@@ -1,0 +1,137 @@
+// Reads a period and its actual awards from JSON, where people and shifts go by their names.
+// Unknown fields are refused, since a misspelled "leave" would otherwise make someone eligible.
+import json { Json }
+import ./comparison { Awards }
+import ./period { Agreement, Answer, HourlyRate, Period, Person, PersonId, Shift }
+import ./rest { Minutes, Span }
+
+// A name goes into the report, where a line break in it could pass for a finding.
+type Name = Text
+  where not it.is_blank() and not it.char_list().any(c => c.is_unsafe_to_print()),
+    "can't be blank or hold control characters"
+
+type Time = Moment where it.micros() % 60_000_000 == 0, "must be on a whole minute"
+
+data SpanEntry { start: Time, end: Time } where start < end, "must end after it starts"
+
+// The roster has no default, and nor do a shift's requirements, so that neither can be forgotten.
+data PersonEntry {
+  name: Name,
+  qualifications: List<Name>,
+  opening_minutes: Minutes,
+  hourly_rate: HourlyRate?,
+  roster: List<SpanEntry>,
+  leave: List<SpanEntry> = [],
+}
+
+data ShiftEntry {
+  name: Name,
+  start: Time,
+  end: Time,
+  requires: List<Name>,
+  volunteers: List<Name> = [],
+  refusals: List<Name> = [],
+} where start < end, "must end after it starts"
+
+data PeriodFile is Json {
+  agreement: Agreement,
+  staff: List<PersonEntry>,
+  rotation: List<Name>,
+  shifts: List<ShiftEntry>,
+}
+
+data AwardEntry is Json { shift: Name, person: Name }
+
+pub table NameProblem | message: LogLine {
+  repeated            | "is listed twice"
+  unknown_person      | "isn't on the staff"
+  unknown_shift       | "isn't an open shift"
+  not_a_volunteer     | "isn't one of this shift's volunteers"
+}
+
+pub data NameError { path: Text, name: Text, problem: NameProblem }
+
+pub NameError is Shown {
+  fn text(self) -> LogLine { "{@path}: {@name} {@problem.message}" }
+}
+
+// Gives each name its position, which is its id.
+fn index_names(names: [Text], path: Str) -> Map<Text, Size> {
+  var ids = Map<Text, Size>()
+  for id, name in names {
+    if ids.has(name) { fail NameError { path, name, problem: :repeated } }
+    ids[name] = id
+  }
+
+  ids
+}
+
+fn find_person(ids: Map<Text, PersonId>, name: Str, path: Str) -> PersonId {
+  ids.get(name) else fail NameError { path, name, problem: :unknown_person }
+}
+
+fn span_of(start: Time, end: Time) -> Span {
+  Span { start: start.seconds() / 60, end: end.seconds() / 60 }
+}
+
+fn PersonEntry.person(self) -> Person {
+  Person {
+    name: @name,
+    qualifications: @qualifications,
+    opening_minutes: @opening_minutes,
+    hourly_rate: @hourly_rate,
+    roster: @roster.map(entry => span_of(entry.start, entry.end)),
+    leave: @leave.map(entry => span_of(entry.start, entry.end)),
+  }
+}
+
+fn ShiftEntry.shift(self, ids: Map<Text, PersonId>, path: Str) -> Shift {
+  var volunteers = Map<PersonId, Answer>()
+  for name in @volunteers {
+    volunteers[find_person(ids, name, "{path}.volunteers")] = :accepts
+  }
+
+  for name in @refusals {
+    edit answer = volunteers.get(find_person(ids, name, "{path}.refusals"))
+      else fail NameError { path: "{path}.refusals", name, problem: :not_a_volunteer }
+    answer = :refuses
+  }
+
+  Shift { name: @name, span: span_of(@start, @end), requires: @requires, volunteers }
+}
+
+pub fn read_period(source: [u8]) -> Period {
+  file = json.decode_strict<PeriodFile>(source)
+  ids = index_names(file.staff.map(entry => entry.name), "staff")
+  _ = index_names(file.shifts.map(entry => entry.name), "shifts")
+  _ = index_names(file.rotation, "rotation")
+
+  var shifts = List<Shift>()
+  for at, entry in file.shifts { shifts.push(entry.shift(ids, "shifts[{at}]")) }
+
+  Period {
+    agreement: file.agreement,
+    staff: file.staff.map(entry => entry.person()),
+    rotation: file.rotation.map(name => find_person(ids, name, "rotation")),
+    shifts,
+  }
+}
+
+pub fn read_awards(source: [u8], period: Period) -> Awards {
+  person_ids = index_names(period.staff.map(person => person.name), "staff")
+  shift_ids = index_names(period.shifts.map(shift => shift.name), "shifts")
+
+  var awards = Awards()
+  for at, entry in json.decode_strict<List<AwardEntry>>(source) {
+    path = "[{at}].shift"
+    shift = shift_ids.get(entry.shift)
+      else fail NameError { path, name: entry.shift, problem: :unknown_shift }
+    if awards.has(shift) {
+      fail NameError { path, name: entry.shift, problem: :repeated }
+    }
+
+    awards[shift] = find_person(person_ids, entry.person, "[{at}].person")
+  }
+
+  awards
+}
