@@ -1,0 +1,35 @@
+// These tests run the real main on a simulated machine.
+import server/scenarios { CommandResult, run_command, write_file }
+
+const week: Str = embed "../examples/week.json"
+const settled_week: Str = embed "../examples/settle.txt"
+
+fn with_tool(scene: fn()) {
+  scenarios.run(main, autostart: false, files: [("week.json", week)], scene)
+}
+
+test "the example week is settled" with scenarios {
+  with_tool(() => {
+    expect run_command("settle week.json") == CommandResult { stdout: settled_week }
+  })
+}
+
+test "a shift that nobody can work stands out" with scenarios {
+  with_tool(() => {
+    write_file("short.json", week.replace(`"requires": ["RN", "ICU"]`, `"requires": ["NICU"]`))
+    expect run_command("settle short.json").stdout.contains("mon-icu    UNCOVERED\n")
+  })
+}
+
+test "bad input names its file, and prints no report" with scenarios {
+  with_tool(() => {
+    write_file("bad.json", week.replace(`"volunteers": ["Ann"]`, `"volunteers": ["Anne"]`))
+    expect run_command("settle bad.json") == CommandResult {
+      exit_code: 2,
+      stderr: "overtime: bad.json: \"shifts[1].volunteers\": Anne isn't on the staff\n",
+    }
+
+    expect run_command("settle gone.json")
+      == CommandResult { exit_code: 2, stderr: "overtime: gone.json: no such file or folder\n" }
+  })
+}
