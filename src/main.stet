@@ -2,13 +2,15 @@
 import cli
 import io
 import system
-import ./reading { read_period }
+import ./auditing { audit }
+import ./reading { read_awards, read_period }
 import ./report
 import ./settlement { settle }
 
 // Says whose turn it is for overtime.
 type Command =
-  | settle(period: cli.File)  // assign the open shifts
+  | settle(period: cli.File)                   // assign the open shifts
+  | audit(period: cli.File, awards: cli.File)  // check the actual awards, and list what's owed
 
 Command is cli.Cli
 
@@ -25,6 +27,15 @@ fn run(command: Command) -> Text {
     :settle(period_file) => {
       period = load(period_file, read_period)
       report.settlement_text(period, settle(period))
+    }
+    :audit(period_file, awards_file) => {
+      period = load(period_file, read_period)
+      awards = load(awards_file, source => read_awards(source, period))
+      findings = audit(period, settle(period), awards) catch e {
+        fail BadInput { message: "{period_file.text()}: {e}" }
+      }
+
+      report.audit_text(period, findings)
     }
   }
 }

@@ -3,9 +3,16 @@ import server/scenarios { CommandResult, run_command, write_file }
 
 const week: Str = embed "../examples/week.json"
 const settled_week: Str = embed "../examples/settle.txt"
+const awards: Str = embed "../examples/awards.json"
+const audited_week: Str = embed "../examples/audit.txt"
 
 fn with_tool(scene: fn()) {
-  scenarios.run(main, autostart: false, files: [("week.json", week)], scene)
+  scenarios.run(
+    main,
+    autostart: false,
+    files: [("week.json", week), ("awards.json", awards)],
+    scene,
+  )
 }
 
 test "the example week is settled" with scenarios {
@@ -31,5 +38,29 @@ test "bad input names its file, and prints no report" with scenarios {
 
     expect run_command("settle gone.json")
       == CommandResult { exit_code: 2, stderr: "overtime: gone.json: no such file or folder\n" }
+  })
+}
+
+test "the example week is audited" with scenarios {
+  with_tool(() => {
+    expect run_command("audit week.json awards.json") == CommandResult { stdout: audited_week }
+  })
+}
+
+test "an agreement can give makeup turns in place of pay" with scenarios {
+  with_tool(() => {
+    write_file("turns.json", week.replace(`{"pay_percent": 150}`, `"makeup_turns"`))
+    expect run_command("audit turns.json awards.json").stdout
+      .contains("Dee     1 makeup turn (480 min)")
+  })
+}
+
+test "pay isn't guessed for someone who has no rate" with scenarios {
+  with_tool(() => {
+    write_file("bad.json", week.replace(`"hourly_rate": 37.75,`, ""))
+    expect run_command("audit bad.json awards.json") == CommandResult {
+      exit_code: 2,
+      stderr: "overtime: bad.json: pay is owed to Dee, who has no hourly_rate\n",
+    }
   })
 }

@@ -18,14 +18,13 @@ fn is_long_before(rule: RestRule, earlier: Shift, later: Shift) -> Bool {
 
 // Says whether this person, as they stand in the ledger, would give the shift a better outcome.
 fn could_improve(ledger: Ledger, id: PersonId, shift: Shift, outcome: Outcome) -> Bool {
-  is_willing = shift.volunteers.get(id) == :accepts
-  is_wanted = match outcome {
+  would_help = match outcome {
     :volunteered(_) => false
-    :compelled(_) => is_willing
-    :uncovered => is_willing or ledger.rotation.has(id)
+    :compelled(_) => shift.is_wanted_by(id)
+    :uncovered => shift.is_wanted_by(id) or ledger.rotation.has(id)
   }
 
-  is_wanted and ledger.obstacle(id, shift) is none
+  would_help and ledger.obstacle(id, shift) is none
 }
 
 // Shifts go in order of their starts. If one suffers because recent shifts took the people that it

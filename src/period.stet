@@ -34,6 +34,8 @@ pub data Shift {
   volunteers: Map<PersonId, Answer> = Map(),
 }
 
+pub fn Shift.is_wanted_by(self, id: PersonId) -> Bool { @volunteers.get(id) == :accepts }
+
 pub data Period {
   agreement: Agreement,
   staff: List<Person>,       // The most senior is first.

@@ -21,7 +21,7 @@ pub type PayError = no_rate(Text) | too_large(Text)
 pub PayError is Shown {
   fn text(self) -> LogLine {
     match self {
-      :no_rate(name) => "{name} is owed pay, but has no hourly_rate"
+      :no_rate(name) => "pay is owed to {name}, who has no hourly_rate"
       :too_large(name) => "the pay owed to {name} is too large to count"
     }
   }
@@ -32,7 +32,7 @@ fn passes_over(difference: Difference, id: PersonId) -> Bool {
 }
 
 fn favors(period: Period, difference: Difference, id: PersonId) -> Bool {
-  difference.actual == id and period.shifts[difference.shift].volunteers.get(id) == :accepts
+  difference.actual == id and period.shifts[difference.shift].is_wanted_by(id)
 }
 
 // Sets extra minutes against the missed shifts, and returns what's left of each. Without this, two

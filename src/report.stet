@@ -1,7 +1,10 @@
 // Writes results as plain text for a pay clerk.
 import unicode { Align }
+import ./auditing { Audit }
+import ./comparison { Difference }
 import ./ledger { Outcome }
-import ./period { Period }
+import ./period { Period, ShiftId }
+import ./remedies { Remedy }
 import ./settlement { Settlement }
 
 // A titled table, or nothing if there are no rows.
@@ -48,4 +51,68 @@ pub fn settlement_text(period: Period, settlement: Settlement) -> Text {
   assignments_section(period, settlement)
     + totals_section(period, settlement)
     + "Next rotation: {if rotation.is_empty() { "nobody" } else { rotation }}\n"
+}
+
+fn actual_text(period: Period, difference: Difference) -> Text {
+  id = difference.actual else return "nobody"
+  was_willing = period.shifts[difference.shift].is_wanted_by(id)
+  outcome_text(period, if was_willing { :volunteered(id) } else { :compelled(id) })
+}
+
+fn differences_section(period: Period, audit: Audit) -> Text {
+  var rows = List<List<Text>>()
+  for difference in audit.differences {
+    shift = period.shifts[difference.shift]
+    rows.push([shift.name, outcome_text(period, difference.due), actual_text(period, difference)])
+  }
+
+  section("DIFFERENCES", ["Shift", "Due to", "Went to"], rows)
+}
+
+fn breaches_section(period: Period, audit: Audit) -> Text {
+  var rows = List<List<Text>>()
+  for breach in audit.breaches {
+    shift = period.shifts[breach.shift]
+    rows.push([shift.name, period.staff[breach.person].name, breach.obstacle.description])
+  }
+
+  section("INELIGIBLE AWARDS", ["Shift", "Went to", "Problem"], rows)
+}
+
+fn shift_names(period: Period, ids: [ShiftId]) -> Text {
+  if ids.is_empty() { "-" } else { ids.map(id => period.shifts[id].name).join(", ") }
+}
+
+fn remedy_text(remedy: Remedy) -> Text {
+  match remedy {
+    :nothing => "nothing"
+    :makeup_turns(turns) => {
+      lengths = turns.map(minutes => "{minutes} min").join(", ")
+      "{turns.size.with_noun("makeup turn", "makeup turns")} ({lengths})"
+    }
+    :pay(amount) => "pay {amount}"
+  }
+}
+
+fn passed_over_section(period: Period, audit: Audit) -> Text {
+  var rows = List<List<Text>>()
+  for found in audit.passed_over {
+    rows.push([
+      period.staff[found.person].name,
+      remedy_text(found.remedy),
+      shift_names(period, found.missed),
+      shift_names(period, found.extra),
+    ])
+  }
+
+  section("PASSED OVER", ["Person", "Owed", "Missed", "Got instead"], rows)
+}
+
+pub fn audit_text(period: Period, audit: Audit) -> Text {
+  matching = period.shifts.size - audit.differences.size
+  owed = audit.passed_over.count(found => found.remedy is not :nothing)
+  differences_section(period, audit)
+    + breaches_section(period, audit)
+    + passed_over_section(period, audit)
+    + "Shifts that match: {matching} of {period.shifts.size}. People owed a remedy: {owed}.\n"
 }
