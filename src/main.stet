@@ -3,6 +3,7 @@ import cli
 import io
 import system
 import ./auditing { audit }
+import ./explanation { explain }
 import ./reading { read_awards, read_period }
 import ./report
 import ./settlement { settle }
@@ -11,6 +12,7 @@ import ./settlement { settle }
 type Command =
   | settle(period: cli.File)                   // assign the open shifts
   | audit(period: cli.File, awards: cli.File)  // check the actual awards, and list what's owed
+  | explain(period: cli.File, shift: Text)     // show why one shift goes to whom it does
 
 Command is cli.Cli
 
@@ -36,6 +38,12 @@ fn run(command: Command) -> Text {
       }
 
       report.audit_text(period, findings)
+    }
+    :explain(period_file, name) => {
+      period = load(period_file, read_period)
+      shift = period.shifts.find_where(each => each.name == name)
+        else fail BadInput { message: "{period_file.text()}: there's no shift named {name}" }
+      report.explanation_text(period, explain(period, settle(period), shift))
     }
   }
 }

@@ -64,3 +64,36 @@ test "pay isn't guessed for someone who has no rate" with scenarios {
     }
   })
 }
+
+test "an offer is explained by the totals at the time" with scenarios {
+  expected = """
+    VOLUNTEERS
+    Person  Total  What happened
+    Cy        300  skipped: not enough rest
+    Dee       300  worked: charged 480 min
+    Bo        720  not reached
+
+    Goes to: Dee
+
+    """
+  with_tool(() => {
+    expect run_command("explain week.json tue-night") == CommandResult { stdout: expected }
+    expect run_command("explain week.json sun")
+      == CommandResult { exit_code: 2, stderr: "overtime: week.json: there's no shift named sun\n" }
+  })
+}
+
+test "a compulsory shift is explained by the rotation" with scenarios {
+  expected = """
+    ROTATION
+    Person  Total  What happened
+    Cy        300  skipped: on leave
+    Bo        720  compelled: charged 480 min
+
+    Goes to: Bo (compelled)
+
+    """
+  with_tool(() => {
+    expect run_command("explain week.json thu-ward") == CommandResult { stdout: expected }
+  })
+}

@@ -2,6 +2,7 @@
 import unicode { Align }
 import ./auditing { Audit }
 import ./comparison { Difference }
+import ./explanation { Explanation, Standing, Turn }
 import ./ledger { Outcome }
 import ./period { Period, ShiftId }
 import ./remedies { Remedy }
@@ -115,4 +116,27 @@ pub fn audit_text(period: Period, audit: Audit) -> Text {
     + breaches_section(period, audit)
     + passed_over_section(period, audit)
     + "Shifts that match: {matching} of {period.shifts.size}. People owed a remedy: {owed}.\n"
+}
+
+fn turn_text(turn: Turn) -> Text {
+  match turn {
+    :charged(charge) => "{charge.reason.name}: charged {charge.minutes} min"
+    :skipped(obstacle) => "skipped: {obstacle.description}"
+    :not_reached => "not reached"
+  }
+}
+
+fn standings_section(period: Period, title: Str, standings: [Standing]) -> Text {
+  var rows = List<List<Text>>()
+  for standing in standings {
+    rows.push([period.staff[standing.person].name, "{standing.total}", turn_text(standing.turn)])
+  }
+
+  section(title, ["Person", "Total", "What happened"], rows, [:left, :right])
+}
+
+pub fn explanation_text(period: Period, explanation: Explanation) -> Text {
+  standings_section(period, "VOLUNTEERS", explanation.volunteers)
+    + standings_section(period, "ROTATION", explanation.rotation)
+    + "Goes to: {outcome_text(period, explanation.outcome)}\n"
 }

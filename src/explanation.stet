@@ -1,0 +1,56 @@
+// Answers a complaint about one shift, by showing where everyone stood when it was settled.
+import ./charges { Charge }
+import ./eligibility { Obstacle }
+import ./ledger { Decision, Ledger, Outcome }
+import ./period { Period, PersonId, ShiftId }
+import ./settlement { Settlement }
+
+pub type Turn = charged(Charge) | skipped(Obstacle) | not_reached
+
+// `total` is the person's minutes just before this shift was settled.
+pub data Standing { person: PersonId, total: Int, turn: Turn }
+
+pub data Explanation {
+  outcome: Outcome,
+  volunteers: List<Standing>,  // In the order of the offer.
+  rotation: List<Standing>,    // As far as it was gone through.
+}
+
+fn standing(ledger: Ledger, decision: Decision, id: PersonId) -> Standing {
+  turn: Turn = if decision.charges.get(id) is some(charge) {
+    :charged(charge)
+  } else if ledger.obstacle(id, ledger.period.shifts[decision.shift]) is some(obstacle) {
+    :skipped(obstacle)
+  } else {
+    :not_reached
+  }
+
+  Standing { person: id, total: ledger.totals[id], turn }
+}
+
+// `settlement` has to be this period's.
+pub fn explain(period: Period, settlement: Settlement, shift: ShiftId) -> Explanation {
+  require shift < period.shifts.size
+
+  var ledger = Ledger(period)
+  for earlier in settlement.decisions {
+    if earlier.shift == shift { break }
+    _ = ledger.settle(earlier.shift)
+  }
+
+  decision = ledger.decide(shift)
+  var volunteers = period.shifts[shift].volunteers.keys()
+  volunteers.sort_with((a, b) => ledger.is_asked_before(a, b))
+
+  tried = match decision.outcome {
+    :volunteered(_) => 0
+    :compelled(id) => 1 + (ledger.rotation.find(id) else panic("only the rotation is compelled"))
+    :uncovered => ledger.rotation.size
+  }
+
+  Explanation {
+    outcome: decision.outcome,
+    volunteers: volunteers.map(id => standing(ledger, decision, id)),
+    rotation: ledger.rotation[..tried].map(id => standing(ledger, decision, id)),
+  }
+}
