@@ -101,6 +101,10 @@ fn Ledger.offer_reaches(self, id: PersonId, outcome: Outcome) -> Bool {
 }
 
 fn Ledger.charges(self, shift: Shift, outcome: Outcome) -> Map<PersonId, Charge> {
+  claim every _, charge in result {
+    charge == @period.agreement.charges.charge(charge.reason, shift.span)
+  }
+
   rule = @period.agreement.charges
   var charges = Map<PersonId, Charge>()
   for id, answer in shift.volunteers {
@@ -155,6 +159,13 @@ pub fn Ledger.decide(self, shift_id: ShiftId) -> Decision {
     } else {
       result.outcome.worker() == id
     }
+  }
+
+  // Whoever works the shift is charged for it, and every charge is the agreement's.
+  claim if result.outcome is :volunteered(id) { result.charges.get(id)?.reason == :worked }
+  claim if result.outcome is :compelled(id) { result.charges.get(id)?.reason == :compelled }
+  claim every _, charge in result.charges {
+    charge == @period.agreement.charges.charge(charge.reason, open.span)
   }
 
   shift = @period.shifts[shift_id]
