@@ -1,4 +1,4 @@
-import ./samples { ann, bo, hours, open_shift, ward }
+import ./samples { ann, bo, hours, open_shift, random_ward, ward }
 
 test "the only specialist isn't used up on a shift that someone else can work" {
   var period = ward([0, 60], [open_shift(hours(0, 8), [ann, bo]), open_shift(hours(8, 16))])
@@ -33,4 +33,34 @@ test "a shift moves ahead of its rivals, and not ahead of earlier days" {
     ],
   )
   expect settling_order(period) == [1, 0, 3, 2]
+}
+
+fn replayed(period: Period, order: [ShiftId]) -> (Int, Int) {
+  var ledger = Ledger(period), uncovered = 0, compelled = 0
+  for id in order {
+    match ledger.settle(id).outcome {
+      :volunteered(_) => {}
+      :compelled(_) => compelled += 1
+      :uncovered => uncovered += 1
+    }
+  }
+
+  (uncovered, compelled)
+}
+
+test "each new shift goes last, unless a replay from the start is better with it moved" (
+  seed: u64,
+) {
+  whole = random_ward(seed)
+  var period = Period { ..whole, shifts: [] }, before = List<ShiftId>()
+  for newest, shift in whole.shifts.sorted_by(each => each.span.start) {
+    period.shifts.push(shift)
+    order = settling_order(period)
+    expect order.filter(id => id != newest) == before
+    if order.last() != newest {
+      expect replayed(period, order) < replayed(period, before + [newest])
+    }
+
+    before = order
+  }
 }
