@@ -2,9 +2,10 @@
 
 ## Open questions for the owner
 - **What does settling the shifts "together" ask for?** Here they share one set of totals, rosters
-  and rotation, and go in order of their starts. A shift goes earlier only where that leaves fewer
-  shifts uncovered or compulsory. Nobody who is eligible is ever skipped to save them for another
-  shift, and not every order is tried, so a shift can stay uncovered that another order would fill.
+  and rotation, and go in order of their starts. If recent shifts took the people that a shift
+  needed, it's tried ahead of the first of those. It stays there if that leaves fewer of the shifts
+  so far uncovered, or as many uncovered and fewer compulsory. The audit holds the actual awards to
+  that order. Not every order is tried, so a shift can stay uncovered that another would fill.
 - **What is the required rest?** Here the agreement gives a shortest rest and a longest stretch
   between rests. A shorter break counts as part of the stretch. So staying on after a rostered shift
   is allowed, but only up to the longest stretch.
@@ -25,3 +26,24 @@
 5. Each person's total rises by exactly the minutes charged, once per shift.
 6. A volunteer whose shift went to someone else is listed with what they're owed, and nobody else is
    owed anything.
+
+## Other rules
+- A shift is for one person, and isn't split. For two nurses, list two shifts.
+- Shifts that start together go in the order that they're listed, unless one is moved as above.
+- Eligibility is judged when the shift is settled. A refusal stands even if the person later gets
+  another shift at that time, and refusing two simultaneous shifts is charged twice.
+- A refusal costs nothing if someone ahead of that person accepts.
+- Someone who is skipped in the rotation keeps their place, and volunteering doesn't move it.
+- Leave isn't work, so it needs no rest before or after it.
+- A shift that is longer than the longest stretch is left uncovered.
+- Half a minute of a charge rounds up. Pay is rounded once for each person, and half a cent goes up.
+- A makeup turn is as long as the missed shift. Extra minutes cancel the shortest turns first.
+- Closing totals and the next rotation are the settlement's. Actual awards and remedies don't change
+  them.
+- An actual award to someone who didn't volunteer, or who refused, is shown as compelled.
+- When two actual awards to one person clash, both are listed as ineligible.
+- Names and qualifications have to match exactly, including their case. An unknown field or name is
+  an error, as is a repeated person, shift, award or place in the rotation. A repeated volunteer
+  counts once.
+- Minutes in a file are whole numbers up to 4,294,967,295, and percentages up to 65,535. A rate has
+  up to four decimal places.

@@ -1,0 +1,38 @@
+// Calls the library with plain values. A person's or a shift's id is its position in its list.
+import /src/auditing { audit }
+import /src/charges { ChargeRule }
+import /src/period { Agreement, Period, Person, Shift }
+import /src/report
+import /src/rest { RestRule, Span }
+import /src/settlement { settle }
+
+const ann = 0
+const bo = 1
+const night = 0
+
+fn main() {
+  period = Period {
+    agreement: Agreement {
+      rest: RestRule { min_rest_minutes: 480, max_stretch_minutes: 720 },
+      charges: ChargeRule { worked_percent: 100, refused_percent: 100, compelled_percent: 0 },
+      remedy: :makeup_turns,
+    },
+    staff: [
+      Person { name: "Ann", qualifications: ["RN"], opening_minutes: 600 },
+      Person { name: "Bo", qualifications: ["RN"], opening_minutes: 120 },
+    ],
+    rotation: [bo, ann],
+    shifts: [
+      Shift {
+        name: "night",
+        span: Span { start: 0, end: 480 },
+        requires: ["RN"],
+        volunteers: Map.of_pairs([(ann, :accepts), (bo, :accepts)]),
+      },
+    ],
+  }
+
+  // Bo has the lower total, but the shift went to Ann.
+  findings = audit(period, settle(period), Map.of_pairs([(night, ann)]))
+  Console.print(report.audit_text(period, findings).trim_end())
+}
