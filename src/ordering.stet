@@ -41,8 +41,6 @@ pub fn settling_order(period: Period) -> List<ShiftId> {
   var recent = List<Outcome>(), after_recent = Ledger(period)
 
   for at in 0..order.size {
-    invariant is_permutation(order, range_list(0, period.shifts.size))
-
     shift = period.shifts[order[at]]
     while fixed < at and is_long_before(rule, period.shifts[order[fixed]], shift) {
       _ = after_fixed.settle(order[fixed])

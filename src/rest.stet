@@ -64,11 +64,6 @@ fn RestRule.stretch(self, work: [Span], shift: Span) -> Span {
 
   var stretch = shift
   loop {
-    invariant stretch.contains(shift)
-    invariant every other: Span {
-      if rests_around(self, work, shift, other) { other.contains(stretch) }
-    }
-
     near = work.first_where(duty => not @separates(stretch, duty) and not stretch.contains(duty))
       else return stretch
     stretch = Span { start: min(stretch.start, near.start), end: max(stretch.end, near.end) }

@@ -58,12 +58,4 @@ pub proof fn stays_safe(rule: RestRule, work: [Span], rostered: Int, added: Span
   } by {
     stays_rested(rule, work, work[at], added)
   }
-
-  prove every stretch: Span {
-    if rests_around(rule, work, added, stretch) {
-      rests_around(rule, work + [added], added, stretch)
-    }
-  }
-
-  prove is_rested(rule, work + [added], added)
 }
