@@ -38,6 +38,20 @@ test "being compelled out of turn doesn't cancel a missed shift, and escaping it
   expect owed(period, [bo, ann]) == [(ann, :makeup_turns([480]))]
 }
 
+test "a shift that someone refused and was made to work doesn't cancel a missed one" {
+  period = ward(
+    [0, 9000],
+    [open_shift(hours(0, 8), [ann, bo]), open_shift(hours(24, 32), accepts: [bo], refuses: [ann])],
+  )
+  expect owed(period, [bo, ann]) == [(ann, :makeup_turns([480])), (bo, :nothing)]
+}
+
+test "every extra shift is set against the missed ones" {
+  var period = due_to_ann([hours(0, 12), hours(24, 28), hours(48, 53)])
+  period.staff[bo].opening_minutes = 1
+  expect owed(period, [bo, ann, ann]) == [(ann, :makeup_turns([180])), (bo, :nothing)]
+}
+
 test "nothing is owed for a shift that nobody worked" {
   expect owed(due_to_ann([hours(0, 8)]), []).is_empty()
 }

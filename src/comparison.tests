@@ -25,3 +25,16 @@ test "awards that follow the settlement have no differences and no breaches" (se
   expect differences(settled, awards).is_empty()
   expect breaches(period, awards).is_empty()
 }
+
+test "an actual award is judged against the person's roster, leave and qualifications" {
+  var period = ward([0], [open_shift(hours(10, 18))])
+  obstacle = each(Obstacle.all)
+  match obstacle {
+    :unqualified => period.staff[ann].qualifications = []
+    :on_leave => period.staff[ann].leave = [hours(0, 24)]
+    :already_working => period.staff[ann].roster = [hours(9, 11)]
+    :unrested => period.staff[ann].roster = [each(hours(0, 8), hours(20, 28))]
+  }
+
+  expect breaches(period, Map.of_pairs([(0, ann)])) == [Breach { shift: 0, person: ann, obstacle }]
+}

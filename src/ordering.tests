@@ -7,6 +7,12 @@ test "the only specialist isn't used up on a shift that someone else can work" {
   expect settling_order(period) == [1, 0]
 }
 
+test "a volunteer who is exempt from the rotation is kept for a shift that only they can cover" {
+  var period = ward([0, 60], [open_shift(hours(0, 8), [ann, bo]), open_shift(hours(8, 16), [ann])])
+  period.rotation = []
+  expect settling_order(period) == [1, 0]
+}
+
 test "a shift with one volunteer goes first, so that nobody is compelled" {
   period = ward([0, 60], [open_shift(hours(0, 8), [ann, bo]), open_shift(hours(0, 8), [ann])])
   expect settling_order(period) == [1, 0]

@@ -55,6 +55,12 @@ test "a mistake in a name says where it is" {
   expect complaint(`"night"`, `"a\nb"`).contains("control characters")
 }
 
+test "two shifts can't have one name" {
+  times = `"start": "2027-04-01T00:00:00Z", "end": "2027-04-01T08:00:00Z"`
+  another = `{"name": "night", "requires": [], ` + times + "},"
+  expect complaint(`"shifts": [`, `"shifts": [` + another) == `"shifts": night is listed twice`
+}
+
 test "bad times, numbers and fields are refused" {
   expect complaint("14T07:00:00", "14T00:00:00").contains("must end after it starts")
   expect complaint("T08:00:00Z", "T00:00:00Z").contains("must end after it starts")

@@ -1,0 +1,81 @@
+import ./auditing { audit }
+import ./explanation { explain }
+import ./period { PersonId, Shift }
+import ./samples { ann, bo, cy, hours, open_shift, ward }
+import ./settlement { settle }
+
+// Ann, Bo and Cy start level, and the shifts are named s0, s1 and so on.
+fn named_ward(take shifts: List<Shift>) -> Period {
+  var period = ward([0, 0, 0], shifts)
+  for id, name in ["Ann", "Bo", "Cy"] { period.staff[id].name = name }
+  for id in 0..period.shifts.size { period.shifts[id].name = "s{id}" }
+  period
+}
+
+fn audited(period: Period, awards: [(ShiftId, PersonId)]) -> Text {
+  audit_text(period, audit(period, settle(period), Map.of_pairs(awards)))
+}
+
+test "someone whose missed shift was made up is listed, but isn't counted as owed" {
+  period = named_ward([open_shift(hours(0, 12), [ann, bo]), open_shift(hours(0, 8), [ann, bo])])
+  expect audited(period, [(0, bo), (1, ann)]) == """
+    DIFFERENCES
+    Shift  Due to  Went to
+    s0     Ann     Bo
+    s1     Bo      Ann
+
+    PASSED OVER
+    Person  Owed                     Missed  Got instead
+    Ann     1 makeup turn (240 min)  s0      s1
+    Bo      nothing                  s1      s0
+
+    Shifts that match: 0 of 2. People owed a remedy: 1.
+
+    """
+}
+
+test "an award to someone who refused is shown as compelled, and an unworked shift as nobody's" {
+  period = named_ward([
+    open_shift(hours(0, 8), accepts: [ann], refuses: [cy]),
+    open_shift(hours(24, 28), [ann]),
+    open_shift(hours(48, 56), [bo]),
+  ])
+  expect audited(period, [(0, cy), (1, bo)]) == """
+    DIFFERENCES
+    Shift  Due to  Went to
+    s0     Ann     Cy (compelled)
+    s1     Ann     Bo (compelled)
+    s2     Bo      nobody
+
+    PASSED OVER
+    Person  Owed                               Missed  Got instead
+    Ann     2 makeup turns (240 min, 480 min)  s0, s1  -
+
+    Shifts that match: 0 of 3. People owed a remedy: 1.
+
+    """
+}
+
+test "an uncovered shift is explained by the whole rotation" {
+  var period = named_ward([open_shift(hours(0, 8), [bo]), open_shift(hours(0, 8), refuses: [cy])])
+  period.staff[ann].qualifications = []
+  period.rotation = [bo, ann]
+  expect explanation_text(period, explain(period, settle(period), 1)) == """
+    VOLUNTEERS
+    Person  Total  What happened
+    Cy          0  refused: charged 240 min
+
+    ROTATION
+    Person  Total  What happened
+    Bo        480  skipped: already working
+    Ann         0  skipped: not qualified
+
+    Goes to: UNCOVERED
+
+    """
+}
+
+test "a settlement with no shifts or staff still says who is next" {
+  period = ward([], [])
+  expect settlement_text(period, settle(period)) == "Next rotation: nobody\n"
+}
