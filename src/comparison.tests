@@ -1,4 +1,4 @@
-import ./samples { ann, bo, hours, open_shift, random_ward, ward }
+import ./samples { ann, bo, hours, open_shift, random_wards, ward }
 import ./settlement { settle }
 
 test "a shift differs if it went to someone else or to nobody" {
@@ -18,7 +18,7 @@ test "two actual awards with no rest between them are both breaches" {
 }
 
 test "awards that follow the settlement have no differences and no breaches" (seed: u64) {
-  period = random_ward(seed)
+  period = each(random_wards(seed))
   settled = settle(period)
   awards =
     Map.of_pairs(settled.decisions.filter_map(each => (each.shift, try each.outcome.worker())))

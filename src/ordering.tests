@@ -1,4 +1,4 @@
-import ./samples { ann, bo, hours, open_shift, random_ward, ward }
+import ./samples { ann, bo, hours, open_shift, random_wards, ward }
 
 test "the only specialist isn't used up on a shift that someone else can work" {
   var period = ward([0, 60], [open_shift(hours(0, 8), [ann, bo]), open_shift(hours(8, 16))])
@@ -57,7 +57,7 @@ fn replayed(period: Period, order: [ShiftId]) -> (Int, Int) {
 test "each new shift goes last, unless a replay from the start is better with it moved" (
   seed: u64,
 ) {
-  whole = random_ward(seed)
+  whole = each(random_wards(seed))
   var period = Period { ..whole, shifts: [] }, before = List<ShiftId>()
   for newest, shift in whole.shifts.sorted_by(each => each.span.start) {
     period.shifts.push(shift)

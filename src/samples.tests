@@ -1,7 +1,7 @@
 // Short ways to write a period in a test.
 import random
-import ./charges { ChargeRule }
-import ./period { Agreement, Answer, Period, Person, PersonId, Shift }
+import ./charges { ChargeRule, Percent }
+import ./period { Agreement, Answer, HourlyRate, Period, Person, PersonId, Shift }
 import ./rest { Minutes, RestRule, Span }
 
 pub const ann = 0
@@ -30,38 +30,82 @@ pub fn ward(totals: [Minutes], take shifts: List<Shift>) -> Period {
   Period { agreement, staff, rotation: List.filled_by(totals.size, id => id), shifts }
 }
 
-fn random_span(edit rng: random.Rng) -> Span {
-  start = rng.below(18) * 4
-  hours(start, start + 4 + rng.below(3) * 4)
+fn pick<T: Copy + Owned>(edit rng: random.Rng, choices: [T]) -> T {
+  choices[rng.below(choices.size)]
 }
 
-// Three crowded days on a small ward, where ties, clashes and refusals are all common.
-pub fn random_ward(seed: u64) -> Period {
-  var rng = random.new(seed)
+// Anything from a minute under the round number to a minute over it, if the ward is ragged.
+fn near(edit rng: random.Rng, minutes: Int, is_ragged: Bool) -> Int {
+  if is_ragged { minutes + rng.below(3) - 1 } else { minutes }
+}
+
+fn random_percent(edit rng: random.Rng) -> Percent {
+  pick(edit rng, [0, 1, 33, 50, 100, 150, 65_535])
+}
+
+fn random_agreement(edit rng: random.Rng) -> Agreement {
+  if rng.below(4) == 0 { return agreement }
+  Agreement {
+    rest: RestRule {
+      min_rest_minutes: pick(edit rng, [0, 1, 240, 479, 480, 481, 660, 1440]),
+      max_stretch_minutes: pick(edit rng, [480, 719, 720, 721, 960, 1440, 4_294_967_295]),
+    },
+    charges: ChargeRule {
+      worked_percent: random_percent(edit rng),
+      refused_percent: random_percent(edit rng),
+      compelled_percent: random_percent(edit rng),
+    },
+    remedy: if rng.below(2) == 0 { :makeup_turns } else { :pay_percent(random_percent(edit rng)) },
+  }
+}
+
+// Times are near a whole number of steps, so that spans often just touch or just miss.
+data Calendar { step: Int, days: Int, is_ragged: Bool }
+
+fn Calendar.random_span(self, edit rng: random.Rng) -> Span {
+  start = rng.below(@days * 1440 / @step) * @step - 1440
+  end = start + 240 + rng.below(480 / @step + 1) * @step
+  Span { start: near(edit rng, start, @is_ragged), end: near(edit rng, end, @is_ragged) }
+}
+
+// A few crowded days on a small ward, where ties, clashes and refusals are all common.
+fn random_ward(edit rng: random.Rng) -> Period {
+  calendar = Calendar {
+    step: pick(edit rng, [240, 240, 60, 1]),
+    days: pick(edit rng, [1, 3, 3, 7]),
+    is_ragged: rng.below(2) == 0,
+  }
+
   var staff = List<Person>(), rotation = List<PersonId>(), shifts = List<Shift>()
   for id in 0..1 + rng.below(6) {
     staff.push(Person {
       name: "nurse {id}",
       qualifications: if rng.below(2) == 0 { ["RN"] } else { ["RN", "ICU"] },
       opening_minutes: u32(rng.below(3) * 240),
-      roster: List.filled_by(rng.below(3), _ => random_span(edit rng)),
-      leave: List.filled_by(rng.below(2), _ => random_span(edit rng)),
+      hourly_rate: if rng.below(12) == 0 { none } else { HourlyRate.units(rng.below(1_000_000)) },
+      roster: List.filled_by(rng.below(3), _ => calendar.random_span(edit rng)),
+      leave: List.filled_by(rng.below(2), _ => calendar.random_span(edit rng)),
     })
 
     if rng.below(4) > 0 { rotation.push(id) }
   }
 
-  for _ in 0..rng.below(14) {
-    var shift = open_shift(random_span(edit rng))
+  for id in 0..rng.below(14) {
+    var shift = Shift { ..open_shift(calendar.random_span(edit rng)), name: "shift {id}" }
     if rng.below(3) == 0 { shift.requires.push("ICU") }
     for _ in 0..rng.below(6) {
-      id = rng.below(staff.size)
-      shift.volunteers[id] = if rng.below(3) == 0 { :refuses } else { :accepts }
+      shift.volunteers[rng.below(staff.size)] = if rng.below(3) == 0 { :refuses } else { :accepts }
     }
 
     shifts.push(shift)
   }
 
   rng.shuffle(edit rotation)
-  Period { agreement, staff, rotation, shifts }
+  Period { agreement: random_agreement(edit rng), staff, rotation, shifts }
+}
+
+// A test gets several wards from each seed, since most slips show in only a few of them.
+pub fn random_wards(seed: u64) -> List<Period> {
+  var rng = random.new(seed)
+  List.filled_by(20, _ => random_ward(edit rng))
 }

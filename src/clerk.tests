@@ -1,0 +1,101 @@
+// A clerk who rings down the list by hand. This is written from NOTES.md, and has to stay apart
+// from the library: it uses the library's types, and none of its functions.
+import ./charges { Charge, Reason }
+import ./eligibility { Obstacle }
+import ./ledger { Decision, Outcome }
+import ./period { Period, PersonId, Shift, ShiftId }
+import ./rest { RestRule, Span }
+import ./settlement { Settlement }
+
+pub fn length(span: Span) -> Int { span.end - span.start }
+
+fn share_a_minute(a: Span, b: Span) -> Bool { max(a.start, b.start) < min(a.end, b.end) }
+
+// Goes through the work from first to last, and begins a new stretch after each full rest.
+fn stretches(rule: RestRule, work: [Span]) -> List<Span> {
+  var found = List<Span>()
+  for duty in work.sorted_by(each => each.start) {
+    if found.last() is some(open) and duty.start - open.end < rule.min_rest_minutes {
+      found[found.size - 1] = Span { start: open.start, end: max(open.end, duty.end) }
+    } else {
+      found.push(duty)
+    }
+  }
+
+  found
+}
+
+pub fn obstacle(period: Period, id: PersonId, overtime: [Span], shift: Shift) -> Obstacle? {
+  person = period.staff[id]
+  rule = period.agreement.rest
+  work = person.roster + overtime
+  if shift.requires.any(needed => not person.qualifications.has(needed)) { return :unqualified }
+  if person.leave.any(span => share_a_minute(span, shift.span)) { return :on_leave }
+  if work.any(span => share_a_minute(span, shift.span)) { return :already_working }
+  for stretch in stretches(rule, work + [shift.span]) {
+    if share_a_minute(stretch, shift.span) and length(stretch) > rule.max_stretch_minutes {
+      return :unrested
+    }
+  }
+
+  none
+}
+
+// Divides, and rounds a half up.
+pub fn rounded(amount: Int, divisor: Int) -> Int {
+  amount / divisor + if amount % divisor * 2 >= divisor { 1 } else { 0 }
+}
+
+fn charge(reason: Reason, shift: Shift, percent: Int) -> Charge {
+  Charge { reason, minutes: rounded(length(shift.span) * percent, 100) }
+}
+
+// Looks through the decisions so far for this person's shifts.
+fn obstacle_after(period: Period, books: Settlement, id: PersonId, shift: Shift) -> Obstacle? {
+  own = books.decisions.filter(each => {
+    each.outcome == :volunteered(id) or each.outcome == :compelled(id)
+  })
+
+  obstacle(period, id, own.map(each => period.shifts[each.shift].span), shift)
+}
+
+fn ring_round(period: Period, books: Settlement, shift_id: ShiftId) -> Decision {
+  shift = period.shifts[shift_id]
+  rule = period.agreement.charges
+  var charges = Map<PersonId, Charge>()
+  for id in shift.volunteers.keys().sorted_by(each => (books.totals[each], each)) {
+    if obstacle_after(period, books, id, shift) is not none { continue }
+    if shift.volunteers[id] == :accepts {
+      charges[id] = charge(:worked, shift, rule.worked_percent)
+      return Decision { shift: shift_id, outcome: :volunteered(id), charges }
+    }
+
+    charges[id] = charge(:refused, shift, rule.refused_percent)
+  }
+
+  for id in books.rotation {
+    if obstacle_after(period, books, id, shift) is none {
+      charges[id] = charge(:compelled, shift, rule.compelled_percent)
+      return Decision { shift: shift_id, outcome: :compelled(id), charges }
+    }
+  }
+
+  Decision { shift: shift_id, outcome: :uncovered, charges }
+}
+
+pub fn settle_in_order(period: Period, order: [ShiftId]) -> Settlement {
+  totals = period.staff.map(person => Int(person.opening_minutes))
+  var books = Settlement { decisions: [], totals, rotation: period.rotation }
+  for shift in order {
+    decision = ring_round(period, books, shift)
+    for id, charged in decision.charges { books.totals[id] += charged.minutes }
+    if decision.outcome is :compelled(id) {
+      place = books.rotation.find(id) else panic("only the rotation is compelled")
+      books.rotation = books.rotation[..place] + books.rotation[place + 1..] + [id]
+    }
+
+    books.decisions.push(decision)
+  }
+
+  books
+}
