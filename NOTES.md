@@ -30,6 +30,10 @@
 ## Other rules
 - A shift is for one person, and isn't split. For two nurses, list two shifts.
 - Shifts that start together go in the order that they're listed, unless one is moved as above.
+- The recent shifts, which a shift can be moved ahead of, begin with the first in the order that
+  starts less than a longest stretch plus a shortest rest before it. The people that it needed are
+  those who were eligible before them, and who accept it or, if it's uncovered, are in the rotation.
+- With a shortest rest of 0, shifts that follow straight on from each other are separate stretches.
 - Eligibility is judged when the shift is settled. A refusal stands even if the person later gets
   another shift at that time, and refusing two simultaneous shifts is charged twice.
 - A refusal costs nothing if someone ahead of that person accepts.

@@ -83,7 +83,7 @@ fn ring_round(period: Period, books: Settlement, shift_id: ShiftId) -> Decision 
   Decision { shift: shift_id, outcome: :uncovered, charges }
 }
 
-pub fn settle_in_order(period: Period, order: [ShiftId]) -> Settlement {
+fn settle_in_order(period: Period, order: [ShiftId]) -> Settlement {
   totals = period.staff.map(person => Int(person.opening_minutes))
   var books = Settlement { decisions: [], totals, rotation: period.rotation }
   for shift in order {
@@ -98,4 +98,50 @@ pub fn settle_in_order(period: Period, order: [ShiftId]) -> Settlement {
   }
 
   books
+}
+
+// How many shifts this order leaves uncovered, and then how many it makes compulsory.
+fn trouble(period: Period, order: [ShiftId]) -> (Int, Int) {
+  outcomes = settle_in_order(period, order).decisions.map(decision => decision.outcome)
+  (outcomes.count(each => each == :uncovered), outcomes.count(each => each is :compelled(_)))
+}
+
+// Finds the first recent shift that took someone who would have been better for the newest one.
+fn first_rival(period: Period, order: [ShiftId], newest: ShiftId) -> Size? {
+  shift = period.shifts[newest]
+  rule = period.agreement.rest
+  since = shift.span.start - rule.max_stretch_minutes - rule.min_rest_minutes
+  recent = try order.find_where(id => period.shifts[id].span.start > since)
+  before_recent = settle_in_order(period, order[..recent])
+
+  decisions = settle_in_order(period, order + [newest]).decisions
+  outcome = decisions[order.size].outcome
+  if outcome is :volunteered(_) { return none }
+
+  for place in recent..order.size {
+    id = match decisions[place].outcome {
+      :volunteered(worker) | :compelled(worker) => worker
+      :uncovered => continue
+    }
+
+    is_needed =
+      shift.volunteers.get(id) == :accepts or (outcome == :uncovered and period.rotation.has(id))
+    if is_needed and obstacle_after(period, before_recent, id, shift) is none { return place }
+  }
+
+  none
+}
+
+// Takes the shifts one by one, and works every trial out again from the first shift.
+pub fn settle(period: Period) -> Settlement {
+  ids = List.filled_by(period.shifts.size, id => ShiftId(id))
+  var order = List<ShiftId>()
+  for newest in ids.sorted_by(id => (period.shifts[id].span.start, id)) {
+    place = first_rival(period, order, newest) else order.size
+    moved = order[..place] + [newest] + order[place..]
+    order.push(newest)
+    if trouble(period, moved) < trouble(period, order) { order = moved }
+  }
+
+  settle_in_order(period, order)
 }

@@ -4,9 +4,22 @@ import ./samples { random_wards }
 import ./settlement { settle }
 
 test "the settlement agrees with a clerk who works by hand" (seed: u64) {
-  for period in random_wards(seed) {
-    settled = settle(period)
-    order = settled.decisions.map(decision => decision.shift)
-    expect settled == clerk.settle_in_order(period, order)
+  for period in random_wards(seed) { expect settle(period) == clerk.settle(period) }
+}
+
+test "the random wards have moved shifts, refusals, compulsion and uncovered shifts" {
+  var moved = 0, refused = 0, compelled = 0, uncovered = 0
+  for period in List.filled_by(10, seed => random_wards(u64(seed))).flat_map(wards => wards) {
+    decisions = settle(period).decisions
+    if decisions.map(each => each.shift) != period.shifts_by_start() { moved += 1 }
+    if decisions.any(each => each.charges.any((_, charge) => charge.reason == :refused)) {
+      refused += 1
+    }
+
+    if decisions.any(each => each.outcome is :compelled(_)) { compelled += 1 }
+    if decisions.any(each => each.outcome == :uncovered) { uncovered += 1 }
   }
+
+  // Each is in at least a tenth of these 200 wards.
+  expect [moved, refused, compelled, uncovered].all(count => count >= 20)
 }
