@@ -6,6 +6,10 @@
   needed, it's tried ahead of the first of those. It stays there if that leaves fewer of the shifts
   so far uncovered, or as many uncovered and fewer compulsory. The audit holds the actual awards to
   that order. Not every order is tried, so a shift can stay uncovered that another would fill.
+  A move can itself cause that, since it's judged without the later shifts. If it spares Ann a
+  compulsory four hours by giving her eight that she volunteered for, she may not be rested for an
+  ICU shift that only she can work. The move stands, though plain order of starts would have
+  covered everything. Should it be undone? That would change who is due the earlier shifts.
 - **What is the required rest?** Here the agreement gives a shortest rest and a longest stretch
   between rests. A shorter break counts as part of the stretch. So staying on after a rostered shift
   is allowed, but only up to the longest stretch.

@@ -41,6 +41,20 @@ test "a shift moves ahead of its rivals, and not ahead of earlier days" {
   expect settling_order(period) == [1, 0, 3, 2]
 }
 
+// This is the example in the first of NOTES.md's open questions.
+test "a move is judged by the shifts so far, so it can leave a later one uncovered" {
+  var period = ward(
+    [60, 0],
+    [open_shift(hours(0, 8), [ann, bo]), open_shift(hours(0, 4), [bo]), open_shift(hours(12, 20))],
+  )
+  period.shifts[2].requires = ["ICU"]
+  period.staff[ann].qualifications.push("ICU")
+  expect settling_order(period) == [1, 0, 2]
+  expect replayed(period, [1, 0, 2]) == (1, 0)
+  expect replayed(period, [0, 1, 2]) == (0, 2)
+}
+
+// Returns the numbers of uncovered and of compulsory shifts.
 fn replayed(period: Period, order: [ShiftId]) -> (Int, Int) {
   var ledger = Ledger(period), uncovered = 0, compelled = 0
   for id in order {
