@@ -45,6 +45,7 @@
 - Leave isn't work, so it needs no rest before or after it.
 - A shift that is longer than the longest stretch is left uncovered.
 - Half a minute of a charge rounds up. Pay is rounded once for each person, and half a cent goes up.
+- Pay that comes to 0.00, as at a rate of 0, is still listed and counted as a remedy.
 - A makeup turn is as long as the missed shift. Extra minutes cancel the shortest turns first.
 - Closing totals and the next rotation are the settlement's. Actual awards and remedies don't change
   them.

@@ -73,3 +73,14 @@ test "pay that can't be worked out is a failure, but only if it's owed" {
   expect owed(paying(none, 150), [bo, bo]) fails :no_rate("nurse")
   expect owed(paying(900_000_000_000_000, 65_535), [bo, bo]) fails :too_large("nurse")
 }
+
+test "pay that comes to nothing is still listed as pay" {
+  expect owed(paying(0, 150), [bo, bo]) == [(ann, :pay(0))]
+  expect owed(paying(41.25, 0), [bo, bo]) == [(ann, :pay(0))]
+}
+
+test "half a cent goes up, and anything less goes down" {
+  expect owed(paying(0.005, 100), [bo, ann]) == [(ann, :pay(0.01))]
+  expect owed(paying(0.0049, 100), [bo, ann]) == [(ann, :pay(0))]
+  expect owed(paying(0.025, 100), [bo, ann]) == [(ann, :pay(0.03))]
+}

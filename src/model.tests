@@ -1,6 +1,8 @@
-// Compares the library with a clerk who works by hand, on random wards under random agreements.
+// Compares the library with people who work by hand, on random wards under random agreements.
+import ./auditing { audit }
+import ./auditor
 import ./clerk
-import ./samples { random_wards }
+import ./samples { random_awards, random_wards }
 import ./settlement { settle }
 
 test "the settlement agrees with a clerk who works by hand" (seed: u64) {
@@ -22,4 +24,21 @@ test "the random wards have moved shifts, refusals, compulsion and uncovered shi
 
   // Each is in at least a tenth of these 200 wards.
   expect [moved, refused, compelled, uncovered].all(count => count >= 20)
+}
+
+test "the audit agrees with an auditor who works by hand" (seed: u64) {
+  for period in random_wards(seed) {
+    settled = settle(period)
+    awards = random_awards(seed, period, settled)
+    by_hand = auditor.audit(period, settled, awards) catch expected {
+      found = audit(period, settled, awards) catch e {
+        expect e == expected
+        continue
+      }
+
+      panic("{found} was returned, though {expected}")
+    }
+
+    expect audit(period, settled, awards) == by_hand
+  }
 }

@@ -1,8 +1,10 @@
 // Short ways to write a period in a test.
 import random
 import ./charges { ChargeRule, Percent }
-import ./period { Agreement, Answer, HourlyRate, Period, Person, PersonId, Shift }
+import ./comparison { Awards }
+import ./period { Agreement, Answer, HourlyRate, Period, Person, PersonId, Shift, ShiftId }
 import ./rest { Minutes, RestRule, Span }
+import ./settlement { Settlement }
 
 pub const ann = 0
 pub const bo = 1
@@ -108,4 +110,23 @@ fn random_ward(edit rng: random.Rng) -> Period {
 pub fn random_wards(seed: u64) -> List<Period> {
   var rng = random.new(seed)
   List.filled_by(20, _ => random_ward(edit rng))
+}
+
+// Each shift goes to whoever was due it, to one of its volunteers, to anyone at all or to nobody.
+pub fn random_awards(seed: u64, period: Period, settled: Settlement) -> Awards {
+  var rng = random.new(~seed), awards = List<(ShiftId, PersonId)>()
+  for decision in settled.decisions {
+    volunteers = period.shifts[decision.shift].volunteers.keys()
+    worker: PersonId? = match rng.below(8) {
+      0 | 1 => decision.outcome.worker()
+      2..=5 if not volunteers.is_empty() => pick(edit rng, volunteers)
+      6 => none
+      else => rng.below(period.staff.size)
+    }
+
+    if worker is some(id) { awards.push((decision.shift, id)) }
+  }
+
+  rng.shuffle(edit awards)
+  Map.of_pairs(awards)
 }
