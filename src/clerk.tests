@@ -2,6 +2,7 @@
 // from the library: it uses the library's types, and none of its functions.
 import ./charges { Charge, Reason }
 import ./eligibility { Obstacle }
+import ./explanation { Explanation, Standing, Turn }
 import ./ledger { Decision, Outcome }
 import ./period { Period, PersonId, Shift, ShiftId }
 import ./rest { RestRule, Span }
@@ -144,4 +145,36 @@ pub fn settle(period: Period) -> Settlement {
   }
 
   settle_in_order(period, order)
+}
+
+fn standing(period: Period, books: Settlement, decision: Decision, id: PersonId) -> Standing {
+  var turn = Turn.not_reached
+  if obstacle_after(period, books, id, period.shifts[decision.shift]) is some(found) {
+    turn = :skipped(found)
+  } else if decision.charges.get(id) is some(charged) {
+    turn = :charged(charged)
+  }
+
+  Standing { person: id, total: books.totals[id], turn }
+}
+
+// Explains the shift from the books as they were after the earlier ones.
+pub fn explain(period: Period, earlier: [ShiftId], shift: ShiftId) -> Explanation {
+  books = settle_in_order(period, earlier)
+  decision = ring_round(period, books, shift)
+
+  var tried = List<Standing>()
+  if decision.outcome is not :volunteered(_) {
+    for id in books.rotation {
+      tried.push(standing(period, books, decision, id))
+      if decision.outcome == :compelled(id) { break }
+    }
+  }
+
+  volunteers = period.shifts[shift].volunteers.map((id, _) => standing(period, books, decision, id))
+  Explanation {
+    outcome: decision.outcome,
+    volunteers: volunteers.sorted_by(each => (each.total, each.person)),
+    rotation: tried,
+  }
 }

@@ -2,6 +2,7 @@
 import ./auditing { audit }
 import ./auditor
 import ./clerk
+import ./explanation { explain }
 import ./samples { random_awards, random_wards }
 import ./settlement { settle }
 
@@ -40,5 +41,15 @@ test "the audit agrees with an auditor who works by hand" (seed: u64) {
     }
 
     expect audit(period, settled, awards) == by_hand
+  }
+}
+
+test "each explanation agrees with the clerk's books at the time" (seed: u64) {
+  for period in random_wards(seed) {
+    settled = settle(period)
+    order = settled.decisions.map(decision => decision.shift)
+    for at, shift in order {
+      expect explain(period, settled, shift) == clerk.explain(period, order[..at], shift)
+    }
   }
 }
