@@ -65,6 +65,33 @@ test "pay isn't guessed for someone who has no rate" with scenarios {
   })
 }
 
+test "pay that is too large to count is refused" with scenarios {
+  with_tool(() => {
+    write_file("bad.json", week.replace("37.75", "900000000000000").replace(": 150", ": 65535"))
+    expect run_command("audit bad.json awards.json") == CommandResult {
+      exit_code: 2,
+      stderr: "overtime: bad.json: the pay owed to Dee is too large to count\n",
+    }
+  })
+}
+
+test "a mistake in the awards names their file" with scenarios {
+  with_tool(() => {
+    write_file("bad.json", awards.replace("Cy", "Di"))
+    expect run_command("audit week.json bad.json") == CommandResult {
+      exit_code: 2,
+      stderr: "overtime: bad.json: \"[3].person\": Di isn't on the staff\n",
+    }
+  })
+}
+
+test "a missing command is bad input" with scenarios {
+  with_tool(() => {
+    expect run_command("")
+      == CommandResult { exit_code: 2, stderr: "overtime: a command is needed (see --help)\n" }
+  })
+}
+
 test "an offer is explained by the totals at the time" with scenarios {
   expected = """
     VOLUNTEERS

@@ -1,3 +1,5 @@
+import ./samples { random_wards }
+
 const sample = `
   {
     "agreement": {
@@ -72,6 +74,30 @@ test "bad times, numbers and fields are refused" {
   expect complaint(`"requires": ["ICU"],`, "").contains("requires")
 }
 
+test "numbers are read up to their limits, and no further" {
+  expect complaint(": 5,", ": 4294967295,") == "accepted"
+  expect complaint(": 5,", ": 4294967296,").contains("must be 0 to 4294967295")
+  expect complaint(": 5,", ": 5.5,").contains("must be a whole number")
+  expect complaint(": 150", ": 65535") == "accepted"
+  expect complaint(": 150", ": 65536").contains("must be 0 to 65535")
+  expect complaint("41.125", "41.1255") == "accepted"
+  expect complaint("41.125", "41.12555").contains("at most 4 digits")
+}
+
+test "a field that decides who is eligible can't be left out, or given twice" {
+  expect complaint(`, "roster": []`, "").contains("staff[1].roster")
+  expect complaint(`"qualifications": [], `, "").contains("staff[1].qualifications")
+  expect complaint(`, "opening_minutes": 0`, "").contains("staff[1].opening_minutes")
+  expect complaint(`"rotation": ["Bo", "Ann"],`, "").contains("rotation")
+  expect complaint(`"leave":`, `"leave": [], "leave":`).contains("appears twice")
+  expect complaint(`"night"`, `" "`).contains("can't be blank")
+}
+
+test "a repeated volunteer counts once" {
+  repeated = sample.replace(`["Ann", "Bo"]`, `["Ann", "Bo", "Ann", "Bo"]`)
+  expect read_period(repeated) == read_period(sample)
+}
+
 test "each award names a known person and a known shift, once" {
   period = read_period(sample)
   award = `{"shift": "night", "person": "Bo"}`
@@ -86,4 +112,46 @@ test "each award names a known person and a known shift, once" {
     problem: :unknown_person,
     ..,
   }
+}
+
+test "an award with an unknown field is refused" {
+  award = `[{"shift": "night", "person": "Bo", "minutes": 240}]`
+  expect read_awards(award, read_period(sample)) fails json.Error { .. }
+}
+
+fn moment(minute: Int) -> Moment { Moment.from_seconds(minute * 60) }
+
+fn span_entry(span: Span) -> SpanEntry {
+  SpanEntry { start: moment(span.start), end: moment(span.end) }
+}
+
+fn names(period: Period, ids: [PersonId]) -> List<Name> {
+  ids.map(id => Name(period.staff[id].name))
+}
+
+fn written(period: Period) -> Text {
+  staff = period.staff.map(person => PersonEntry {
+    name: person.name,
+    qualifications: person.qualifications.map(each => Name(each)),
+    opening_minutes: person.opening_minutes,
+    hourly_rate: person.hourly_rate,
+    roster: person.roster.map(span_entry),
+    leave: person.leave.map(span_entry),
+  })
+
+  shifts = period.shifts.map(shift => ShiftEntry {
+    name: shift.name,
+    start: moment(shift.span.start),
+    end: moment(shift.span.end),
+    requires: shift.requires.map(each => Name(each)),
+    volunteers: names(period, shift.volunteers.keys()),
+    refusals: names(period, shift.volunteers.keys().filter(id => shift.volunteers[id] == :refuses)),
+  })
+
+  rotation = names(period, period.rotation)
+  json.encode(PeriodFile { agreement: period.agreement, staff, rotation, shifts })
+}
+
+test "a period reads back as it was written" (seed: u64) {
+  for period in random_wards(seed) { expect read_period(written(period)) == period }
 }
