@@ -25,6 +25,12 @@ pub spec fn is_eligible(rule: RestRule, person: Person, work: [Span], shift: Shi
 pub fn find_obstacle(rule: RestRule, person: Person, work: [Span], shift: Shift) -> Obstacle? {
   claim (result is none) == is_eligible(rule, person, work, shift)
 
+  // The reason that's given is true.
+  claim if result == :unqualified { not is_qualified(person, shift) }
+  claim if result == :on_leave { not is_clear_of(person.leave, shift.span) }
+  claim if result == :already_working { not is_clear_of(work, shift.span) }
+  claim if result == :unrested { not is_rested(rule, work, shift.span) }
+
   if not shift.requires.all(needed => person.qualifications.has(needed)) { return :unqualified }
   if person.leave.any(span => span.overlaps(shift.span)) { return :on_leave }
   if work.any(span => span.overlaps(shift.span)) { return :already_working }

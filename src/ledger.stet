@@ -7,6 +7,11 @@ import ./rest { Span, is_safe, stays_safe }
 pub type Outcome = volunteered(PersonId) | compelled(PersonId) | uncovered
 
 pub fn Outcome.worker(self) -> PersonId? {
+  // Other claims call this, so a slip here would change them too.
+  claim every id: PersonId {
+    (result == id) == (self == :volunteered(id) or self == :compelled(id))
+  }
+
   match self {
     :volunteered(id) | :compelled(id) => id
     :uncovered => none
@@ -17,6 +22,9 @@ pub fn Outcome.worker(self) -> PersonId? {
 pub data Decision { shift: ShiftId, outcome: Outcome, charges: Map<PersonId, Charge> }
 
 pub fn Decision.minutes_charged(self, id: PersonId) -> Int {
+  // Other claims call this, so a slip here would change them too.
+  claim if @charges.has(id) { result == @charges[id].minutes } else { result == 0 }
+
   if @charges.get(id) is some(charge) { charge.minutes } else { 0 }
 }
 
@@ -105,6 +113,12 @@ fn Ledger.charges(self, shift: Shift, outcome: Outcome) -> Map<PersonId, Charge>
     charge == @period.agreement.charges.charge(charge.reason, shift.span)
   }
 
+  claim every id, answer in shift.volunteers {
+    if answer == :refuses and outcome.worker() != id {
+      result.has(id) == (@offer_reaches(id, outcome) and @may_work(id, shift))
+    }
+  }
+
   rule = @period.agreement.charges
   var charges = Map<PersonId, Charge>()
   for id, answer in shift.volunteers {
@@ -158,6 +172,18 @@ pub fn Ledger.decide(self, shift_id: ShiftId) -> Decision {
       @may_work(id, open) and open.volunteers.get(id) == :refuses
     } else {
       result.outcome.worker() == id
+    }
+  }
+
+  // A refusal is charged just when the offer got as far as that person.
+  claim every id, answer in open.volunteers {
+    if answer == :refuses and @may_work(id, open) {
+      result.charges.has(id)
+        == if result.outcome is :volunteered(worker) {
+          @totals[id] < @totals[worker] or (@totals[id] == @totals[worker] and id < worker)
+        } else {
+          true
+        }
     }
   }
 
