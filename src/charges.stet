@@ -17,11 +17,17 @@ spec fn is_nearest_minute(minutes: Int, shift: Span, percent: Int) -> Bool {
   -50 < minutes * 100 - (shift.end - shift.start) * percent <= 50
 }
 
+// The charge is the rule's share of the shift, for the reason that it gives.
+pub spec fn ChargeRule.sets(self, charge: Charge, shift: Span) -> Bool {
+  match charge.reason {
+    :worked => is_nearest_minute(charge.minutes, shift, @worked_percent)
+    :refused => is_nearest_minute(charge.minutes, shift, @refused_percent)
+    :compelled => is_nearest_minute(charge.minutes, shift, @compelled_percent)
+  }
+}
+
 pub fn ChargeRule.charge(self, reason: Reason, shift: Span) -> Charge {
-  claim result.reason == reason
-  claim if reason == :worked { is_nearest_minute(result.minutes, shift, @worked_percent) }
-  claim if reason == :refused { is_nearest_minute(result.minutes, shift, @refused_percent) }
-  claim if reason == :compelled { is_nearest_minute(result.minutes, shift, @compelled_percent) }
+  claim result.reason == reason and @sets(result, shift)
 
   percent = match reason {
     :worked => @worked_percent

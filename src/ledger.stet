@@ -1,8 +1,9 @@
 // Decides one shift at a time, and keeps the totals, work and rotation that later shifts depend on.
 import ./charges { Charge }
-import ./eligibility { Obstacle, find_obstacle, is_eligible }
+import ./eligibility { Obstacle, find_obstacle }
 import ./period { Period, PersonId, Shift, ShiftId }
 import ./rest { Span, is_safe, stays_safe }
+import ./turns { Books, charges_the_right_people, keeps_the_rules, turned_down }
 
 pub type Outcome = volunteered(PersonId) | compelled(PersonId) | uncovered
 
@@ -60,10 +61,12 @@ pub fn Ledger.new(period: Period) -> Ledger {
   }
 }
 
-pub spec fn Ledger.may_work(self, id: PersonId, shift: Shift) -> Bool {
-  id < @period.staff.size
-    and id < @work.size
-    and is_eligible(@period.agreement.rest, @period.staff[id], @work[id], shift)
+pub spec fn Ledger.books(self) -> Books {
+  Books { totals: @totals, work: @work, rotation: @rotation }
+}
+
+spec fn Ledger.may_work(self, id: PersonId, shift: Shift) -> Bool {
+  @books().may_work(@period, id, shift)
 }
 
 pub fn Ledger.obstacle(self, id: PersonId, shift: Shift) -> Obstacle? {
@@ -109,19 +112,22 @@ fn Ledger.offer_reaches(self, id: PersonId, outcome: Outcome) -> Bool {
 }
 
 fn Ledger.charges(self, shift: Shift, outcome: Outcome) -> Map<PersonId, Charge> {
-  claim every _, charge in result {
-    charge == @period.agreement.charges.charge(charge.reason, shift.span)
-  }
+  claim every _, charge in result { @period.agreement.charges.sets(charge, shift.span) }
 
-  claim every id, answer in shift.volunteers {
-    if answer == :refuses and outcome.worker() != id {
-      result.has(id) == (@offer_reaches(id, outcome) and @may_work(id, shift))
-    }
-  }
+  claim charges_the_right_people(@period, @books(), shift, outcome, result)
 
   rule = @period.agreement.charges
   var charges = Map<PersonId, Charge>()
   for id, answer in shift.volunteers {
+    invariant every other: PersonId {
+      charges.get(other)?.reason
+        == if not _rest.has(other) and turned_down(@period, @books(), shift, outcome, other) {
+          :refused
+        } else {
+          none
+        }
+    }
+
     if answer == :refuses and @offer_reaches(id, outcome) and @obstacle(id, shift) is none {
       charges[id] = rule.charge(:refused, shift.span)
     }
@@ -139,60 +145,8 @@ fn Ledger.charges(self, shift: Shift, outcome: Outcome) -> Map<PersonId, Charge>
 // Says who should work the shift and who is charged for it, as things stand.
 pub fn Ledger.decide(self, shift_id: ShiftId) -> Decision {
   require shift_id < @period.shifts.size
-  spec open = @period.shifts[shift_id]
-
   claim result.shift == shift_id
-  claim if result.outcome.worker() is some(id) { @may_work(id, open) }
-
-  // No volunteer who could and would work loses the shift to a higher total, or a tie to a junior.
-  claim every other, answer in open.volunteers {
-    if answer == :accepts and @may_work(other, open) {
-      result.outcome is :volunteered(id)
-        and @totals[id] <= @totals[other]
-        and (@totals[id] < @totals[other] or id <= other)
-    }
-  }
-
-  claim if result.outcome is :volunteered(id) { open.volunteers.get(id) == :accepts }
-
-  // Everyone ahead of a compelled person was ineligible, as is everyone if a shift is uncovered.
-  claim if result.outcome is :compelled(id) {
-    any place in 0..@rotation.size {
-      @rotation[place] == id and every ahead in 0..place { not @may_work(@rotation[ahead], open) }
-    }
-  }
-
-  claim if result.outcome == :uncovered {
-    every id in @rotation { not @may_work(id, open) }
-  }
-
-  // An offer that someone wasn't eligible to accept never counts as their refusal.
-  claim every id, charge in result.charges {
-    if charge.reason == :refused {
-      @may_work(id, open) and open.volunteers.get(id) == :refuses
-    } else {
-      result.outcome.worker() == id
-    }
-  }
-
-  // A refusal is charged just when the offer got as far as that person.
-  claim every id, answer in open.volunteers {
-    if answer == :refuses and @may_work(id, open) {
-      result.charges.has(id)
-        == if result.outcome is :volunteered(worker) {
-          @totals[id] < @totals[worker] or (@totals[id] == @totals[worker] and id < worker)
-        } else {
-          true
-        }
-    }
-  }
-
-  // Whoever works the shift is charged for it, and every charge is the agreement's.
-  claim if result.outcome is :volunteered(id) { result.charges.get(id)?.reason == :worked }
-  claim if result.outcome is :compelled(id) { result.charges.get(id)?.reason == :compelled }
-  claim every _, charge in result.charges {
-    charge == @period.agreement.charges.charge(charge.reason, open.span)
-  }
+  claim keeps_the_rules(@period, @books(), result)
 
   shift = @period.shifts[shift_id]
   outcome = @choose(shift)

@@ -1,0 +1,91 @@
+// The agreement's rules for one decision, stated for claims. None of this is run.
+import ./charges { Charge }
+import ./eligibility { is_eligible }
+import ./ledger { Decision, Outcome }
+import ./period { Period, PersonId, Shift }
+import ./rest { Span }
+
+// How things stand just before a decision. Each person's work includes their roster.
+pub spec data Books { totals: List<Int>, work: List<List<Span>>, rotation: List<PersonId> }
+
+pub spec fn Books.may_work(self, period: Period, id: PersonId, shift: Shift) -> Bool {
+  id < period.staff.size
+    and id < @work.size
+    and is_eligible(period.agreement.rest, period.staff[id], @work[id], shift)
+}
+
+// The lower total is ahead, and in a tie the more senior person.
+spec fn Books.is_ahead(self, a: PersonId, b: PersonId) -> Bool {
+  a < @totals.size
+    and b < @totals.size
+    and (@totals[a] < @totals[b] or (@totals[a] == @totals[b] and a < b))
+}
+
+// If any volunteer could and would work the shift, it goes to the one who is ahead of the rest.
+spec fn goes_to_lowest(period: Period, books: Books, shift: Shift, outcome: Outcome) -> Bool {
+  (if outcome is :volunteered(id) {
+    shift.volunteers.get(id) == :accepts and books.may_work(period, id, shift)
+  } else {
+    true
+  })
+    and every other, answer in shift.volunteers {
+      if answer == :accepts and books.may_work(period, other, shift) {
+        outcome is :volunteered(id) and (id == other or books.is_ahead(id, other))
+      }
+    }
+}
+
+// Everyone ahead of a compelled person was ineligible, as is everyone if a shift is uncovered.
+spec fn follows_rotation(period: Period, books: Books, shift: Shift, outcome: Outcome) -> Bool {
+  match outcome {
+    :volunteered(_) => true
+    :compelled(id) => books.may_work(period, id, shift) and any place in 0..books.rotation.size {
+      books.rotation[place] == id
+        and every ahead in 0..place { not books.may_work(period, books.rotation[ahead], shift) }
+    }
+    :uncovered => every id in books.rotation { not books.may_work(period, id, shift) }
+  }
+}
+
+// This person refused an offer that they were eligible to accept, and that got as far as them.
+pub spec fn turned_down(
+  period: Period,
+  books: Books,
+  shift: Shift,
+  outcome: Outcome,
+  id: PersonId,
+) -> Bool {
+  shift.volunteers.get(id) == :refuses
+    and books.may_work(period, id, shift)
+    and if outcome is :volunteered(worker) { books.is_ahead(id, worker) } else { true }
+}
+
+// The worker is charged, as is everyone else who turned the shift down, and nobody besides.
+pub spec fn charges_the_right_people(
+  period: Period,
+  books: Books,
+  shift: Shift,
+  outcome: Outcome,
+  charges: Map<PersonId, Charge>,
+) -> Bool {
+  every id: PersonId {
+    reason = charges.get(id)?.reason
+    if outcome == :volunteered(id) {
+      reason == :worked
+    } else if outcome == :compelled(id) {
+      reason == :compelled
+    } else if turned_down(period, books, shift, outcome, id) {
+      reason == :refused
+    } else {
+      reason is none
+    }
+  }
+}
+
+pub spec fn keeps_the_rules(period: Period, books: Books, decision: Decision) -> Bool {
+  shift = period.shifts.get(decision.shift) else return false
+  goes_to_lowest(period, books, shift, decision.outcome)
+    and follows_rotation(period, books, shift, decision.outcome)
+    and charges_the_right_people(period, books, shift, decision.outcome, decision.charges)
+    and every _, charge in decision.charges { period.agreement.charges.sets(charge, shift.span) }
+}
