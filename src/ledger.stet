@@ -157,6 +157,7 @@ pub fn Ledger.decide(self, shift_id: ShiftId) -> Decision {
 pub fn Ledger.settle(edit self, shift_id: ShiftId) -> Decision {
   require shift_id < @period.shifts.size
   claim identical(result, (old self).decide(shift_id))
+  claim keeps_the_rules(@period, (old self).books(), result)
   claim every id in 0..@totals.size {
     @totals[id] == (old @totals)[id] + result.minutes_charged(id)
   }

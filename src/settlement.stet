@@ -4,6 +4,7 @@ import ./ledger { Decision, Ledger }
 import ./ordering { settling_order }
 import ./period { Period, PersonId, ShiftId }
 import ./rest { Span, is_clear_of, is_safe }
+import ./turns { Books, keeps_the_rules }
 
 pub data Settlement {
   decisions: List<Decision>,  // One for each shift, in the order that they were made.
@@ -20,6 +21,30 @@ spec fn work_of(period: Period, decisions: [Decision], id: PersonId) -> [Span] {
     earlier + [shift.span]
   } else {
     earlier
+  }
+}
+
+// Only someone who is compelled moves in the rotation, and they go to the back.
+spec fn rotation_after(period: Period, decisions: [Decision]) -> [PersonId] {
+  last = decisions.last() else return period.rotation
+  earlier = rotation_after(period, decisions[..decisions.size - 1])
+  if last.outcome is :compelled(id) { earlier.filter(other => other != id) + [id] } else { earlier }
+}
+
+// These are the books that the period opened with, once these decisions have been entered.
+spec fn are_books_after(period: Period, decisions: [Decision], books: Books) -> Bool {
+  totals_add_up(period, decisions, books.totals)
+    and books.work.size == period.staff.size
+    and (every id in 0..period.staff.size { books.work[id] == work_of(period, decisions, id) })
+    and books.rotation == rotation_after(period, decisions)
+}
+
+// Each decision keeps the rules, by the books that the decisions before it lead to.
+spec fn every_turn_is_kept(period: Period, decisions: [Decision]) -> Bool {
+  last = decisions.last() else return true
+  earlier = decisions[..decisions.size - 1]
+  every_turn_is_kept(period, earlier) and any books: Books {
+    are_books_after(period, earlier, books) and keeps_the_rules(period, books, last)
   }
 }
 
@@ -52,6 +77,8 @@ pub fn settle(period: Period) -> Settlement {
   claim every decision in result.decisions { is_suitable(period, decision) }
   claim everyone_rests(period, result.decisions)
   claim totals_add_up(period, result.decisions, result.totals)
+  claim every_turn_is_kept(period, result.decisions)
+  claim result.rotation == rotation_after(period, result.decisions)
 
   settle_in_order(period, settling_order(period))
 }
@@ -61,14 +88,16 @@ fn settle_in_order(period: Period, order: [ShiftId]) -> Settlement {
   claim every decision in result.decisions { is_suitable(period, decision) }
   claim everyone_rests(period, result.decisions)
   claim totals_add_up(period, result.decisions, result.totals)
+  claim every_turn_is_kept(period, result.decisions)
+  claim result.rotation == rotation_after(period, result.decisions)
 
   var ledger = Ledger(period), decisions = List<Decision>()
   for at, shift_id in order {
     invariant identical(ledger.period, period)
     invariant decisions.map(decision => decision.shift) == order[..at]
     invariant every decision in decisions { is_suitable(period, decision) }
-    invariant every id in 0..period.staff.size { ledger.work[id] == work_of(period, decisions, id) }
-    invariant totals_add_up(period, decisions, ledger.totals)
+    invariant are_books_after(period, decisions, ledger.books())
+    invariant every_turn_is_kept(period, decisions)
 
     decisions.push(ledger.settle(shift_id))
   }
