@@ -50,6 +50,9 @@ pub data Period {
 // Shifts that start together keep the order that they were listed in.
 pub fn Period.shifts_by_start(self) -> List<ShiftId> {
   claim is_permutation(result, range_list(0, @shifts.size))
+  claim every at in 1..result.size {
+    @shifts[result[at - 1]].span.start <= @shifts[result[at]].span.start
+  }
 
   ids: List<ShiftId> = List.filled_by(@shifts.size, id => id)
   prove ids == range_list(0, @shifts.size)

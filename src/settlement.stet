@@ -1,8 +1,10 @@
 // Settles all of a period's shifts.
-import ./eligibility { is_qualified }
+part proofs/settlement
+
+import ./eligibility { is_eligible, is_qualified }
 import ./ledger { Decision, Ledger }
 import ./ordering { settling_order }
-import ./period { Period, PersonId, ShiftId }
+import ./period { Period, PersonId, Shift, ShiftId }
 import ./rest { Span, is_clear_of, is_safe }
 import ./turns { Books, keeps_the_rules }
 
@@ -68,6 +70,26 @@ spec fn totals_add_up(period: Period, decisions: [Decision], totals: [Int]) -> B
   }
 }
 
+// The person could take the shift on top of all that these decisions give them.
+spec fn is_still_free(period: Period, decisions: [Decision], id: PersonId, shift: Shift) -> Bool {
+  person = period.staff.get(id) else return false
+  is_eligible(period.agreement.rest, person, work_of(period, decisions, id), shift)
+}
+
+// Once all of the decisions are made, nobody is free who could have spared this one its outcome.
+spec fn was_unavoidable(period: Period, decisions: [Decision], decision: Decision) -> Bool {
+  shift = period.shifts.get(decision.shift) else return false
+  every id: PersonId {
+    if is_still_free(period, decisions, id, shift) {
+      (if shift.volunteers.get(id) == :accepts {
+        decision.outcome is :volunteered(_)
+      } else {
+        true
+      }) and if period.rotation.has(id) { decision.outcome != :uncovered } else { true }
+    }
+  }
+}
+
 pub fn settle(period: Period) -> Settlement {
   // Each shift is decided exactly once.
   claim is_permutation(
@@ -80,7 +102,19 @@ pub fn settle(period: Period) -> Settlement {
   claim every_turn_is_kept(period, result.decisions)
   claim result.rotation == rotation_after(period, result.decisions)
 
-  settle_in_order(period, settling_order(period))
+  // Nobody is compelled, and no shift is left uncovered, while someone who would do is left free.
+  claim every decision in result.decisions { was_unavoidable(period, result.decisions, decision) }
+
+  // Nobody joins or leaves the rotation, and someone who is exempt is never compelled.
+  claim every id: PersonId { result.rotation.has(id) == period.rotation.has(id) }
+  claim every decision in result.decisions {
+    if decision.outcome is :compelled(id) { period.rotation.has(id) }
+  }
+
+  settled = settle_in_order(period, settling_order(period))
+  proof keeps_its_members(period, settled.decisions)
+  proof leaves_nobody_free(period, settled.decisions)
+  settled
 }
 
 fn settle_in_order(period: Period, order: [ShiftId]) -> Settlement {
