@@ -1,7 +1,7 @@
 // Checks the actual awards against a settlement.
 import ./comparison { Awards, Breach, Difference }
 import ./period { Period }
-import ./remedies { PassedOver }
+import ./remedies { PassedOver, is_owed_exactly }
 import ./settlement { Settlement }
 
 pub data Audit {
@@ -28,6 +28,10 @@ pub fn audit(period: Period, settlement: Settlement, awards: Awards) -> Audit {
       result.passed_over.count(found => found.person == id)
         == if lost_a_shift(settlement, awards, id) { 1 } else { 0 }
     }
+  }
+
+  claim if succeeds {
+    every found in result.passed_over { is_owed_exactly(period, found) }
   }
 
   differences = comparison.differences(settlement, awards)

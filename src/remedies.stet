@@ -27,6 +27,51 @@ pub PayError is Shown {
   }
 }
 
+pub spec fn minutes_in(period: Period, shifts: [ShiftId]) -> Int {
+  shifts.sum(id => if period.shifts.get(id) is some(shift) {
+    shift.span.end - shift.span.start
+  } else {
+    0
+  })
+}
+
+// The pay is within half a cent of the exact amount, and a half goes up. A rate's units are
+// ten-thousandths, so a cent is 600,000 of these products.
+spec fn is_nearest_cent(pay: Money, minutes: Int, rate: HourlyRate, percent: Int) -> Bool {
+  -300_000 < pay.units * 600_000 - rate.units * (minutes * percent) <= 300_000
+}
+
+// The remedy is of the agreement's kind, and is worth exactly these minutes, if there are any.
+pub spec fn makes_good(rule: RemedyRule, person: Person, minutes: Int, remedy: Remedy) -> Bool {
+  match remedy {
+    :nothing => minutes <= 0
+    :makeup_turns(turns) => minutes > 0
+      and rule == :makeup_turns
+      and turns.sum() == minutes
+      and every turn in turns { turn > 0 }
+    :pay(pay) => minutes > 0
+      and rule is :pay_percent(percent)
+      and person.hourly_rate is some(rate)
+      and is_nearest_cent(pay, minutes, rate, percent)
+  }
+}
+
+// No pay is owed for these minutes, or the person has a rate and the figures fit in an Int.
+pub spec fn can_make_good(rule: RemedyRule, person: Person, minutes: Int) -> Bool {
+  :pay_percent(percent) = rule else return true
+  minutes <= 0
+    or (person.hourly_rate is some(rate)
+      and minutes * percent <= Int.max_value()
+      and rate.units * (minutes * percent) <= Int.max_value())
+}
+
+// The remedy is for the minutes that they missed, less the extra ones that they got.
+pub spec fn is_owed_exactly(period: Period, found: PassedOver) -> Bool {
+  person = period.staff.get(found.person) else return false
+  minutes = minutes_in(period, found.missed) - minutes_in(period, found.extra)
+  makes_good(period.agreement.remedy, person, minutes, found.remedy)
+}
+
 fn passes_over(difference: Difference, id: PersonId) -> Bool {
   difference.due == :volunteered(id) and difference.actual is not none
 }
@@ -57,12 +102,19 @@ fn turns_owed(missed: [Size], extra: Size) -> List<Size> {
 
 // Rounds once, to the nearest cent.
 fn pay_for(minutes: Int, rate: HourlyRate, percent: Percent) -> Money? {
+  proved require minutes >= 0
+  claim if result is some(pay) { is_nearest_cent(pay, minutes, rate, percent) }
+
   // There are 60 minutes in an hour, 100 percent in a whole, and 100 of a rate's units in a cent.
   cents = try rate.units.mul_div(try minutes.checked_mul(percent), 60 * 100 * 100, :half_up)
   Money.units(cents)
 }
 
 fn remedy_for(rule: RemedyRule, person: Person, turns: [Size]) -> Remedy {
+  proved require every minutes in turns { minutes > 0 }
+  claim if succeeds { makes_good(rule, person, turns.sum(), result) }
+  claim if can_make_good(rule, person, turns.sum()) { succeeds }
+
   if turns.is_empty() { return :nothing }
   match rule {
     :makeup_turns => :makeup_turns(turns)
@@ -78,7 +130,9 @@ fn review(period: Period, differences: [Difference], id: PersonId) -> PassedOver
     (result is not none) == differences.any(each => passes_over(each, id))
   }
 
-  claim if succeeds and result is some(found) { found.person == id }
+  claim if succeeds and result is some(found) {
+    found.person == id and is_owed_exactly(period, found)
+  }
 
   missed = differences.filter(each => passes_over(each, id)).map(each => each.shift)
   if missed.is_empty() { return none }
@@ -96,6 +150,10 @@ pub fn passed_over(period: Period, differences: [Difference]) -> List<PassedOver
       result.count(found => found.person == id)
         == if differences.any(each => passes_over(each, id)) { 1 } else { 0 }
     }
+  }
+
+  claim if succeeds {
+    every found in result { is_owed_exactly(period, found) }
   }
 
   var listed = List<PassedOver>()
