@@ -1,7 +1,10 @@
 // Checks the actual awards against a settlement.
-import ./comparison { Awards, Breach, Difference }
-import ./period { Period }
-import ./remedies { PassedOver, is_owed_exactly }
+part proofs/auditing
+
+import ./comparison { Awards, Breach, Difference, differences_in }
+import ./ledger { Decision }
+import ./period { Period, PersonId, ShiftId }
+import ./remedies { PassedOver, can_make_good, extra_in, is_owed_exactly, minutes_in, missed_in }
 import ./settlement { Settlement }
 
 pub data Audit {
@@ -19,8 +22,38 @@ spec fn lost_a_shift(settlement: Settlement, awards: Awards, id: Int) -> Bool {
   }
 }
 
+// They were due these shifts as a volunteer, and someone else got them.
+spec fn missed_by(decisions: [Decision], awards: Awards, id: PersonId) -> [ShiftId] {
+  decisions
+    .filter(each => {
+      each.outcome == :volunteered(id) and awards.get(each.shift) is some(actual) and actual != id
+    })
+    .map(each => each.shift)
+}
+
+// They got these shifts, which they had accepted and weren't due.
+spec fn extra_for(
+  period: Period,
+  decisions: [Decision],
+  awards: Awards,
+  id: PersonId,
+) -> [ShiftId] {
+  decisions
+    .filter(each => {
+      awards.get(each.shift) == id
+        and each.outcome.worker() != id
+        and period.shifts.get(each.shift) is some(shift)
+        and shift.volunteers.get(id) == :accepts
+    })
+    .map(each => each.shift)
+}
+
 pub fn audit(period: Period, settlement: Settlement, awards: Awards) -> Audit {
   require every shift, id in awards { shift < period.shifts.size and id < period.staff.size }
+
+  claim if succeeds {
+    result.differences == differences_in(settlement.decisions, awards)
+  }
 
   // A volunteer whose shift went to someone else is listed once, and nobody else is listed.
   claim if succeeds {
@@ -30,11 +63,35 @@ pub fn audit(period: Period, settlement: Settlement, awards: Awards) -> Audit {
     }
   }
 
+  // Each of them is owed for just the shifts that they missed, less the extra ones that they got.
   claim if succeeds {
-    every found in result.passed_over { is_owed_exactly(period, found) }
+    every found in result.passed_over {
+      found.missed == missed_by(settlement.decisions, awards, found.person)
+        and found.extra == extra_for(period, settlement.decisions, awards, found.person)
+        and is_owed_exactly(period, found)
+    }
+  }
+
+  // An audit is only refused over pay that can't be worked out.
+  claim if every id, person in period.staff {
+    can_make_good(
+      period.agreement.remedy,
+      person,
+      minutes_in(period, missed_by(settlement.decisions, awards, id))
+        - minutes_in(period, extra_for(period, settlement.decisions, awards, id)),
+    )
+  } {
+    succeeds
   }
 
   differences = comparison.differences(settlement, awards)
+  prove every id: PersonId {
+    missed_in(differences, id) == missed_by(settlement.decisions, awards, id)
+      and extra_in(period, differences, id) == extra_for(period, settlement.decisions, awards, id)
+  } by {
+    differences_suffice(period, settlement.decisions, awards, id)
+  }
+
   passed_over = remedies.passed_over(period, differences)
   Audit { differences, breaches: comparison.breaches(period, awards), passed_over }
 }

@@ -1,6 +1,6 @@
 // Compares a settlement with the awards that were actually made.
 import ./eligibility { Obstacle, find_obstacle }
-import ./ledger { Outcome }
+import ./ledger { Decision, Outcome }
 import ./period { Period, PersonId, ShiftId }
 import ./settlement { Settlement }
 
@@ -12,7 +12,16 @@ pub data Difference { shift: ShiftId, due: Outcome, actual: PersonId? }
 // An actual award to someone who wasn't eligible for it.
 pub data Breach { shift: ShiftId, person: PersonId, obstacle: Obstacle }
 
+// Each shift that didn't go to the person who was due it, in the order of the decisions.
+pub spec fn differences_in(decisions: [Decision], awards: Awards) -> [Difference] {
+  decisions.filter(each => awards.get(each.shift) != each.outcome.worker()).map(each => {
+    Difference { shift: each.shift, due: each.outcome, actual: awards.get(each.shift) }
+  })
+}
+
 pub fn differences(settlement: Settlement, awards: Awards) -> List<Difference> {
+  claim result == differences_in(settlement.decisions, awards)
+
   compared = settlement.decisions.map(decision => {
     Difference { shift: decision.shift, due: decision.outcome, actual: awards.get(decision.shift) }
   })

@@ -80,6 +80,28 @@ fn favors(period: Period, difference: Difference, id: PersonId) -> Bool {
   difference.actual == id and period.shifts[difference.shift].is_wanted_by(id)
 }
 
+pub spec fn missed_in(differences: [Difference], id: PersonId) -> [ShiftId] {
+  differences.filter(each => passes_over(each, id)).map(each => each.shift)
+}
+
+pub spec fn extra_in(period: Period, differences: [Difference], id: PersonId) -> [ShiftId] {
+  differences
+    .filter(each => {
+      each.actual == id
+        and period.shifts.get(each.shift) is some(shift)
+        and shift.volunteers.get(id) == :accepts
+    })
+    .map(each => each.shift)
+}
+
+// Their remedy can be worked out.
+pub spec fn is_payable(period: Period, differences: [Difference], id: PersonId) -> Bool {
+  person = period.staff.get(id) else return true
+  minutes = minutes_in(period, missed_in(differences, id))
+    - minutes_in(period, extra_in(period, differences, id))
+  can_make_good(period.agreement.remedy, person, minutes)
+}
+
 // Sets extra minutes against the missed shifts, and returns what's left of each. Without this, two
 // people who got each other's shifts would both be owed one. The shortest shifts are canceled
 // first, which leaves the fewest turns to make up.
@@ -134,11 +156,20 @@ fn review(period: Period, differences: [Difference], id: PersonId) -> PassedOver
     found.person == id and is_owed_exactly(period, found)
   }
 
+  claim if succeeds and result is some(found) {
+    found.missed == missed_in(differences, id) and found.extra == extra_in(period, differences, id)
+  }
+
+  claim if is_payable(period, differences, id) { succeeds }
+
   missed = differences.filter(each => passes_over(each, id)).map(each => each.shift)
   if missed.is_empty() { return none }
 
   extra = differences.filter(each => favors(period, each, id)).map(each => each.shift)
+  prove missed == missed_in(differences, id)
+  prove extra == extra_in(period, differences, id)
   turns = turns_owed(period.lengths(missed), period.lengths(extra).sum())
+  prove turns.sum() == max(0, minutes_in(period, missed) - minutes_in(period, extra))
   remedy = remedy_for(period.agreement.remedy, period.staff[id], turns)
   PassedOver { person: id, missed, extra, remedy }
 }
@@ -155,6 +186,16 @@ pub fn passed_over(period: Period, differences: [Difference]) -> List<PassedOver
   claim if succeeds {
     every found in result { is_owed_exactly(period, found) }
   }
+
+  claim if succeeds {
+    every found in result {
+      found.person < period.staff.size
+        and found.missed == missed_in(differences, found.person)
+        and found.extra == extra_in(period, differences, found.person)
+    }
+  }
+
+  claim if every id in 0..period.staff.size { is_payable(period, differences, id) } { succeeds }
 
   var listed = List<PassedOver>()
   for next in 0..period.staff.size {
