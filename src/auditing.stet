@@ -1,7 +1,7 @@
 // Checks the actual awards against a settlement.
 part proofs/auditing
 
-import ./comparison { Awards, Breach, Difference, differences_in }
+import ./comparison { Awards, Breach, Difference, are_the_breaches, differences_in }
 import ./ledger { Decision }
 import ./period { Period, PersonId, ShiftId }
 import ./remedies { PassedOver, can_make_good, extra_in, is_owed_exactly, minutes_in, missed_in }
@@ -54,6 +54,8 @@ pub fn audit(period: Period, settlement: Settlement, awards: Awards) -> Audit {
   claim if succeeds {
     result.differences == differences_in(settlement.decisions, awards)
   }
+
+  claim if succeeds { are_the_breaches(period, awards, result.breaches) }
 
   // A volunteer whose shift went to someone else is listed once, and nobody else is listed.
   claim if succeeds {

@@ -20,16 +20,26 @@ pub spec fn is_eligible(rule: RestRule, person: Person, work: [Span], shift: Shi
     and is_rested(rule, work, shift.span)
 }
 
+pub spec fn Obstacle.is_true_of(
+  self,
+  rule: RestRule,
+  person: Person,
+  work: [Span],
+  shift: Shift,
+) -> Bool {
+  match self {
+    :unqualified => not is_qualified(person, shift)
+    :on_leave => not is_clear_of(person.leave, shift.span)
+    :already_working => not is_clear_of(work, shift.span)
+    :unrested => not is_rested(rule, work, shift.span)
+  }
+}
+
 // Returns the first reason why the person can't work the shift. `work` is their roster and all of
 // their other overtime.
 pub fn find_obstacle(rule: RestRule, person: Person, work: [Span], shift: Shift) -> Obstacle? {
   claim (result is none) == is_eligible(rule, person, work, shift)
-
-  // The reason that's given is true.
-  claim if result == :unqualified { not is_qualified(person, shift) }
-  claim if result == :on_leave { not is_clear_of(person.leave, shift.span) }
-  claim if result == :already_working { not is_clear_of(work, shift.span) }
-  claim if result == :unrested { not is_rested(rule, work, shift.span) }
+  claim if result is some(obstacle) { obstacle.is_true_of(rule, person, work, shift) }
 
   if not shift.requires.all(needed => person.qualifications.has(needed)) { return :unqualified }
   if person.leave.any(span => span.overlaps(shift.span)) { return :on_leave }
