@@ -55,10 +55,25 @@ pub NameError is Shown {
   fn text(self) -> LogLine { "{@path}: {@name} {@problem.message}" }
 }
 
+spec fn has_no_repeats(names: [Text]) -> Bool {
+  every later in 0..names.size {
+    every earlier in 0..later { names[earlier] != names[later] }
+  }
+}
+
 // Gives each name its position, which is its id.
 fn index_names(names: [Text], path: Str) -> Map<Text, Size> {
+  claim succeeds == has_no_repeats(names)
+  claim if succeeds {
+    every name, id in result { id < names.size and names[id] == name }
+  }
+
   var ids = Map<Text, Size>()
   for id, name in names {
+    invariant has_no_repeats(names[..id])
+    invariant every earlier in 0..id { ids.has(names[earlier]) }
+    invariant every known, at in ids { at < id and names[at] == known }
+
     if ids.has(name) { fail NameError { path, name, problem: :repeated } }
     ids[name] = id
   }
@@ -101,13 +116,22 @@ fn ShiftEntry.shift(self, ids: Map<Text, PersonId>, path: Str) -> Shift {
 }
 
 pub fn read_period(source: [u8]) -> Period {
+  // A name in a report or an award can only mean one person, or one shift.
+  claim if succeeds { has_no_repeats(result.staff.map(person => person.name)) }
+  claim if succeeds { has_no_repeats(result.shifts.map(shift => shift.name)) }
+
   file = json.decode_strict<PeriodFile>(source)
   ids = index_names(file.staff.map(entry => entry.name), "staff")
   _ = index_names(file.shifts.map(entry => entry.name), "shifts")
   _ = index_names(file.rotation, "rotation")
 
   var shifts = List<Shift>()
-  for at, entry in file.shifts { shifts.push(entry.shift(ids, "shifts[{at}]")) }
+  for at, entry in file.shifts {
+    invariant shifts.size == at
+      and every done in 0..at { shifts[done].name == file.shifts[done].name }
+
+    shifts.push(entry.shift(ids, "shifts[{at}]"))
+  }
 
   Period {
     agreement: file.agreement,
