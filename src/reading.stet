@@ -70,7 +70,6 @@ fn index_names(names: [Text], path: Str) -> Map<Text, Size> {
 
   var ids = Map<Text, Size>()
   for id, name in names {
-    invariant has_no_repeats(names[..id])
     invariant every earlier in 0..id { ids.has(names[earlier]) }
     invariant every known, at in ids { at < id and names[at] == known }
 

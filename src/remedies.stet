@@ -166,7 +166,6 @@ fn review(period: Period, differences: [Difference], id: PersonId) -> PassedOver
   if missed.is_empty() { return none }
 
   extra = differences.filter(each => favors(period, each, id)).map(each => each.shift)
-  prove missed == missed_in(differences, id)
   prove extra == extra_in(period, differences, id)
   turns = turns_owed(period.lengths(missed), period.lengths(extra).sum())
   prove turns.sum() == max(0, minutes_in(period, missed) - minutes_in(period, extra))

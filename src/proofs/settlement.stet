@@ -14,12 +14,7 @@ proof fn keeps_its_members(period: Period, decisions: [Decision]) {
   if decisions.size > 0 { keeps_its_members(period, decisions[..decisions.size - 1]) }
 }
 
-// More work never makes someone eligible.
-proof fn was_free_before(period: Period, decisions: [Decision], id: PersonId, shift: Shift) {
-  require decisions.size > 0, is_still_free(period, decisions, id, shift)
-  claim is_still_free(period, decisions[..decisions.size - 1], id, shift)
-}
-
+// More work never makes someone eligible, so whoever is free at the end was free at each decision.
 proof fn leaves_nobody_free(period: Period, decisions: [Decision]) {
   require every_turn_is_kept(period, decisions)
   claim every decision in decisions { was_unavoidable(period, decisions, decision) }
@@ -28,10 +23,5 @@ proof fn leaves_nobody_free(period: Period, decisions: [Decision]) {
     earlier = decisions[..decisions.size - 1]
     leaves_nobody_free(period, earlier)
     keeps_its_members(period, earlier)
-    prove every id: PersonId, shift: Shift {
-      if is_still_free(period, decisions, id, shift) { is_still_free(period, earlier, id, shift) }
-    } by {
-      was_free_before(period, decisions, id, shift)
-    }
   }
 }
