@@ -1,7 +1,7 @@
 import ./auditing { audit }
 import ./explanation { explain }
 import ./period { PersonId, Shift }
-import ./samples { ann, bo, cy, hours, open_shift, ward }
+import ./samples { ann, bo, cy, hours, open_shift, random_awards, random_wards, ward }
 import ./settlement { settle }
 
 // Ann, Bo and Cy start level, and the shifts are named s0, s1 and so on.
@@ -78,4 +78,60 @@ test "an uncovered shift is explained by the whole rotation" {
 test "a settlement with no shifts or staff still says who is next" {
   period = ward([], [])
   expect settlement_text(period, settle(period)) == "Next rotation: nobody\n"
+}
+
+// Reads back the cells under a table's header. Columns are at least two spaces apart.
+fn rows_under(title: Str, report: Str) -> List<List<Text>> {
+  lines = report.lines()
+  start = lines.find(title) else return []
+  var rows = List<List<Text>>()
+  for line in lines[start + 2..] {
+    if line.is_empty() { break }
+    rows.push(
+      line.split_text("  ").filter(cell => not cell.is_blank()).map(cell => Text(cell.trim()))
+    )
+  }
+
+  rows
+}
+
+fn listed(period: Period, shifts: [ShiftId]) -> List<Text> {
+  shifts.map(id => period.shifts[id].name)
+}
+
+fn names_in(cell: Str) -> List<Text> {
+  if cell == "-" { [] } else { cell.split_text(", ").map(name => Text(name)) }
+}
+
+test "an audit's report leaves out none of its findings" (seed: u64) {
+  for period in random_wards(seed) {
+    settled = settle(period)
+    findings = audit(period, settled, random_awards(seed, period, settled)) catch :no_rate(_) {
+      continue
+    }
+
+    report = audit_text(period, findings)
+
+    expect rows_under("DIFFERENCES", report).map(row => row[0])
+      == listed(period, findings.differences.map(each => each.shift))
+    expect rows_under("INELIGIBLE AWARDS", report).map(row => (row[0], row[1]))
+      == findings.breaches.map(
+        each => (period.shifts[each.shift].name, period.staff[each.person].name)
+      )
+
+    rows = rows_under("PASSED OVER", report)
+    expect rows.size == findings.passed_over.size
+    for at, found in findings.passed_over {
+      [name, owed, missed, extra] = rows[at] else panic("a row has four cells")
+      expect name == period.staff[found.person].name
+      expect names_in(missed) == listed(period, found.missed)
+      expect names_in(extra) == listed(period, found.extra)
+      match found.remedy {
+        :nothing => expect owed == "nothing"
+        :makeup_turns(turns) =>
+          expect owed.ends_with("({turns.map(turn => "{turn} min").join(", ")})")
+        :pay(pay) => expect owed == "pay {pay.units / 100}.{(pay.units % 100).zero_pad(2)}"
+      }
+    }
+  }
 }
