@@ -51,6 +51,7 @@ spec fn extra_for(
 pub fn audit(period: Period, settlement: Settlement, awards: Awards) -> Audit {
   require every shift, id in awards { shift < period.shifts.size and id < period.staff.size }
 
+  // Every shift that went another way is listed, and so is every award to someone ineligible.
   claim if succeeds {
     result.differences == differences_in(settlement.decisions, awards)
   }

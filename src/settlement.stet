@@ -77,16 +77,16 @@ spec fn is_still_free(period: Period, decisions: [Decision], id: PersonId, shift
 }
 
 // Once all of the decisions are made, nobody is free who could have spared this one its outcome.
-spec fn was_unavoidable(period: Period, decisions: [Decision], decision: Decision) -> Bool {
+spec fn overlooks_nobody(period: Period, decisions: [Decision], decision: Decision) -> Bool {
   shift = period.shifts.get(decision.shift) else return false
   every id: PersonId {
-    if is_still_free(period, decisions, id, shift) {
-      (if shift.volunteers.get(id) == :accepts {
-        decision.outcome is :volunteered(_)
-      } else {
-        true
-      }) and if period.rotation.has(id) { decision.outcome != :uncovered } else { true }
+    would_do = match decision.outcome {
+      :volunteered(_) => false
+      :compelled(_) => shift.volunteers.get(id) == :accepts
+      :uncovered => shift.volunteers.get(id) == :accepts or period.rotation.has(id)
     }
+
+    not (would_do and is_still_free(period, decisions, id, shift))
   }
 }
 
@@ -103,7 +103,7 @@ pub fn settle(period: Period) -> Settlement {
   claim result.rotation == rotation_after(period, result.decisions)
 
   // Nobody is compelled, and no shift is left uncovered, while someone who would do is left free.
-  claim every decision in result.decisions { was_unavoidable(period, result.decisions, decision) }
+  claim every decision in result.decisions { overlooks_nobody(period, result.decisions, decision) }
 
   // Nobody joins or leaves the rotation, and someone who is exempt is never compelled.
   claim every id: PersonId { result.rotation.has(id) == period.rotation.has(id) }

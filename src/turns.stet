@@ -21,18 +21,21 @@ spec fn Books.is_ahead(self, a: PersonId, b: PersonId) -> Bool {
     and (@totals[a] < @totals[b] or (@totals[a] == @totals[b] and a < b))
 }
 
+spec fn is_willing_and_able(period: Period, books: Books, shift: Shift, id: PersonId) -> Bool {
+  shift.volunteers.get(id) == :accepts and books.may_work(period, id, shift)
+}
+
 // If any volunteer could and would work the shift, it goes to the one who is ahead of the rest.
 spec fn goes_to_lowest(period: Period, books: Books, shift: Shift, outcome: Outcome) -> Bool {
-  (if outcome is :volunteered(id) {
-    shift.volunteers.get(id) == :accepts and books.may_work(period, id, shift)
-  } else {
-    true
-  })
-    and every other, answer in shift.volunteers {
-      if answer == :accepts and books.may_work(period, other, shift) {
-        outcome is :volunteered(id) and (id == other or books.is_ahead(id, other))
-      }
+  if outcome is :volunteered(id) and not is_willing_and_able(period, books, shift, id) {
+    return false
+  }
+
+  every other, _ in shift.volunteers {
+    if is_willing_and_able(period, books, shift, other) {
+      outcome is :volunteered(id) and (id == other or books.is_ahead(id, other))
     }
+  }
 }
 
 // Everyone ahead of a compelled person was ineligible, as is everyone if a shift is uncovered.

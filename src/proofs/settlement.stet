@@ -17,7 +17,7 @@ proof fn keeps_its_members(period: Period, decisions: [Decision]) {
 // More work never makes someone eligible, so whoever is free at the end was free at each decision.
 proof fn leaves_nobody_free(period: Period, decisions: [Decision]) {
   require every_turn_is_kept(period, decisions)
-  claim every decision in decisions { was_unavoidable(period, decisions, decision) }
+  claim every decision in decisions { overlooks_nobody(period, decisions, decision) }
 
   if decisions.size > 0 {
     earlier = decisions[..decisions.size - 1]
