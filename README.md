@@ -48,32 +48,60 @@ the most: 10,000 shifts in a month for 300 people, over half of them uncovered, 
 
 ## What's proved
 
-For any period, if the call returns:
+Of `settle`, for any period, if the call returns:
 
 - Each shift is decided exactly once.
 - Nobody is assigned without the shift's qualifications, or while on leave.
 - No assignment overlaps the person's roster or other assignments, and each has its rest when all
   of them are counted.
+- Each decision keeps these rules, by the totals, work and rotation that the earlier ones lead to:
+  - If any eligible volunteer accepts, the shift goes to the one with the lowest total, or to the
+    more senior in a tie. Otherwise it goes to the first eligible person in the rotation. It's
+    uncovered only if there's no such person.
+  - Whoever works the shift is charged for that. Anyone else is charged just if they refused it,
+    were eligible to accept, and were ahead of any volunteer who got it.
+  - Each charge is the agreement's share of the shift, to the nearest minute.
 - Each closing total is the opening total plus that person's charges, of which there is at most one
   for each shift.
-- A volunteer whose shift went to someone else is listed once as passed over, and no other member
-  of staff is.
+- The next rotation is the opening one, with each person moved to the back as they're compelled.
+  Nobody joins or leaves it, and nobody who is exempt is compelled.
+- When all is settled, no willing volunteer could still add a compulsory or uncovered shift to their
+  work, and nobody in the rotation could add an uncovered one.
 
-For each decision, given the totals, work and rotation at that point:
+Of `audit`, for the settlement and awards that it's given, if the call returns:
 
-- If any eligible volunteer accepts, the shift goes to the one with the lowest total, or to the more
-  senior in a tie. Otherwise it goes to the first eligible person in the rotation, who moves to the
-  back. It's uncovered only if there's no such person.
-- A refusal is charged only to a volunteer who refused and was eligible to accept.
-- Whoever works the shift is charged. Each charge is the agreement's share of the shift, to the
-  nearest minute.
+- The differences are just the shifts that didn't go as they were settled.
+- Each award to someone who wasn't eligible, counting their roster and their other awards, is listed
+  once, with a reason that's true. No other award is listed as ineligible.
+- A volunteer whose shift went to someone else is listed once as passed over, and nobody else is.
+- They're owed for the minutes of the shifts that they missed, less those of the shifts that they
+  accepted and got out of turn, or nothing if that leaves none. Their makeup turns add up to that.
+  Their pay is the agreement's share of their own rate for it, to the nearest cent.
+- It fails only if someone who is owed pay has no rate, or the figures overflow 64 bits.
+
+Of `read_period`: no two people, and no two shifts, in a period that it accepts have the same name.
+
+The proofs stop at these calls' values. They hold for any order of the shifts, so they don't say
+that the order is a good one, and they don't rule out a panic or a slow run.
 
 ## What's only tested
 
-- The order in which shifts are settled, and that a refusal is charged just when the offer got as
-  far as that person. Whole settlements are compared with a separate, plain model.
-- The amounts owed. Subtracting extra minutes from missed ones is proved, but choosing those shifts
-  and working out the pay aren't.
-- Finding ineligible actual awards, reading the files, the explanations and the printed reports.
+These are compared with a plain model that shares no functions with the library
+([clerk.tests](src/clerk.tests), [auditor.tests](src/auditor.tests)), on small random wards, under
+random agreements and with times on any minute:
 
-Ids in a period or in awards that you build yourself are checked at run time, and a bad one panics.
+- The order in which shifts are settled.
+- How the minutes owed are split into makeup turns.
+- Which reason is given when someone is ineligible in several ways, and the order of the lists of
+  ineligible awards and of those passed over.
+- The explanations.
+
+The rest of reading the files, the printed reports, and the command with its exit codes are tested
+by examples. Random periods are also written out and read back, and random audits are read back
+from their reports. A script runs a large hospital's quarter through the built program.
+
+## What's checked at run time
+
+Ids in a period or in awards that you build yourself are checked, and a bad one panics, as does a
+total that overflows. Nothing checks that the settlement that you give `audit` or `explain` is that
+period's, or that names and the rotation have no repeats in a period that you build yourself.
