@@ -70,6 +70,7 @@ fn index_names(names: [Text], path: Str) -> Map<Text, Size> {
 
   var ids = Map<Text, Size>()
   for id, name in names {
+    // The map holds just the names so far, so a name that it has is a repeat.
     invariant every earlier in 0..id { ids.has(names[earlier]) }
     invariant every known, at in ids { at < id and names[at] == known }
 
