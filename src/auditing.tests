@@ -1,7 +1,7 @@
 import ./period { HourlyRate, PersonId }
 import ./remedies { Remedy }
 import ./rest { Span }
-import ./samples { ann, bo, hours, open_shift, ward }
+import ./samples { ann, bo, cy, hours, open_shift, ward }
 import ./settlement { settle }
 
 // `workers` says who actually got each shift.
@@ -54,6 +54,21 @@ test "every extra shift is set against the missed ones" {
 
 test "nothing is owed for a shift that nobody worked" {
   expect owed(due_to_ann([hours(0, 8)]), []).is_empty()
+}
+
+test "nobody loses today's turn over the charge for tomorrow's shift" {
+  var period = ward(
+    [0, 60, 0],
+    [
+      open_shift(hours(0, 8), [ann, bo]),
+      open_shift(hours(12, 20), [ann]),
+      open_shift(hours(24, 32), [ann]),
+    ],
+  )
+  period.rotation = [cy]
+  period.shifts[2].requires = ["ICU"]
+  period.staff[ann].qualifications.push("ICU")
+  expect owed(period, [ann, cy, ann]) == []
 }
 
 fn paying(rate: HourlyRate?, percent: u16) -> Period {
