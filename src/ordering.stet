@@ -16,6 +16,19 @@ fn is_long_before(rule: RestRule, earlier: Shift, later: Shift) -> Bool {
   earlier.span.start + rule.max_stretch_minutes + rule.min_rest_minutes <= later.span.start
 }
 
+// No shift comes ahead of one that starts a longest stretch and a shortest rest before it, or more.
+pub spec fn keeps_days_apart(period: Period, order: [ShiftId]) -> Bool {
+  rule = period.agreement.rest
+  every second in 0..order.size {
+    every first in 0..second {
+      start_of(period, order[first]) - start_of(period, order[second])
+        < max(1, rule.max_stretch_minutes + rule.min_rest_minutes)
+    }
+  }
+}
+
+spec fn start_of(period: Period, id: ShiftId) -> Int { period.shifts.get(id)?.span.start else 0 }
+
 // Says whether this person, as they stand in the ledger, would give the shift a better outcome.
 fn could_improve(ledger: Ledger, id: PersonId, shift: Shift, outcome: Outcome) -> Bool {
   would_help = match outcome {
@@ -31,6 +44,7 @@ fn could_improve(ledger: Ledger, id: PersonId, shift: Shift, outcome: Outcome) -
 // needed, it's tried ahead of the first of those, and stays there if that lessens the shortfall.
 pub fn settling_order(period: Period) -> List<ShiftId> {
   claim is_permutation(result, range_list(0, period.shifts.size))
+  claim keeps_days_apart(period, result)
 
   rule = period.agreement.rest
   var order = period.shifts_by_start()

@@ -3,7 +3,7 @@ part proofs/settlement
 
 import ./eligibility { is_eligible, is_qualified }
 import ./ledger { Decision, Ledger }
-import ./ordering { settling_order }
+import ./ordering { keeps_days_apart, settling_order }
 import ./period { Period, PersonId, Shift, ShiftId }
 import ./rest { Span, is_clear_of, is_safe }
 import ./turns { Books, keeps_the_rules }
@@ -101,6 +101,9 @@ pub fn settle(period: Period) -> Settlement {
   claim totals_add_up(period, result.decisions, result.totals)
   claim every_turn_is_kept(period, result.decisions)
   claim result.rotation == rotation_after(period, result.decisions)
+
+  // Nobody loses a turn because they were charged for a much later shift first.
+  claim keeps_days_apart(period, result.decisions.map(decision => decision.shift))
 
   // Nobody is compelled, and no shift is left uncovered, while someone who would do is left free.
   claim every decision in result.decisions { overlooks_nobody(period, result.decisions, decision) }
