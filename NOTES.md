@@ -30,13 +30,16 @@
 5. Each person's total rises by exactly the minutes charged, once per shift.
 6. A volunteer whose shift went to someone else is listed with what they're owed, and nobody else is
    owed anything.
+7. No shift is settled ahead of one that starts a longest stretch plus a shortest rest before it, or
+   more.
 
 ## Other rules
 - A shift is for one person, and isn't split. For two nurses, list two shifts.
 - Shifts that start together go in the order that they're listed, unless one is moved as above.
-- The recent shifts, which a shift can be moved ahead of, begin with the first in the order that
-  starts less than a longest stretch plus a shortest rest before it. The people that it needed are
-  those who were eligible before them, and who accept it or, if it's uncovered, are in the rotation.
+- A shift is only moved ahead of recent ones, which start less than a longest stretch plus a shortest
+  rest before it. Any older ones that it would pass go just ahead of it. The people that it needed
+  are those who were eligible before the first recent shift, were then taken by that or any shift
+  after it, and who accept it or, if it's uncovered, are in the rotation.
 - With a shortest rest of 0, shifts that follow straight on from each other are separate stretches.
 - Eligibility is judged when the shift is settled. A refusal stands even if the person later gets
   another shift at that time, and refusing two simultaneous shifts is charged twice.

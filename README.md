@@ -43,14 +43,15 @@ name a `shift` and a `person` for each shift that was worked.
 | `auditing.audit(period, settlement, awards)` | The differences, the ineligible awards and what's owed |
 | `explanation.explain(period, settlement, shift)` | Where everyone stood when that shift was settled |
 
-A quarter with 5,000 staff and 20,000 shifts takes a few seconds. Shifts that can't be covered cost
-the most: 10,000 shifts in a month for 300 people, over half of them uncovered, take about a minute.
+A quarter with 5,000 staff and 20,000 shifts takes a few seconds. When staff are short, the time
+grows steeply with the shifts in one day: 3,000 for 5,000 people take about 20 seconds.
 
 ## What's proved
 
 Of `settle`, for any period, if the call returns:
 
-- Each shift is decided exactly once.
+- Each shift is decided exactly once, and never ahead of an earlier one that starts a longest stretch
+  plus a shortest rest before it, or more.
 - Nobody is assigned without the shift's qualifications, or while on leave.
 - No assignment overlaps the person's roster or other assignments, and each has its rest when all
   of them are counted.
@@ -81,8 +82,8 @@ Of `audit`, for the settlement and awards that it's given, if the call returns:
 
 Of `read_period`: no two people, and no two shifts, in a period that it accepts have the same name.
 
-The proofs stop at these calls' values. They hold for any order of the shifts, so they don't say
-that the order is a good one, and they don't rule out a panic or a slow run.
+The proofs stop at these calls' values. They allow any order among shifts that are close together,
+so they don't say that the order is a good one, and they don't rule out a panic or a slow run.
 
 ## What's only tested
 
@@ -90,7 +91,7 @@ These are compared with a plain model that shares no functions with the library
 ([clerk.tests](src/clerk.tests), [auditor.tests](src/auditor.tests)), on small random wards, under
 random agreements and with times on any minute:
 
-- The order in which shifts are settled.
+- The order in which shifts that are close together are settled.
 - How the minutes owed are split into makeup turns.
 - Which reason is given when someone is ineligible in several ways, and the order of the lists of
   ineligible awards and of those passed over.

@@ -107,12 +107,16 @@ fn trouble(period: Period, order: [ShiftId]) -> (Int, Int) {
   (outcomes.count(each => each == :uncovered), outcomes.count(each => each is :compelled(_)))
 }
 
-// Finds the first recent shift that took someone who would have been better for the newest one.
+fn is_recent(period: Period, id: ShiftId, newest: ShiftId) -> Bool {
+  rule = period.agreement.rest
+  since = period.shifts[newest].span.start - rule.max_stretch_minutes - rule.min_rest_minutes
+  period.shifts[id].span.start > since
+}
+
+// From the first recent shift on, finds one that took someone who would be better for the newest.
 fn first_rival(period: Period, order: [ShiftId], newest: ShiftId) -> Size? {
   shift = period.shifts[newest]
-  rule = period.agreement.rest
-  since = shift.span.start - rule.max_stretch_minutes - rule.min_rest_minutes
-  recent = try order.find_where(id => period.shifts[id].span.start > since)
+  recent = try order.find_where(id => is_recent(period, id, newest))
   before_recent = settle_in_order(period, order[..recent])
 
   decisions = settle_in_order(period, order + [newest]).decisions
@@ -139,7 +143,12 @@ pub fn settle(period: Period) -> Settlement {
   var order = List<ShiftId>()
   for newest in ids.sorted_by(id => (period.shifts[id].span.start, id)) {
     place = first_rival(period, order, newest) else order.size
-    moved = order[..place] + [newest] + order[place..]
+    var ahead = copy order[..place], behind = List<ShiftId>()
+    for id in order[place..] {
+      if is_recent(period, id, newest) { behind.push(id) } else { ahead.push(id) }
+    }
+
+    moved = ahead + [newest] + behind
     order.push(newest)
     if trouble(period, moved) < trouble(period, order) { order = moved }
   }

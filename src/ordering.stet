@@ -1,5 +1,7 @@
 // Chooses the order in which shifts are settled. Every order keeps the agreement's rules, since the
 // ledger applies those, but some leave fewer shifts uncovered or compulsory.
+part proofs/ordering
+
 import ./ledger { Ledger, Outcome }
 import ./period { Period, PersonId, Shift, ShiftId }
 import ./rest { RestRule }
@@ -16,18 +18,21 @@ fn is_long_before(rule: RestRule, earlier: Shift, later: Shift) -> Bool {
   earlier.span.start + rule.max_stretch_minutes + rule.min_rest_minutes <= later.span.start
 }
 
-// No shift comes ahead of one that starts a longest stretch and a shortest rest before it, or more.
-pub spec fn keeps_days_apart(period: Period, order: [ShiftId]) -> Bool {
+spec fn start_of(period: Period, id: ShiftId) -> Int { period.shifts.get(id)?.span.start else 0 }
+
+// The first shift starts no later than the second, or by less than a stretch and a rest.
+spec fn may_precede(period: Period, first: ShiftId, second: ShiftId) -> Bool {
   rule = period.agreement.rest
-  every second in 0..order.size {
-    every first in 0..second {
-      start_of(period, order[first]) - start_of(period, order[second])
-        < max(1, rule.max_stretch_minutes + rule.min_rest_minutes)
-    }
-  }
+  lateness = start_of(period, first) - start_of(period, second)
+  lateness <= 0 or lateness < rule.max_stretch_minutes + rule.min_rest_minutes
 }
 
-spec fn start_of(period: Period, id: ShiftId) -> Int { period.shifts.get(id)?.span.start else 0 }
+// No shift comes ahead of one that starts long before it.
+pub spec fn keeps_days_apart(period: Period, order: [ShiftId]) -> Bool {
+  every second in 0..order.size {
+    every first in 0..second { may_precede(period, order[first], order[second]) }
+  }
+}
 
 // Says whether this person, as they stand in the ledger, would give the shift a better outcome.
 fn could_improve(ledger: Ledger, id: PersonId, shift: Shift, outcome: Outcome) -> Bool {
@@ -38,6 +43,22 @@ fn could_improve(ledger: Ledger, id: PersonId, shift: Shift, outcome: Outcome) -
   }
 
   would_help and ledger.obstacle(id, shift) is none
+}
+
+// Puts the newest shift ahead of the others, apart from any that are long before it. Those can be
+// behind a recent shift that was itself moved, and if it passed them, moves could add up to weeks.
+fn moved_ahead(period: Period, others: [ShiftId], newest: ShiftId) -> List<ShiftId> {
+  claim is_permutation(result, others + [newest])
+  claim if keeps_days_apart(period, others + [newest])
+      and every id in others { start_of(period, id) <= start_of(period, newest) } {
+    keeps_days_apart(period, result)
+  }
+
+  rule = period.agreement.rest
+  shift = period.shifts[newest]
+  others.filter(id => is_long_before(rule, period.shifts[id], shift))
+    + [newest]
+    + others.filter(id => not is_long_before(rule, period.shifts[id], shift))
 }
 
 // Shifts go in order of their starts. If one suffers because recent shifts took the people that it
@@ -55,6 +76,10 @@ pub fn settling_order(period: Period) -> List<ShiftId> {
   var recent = List<Outcome>(), after_recent = Ledger(period)
 
   for at in 0..order.size {
+    invariant is_permutation(order, range_list(0, period.shifts.size))
+    invariant keeps_days_apart(period, order)
+    invariant is_by_start_from(period, order, at)
+
     shift = period.shifts[order[at]]
     while fixed < at and is_long_before(rule, period.shifts[order[fixed]], shift) {
       _ = after_fixed.settle(order[fixed])
@@ -71,11 +96,11 @@ pub fn settling_order(period: Period) -> List<ShiftId> {
     place = fixed + (rival else continue)
 
     var after_trial = copy after_fixed
-    trial_order = order[fixed..place] + [order[at]] + order[place..at]
-    trial = trial_order.map(id => after_trial.settle(id).outcome)
+    moved = moved_ahead(period, order[place..at], order[at])
+    trial = (order[fixed..place] + moved).map(id => after_trial.settle(id).outcome)
     if shortfall(trial) < shortfall(recent) {
-      moved = order.remove(at)
-      order.insert(place, moved)
+      proof rearranges(period, order, place, at + 1, moved)
+      order = order[..place] + moved + order[at + 1..]
       recent = trial
       after_recent = after_trial
     }

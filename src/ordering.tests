@@ -76,9 +76,15 @@ test "each new shift goes last, unless a replay from the start is better with it
   for newest, shift in whole.shifts.sorted_by(each => each.span.start) {
     period.shifts.push(shift)
     order = settling_order(period)
-    expect order.filter(id => id != newest) == before
-    if order.last() != newest {
+    if order.get(1 + (try order.find(newest))) is some(overtaken) {
+      rule = period.agreement.rest
+      since = shift.span.start - rule.max_stretch_minutes - rule.min_rest_minutes
+      from = try before.find(overtaken)
+      behind = before[from..].filter(id => period.shifts[id].span.start > since)
+      expect order == before.filter(id => not behind.has(id)) + [newest] + behind
       expect replayed(period, order) < replayed(period, before + [newest])
+    } else {
+      expect order == before + [newest]
     }
 
     before = order
