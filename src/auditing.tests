@@ -1,3 +1,4 @@
+import ./explanation { explain }
 import ./period { HourlyRate, PersonId }
 import ./remedies { Remedy }
 import ./rest { Span }
@@ -69,6 +70,15 @@ test "nobody loses today's turn over the charge for tomorrow's shift" {
   period.shifts[2].requires = ["ICU"]
   period.staff[ann].qualifications.push("ICU")
   expect owed(period, [ann, cy, ann]) == []
+}
+
+test "an audit and an explanation of one settlement agree, though the period was corrected since" {
+  period = due_to_ann([hours(0, 8)])
+  settled = settle(period)
+  var corrected = copy period
+  corrected.staff[ann].leave = [hours(0, 24)]
+  due = audit(corrected, settled, Awards()).differences[0].due
+  expect due == explain(corrected, settled, 0).outcome
 }
 
 fn paying(rate: HourlyRate?, percent: u16) -> Period {
