@@ -8,6 +8,7 @@ import ./remedies { PassedOver, can_make_good, extra_in, is_owed_exactly, minute
 import ./settlement { Settlement }
 
 pub data Audit {
+  period: read Period,
   differences: List<Difference>,
   breaches: List<Breach>,
   passed_over: List<PassedOver>,
@@ -50,6 +51,7 @@ spec fn extra_for(
 
 pub fn audit(period: Period, settlement: Settlement, awards: Awards) -> Audit {
   require every shift, id in awards { shift < period.shifts.size and id < period.staff.size }
+  claim if succeeds { identical(result.period, settlement.period) }
 
   // Every shift that went another way is listed, and so is every award to someone ineligible.
   claim if succeeds {
@@ -96,5 +98,5 @@ pub fn audit(period: Period, settlement: Settlement, awards: Awards) -> Audit {
   }
 
   passed_over = remedies.passed_over(period, differences)
-  Audit { differences, breaches: comparison.breaches(period, awards), passed_over }
+  Audit { period, differences, breaches: comparison.breaches(period, awards), passed_over }
 }

@@ -80,6 +80,7 @@ pub fn audit(period: Period, settled: Settlement, awards: Awards) -> Audit {
   }
 
   Audit {
+    period,
     differences: differences(settled, awards),
     breaches: breaches(period, awards),
     passed_over,

@@ -6,7 +6,8 @@ import ./explanation { Explanation, Standing, Turn }
 import ./ledger { Decision, Outcome }
 import ./period { Period, PersonId, Shift, ShiftId }
 import ./rest { RestRule, Span }
-import ./settlement { Settlement }
+
+pub data Daybook { decisions: List<Decision>, totals: List<Int>, rotation: List<PersonId> }
 
 pub fn length(span: Span) -> Int { span.end - span.start }
 
@@ -52,7 +53,7 @@ fn charge(reason: Reason, shift: Shift, percent: Int) -> Charge {
 }
 
 // Looks through the decisions so far for this person's shifts.
-fn obstacle_after(period: Period, books: Settlement, id: PersonId, shift: Shift) -> Obstacle? {
+fn obstacle_after(period: Period, books: Daybook, id: PersonId, shift: Shift) -> Obstacle? {
   own = books.decisions.filter(each => {
     each.outcome == :volunteered(id) or each.outcome == :compelled(id)
   })
@@ -60,7 +61,7 @@ fn obstacle_after(period: Period, books: Settlement, id: PersonId, shift: Shift)
   obstacle(period, id, own.map(each => period.shifts[each.shift].span), shift)
 }
 
-fn ring_round(period: Period, books: Settlement, shift_id: ShiftId) -> Decision {
+fn ring_round(period: Period, books: Daybook, shift_id: ShiftId) -> Decision {
   shift = period.shifts[shift_id]
   rule = period.agreement.charges
   var charges = Map<PersonId, Charge>()
@@ -84,9 +85,9 @@ fn ring_round(period: Period, books: Settlement, shift_id: ShiftId) -> Decision 
   Decision { shift: shift_id, outcome: :uncovered, charges }
 }
 
-fn settle_in_order(period: Period, order: [ShiftId]) -> Settlement {
+fn settle_in_order(period: Period, order: [ShiftId]) -> Daybook {
   totals = period.staff.map(person => Int(person.opening_minutes))
-  var books = Settlement { decisions: [], totals, rotation: period.rotation }
+  var books = Daybook { decisions: [], totals, rotation: period.rotation }
   for shift in order {
     decision = ring_round(period, books, shift)
     for id, charged in decision.charges { books.totals[id] += charged.minutes }
@@ -138,7 +139,7 @@ fn first_rival(period: Period, order: [ShiftId], newest: ShiftId) -> Size? {
 }
 
 // Takes the shifts one by one, and works every trial out again from the first shift.
-pub fn settle(period: Period) -> Settlement {
+pub fn settle(period: Period) -> Daybook {
   ids = List.filled_by(period.shifts.size, id => ShiftId(id))
   var order = List<ShiftId>()
   for newest in ids.sorted_by(id => (period.shifts[id].span.start, id)) {
@@ -156,7 +157,7 @@ pub fn settle(period: Period) -> Settlement {
   settle_in_order(period, order)
 }
 
-fn standing(period: Period, books: Settlement, decision: Decision, id: PersonId) -> Standing {
+fn standing(period: Period, books: Daybook, decision: Decision, id: PersonId) -> Standing {
   var turn = Turn.not_reached
   if obstacle_after(period, books, id, period.shifts[decision.shift]) is some(found) {
     turn = :skipped(found)
@@ -182,6 +183,7 @@ pub fn explain(period: Period, earlier: [ShiftId], shift: ShiftId) -> Explanatio
 
   volunteers = period.shifts[shift].volunteers.map((id, _) => standing(period, books, decision, id))
   Explanation {
+    period,
     outcome: decision.outcome,
     volunteers: volunteers.sorted_by(each => (each.total, each.person)),
     rotation: tried,

@@ -11,6 +11,7 @@ pub type Turn = charged(Charge) | skipped(Obstacle) | not_reached
 pub data Standing { person: PersonId, total: Int, turn: Turn }
 
 pub data Explanation {
+  period: read Period,
   outcome: Outcome,
   volunteers: List<Standing>,  // In the order of the offer.
   rotation: List<Standing>,    // As far as it was gone through.
@@ -31,6 +32,7 @@ fn standing(ledger: Ledger, decision: Decision, id: PersonId) -> Standing {
 // `settlement` has to be this period's.
 pub fn explain(period: Period, settlement: Settlement, shift: ShiftId) -> Explanation {
   require shift < period.shifts.size
+  claim identical(result.period, settlement.period)
 
   var ledger = Ledger(period)
   for earlier in settlement.decisions {
@@ -49,6 +51,7 @@ pub fn explain(period: Period, settlement: Settlement, shift: ShiftId) -> Explan
   }
 
   Explanation {
+    period,
     outcome: decision.outcome,
     volunteers: volunteers.map(id => standing(ledger, decision, id)),
     rotation: ledger.rotation[..tried].map(id => standing(ledger, decision, id)),

@@ -7,7 +7,13 @@ import ./samples { random_awards, random_wards }
 import ./settlement { settle }
 
 test "the settlement agrees with a clerk who works by hand" (seed: u64) {
-  for period in random_wards(seed) { expect settle(period) == clerk.settle(period) }
+  for period in random_wards(seed) {
+    settled = settle(period)
+    by_hand = clerk.settle(period)
+    expect settled.decisions == by_hand.decisions
+    expect settled.totals == by_hand.totals
+    expect settled.rotation == by_hand.rotation
+  }
 }
 
 test "the random wards have moved shifts, refusals, compulsion and uncovered shifts" {

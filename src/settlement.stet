@@ -8,10 +8,12 @@ import ./period { Period, PersonId, Shift, ShiftId }
 import ./rest { Span, is_clear_of, is_safe }
 import ./turns { Books, keeps_the_rules }
 
-pub data Settlement {
-  decisions: List<Decision>,  // One for each shift, in the order that they were made.
-  totals: List<Int>,          // Each person's closing minutes.
-  rotation: List<PersonId>,   // The rotation that the next period starts with.
+// Only this module can make or change one, so its decisions are always those of its period.
+pub type Settlement {
+  pub readonly period: read Period,
+  pub readonly decisions: List<Decision>,  // One for each shift, in the order that they were made.
+  pub readonly totals: List<Int>,          // Each person's closing minutes.
+  pub readonly rotation: List<PersonId>,   // The rotation that the next period starts with.
 }
 
 // The person's roster, followed by the shifts that these decisions give them.
@@ -91,6 +93,8 @@ spec fn overlooks_nobody(period: Period, decisions: [Decision], decision: Decisi
 }
 
 pub fn settle(period: Period) -> Settlement {
+  claim identical(result.period, period)
+
   // Each shift is decided exactly once.
   claim is_permutation(
     result.decisions.map(decision => decision.shift),
@@ -121,6 +125,7 @@ pub fn settle(period: Period) -> Settlement {
 }
 
 fn settle_in_order(period: Period, order: [ShiftId]) -> Settlement {
+  claim identical(result.period, period)
   claim result.decisions.map(decision => decision.shift) == order
   claim every decision in result.decisions { is_suitable(period, decision) }
   claim everyone_rests(period, result.decisions)
@@ -139,5 +144,5 @@ fn settle_in_order(period: Period, order: [ShiftId]) -> Settlement {
     decisions.push(ledger.settle(shift_id))
   }
 
-  Settlement { decisions, totals: ledger.totals, rotation: ledger.rotation }
+  Settlement { period, decisions, totals: ledger.totals, rotation: ledger.rotation }
 }

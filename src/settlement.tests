@@ -16,6 +16,8 @@ test "nobody gets two shifts at the same time" {
 }
 
 test "a period may have no shifts, or no staff" {
-  expect settle(ward([5], [])) == Settlement { decisions: [], totals: [5], rotation: [ann] }
+  quiet = ward([5], [])
+  settled = settle(quiet)
+  expect settled.decisions.is_empty() and settled.totals == [5] and settled.rotation == [ann]
   expect outcomes(ward([], [open_shift(hours(0, 8))])) == [(0, :uncovered)]
 }
