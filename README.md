@@ -40,8 +40,10 @@ name a `shift` and a `person` for each shift that was worked.
 |-|-|
 | `reading.read_period(json)`, `reading.read_awards(json, period)` | The inputs, which you can also build as plain values |
 | `settlement.settle(period)` | Each shift's outcome and charges, the closing totals and the next rotation |
-| `auditing.audit(period, settlement, awards)` | The differences, the ineligible awards and what's owed |
-| `explanation.explain(period, settlement, shift)` | Where everyone stood when that shift was settled |
+| `auditing.audit(settlement, awards)` | The differences, the ineligible awards and what's owed |
+| `explanation.explain(settlement, shift)` | Where everyone stood when that shift was settled |
+
+A settlement, an audit and an explanation each borrow the period that they were made from.
 
 A quarter with 5,000 staff and 20,000 shifts takes a few seconds. When staff are short, the time
 grows steeply with the shifts in one day: 3,000 for 5,000 people take about 20 seconds.
@@ -104,5 +106,5 @@ from their reports. A script runs a large hospital's quarter through the built p
 ## What's checked at run time
 
 Ids in a period or in awards that you build yourself are checked, and a bad one panics, as does a
-total that overflows. Nothing checks that the settlement that you give `audit` or `explain` is that
-period's, or that names and the rotation have no repeats in a period that you build yourself.
+total that overflows. Nothing checks that the ids in awards were meant for that period, or that
+names and the rotation have no repeats in a period that you build yourself.

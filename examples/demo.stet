@@ -33,6 +33,6 @@ fn main() {
   }
 
   // Bo has the lower total, but the shift went to Ann.
-  findings = audit(period, settle(period), Map.of_pairs([(night, ann)]))
-  Console.print(report.audit_text(period, findings).trim_end())
+  findings = audit(settle(period), Map.of_pairs([(night, ann)]))
+  Console.print(report.audit_text(findings).trim_end())
 }

@@ -49,9 +49,13 @@ spec fn extra_for(
     .map(each => each.shift)
 }
 
-pub fn audit(period: Period, settlement: Settlement, awards: Awards) -> Audit {
-  require every shift, id in awards { shift < period.shifts.size and id < period.staff.size }
-  claim if succeeds { identical(result.period, settlement.period) }
+pub fn audit(settlement: Settlement, awards: Awards) -> Audit {
+  require every shift, id in awards {
+    shift < settlement.period.shifts.size and id < settlement.period.staff.size
+  }
+
+  spec period = settlement.period
+  claim if succeeds { identical(result.period, period) }
 
   // Every shift that went another way is listed, and so is every award to someone ineligible.
   claim if succeeds {
@@ -97,6 +101,7 @@ pub fn audit(period: Period, settlement: Settlement, awards: Awards) -> Audit {
     differences_suffice(period, settlement.decisions, awards, id)
   }
 
-  passed_over = remedies.passed_over(period, differences)
-  Audit { period, differences, breaches: comparison.breaches(period, awards), passed_over }
+  breaches = comparison.breaches(settlement.period, awards)
+  passed_over = remedies.passed_over(settlement.period, differences)
+  Audit { period: settlement.period, differences, breaches, passed_over }
 }

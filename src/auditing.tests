@@ -9,7 +9,7 @@ import ./settlement { settle }
 fn owed(period: Period, workers: [PersonId]) -> List<(PersonId, Remedy)> {
   var awards = Awards()
   for shift, id in workers { awards[shift] = id }
-  audit(period, settle(period), awards).passed_over.map(found => (found.person, found.remedy))
+  audit(settle(period), awards).passed_over.map(found => (found.person, found.remedy))
 }
 
 // Ann and Bo volunteer for every shift, and Ann is due them all.
@@ -72,13 +72,14 @@ test "nobody loses today's turn over the charge for tomorrow's shift" {
   expect owed(period, [ann, cy, ann]) == []
 }
 
-test "an audit and an explanation of one settlement agree, though the period was corrected since" {
+test "an audit and an explanation both go by the period that was settled" {
   period = due_to_ann([hours(0, 8)])
-  settled = settle(period)
   var corrected = copy period
   corrected.staff[ann].leave = [hours(0, 24)]
-  due = audit(corrected, settled, Awards()).differences[0].due
-  expect due == explain(corrected, settled, 0).outcome
+  for (settled, due) in [(settle(period), ann), (settle(corrected), bo)] {
+    expect audit(settled, Awards()).differences[0].due == :volunteered(due)
+    expect explain(settled, 0).outcome == :volunteered(due)
+  }
 }
 
 fn paying(rate: HourlyRate?, percent: u16) -> Period {

@@ -29,11 +29,11 @@ fn standing(ledger: Ledger, decision: Decision, id: PersonId) -> Standing {
   Standing { person: id, total: ledger.totals[id], turn }
 }
 
-// `settlement` has to be this period's.
-pub fn explain(period: Period, settlement: Settlement, shift: ShiftId) -> Explanation {
-  require shift < period.shifts.size
+pub fn explain(settlement: Settlement, shift: ShiftId) -> Explanation {
+  require shift < settlement.period.shifts.size
   claim identical(result.period, settlement.period)
 
+  period = settlement.period
   var ledger = Ledger(period)
   for earlier in settlement.decisions {
     if earlier.shift == shift { break }

@@ -28,22 +28,22 @@ fn run(command: Command) -> Text {
   match command {
     :settle(period_file) => {
       period = load(period_file, read_period)
-      report.settlement_text(period, settle(period))
+      report.settlement_text(settle(period))
     }
     :audit(period_file, awards_file) => {
       period = load(period_file, read_period)
       awards = load(awards_file, source => read_awards(source, period))
-      findings = audit(period, settle(period), awards) catch e {
+      findings = audit(settle(period), awards) catch e {
         fail BadInput { message: "{period_file.text()}: {e}" }
       }
 
-      report.audit_text(period, findings)
+      report.audit_text(findings)
     }
     :explain(period_file, name) => {
       period = load(period_file, read_period)
       shift = period.shifts.find_where(each => each.name == name)
         else fail BadInput { message: "{period_file.text()}: there's no shift named {name}" }
-      report.explanation_text(period, explain(period, settle(period), shift))
+      report.explanation_text(explain(settle(period), shift))
     }
   }
 }

@@ -38,7 +38,7 @@ test "the audit agrees with an auditor who works by hand" (seed: u64) {
     settled = settle(period)
     awards = random_awards(seed, period, settled)
     by_hand = auditor.audit(period, settled, awards) catch expected {
-      found = audit(period, settled, awards) catch e {
+      found = audit(settled, awards) catch e {
         expect e == expected
         continue
       }
@@ -46,7 +46,7 @@ test "the audit agrees with an auditor who works by hand" (seed: u64) {
       panic("{found} was returned, though {expected}")
     }
 
-    expect audit(period, settled, awards) == by_hand
+    expect audit(settled, awards) == by_hand
   }
 }
 
@@ -55,7 +55,7 @@ test "each explanation agrees with the clerk's books at the time" (seed: u64) {
     settled = settle(period)
     order = settled.decisions.map(decision => decision.shift)
     for at, shift in order {
-      expect explain(period, settled, shift) == clerk.explain(period, order[..at], shift)
+      expect explain(settled, shift) == clerk.explain(period, order[..at], shift)
     }
   }
 }

@@ -22,7 +22,8 @@ fn outcome_text(period: Period, outcome: Outcome) -> Text {
   }
 }
 
-fn assignments_section(period: Period, settlement: Settlement) -> Text {
+fn assignments_section(settlement: Settlement) -> Text {
+  period = settlement.period
   var rows = List<List<Text>>()
   for decision in settlement.decisions {
     rows.push([period.shifts[decision.shift].name, outcome_text(period, decision.outcome)])
@@ -31,7 +32,8 @@ fn assignments_section(period: Period, settlement: Settlement) -> Text {
   section("ASSIGNMENTS", ["Shift", "Goes to"], rows)
 }
 
-fn totals_section(period: Period, settlement: Settlement) -> Text {
+fn totals_section(settlement: Settlement) -> Text {
+  period = settlement.period
   var rows = List<List<Text>>()
   for id, person in period.staff {
     opening = person.opening_minutes
@@ -47,10 +49,11 @@ fn totals_section(period: Period, settlement: Settlement) -> Text {
   ])
 }
 
-pub fn settlement_text(period: Period, settlement: Settlement) -> Text {
+pub fn settlement_text(settlement: Settlement) -> Text {
+  period = settlement.period
   rotation = settlement.rotation.map(id => period.staff[id].name).join(", ")
-  assignments_section(period, settlement)
-    + totals_section(period, settlement)
+  assignments_section(settlement)
+    + totals_section(settlement)
     + "Next rotation: {if rotation.is_empty() { "nobody" } else { rotation }}\n"
 }
 
@@ -60,7 +63,8 @@ fn actual_text(period: Period, difference: Difference) -> Text {
   outcome_text(period, if was_willing { :volunteered(id) } else { :compelled(id) })
 }
 
-fn differences_section(period: Period, audit: Audit) -> Text {
+fn differences_section(audit: Audit) -> Text {
+  period = audit.period
   var rows = List<List<Text>>()
   for difference in audit.differences {
     shift = period.shifts[difference.shift]
@@ -70,7 +74,8 @@ fn differences_section(period: Period, audit: Audit) -> Text {
   section("DIFFERENCES", ["Shift", "Due to", "Went to"], rows)
 }
 
-fn breaches_section(period: Period, audit: Audit) -> Text {
+fn breaches_section(audit: Audit) -> Text {
+  period = audit.period
   var rows = List<List<Text>>()
   for breach in audit.breaches {
     shift = period.shifts[breach.shift]
@@ -95,7 +100,8 @@ fn remedy_text(remedy: Remedy) -> Text {
   }
 }
 
-fn passed_over_section(period: Period, audit: Audit) -> Text {
+fn passed_over_section(audit: Audit) -> Text {
+  period = audit.period
   var rows = List<List<Text>>()
   for found in audit.passed_over {
     rows.push([
@@ -109,12 +115,13 @@ fn passed_over_section(period: Period, audit: Audit) -> Text {
   section("PASSED OVER", ["Person", "Owed", "Missed", "Got instead"], rows)
 }
 
-pub fn audit_text(period: Period, audit: Audit) -> Text {
+pub fn audit_text(audit: Audit) -> Text {
+  period = audit.period
   matching = period.shifts.size - audit.differences.size
   owed = audit.passed_over.count(found => found.remedy is not :nothing)
-  differences_section(period, audit)
-    + breaches_section(period, audit)
-    + passed_over_section(period, audit)
+  differences_section(audit)
+    + breaches_section(audit)
+    + passed_over_section(audit)
     + "Shifts that match: {matching} of {period.shifts.size}. People owed a remedy: {owed}.\n"
 }
 
@@ -135,7 +142,8 @@ fn standings_section(period: Period, title: Str, standings: [Standing]) -> Text 
   section(title, ["Person", "Total", "What happened"], rows, [:left, :right])
 }
 
-pub fn explanation_text(period: Period, explanation: Explanation) -> Text {
+pub fn explanation_text(explanation: Explanation) -> Text {
+  period = explanation.period
   standings_section(period, "VOLUNTEERS", explanation.volunteers)
     + standings_section(period, "ROTATION", explanation.rotation)
     + "Goes to: {outcome_text(period, explanation.outcome)}\n"

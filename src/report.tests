@@ -13,7 +13,7 @@ fn named_ward(take shifts: List<Shift>) -> Period {
 }
 
 fn audited(period: Period, awards: [(ShiftId, PersonId)]) -> Text {
-  audit_text(period, audit(period, settle(period), Map.of_pairs(awards)))
+  audit_text(audit(settle(period), Map.of_pairs(awards)))
 }
 
 test "someone whose missed shift was made up is listed, but isn't counted as owed" {
@@ -60,7 +60,7 @@ test "an uncovered shift is explained by the whole rotation" {
   var period = named_ward([open_shift(hours(0, 8), [bo]), open_shift(hours(0, 8), refuses: [cy])])
   period.staff[ann].qualifications = []
   period.rotation = [bo, ann]
-  expect explanation_text(period, explain(period, settle(period), 1)) == """
+  expect explanation_text(explain(settle(period), 1)) == """
     VOLUNTEERS
     Person  Total  What happened
     Cy          0  refused: charged 240 min
@@ -77,7 +77,7 @@ test "an uncovered shift is explained by the whole rotation" {
 
 test "a settlement with no shifts or staff still says who is next" {
   period = ward([], [])
-  expect settlement_text(period, settle(period)) == "Next rotation: nobody\n"
+  expect settlement_text(settle(period)) == "Next rotation: nobody\n"
 }
 
 // Reads back the cells under a table's header. Columns are at least two spaces apart.
@@ -106,11 +106,9 @@ fn names_in(cell: Str) -> List<Text> {
 test "an audit's report leaves out none of its findings" (seed: u64) {
   for period in random_wards(seed) {
     settled = settle(period)
-    findings = audit(period, settled, random_awards(seed, period, settled)) catch :no_rate(_) {
-      continue
-    }
+    findings = audit(settled, random_awards(seed, period, settled)) catch :no_rate(_) { continue }
 
-    report = audit_text(period, findings)
+    report = audit_text(findings)
 
     expect rows_under("DIFFERENCES", report).map(row => row[0])
       == listed(period, findings.differences.map(each => each.shift))
