@@ -80,6 +80,12 @@ test "a settlement with no shifts or staff still says who is next" {
   expect settlement_text(settle(period)) == "Next rotation: nobody\n"
 }
 
+test "a name with a comma isn't taken for two people" {
+  var period = named_ward([])
+  period.staff[ann].name = "Lee, Kim"
+  expect settlement_text(settle(period)).ends_with("Next rotation: \"Lee, Kim\", Bo, Cy\n")
+}
+
 // Reads back the cells under a table's header. Columns are at least two spaces apart.
 fn rows_under(title: Str, report: Str) -> List<List<Text>> {
   lines = report.lines()
