@@ -139,3 +139,69 @@ test "an audit's report leaves out none of its findings" (seed: u64) {
     }
   }
 }
+
+// Every name that is one to three of the words and marks that the reports themselves use.
+fn awkward_names() -> List<Text> {
+  pieces = ["", "a", " ", ", ", "\"", "\\", "-", "nobody", "UNCOVERED", " (compelled)"]
+  names = pieces.flat_map(a => pieces.flat_map(b => pieces.map(c => "{a}{b}{c}")))
+  Set.of(names.filter(name => not name.is_blank())).keys()
+}
+
+// A reader can't see the spaces at either end of a cell.
+fn expect_all_to_differ(cells: [Text]) {
+  var seen = Set<Text>()
+  for cell in cells {
+    if not seen.add(cell.trim()) { panic("this has two meanings: {cell}") }
+  }
+}
+
+fn first_row(title: Str, report: Str) -> Text {
+  lines = report.lines()
+  lines[2 + (lines.find(title) else panic("there's no {title}"))]
+}
+
+test "whatever people are named, no two outcomes of a shift read the same" {
+  var periods: List<Period> = [ward([], [open_shift(hours(0, 8))])]
+  for name in awkward_names() {
+    for shift in [open_shift(hours(0, 8), [ann]), open_shift(hours(0, 8))] {
+      var period = ward([0], [shift])
+      period.staff[ann].name = name
+      periods.push(period)
+    }
+  }
+
+  var assigned = List<Text>(), awarded = List<Text>(), explained = List<Text>()
+  for period in periods {
+    settled = settle(period)
+    assigned.push(first_row("ASSIGNMENTS", settlement_text(settled)).trim_prefix("shift"))
+    explained.push(try explanation_text(explain(settled, 0)).cut_text("Goes to:").1)
+    actual = settled.decisions[0].outcome.worker()
+    awarded.push(actual_text(period, Difference { shift: 0, due: :uncovered, actual }))
+  }
+
+  for cells in [assigned, awarded, explained] { expect_all_to_differ(cells) }
+}
+
+test "whatever people and shifts are named, no two lists of them read the same" {
+  var lists: List<List<Text>> = [[]]
+  for name in awkward_names() {
+    lists.push([name])
+    for other in ["a", "\"a", "-\""] {
+      if other != name { lists.push([other, name]) }
+    }
+  }
+
+  var rotations = List<Text>(), shifts = List<Text>()
+  for names in lists {
+    var period = ward(names.map(_ => u32(0)), names.map(_ => open_shift(hours(0, 99))))
+    for id, name in names {
+      period.staff[id].name = name
+      period.shifts[id].name = name
+    }
+
+    rotations.push(try settlement_text(settle(period)).cut_text("Next rotation:").1)
+    shifts.push(shift_names(period, period.shifts_by_start()))
+  }
+
+  for cells in [rotations, shifts] { expect_all_to_differ(cells) }
+}
