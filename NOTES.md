@@ -57,5 +57,7 @@
 - Names and qualifications have to match exactly, including their case. An unknown field or name is
   an error, as is a repeated person, shift, award or place in the rotation. A repeated volunteer
   counts once.
+- A report puts a name in quotes, as JSON would, if it could be misread: if it has a comma, a quote,
+  a stray space or "(compelled)" in it, or is `UNCOVERED`, `nobody` or `-`.
 - Minutes in a file are whole numbers up to 4,294,967,295, and percentages up to 65,535. A rate has
   up to four decimal places.

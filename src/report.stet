@@ -1,10 +1,11 @@
 // Writes results as plain text for a pay clerk.
+import json
 import unicode { Align }
 import ./auditing { Audit }
 import ./comparison { Difference }
 import ./explanation { Explanation, Standing, Turn }
 import ./ledger { Outcome }
-import ./period { Period, ShiftId }
+import ./period { Period, PersonId, ShiftId }
 import ./remedies { Remedy }
 import ./settlement { Settlement }
 
@@ -14,10 +15,21 @@ fn section(title: Str, header: [Text], rows: [List<Text>], alignments: [Align] =
   "{title}\n{unicode.format_table([copy header] + rows, alignments)}\n"
 }
 
+// Quotes a name that could be taken for two names, for another one or for the report's own words.
+fn name_text(name: Text) -> Text {
+  could_mislead = name is "UNCOVERED" | "nobody" | "-"
+    or [",", "\"", "  ", "(compelled)"].any(mark => name.contains(mark))
+    or unicode.trim(name) != name
+  if could_mislead { json.encode(name) } else { name }
+}
+
+fn person_name(period: Period, id: PersonId) -> Text { name_text(period.staff[id].name) }
+fn shift_name(period: Period, id: ShiftId) -> Text { name_text(period.shifts[id].name) }
+
 fn outcome_text(period: Period, outcome: Outcome) -> Text {
   match outcome {
-    :volunteered(id) => period.staff[id].name
-    :compelled(id) => "{period.staff[id].name} (compelled)"
+    :volunteered(id) => person_name(period, id)
+    :compelled(id) => "{person_name(period, id)} (compelled)"
     :uncovered => "UNCOVERED"
   }
 }
@@ -26,7 +38,7 @@ fn assignments_section(settlement: Settlement) -> Text {
   period = settlement.period
   var rows = List<List<Text>>()
   for decision in settlement.decisions {
-    rows.push([period.shifts[decision.shift].name, outcome_text(period, decision.outcome)])
+    rows.push([shift_name(period, decision.shift), outcome_text(period, decision.outcome)])
   }
 
   section("ASSIGNMENTS", ["Shift", "Goes to"], rows)
@@ -38,7 +50,7 @@ fn totals_section(settlement: Settlement) -> Text {
   for id, person in period.staff {
     opening = person.opening_minutes
     closing = settlement.totals[id]
-    rows.push([person.name, "{opening}", "{closing - opening}", "{closing}"])
+    rows.push([person_name(period, id), "{opening}", "{closing - opening}", "{closing}"])
   }
 
   section("TOTALS IN MINUTES", ["Person", "Opening", "Charged", "Closing"], rows, [
@@ -51,7 +63,7 @@ fn totals_section(settlement: Settlement) -> Text {
 
 pub fn settlement_text(settlement: Settlement) -> Text {
   period = settlement.period
-  rotation = settlement.rotation.map(id => period.staff[id].name).join(", ")
+  rotation = settlement.rotation.map(id => person_name(period, id)).join(", ")
   assignments_section(settlement)
     + totals_section(settlement)
     + "Next rotation: {if rotation.is_empty() { "nobody" } else { rotation }}\n"
@@ -67,8 +79,11 @@ fn differences_section(audit: Audit) -> Text {
   period = audit.period
   var rows = List<List<Text>>()
   for difference in audit.differences {
-    shift = period.shifts[difference.shift]
-    rows.push([shift.name, outcome_text(period, difference.due), actual_text(period, difference)])
+    rows.push([
+      shift_name(period, difference.shift),
+      outcome_text(period, difference.due),
+      actual_text(period, difference),
+    ])
   }
 
   section("DIFFERENCES", ["Shift", "Due to", "Went to"], rows)
@@ -78,15 +93,18 @@ fn breaches_section(audit: Audit) -> Text {
   period = audit.period
   var rows = List<List<Text>>()
   for breach in audit.breaches {
-    shift = period.shifts[breach.shift]
-    rows.push([shift.name, period.staff[breach.person].name, breach.obstacle.description])
+    rows.push([
+      shift_name(period, breach.shift),
+      person_name(period, breach.person),
+      breach.obstacle.description,
+    ])
   }
 
   section("INELIGIBLE AWARDS", ["Shift", "Went to", "Problem"], rows)
 }
 
 fn shift_names(period: Period, ids: [ShiftId]) -> Text {
-  if ids.is_empty() { "-" } else { ids.map(id => period.shifts[id].name).join(", ") }
+  if ids.is_empty() { "-" } else { ids.map(id => shift_name(period, id)).join(", ") }
 }
 
 fn remedy_text(remedy: Remedy) -> Text {
@@ -105,7 +123,7 @@ fn passed_over_section(audit: Audit) -> Text {
   var rows = List<List<Text>>()
   for found in audit.passed_over {
     rows.push([
-      period.staff[found.person].name,
+      person_name(period, found.person),
       remedy_text(found.remedy),
       shift_names(period, found.missed),
       shift_names(period, found.extra),
@@ -136,7 +154,7 @@ fn turn_text(turn: Turn) -> Text {
 fn standings_section(period: Period, title: Str, standings: [Standing]) -> Text {
   var rows = List<List<Text>>()
   for standing in standings {
-    rows.push([period.staff[standing.person].name, "{standing.total}", turn_text(standing.turn)])
+    rows.push([person_name(period, standing.person), "{standing.total}", turn_text(standing.turn)])
   }
 
   section(title, ["Person", "Total", "What happened"], rows, [:left, :right])

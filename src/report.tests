@@ -1,6 +1,6 @@
 import ./auditing { audit }
 import ./explanation { explain }
-import ./period { PersonId, Shift }
+import ./period { Shift }
 import ./samples { ann, bo, cy, hours, open_shift, random_awards, random_wards, ward }
 import ./settlement { settle }
 
@@ -149,10 +149,12 @@ fn awkward_names() -> List<Text> {
 
 // A reader can't see the spaces at either end of a cell.
 fn expect_all_to_differ(cells: [Text]) {
-  var seen = Set<Text>()
+  var seen = Set<Text>(), ambiguous = List<Text>()
   for cell in cells {
-    if not seen.add(cell.trim()) { panic("this has two meanings: {cell}") }
+    if not seen.add(cell.trim()) { ambiguous.push(cell) }
   }
+
+  expect ambiguous == []
 }
 
 fn first_row(title: Str, report: Str) -> Text {
