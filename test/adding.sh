@@ -1,0 +1,14 @@
+#!/bin/sh
+# Another project has to be able to add the library, and run the demo as its own program.
+set -eu
+
+library="$(cd "$(dirname "$0")/.." && pwd)"
+scratch="$(mktemp -d)"
+trap 'rm -rf "$scratch"' EXIT
+
+stet new "$scratch/payroll" tool empty
+cd "$scratch/payroll"
+stet add "$library" hospital/overtime
+sed 's|^import overtime|import hospital/overtime|' "$library/examples/demo.stet" > src/main.stet
+stet run > audited
+grep -q '^Bo  *1 makeup turn (480 min)  *night' audited
