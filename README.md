@@ -6,7 +6,7 @@ It then compares that with the actual awards, and lists the makeup turns or pay 
 
 ## The command
 
-    stet build -o tmp/overtime
+    stet build src/overtime/main.stet -o tmp/overtime
     tmp/overtime settle examples/week.json                        # who is due each shift
     tmp/overtime audit examples/week.json examples/awards.json    # who was passed over
     tmp/overtime explain examples/week.json tue-night             # why, for one shift
@@ -34,14 +34,17 @@ name a `shift` and a `person` for each shift that was worked.
 
 ## The library
 
-[demo.stet](examples/demo.stet) is a whole program to start from. These are in src/:
+In your own project, run `stet add FOLDER hospital/overtime` with this folder's path, and write
+`import hospital/overtime`. [demo.stet](examples/demo.stet) is a whole program to start from, and
+[overtime.stet](overtime.stet) lists every type and call.
 
 | Call | Returns |
 |-|-|
-| `reading.read_period(json)`, `reading.read_awards(json, period)` | The inputs, which you can also build as plain values |
-| `settlement.settle(period)` | Each shift's outcome and charges, the closing totals and the next rotation |
-| `auditing.audit(settlement, awards)` | The differences, the ineligible awards and what's owed |
-| `explanation.explain(settlement, shift)` | Where everyone stood when that shift was settled |
+| `read_period(json)`, `read_awards(json, period)` | The inputs, which you can also build as plain values |
+| `settle(period)` | Each shift's outcome and charges, the closing totals and the next rotation |
+| `audit(settlement, awards)` | The differences, the ineligible awards and what's owed |
+| `explain(settlement, shift)` | Where everyone stood when that shift was settled |
+| `settlement_text`, `audit_text`, `explanation_text` | The report that the command prints for each of those |
 
 A settlement, an audit and an explanation each borrow the period that they were made from.
 
@@ -101,7 +104,8 @@ random agreements and with times on any minute:
 
 The rest of reading the files, the printed reports, and the command with its exit codes are tested
 by examples. Random periods are also written out and read back, and random audits are read back
-from their reports. A script runs a large hospital's quarter through the built program.
+from their reports. A script runs a large hospital's quarter through the built program,
+and another adds the library to a new project and runs the demo there.
 
 ## What's checked at run time
 

@@ -1,10 +1,5 @@
 // Calls the library with plain values. A person's or a shift's id is its position in its list.
-import /src/auditing { audit }
-import /src/charges { ChargeRule }
-import /src/period { Agreement, Period, Person, Shift }
-import /src/report
-import /src/rest { RestRule, Span }
-import /src/settlement { settle }
+import overtime { Agreement, ChargeRule, Period, Person, RestRule, Shift, Span, audit, settle }
 
 const ann = 0
 const bo = 1
@@ -34,5 +29,5 @@ fn main() {
 
   // Bo has the lower total, but the shift went to Ann.
   findings = audit(settle(period), Map.of_pairs([(night, ann)]))
-  Console.print(report.audit_text(findings).trim_end())
+  Console.print(overtime.audit_text(findings).trim_end())
 }

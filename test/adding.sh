@@ -2,7 +2,7 @@
 # Another project has to be able to add the library, and run the demo as its own program.
 set -eu
 
-library="$(cd "$(dirname "$0")/.." && pwd)"
+library="$PWD"
 scratch="$(mktemp -d)"
 trap 'rm -rf "$scratch"' EXIT
 

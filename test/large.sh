@@ -2,8 +2,12 @@
 # Runs the built program on a large hospital's quarter: 5,000 staff and 20,000 open shifts.
 set -eu
 
-awk -v staff=5000 -v shifts=20000 -v units=500 -v volunteers=6 -v days=90 \
-  -f "$(dirname "$0")/hospital.awk"
+hospital="$PWD/test/hospital.awk"
+scratch="$(mktemp -d)"
+trap 'rm -rf "$scratch"' EXIT
+cd "$scratch"
+
+awk -v staff=5000 -v shifts=20000 -v units=500 -v volunteers=6 -v days=90 -f "$hospital"
 
 "$PROGRAM" settle period.json > settled
 [ "$(grep -c '^s[0-9]' settled)" = 20000 ]

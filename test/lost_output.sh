@@ -7,7 +7,11 @@ if [ ! -w /dev/full ]; then
   exit 0
 fi
 
-examples="$(dirname "$0")/../examples"
+examples="$PWD/examples"
+scratch="$(mktemp -d)"
+trap 'rm -rf "$scratch"' EXIT
+cd "$scratch"
+
 status=0
 "$PROGRAM" audit "$examples/week.json" "$examples/awards.json" > /dev/full 2> errors || status=$?
 [ "$status" = 3 ]

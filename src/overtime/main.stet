@@ -1,12 +1,8 @@
 // The command that drives the library. Nothing else reads a file or prints.
 import cli
 import io
+import overtime { audit, explain, read_awards, read_period, settle }
 import system
-import ./auditing { audit }
-import ./explanation { explain }
-import ./reading { read_awards, read_period }
-import ./report
-import ./settlement { settle }
 
 // Says whose turn it is for overtime.
 type Command =
@@ -28,7 +24,7 @@ fn run(command: Command) -> Text {
   match command {
     :settle(period_file) => {
       period = load(period_file, read_period)
-      report.settlement_text(settle(period))
+      overtime.settlement_text(settle(period))
     }
     :audit(period_file, awards_file) => {
       period = load(period_file, read_period)
@@ -37,13 +33,13 @@ fn run(command: Command) -> Text {
         fail BadInput { message: "{period_file.text()}: {e}" }
       }
 
-      report.audit_text(findings)
+      overtime.audit_text(findings)
     }
     :explain(period_file, name) => {
       period = load(period_file, read_period)
       shift = period.shifts.find_where(each => each.name == name)
         else fail BadInput { message: "{period_file.text()}: there's no shift named {name}" }
-      report.explanation_text(explain(settle(period), shift))
+      overtime.explanation_text(explain(settle(period), shift))
     }
   }
 }

@@ -1,10 +1,10 @@
 // These tests run the real main on a simulated machine.
 import server/scenarios { CommandResult, run_command, write_file }
 
-const week: Str = embed "../examples/week.json"
-const settled_week: Str = embed "../examples/settle.txt"
-const awards: Str = embed "../examples/awards.json"
-const audited_week: Str = embed "../examples/audit.txt"
+const week: Str = embed "../../examples/week.json"
+const settled_week: Str = embed "../../examples/settle.txt"
+const awards: Str = embed "../../examples/awards.json"
+const audited_week: Str = embed "../../examples/audit.txt"
 
 fn with_tool(scene: fn()) {
   scenarios.run(

@@ -1,0 +1,88 @@
+// Says whose turn it is for each open shift, and who was passed over. See examples/demo.stet.
+pub module
+
+import json
+import ./src/auditing
+import ./src/charges
+import ./src/comparison
+import ./src/eligibility
+import ./src/explanation
+import ./src/ledger
+import ./src/period
+import ./src/reading
+import ./src/remedies
+import ./src/report
+import ./src/rest
+import ./src/settlement
+
+// What a pay clerk supplies.
+pub type Period = period.Period
+pub type Person = period.Person
+pub type PersonId = period.PersonId
+pub type HourlyRate = period.HourlyRate
+pub type Shift = period.Shift
+pub type ShiftId = period.ShiftId
+pub type Answer = period.Answer
+pub type Span = rest.Span
+pub type Instant = rest.Instant
+pub type Minutes = rest.Minutes
+pub type Awards = comparison.Awards
+
+// The union agreement.
+pub type Agreement = period.Agreement
+pub type RestRule = rest.RestRule
+pub type ChargeRule = charges.ChargeRule
+pub type RemedyRule = period.RemedyRule
+pub type Percent = charges.Percent
+
+// Who is due each shift, and why.
+pub type Settlement = settlement.Settlement
+pub type Decision = ledger.Decision
+pub type Outcome = ledger.Outcome
+pub type Charge = charges.Charge
+pub type Reason = charges.Reason
+pub type Explanation = explanation.Explanation
+pub type Standing = explanation.Standing
+pub type Turn = explanation.Turn
+pub type Obstacle = eligibility.Obstacle
+
+// What an audit finds.
+pub type Audit = auditing.Audit
+pub type Difference = comparison.Difference
+pub type Breach = comparison.Breach
+pub type PassedOver = remedies.PassedOver
+pub type Remedy = remedies.Remedy
+pub type Money = remedies.Money
+
+// Why a call fails.
+pub type NameError = reading.NameError
+pub type NameProblem = reading.NameProblem
+pub type PayError = remedies.PayError
+
+// Reads a period from JSON like examples/week.json.
+pub fn read_period(source: [u8]) -> Period fails json.Error | NameError {
+  reading.read_period(source)
+}
+
+// Reads the period's actual awards from JSON like examples/awards.json.
+pub fn read_awards(source: [u8], period: Period) -> Awards fails json.Error | NameError {
+  reading.read_awards(source, period)
+}
+
+// Says who is due each shift, and what the totals and the rotation are afterward.
+pub fn settle(period: Period) -> Settlement { settlement.settle(period) }
+
+// Compares the actual awards with the settlement, and works out what's owed.
+pub fn audit(settled: Settlement, awards: Awards) -> Audit fails PayError {
+  auditing.audit(settled, awards)
+}
+
+// Shows where everyone stood when the shift was settled.
+pub fn explain(settled: Settlement, shift: ShiftId) -> Explanation {
+  explanation.explain(settled, shift)
+}
+
+// These are the reports that the command prints.
+pub fn settlement_text(settled: Settlement) -> Text { report.settlement_text(settled) }
+pub fn audit_text(findings: Audit) -> Text { report.audit_text(findings) }
+pub fn explanation_text(explained: Explanation) -> Text { report.explanation_text(explained) }
