@@ -84,6 +84,11 @@ test "numbers are read up to their limits, and no further" {
   expect complaint("41.125", "41.12555").contains("at most 4 digits")
 }
 
+test "a shortest rest of 0 is refused, since it would switch off the longest stretch" {
+  expect complaint(": 480", ": 0").contains("min_rest_minutes")
+  expect complaint(": 480", ": 1") == "accepted"
+}
+
 test "a field that decides who is eligible can't be left out, or given twice" {
   expect complaint(`, "roster": []`, "").contains("staff[1].roster")
   expect complaint(`"qualifications": [], `, "").contains("staff[1].qualifications")
