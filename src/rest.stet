@@ -74,5 +74,13 @@ fn RestRule.stretch(self, work: [Span], shift: Span) -> Span {
 pub fn RestRule.allows(self, work: [Span], shift: Span) -> Bool {
   claim result == is_rested(self, work, shift)
 
+  // Under any rule, nobody goes straight from one duty to another for more than the longest
+  // stretch.
+  claim every duty in work {
+    if result and (duty.end == shift.start or shift.end == duty.start) {
+      duty.minutes() + shift.minutes() <= @max_stretch_minutes
+    }
+  }
+
   @stretch(work, shift).minutes() <= @max_stretch_minutes
 }
