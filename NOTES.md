@@ -40,7 +40,6 @@
   rest before it. Any older ones that it would pass go just ahead of it. The people that it needed
   are those who were eligible before the first recent shift, were then taken by that or any shift
   after it, and who accept it or, if it's uncovered, are in the rotation.
-- With a shortest rest of 0, shifts that follow straight on from each other are separate stretches.
 - Eligibility is judged when the shift is settled. A refusal stands even if the person later gets
   another shift at that time, and refusing two simultaneous shifts is charged twice.
 - A refusal costs nothing if someone ahead of that person accepts.

@@ -21,7 +21,7 @@ marked optional. A time is on a whole minute, and has its offset: `2027-01-11T07
 
 | Field | Meaning |
 |-|-|
-| `agreement.rest` | `min_rest_minutes` is the shortest break that counts as rest. `max_stretch_minutes` is the longest time from one rest to the next. |
+| `agreement.rest` | `min_rest_minutes` is the shortest break that counts as rest, and is at least 1. `max_stretch_minutes` is the longest time from one rest to the next. |
 | `agreement.charges` | `worked_percent`, `refused_percent` and `compelled_percent` say how much of a shift's length is added to a total. |
 | `agreement.remedy` | `"makeup_turns"`, or `{"pay_percent": 150}` for pay at that share of the person's rate. |
 | `staff` | The most senior comes first. Each has a `name`, `qualifications`, `opening_minutes` and a `roster`. `leave` is optional, and so is `hourly_rate` unless they're owed pay. |

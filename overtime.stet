@@ -31,6 +31,7 @@ pub type Awards = comparison.Awards
 // The union agreement.
 pub type Agreement = period.Agreement
 pub type RestRule = rest.RestRule
+pub type RestMinutes = rest.RestMinutes
 pub type ChargeRule = charges.ChargeRule
 pub type RemedyRule = period.RemedyRule
 pub type Percent = charges.Percent

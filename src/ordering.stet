@@ -20,11 +20,11 @@ fn is_long_before(rule: RestRule, earlier: Shift, later: Shift) -> Bool {
 
 spec fn start_of(period: Period, id: ShiftId) -> Int { period.shifts.get(id)?.span.start else 0 }
 
-// The first shift starts no later than the second, or by less than a stretch and a rest.
+// The first shift starts less than a longest stretch and a shortest rest after the second.
 spec fn may_precede(period: Period, first: ShiftId, second: ShiftId) -> Bool {
   rule = period.agreement.rest
   lateness = start_of(period, first) - start_of(period, second)
-  lateness <= 0 or lateness < rule.max_stretch_minutes + rule.min_rest_minutes
+  lateness < rule.max_stretch_minutes + rule.min_rest_minutes
 }
 
 // No shift comes ahead of one that starts long before it.

@@ -14,8 +14,11 @@ pub fn Span.overlaps(self, other: Span) -> Bool { @start < other.end and other.s
 
 fn Span.contains(self, other: Span) -> Bool { @start <= other.start and other.end <= @end }
 
+// If no break at all counted as a rest, work could go on for ever without exceeding any stretch.
+pub type RestMinutes = Minutes where it >= 1, "must be at least 1, which makes any break a rest"
+
 // A stretch runs from one full rest to the next, and includes any shorter breaks.
-pub data RestRule { min_rest_minutes: Minutes, max_stretch_minutes: Minutes }
+pub data RestRule { min_rest_minutes: RestMinutes, max_stretch_minutes: Minutes }
 
 pub fn RestRule.separates(self, a: Span, b: Span) -> Bool {
   a.end + @min_rest_minutes <= b.start or b.end + @min_rest_minutes <= a.start

@@ -49,7 +49,7 @@ fn random_agreement(edit rng: random.Rng) -> Agreement {
   if rng.below(4) == 0 { return agreement }
   Agreement {
     rest: RestRule {
-      min_rest_minutes: pick(edit rng, [0, 1, 240, 479, 480, 481, 660, 1440]),
+      min_rest_minutes: pick(edit rng, [1, 2, 240, 479, 480, 481, 660, 1440]),
       max_stretch_minutes: pick(edit rng, [480, 719, 720, 721, 960, 1440, 4_294_967_295]),
     },
     charges: ChargeRule {
