@@ -10,6 +10,19 @@
   compulsory four hours by giving her eight that she volunteered for, she may not be rested for an
   ICU shift that only she can work. The move stands, though plain order of starts would have
   covered everything. Should it be undone? That would change who is due the earlier shifts.
+  Or should there be no moves? A clerk who rings round in plain order of starts is now found to have
+  passed people over wherever a move changes who is due. Moves also take nearly all of a slow run.
+- **Should a shift that nobody worked be charged?** Here it is, to whoever was due it. If Ann is due
+  Monday, which nobody works, and the clerk then gives her Tuesday as still the lowest, Bo is owed
+  for Tuesday. So take a canceled shift out of the file. The audit could instead leave out every
+  shift that has no award, but would then miss one that was wrongly left empty.
+- **How is a makeup turn entered when it's worked?** Here the files have no word for it, and it was
+  already charged when it was missed. Listed as an open shift, it's charged again, and makes whoever
+  was lowest owed one in their turn. So put it in the person's roster. An award could instead be
+  marked as a makeup turn.
+- **Is it a refusal to take one of two clashing shifts and turn down the other?** Here it is if the
+  refused one is settled first, since they could still have accepted it. For shifts that start
+  together, that can depend on which is listed first. The charge could instead be dropped.
 - **What is the required rest?** Here the agreement gives a shortest rest and a longest stretch
   between rests. A shorter break counts as part of the stretch. So staying on after a rostered shift
   is allowed, but only up to the longest stretch.
@@ -40,8 +53,8 @@
   rest before it. Any older ones that it would pass go just ahead of it. The people that it needed
   are those who were eligible before the first recent shift, were then taken by that or any shift
   after it, and who accept it or, if it's uncovered, are in the rotation.
-- Eligibility is judged when the shift is settled. A refusal stands even if the person later gets
-  another shift at that time, and refusing two simultaneous shifts is charged twice.
+- Eligibility is judged when the shift is settled, so refusing two simultaneous shifts is charged
+  twice.
 - A refusal costs nothing if someone ahead of that person accepts.
 - Someone who is skipped in the rotation keeps their place, and volunteering doesn't move it.
 - Leave isn't work, so it needs no rest before or after it.

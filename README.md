@@ -53,6 +53,8 @@ grows steeply with the shifts in one day: 3,000 for 5,000 people take about 20 s
 
 ## What's proved
 
+The claims are on the functions in src/ that the library's calls pass their arguments to.
+
 Of `settle`, for any period, if the call returns:
 
 - Each shift is decided exactly once, and never ahead of an earlier one that starts a longest stretch
@@ -104,11 +106,13 @@ random agreements and with times on any minute:
 
 The rest of reading the files, the printed reports, and the command with its exit codes are tested
 by examples. Random periods are also written out and read back, and random audits are read back
-from their reports. A script runs a large hospital's quarter through the built program,
+from their reports. Awkward names are tried, to see that no two outcomes or lists read the same.
+A script runs a large hospital's quarter through the built program,
 and another adds the library to a new project and runs the demo there.
 
 ## What's checked at run time
 
 Ids in a period or in awards that you build yourself are checked, and a bad one panics, as does a
 total that overflows. Nothing checks that the ids in awards were meant for that period, or that
-names and the rotation have no repeats in a period that you build yourself.
+names and the rotation have no repeats in a period that you build yourself. Someone who is in the
+rotation twice has just the first of those places.

@@ -57,6 +57,15 @@ test "nothing is owed for a shift that nobody worked" {
   expect owed(due_to_ann([hours(0, 8)]), []).is_empty()
 }
 
+// This is the example in one of NOTES.md's open questions.
+test "a shift that nobody worked is still charged, which can make someone else due the next" {
+  period = ward([0, 60], [open_shift(hours(0, 8), [ann, bo]), open_shift(hours(24, 32), [ann, bo])])
+  settled = settle(period)
+  expect settled.totals == [480, 540]
+  expect audit(settled, Map.of_pairs([(1, ann)])).passed_over
+    == [PassedOver { person: bo, missed: [1], extra: [], remedy: :makeup_turns([480]) }]
+}
+
 test "nobody loses today's turn over the charge for tomorrow's shift" {
   var period = ward(
     [0, 60, 0],

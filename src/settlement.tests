@@ -15,6 +15,21 @@ test "nobody gets two shifts at the same time" {
   expect outcomes(period) == [(0, :volunteered(ann)), (1, :compelled(bo)), (2, :uncovered)]
 }
 
+// This is the example in one of NOTES.md's open questions.
+test "refusing one of two simultaneous shifts is charged only if that one is settled first" {
+  taken = open_shift(hours(0, 8), [ann])
+  refused = open_shift(hours(0, 8), accepts: [bo], refuses: [ann])
+  expect settle(ward([0, 60], [taken, refused])).totals == [480, 540]
+  expect settle(ward([0, 60], [refused, taken])).totals == [720, 540]
+}
+
+test "someone who is put in a rotation twice by hand has just the first of those places" {
+  var period = ward([0, 0], List.filled_by(2, day => open_shift(hours(day * 24, day * 24 + 8))))
+  period.rotation = [ann, ann, bo]
+  expect outcomes(period) == [(0, :compelled(ann)), (1, :compelled(bo))]
+  expect settle(period).rotation == [ann, bo]
+}
+
 test "a period may have no shifts, or no staff" {
   quiet = ward([5], [])
   settled = settle(quiet)
