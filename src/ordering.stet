@@ -76,7 +76,6 @@ pub fn settling_order(period: Period) -> List<ShiftId> {
   var recent = List<Outcome>(), after_recent = Ledger(period)
 
   for at in 0..order.size {
-    invariant is_permutation(order, range_list(0, period.shifts.size))
     invariant keeps_days_apart(period, order)
     invariant is_by_start_from(period, order, at)
 

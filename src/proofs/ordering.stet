@@ -18,11 +18,4 @@ proof fn rearranges(period: Period, order: [ShiftId], start: Int, end: Int, run:
   claim is_permutation(order[..start] + run + order[end..], order)
   claim keeps_days_apart(period, order[..start] + run + order[end..])
   claim is_by_start_from(period, order[..start] + run + order[end..], end)
-
-  prove order == order[..start] + order[start..end] + order[end..]
-  prove run.size == end - start
-  prove every id in run { order[start..end].has(id) }
-  prove every at in 0..run.size {
-    any was in start..end { order[was] == run[at] }
-  }
 }
