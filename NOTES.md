@@ -28,8 +28,8 @@
   is allowed, but only up to the longest stretch.
 - **Is anything owed for a shift that nobody worked, or to someone compelled out of turn?** Here
   both are reported and nothing is owed, since nobody was passed over for someone else.
-- **Does a shift that someone got out of turn offset one that they missed?** Here it does, minute for
-  minute, if they had volunteered for it. Otherwise two people who got each other's shifts would
+- **Does a shift that someone got out of turn offset one that they missed?** Here it does, minute
+  for minute, if they had volunteered for it. Otherwise two people who got each other's shifts would
   both be owed one, and a single early mistake would be paid for on every shift that it displaced.
 - **What is charged to someone who refuses a shift and is then compelled to work it?** Here the
   compulsory charge alone, even where the agreement makes that the smaller of the two.
@@ -49,10 +49,10 @@
 ## Other rules
 - A shift is for one person, and isn't split. For two nurses, list two shifts.
 - Shifts that start together go in the order that they're listed, unless one is moved as above.
-- A shift is only moved ahead of recent ones, which start less than a longest stretch plus a shortest
-  rest before it. Any older ones that it would pass go just ahead of it. The people that it needed
-  are those who were eligible before the first recent shift, were then taken by that or any shift
-  after it, and who accept it or, if it's uncovered, are in the rotation.
+- A shift is only moved ahead of recent ones, which start less than a longest stretch plus a
+  shortest rest before it. Any older ones that it would pass go just ahead of it. The people that it
+  needed are those who were eligible before the first recent shift, were then taken by that or any
+  shift after it, and who accept it or, if it's uncovered, are in the rotation.
 - Eligibility is judged when the shift is settled, so refusing two simultaneous shifts is charged
   twice.
 - A refusal costs nothing if someone ahead of that person accepts.

@@ -57,8 +57,8 @@ The claims are on the functions in src/ that the library's calls pass their argu
 
 Of `settle`, for any period, if the call returns:
 
-- Each shift is decided exactly once, and never ahead of an earlier one that starts a longest stretch
-  plus a shortest rest before it, or more.
+- Each shift is decided exactly once, and never ahead of an earlier one that starts a longest
+  stretch plus a shortest rest before it, or more.
 - Nobody is assigned without the shift's qualifications, or while on leave.
 - No assignment overlaps the person's roster or other assignments, and each has its rest when all
   of them are counted.
