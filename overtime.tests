@@ -1,0 +1,63 @@
+// Worked examples, through the calls that a user has. Hours are counted from the start of Monday.
+import ./src/samples { ann, bo, hours, open_shift }
+
+fn nurse(name: Str, opening_minutes: Minutes, take qualifications: List<Text> = ["RN"]) -> Person {
+  Person { name, qualifications, opening_minutes, hourly_rate: 40 }
+}
+
+fn ward_shift(name: Str, span: Span, accepts: [PersonId]) -> Shift {
+  Shift { ..open_shift(span, accepts), name }
+}
+
+fn icu_shift(name: Str, span: Span) -> Shift { Shift { name, span, requires: ["RN", "ICU"] } }
+
+// The rotation is in the order of the staff.
+fn hospital(take staff: List<Person>, take shifts: List<Shift>) -> Period {
+  agreement = Agreement {
+    rest: RestRule { min_rest_minutes: 480, max_stretch_minutes: 720 },
+    charges: ChargeRule { worked_percent: 100, refused_percent: 50, compelled_percent: 100 },
+    remedy: :pay_percent(150),
+  }
+
+  Period { agreement, rotation: List.filled_by(staff.size, id => id), staff, shifts }
+}
+
+// Moving short ahead of day spares Ann a compulsory shift, but leaves her unrested for icu.
+fn crowded_monday() -> Period {
+  hospital(
+    [nurse("Ann", 60, ["RN", "ICU"]), nurse("Bo", 0)],
+    [
+      ward_shift("day", hours(7, 15), [ann, bo]),
+      ward_shift("short", hours(7, 11), [bo]),
+      icu_shift("icu", hours(19, 27)),
+    ],
+  )
+}
+
+fn assignments(settled: Settlement) -> List<(Text, Outcome)> {
+  settled.decisions.map(each => (settled.period.shifts[each.shift].name, each.outcome))
+}
+
+test "a move isn't kept if it leaves a shift uncovered that order of starts covers" {
+  monday = crowded_monday()
+  settled = settle(monday)
+  expect assignments(settled)
+    == [("day", :volunteered(bo)), ("short", :compelled(ann)), ("icu", :compelled(ann))]
+  expect settled.totals == [780, 480] and settled.rotation == [bo, ann]
+}
+
+test "an audit and an explanation follow the order that's kept" {
+  monday = crowded_monday()
+  settled = settle(monday)
+  source = `
+    [{"shift": "day", "person": "Bo"},
+     {"shift": "short", "person": "Ann"},
+     {"shift": "icu", "person": "Ann"}]
+    `
+  expect audit_text(audit(settled, read_awards(source, monday)))
+    == "Shifts that match: 3 of 3. People owed a remedy: 0.\n"
+  expect explain(settled, 0).volunteers == [
+    Standing { person: bo, total: 0, turn: :charged(Charge { reason: :worked, minutes: 480 }) },
+    Standing { person: ann, total: 60, turn: :not_reached },
+  ]
+}
