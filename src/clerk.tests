@@ -103,7 +103,7 @@ fn settle_in_order(period: Period, order: [ShiftId]) -> Daybook {
 }
 
 // How many shifts this order leaves uncovered, and then how many it makes compulsory.
-fn trouble(period: Period, order: [ShiftId]) -> (Int, Int) {
+pub fn trouble(period: Period, order: [ShiftId]) -> (Int, Int) {
   outcomes = settle_in_order(period, order).decisions.map(decision => decision.outcome)
   (outcomes.count(each => each == :uncovered), outcomes.count(each => each is :compelled(_)))
 }
@@ -112,6 +112,19 @@ fn is_recent(period: Period, id: ShiftId, newest: ShiftId) -> Bool {
   rule = period.agreement.rest
   since = period.shifts[newest].span.start - rule.max_stretch_minutes - rule.min_rest_minutes
   period.shifts[id].span.start > since
+}
+
+// Goes through the shifts by start, and begins a new group whenever the last one isn't recent.
+pub fn groups(period: Period) -> List<List<ShiftId>> {
+  ids = List.filled_by(period.shifts.size, id => ShiftId(id))
+  by_start = ids.sorted_by(id => (period.shifts[id].span.start, id))
+  var found = List<List<ShiftId>>()
+  for at, id in by_start {
+    if at == 0 or not is_recent(period, by_start[at - 1], id) { found.push([]) }
+    found[found.size - 1].push(id)
+  }
+
+  found
 }
 
 // From the first recent shift on, finds one that took someone who would be better for the newest.

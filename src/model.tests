@@ -3,7 +3,7 @@ import ./auditing { audit }
 import ./auditor
 import ./clerk
 import ./explanation { explain }
-import ./samples { random_awards, random_wards }
+import ./samples { random_awards, random_wards, repeated_wards }
 import ./settlement { settle }
 
 test "the settlement agrees with a clerk who works by hand" (seed: u64) {
@@ -13,6 +13,19 @@ test "the settlement agrees with a clerk who works by hand" (seed: u64) {
     expect settled.decisions == by_hand.decisions
     expect settled.totals == by_hand.totals
     expect settled.rotation == by_hand.rotation
+  }
+}
+
+test "no group is worse off than it would be in order of starts" (seed: u64) {
+  for period in random_wards(seed) + repeated_wards(seed) {
+    order = settle(period).decisions.map(decision => decision.shift)
+    var start = 0
+    for group in clerk.groups(period) {
+      end = start + group.size
+      expect order[start..end].sorted() == group.sorted()
+      expect clerk.trouble(period, order[..end]) <= clerk.trouble(period, order[..start] + group)
+      start = end
+    }
   }
 }
 

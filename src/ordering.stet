@@ -34,6 +34,20 @@ pub spec fn keeps_days_apart(period: Period, order: [ShiftId]) -> Bool {
   }
 }
 
+// This place in the order of starts is at one end of it, or follows a gap between starts of at
+// least a longest stretch and a shortest rest.
+pub spec fn is_boundary(period: Period, by_start: [ShiftId], at: Int) -> Bool {
+  at <= 0 or at >= by_start.size or not may_precede(period, by_start[at], by_start[at - 1])
+}
+
+// A group runs from one boundary to the next.
+pub spec fn is_group(period: Period, by_start: [ShiftId], start: Int, end: Int) -> Bool {
+  0 <= start < end <= by_start.size
+    and is_boundary(period, by_start, start)
+    and is_boundary(period, by_start, end)
+    and every at in start + 1..end { not is_boundary(period, by_start, at) }
+}
+
 // Says whether this person, as they stand in the ledger, would give the shift a better outcome.
 fn could_improve(ledger: Ledger, id: PersonId, shift: Shift, outcome: Outcome) -> Bool {
   would_help = match outcome {

@@ -112,6 +112,24 @@ pub fn random_wards(seed: u64) -> List<Period> {
   List.filled_by(20, _ => random_ward(edit rng))
 }
 
+// Each ward's shifts happen twice. The second run starts within a minute of where a group would
+// begin, and meets the totals, work and rotation that the first one left.
+pub fn repeated_wards(seed: u64) -> List<Period> {
+  var rng = random.new(~seed), wards = random_wards(seed)
+  for edit period in wards {
+    starts = period.shifts.map(shift => shift.span.start)
+    (some(first), some(last)) = (starts.min(), starts.max()) else continue
+    rule = period.agreement.rest
+    delay = near(edit rng, last - first + rule.max_stretch_minutes + rule.min_rest_minutes, true)
+    period.shifts += period.shifts.map(shift => {
+      span = Span { start: shift.span.start + delay, end: shift.span.end + delay }
+      Shift { ..shift, name: "{shift.name} again", span }
+    })
+  }
+
+  wards
+}
+
 // Each shift goes to whoever was due it, to one of its volunteers, to anyone at all or to nobody.
 pub fn random_awards(seed: u64, period: Period, settled: Settlement) -> Awards {
   var rng = random.new(~seed), awards = List<(ShiftId, PersonId)>()

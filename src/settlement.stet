@@ -3,7 +3,7 @@ part proofs/settlement
 
 import ./eligibility { is_eligible, is_qualified }
 import ./ledger { Decision, Ledger }
-import ./ordering { keeps_days_apart, settling_order }
+import ./ordering { is_group, keeps_days_apart, settling_order }
 import ./period { Period, PersonId, Shift, ShiftId }
 import ./rest { Span, is_clear_of, is_safe }
 import ./turns { Books, keeps_the_rules }
@@ -92,6 +92,47 @@ spec fn overlooks_nobody(period: Period, decisions: [Decision], decision: Decisi
   }
 }
 
+spec fn shifts_in(decisions: [Decision]) -> [ShiftId] { decisions.map(decision => decision.shift) }
+
+// Fewer shifts are uncovered, or as many are uncovered and fewer are compulsory.
+spec fn does_better(decisions: [Decision], others: [Decision]) -> Bool {
+  more_uncovered = decisions.count(each => each.outcome is :uncovered)
+    - others.count(each => each.outcome is :uncovered)
+  more_compelled = decisions.count(each => each.outcome is :compelled(_))
+    - others.count(each => each.outcome is :compelled(_))
+  more_uncovered < 0 or (more_uncovered == 0 and more_compelled < 0)
+}
+
+// The decisions that were made for a group are in order of starts, or else they do better than
+// the rules would in that order, after the same earlier decisions.
+spec fn earns_its_order(
+  period: Period,
+  earlier: [Decision],
+  made: [Decision],
+  group: [ShiftId],
+) -> Bool {
+  shifts_in(made) == group
+    or (is_permutation(shifts_in(made), group) and any plain: List<Decision> {
+      shifts_in(plain) == group
+        and every_turn_is_kept(period, earlier + plain)
+        and does_better(made, plain)
+    })
+}
+
+spec fn every_group_earns_its_order(
+  period: Period,
+  by_start: [ShiftId],
+  decisions: [Decision],
+) -> Bool {
+  every end in 0..=decisions.size {
+    every start in 0..end {
+      if is_group(period, by_start, start, end) {
+        earns_its_order(period, decisions[..start], decisions[start..end], by_start[start..end])
+      }
+    }
+  }
+}
+
 pub fn settle(period: Period) -> Settlement {
   claim identical(result.period, period)
 
@@ -108,6 +149,9 @@ pub fn settle(period: Period) -> Settlement {
 
   // Nobody loses a turn because they were charged for a much later shift first.
   claim keeps_days_apart(period, result.decisions.map(decision => decision.shift))
+
+  // No group of shifts is worse off than it would be in order of starts.
+  claim every_group_earns_its_order(period, period.shifts_by_start(), result.decisions)
 
   // Nobody is compelled, and no shift is left uncovered, while someone who would do is left free.
   claim every decision in result.decisions { overlooks_nobody(period, result.decisions, decision) }
