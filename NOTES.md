@@ -1,17 +1,6 @@
 # Notes
 
 ## Open questions for the owner
-- **What does settling the shifts "together" ask for?** Here they share one set of totals, rosters
-  and rotation, and go in order of their starts. If recent shifts took the people that a shift
-  needed, it's tried ahead of the first of those. It stays there if that leaves fewer of the shifts
-  so far uncovered, or as many uncovered and fewer compulsory. The audit holds the actual awards to
-  that order. Not every order is tried, so a shift can stay uncovered that another would fill.
-  A move can itself cause that, since it's judged without the later shifts. If it spares Ann a
-  compulsory four hours by giving her eight that she volunteered for, she may not be rested for an
-  ICU shift that only she can work. The move stands, though plain order of starts would have
-  covered everything. Should it be undone? That would change who is due the earlier shifts.
-  Or should there be no moves? A clerk who rings round in plain order of starts is now found to have
-  passed people over wherever a move changes who is due. Moves also take nearly all of a slow run.
 - **Should a shift that nobody worked be charged?** Here it is, to whoever was due it. If Ann is due
   Monday, which nobody works, and the clerk then gives her Tuesday as still the lowest, Bo is owed
   for Tuesday. So take a canceled shift out of the file. The audit could instead leave out every
@@ -45,10 +34,14 @@
    owed anything.
 7. No shift is settled ahead of one that starts a longest stretch plus a shortest rest before it, or
    more.
+8. No group has more shifts uncovered, or as many uncovered and more compulsory, than it would have
+   in order of starts from the same totals, work and rotation.
 
 ## Other rules
 - A shift is for one person, and isn't split. For two nurses, list two shifts.
-- Shifts that start together go in the order that they're listed, unless one is moved as above.
+- If recent shifts took the people that a shift needed, it's tried ahead of the first of those. That
+  becomes one of its group's moves if it leaves fewer of the shifts so far uncovered, or as many
+  uncovered and fewer compulsory.
 - A shift is only moved ahead of recent ones, which start less than a longest stretch plus a
   shortest rest before it. Any older ones that it would pass go just ahead of it. The people that it
   needed are those who were eligible before the first recent shift, were then taken by that or any

@@ -32,6 +32,19 @@ A roster holds all work that is already fixed, including overtime just before an
 but not the open shifts themselves. The actual awards, as in [awards.json](examples/awards.json),
 name a `shift` and a `person` for each shift that was worked.
 
+## The order of the shifts
+
+Shifts are taken in order of starts, with ties as listed. A new group begins at each shift that
+starts a longest stretch plus a shortest rest, or more, after the start of the one just before it.
+Groups are settled in turn, each from the totals, work and rotation that the earlier ones left.
+
+Within a group, a shift can be moved ahead of recent ones that took the people it needed. The group
+keeps its moves only if they leave fewer of its shifts uncovered than order of starts would, or as
+many uncovered and fewer compulsory. Audits and explanations follow the order that's kept.
+
+This isn't a search for the best order. A group's moves stand or fall together, and on a busy ward
+one group can be the whole period.
+
 ## The library
 
 In your own project, run `stet add FOLDER hospital/overtime` with this folder's path, and write
@@ -59,6 +72,9 @@ Of `settle`, for any period, if the call returns:
 
 - Each shift is decided exactly once, and never ahead of an earlier one that starts a longest
   stretch plus a shortest rest before it, or more.
+- Groups are settled in turn. Each goes in order of starts, with ties as listed, unless the order
+  that it has does better from the same totals, work and rotation: it leaves fewer shifts uncovered,
+  or as many uncovered and fewer compulsory.
 - Nobody is assigned without the shift's qualifications, or while on leave.
 - No assignment overlaps the person's roster or other assignments, and each has its rest when all
   of them are counted.
@@ -89,8 +105,8 @@ Of `audit`, for the settlement and awards that it's given, if the call returns:
 
 Of `read_period`: no two people, and no two shifts, in a period that it accepts have the same name.
 
-The proofs stop at these calls' values. They allow any order among shifts that are close together,
-so they don't say that the order is a good one, and they don't rule out a panic or a slow run.
+The proofs stop at these calls' values. They would allow plain order of starts every time, so they
+don't say that a helpful move is found or kept. Nor do they rule out a panic or a slow run.
 
 ## What's only tested
 
@@ -98,7 +114,7 @@ These are compared with a plain model that shares no functions with the library
 ([clerk.tests](src/clerk.tests), [auditor.tests](src/auditor.tests)), on small random wards, under
 random agreements and with times on any minute:
 
-- The order in which shifts that are close together are settled.
+- Which moves are found, and that a group keeps them when they help.
 - How the minutes owed are split into makeup turns.
 - Which reason is given when someone is ineligible in several ways, and the order of the lists of
   ineligible awards and of those passed over.

@@ -1,5 +1,5 @@
 // Worked examples, through the calls that a user has. Hours are counted from the start of Monday.
-import ./src/samples { ann, bo, hours, open_shift }
+import ./src/samples { ann, bo, cy, hours, open_shift }
 
 fn nurse(name: Str, opening_minutes: Minutes, take qualifications: List<Text> = ["RN"]) -> Person {
   Person { name, qualifications, opening_minutes, hourly_rate: 40 }
@@ -60,4 +60,62 @@ test "an audit and an explanation follow the order that's kept" {
     Standing { person: bo, total: 0, turn: :charged(Charge { reason: :worked, minutes: 480 }) },
     Standing { person: ann, total: 60, turn: :not_reached },
   ]
+}
+
+test "a move that spares someone a compulsory shift is kept" {
+  var monday = crowded_monday()
+  monday.shifts.truncate(2)
+  settled = settle(monday)
+  expect assignments(settled) == [("short", :volunteered(bo)), ("day", :volunteered(ann))]
+  expect settled.totals == [540, 240]
+}
+
+test "a tie goes to order of starts" {
+  var monday = crowded_monday()
+  monday.shifts[2].volunteers[ann] = :accepts
+  monday.staff.push(nurse("Cy", 900, ["RN", "ICU"]))
+  monday.rotation = [cy, ann, bo]
+  settled = settle(monday)
+  expect assignments(settled)
+    == [("day", :volunteered(bo)), ("short", :compelled(cy)), ("icu", :volunteered(ann))]
+  expect settled.totals == [540, 480, 1140] and settled.rotation == [ann, bo, cy]
+}
+
+fn with_tuesday(day2: Span) -> Period {
+  var days = crowded_monday()
+  days.shifts += [ward_shift("day2", day2, [ann]), icu_shift("icu2", hours(47, 55))]
+  days
+}
+
+test "a shift that starts a stretch and a rest after the last begins a group with its own moves" {
+  days = with_tuesday(hours(39, 47))
+  settled = settle(days)
+  expect assignments(settled) == [
+    ("day", :volunteered(bo)),
+    ("short", :compelled(ann)),
+    ("icu", :compelled(ann)),
+    ("icu2", :compelled(ann)),
+    ("day2", :compelled(bo)),
+  ]
+  expect settled.totals == [1260, 960] and settled.rotation == [ann, bo]
+}
+
+test "a shift that starts a minute sooner is in the same group, whose moves fall together" {
+  days = with_tuesday(Span { start: 39 * 60 - 1, end: 47 * 60 - 1 })
+  settled = settle(days)
+  expect assignments(settled) == [
+    ("day", :volunteered(bo)),
+    ("short", :compelled(ann)),
+    ("icu", :compelled(ann)),
+    ("day2", :volunteered(ann)),
+    ("icu2", :uncovered),
+  ]
+  expect settled.totals == [1260, 480] and settled.rotation == [bo, ann]
+}
+
+test "a group's moves are found from the rotation that the group before it finally left" {
+  // Monday's move would have left Ann next in the rotation, and then Wednesday would need none.
+  var days = crowded_monday()
+  days.shifts += [ward_shift("early", hours(55, 63), []), ward_shift("late", hours(63, 71), [bo])]
+  expect assignments(settle(days))[3..] == [("late", :volunteered(bo)), ("early", :compelled(ann))]
 }

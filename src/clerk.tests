@@ -151,11 +151,10 @@ fn first_rival(period: Period, order: [ShiftId], newest: ShiftId) -> Size? {
   none
 }
 
-// Takes the shifts one by one, and works every trial out again from the first shift.
-pub fn settle(period: Period) -> Daybook {
-  ids = List.filled_by(period.shifts.size, id => ShiftId(id))
-  var order = List<ShiftId>()
-  for newest in ids.sorted_by(id => (period.shifts[id].span.start, id)) {
+// Adds the group's shifts one by one, and works every trial out again from the first shift.
+pub fn with_moves(period: Period, earlier: [ShiftId], group: [ShiftId]) -> List<ShiftId> {
+  var order = copy earlier
+  for newest in group {
     place = first_rival(period, order, newest) else order.size
     var ahead = copy order[..place], behind = List<ShiftId>()
     for id in order[place..] {
@@ -164,6 +163,17 @@ pub fn settle(period: Period) -> Daybook {
 
     moved = ahead + [newest] + behind
     order.push(newest)
+    if trouble(period, moved) < trouble(period, order) { order = moved }
+  }
+
+  order
+}
+
+pub fn settle(period: Period) -> Daybook {
+  var order = List<ShiftId>()
+  for group in groups(period) {
+    moved = with_moves(period, order, group)
+    order += group
     if trouble(period, moved) < trouble(period, order) { order = moved }
   }
 

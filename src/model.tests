@@ -7,7 +7,7 @@ import ./samples { random_awards, random_wards, repeated_wards }
 import ./settlement { settle }
 
 test "the settlement agrees with a clerk who works by hand" (seed: u64) {
-  for period in random_wards(seed) {
+  for period in random_wards(seed) + repeated_wards(seed) {
     settled = settle(period)
     by_hand = clerk.settle(period)
     expect settled.decisions == by_hand.decisions

@@ -1,5 +1,5 @@
-// Chooses the order in which shifts are settled. Every order keeps the agreement's rules, since the
-// ledger applies those, but some leave fewer shifts uncovered or compulsory.
+// Splits the shifts into groups, and proposes an order for each. Every order keeps the agreement's
+// rules, since the ledger applies those, but some leave fewer shifts uncovered or compulsory.
 part proofs/ordering
 
 import ./ledger { Ledger, Outcome }
@@ -7,7 +7,7 @@ import ./period { Period, PersonId, Shift, ShiftId }
 import ./rest { RestRule }
 
 // Less is better, and an uncovered shift is worse than any number of compulsory ones.
-fn shortfall(outcomes: [Outcome]) -> (Int, Int) {
+pub fn shortfall(outcomes: [Outcome]) -> (Int, Int) {
   uncovered = outcomes.count(outcome => outcome is :uncovered)
   compelled = outcomes.count(outcome => outcome is :compelled(_))
   (uncovered, compelled)
@@ -34,6 +34,15 @@ pub spec fn keeps_days_apart(period: Period, order: [ShiftId]) -> Bool {
   }
 }
 
+// From this place on, no shift starts before one that's ahead of it.
+pub spec fn is_by_start_from(period: Period, order: [ShiftId], place: Int) -> Bool {
+  every second in 0..order.size {
+    every first in 0..second {
+      second < place or start_of(period, order[first]) <= start_of(period, order[second])
+    }
+  }
+}
+
 // This place in the order of starts is at one end of it, or follows a gap between starts of at
 // least a longest stretch and a shortest rest.
 pub spec fn is_boundary(period: Period, by_start: [ShiftId], at: Int) -> Bool {
@@ -46,6 +55,21 @@ pub spec fn is_group(period: Period, by_start: [ShiftId], start: Int, end: Int) 
     and is_boundary(period, by_start, start)
     and is_boundary(period, by_start, end)
     and every at in start + 1..end { not is_boundary(period, by_start, at) }
+}
+
+// Returns the place in the order of starts where the next group begins.
+pub fn group_end(period: Period, by_start: [ShiftId], start: Size) -> Size {
+  proved require start < by_start.size and is_boundary(period, by_start, start)
+  claim is_group(period, by_start, start, result)
+
+  rule = period.agreement.rest
+  for at in start + 1..by_start.size {
+    if is_long_before(rule, period.shifts[by_start[at - 1]], period.shifts[by_start[at]]) {
+      return at
+    }
+  }
+
+  by_start.size
 }
 
 // Says whether this person, as they stand in the ledger, would give the shift a better outcome.
@@ -75,19 +99,28 @@ fn moved_ahead(period: Period, others: [ShiftId], newest: ShiftId) -> List<Shift
     + others.filter(id => not is_long_before(rule, period.shifts[id], shift))
 }
 
+// Looks for moves in one group after another. It keeps its ledgers between groups, since copying
+// them for each would take longer than settling a quiet one.
+pub type Planner { after_fixed: Ledger, after_recent: Ledger }
+
+pub fn Planner.new(take ledger: Ledger) -> Planner {
+  Planner { after_fixed: ledger, after_recent: ledger }
+}
+
 // Shifts go in order of their starts. If one suffers because recent shifts took the people that it
 // needed, it's tried ahead of the first of those, and stays there if that lessens the shortfall.
-pub fn settling_order(period: Period) -> List<ShiftId> {
-  claim is_permutation(result, range_list(0, period.shifts.size))
+// The planner then stands where this order leads, so replace it if the order isn't kept.
+pub fn Planner.propose(edit self, period: Period, group: [ShiftId]) -> List<ShiftId> {
+  proved require is_by_start_from(period, group, 0)
+  claim is_permutation(result, group)
   claim keeps_days_apart(period, result)
 
   rule = period.agreement.rest
-  var order = period.shifts_by_start()
+  var order = copy group
 
   // The first `fixed` shifts are too early to move again, so a trial starts from `after_fixed`.
   // `recent` has the outcomes of the shifts since then, and `after_recent` is where they lead.
-  var fixed = 0, after_fixed = Ledger(period)
-  var recent = List<Outcome>(), after_recent = Ledger(period)
+  var fixed = 0, recent = List<Outcome>()
 
   for at in 0..order.size {
     invariant keeps_days_apart(period, order)
@@ -95,29 +128,30 @@ pub fn settling_order(period: Period) -> List<ShiftId> {
 
     shift = period.shifts[order[at]]
     while fixed < at and is_long_before(rule, period.shifts[order[fixed]], shift) {
-      _ = after_fixed.settle(order[fixed])
+      _ = @after_fixed.settle(order[fixed])
       _ = recent.remove(0)
       fixed += 1
     }
 
-    outcome = after_recent.settle(order[at]).outcome
+    outcome = @after_recent.settle(order[at]).outcome
     rival = recent.find_where(earlier => {
-      earlier.worker() is some(id) and could_improve(after_fixed, id, shift, outcome)
+      earlier.worker() is some(id) and could_improve(@after_fixed, id, shift, outcome)
     })
 
     recent.push(outcome)
     place = fixed + (rival else continue)
 
-    var after_trial = copy after_fixed
+    var after_trial = copy @after_fixed
     moved = moved_ahead(period, order[place..at], order[at])
     trial = (order[fixed..place] + moved).map(id => after_trial.settle(id).outcome)
     if shortfall(trial) < shortfall(recent) {
       proof rearranges(period, order, place, at + 1, moved)
       order = order[..place] + moved + order[at + 1..]
       recent = trial
-      after_recent = after_trial
+      @after_recent = after_trial
     }
   }
 
+  for id in order[fixed..] { _ = @after_fixed.settle(id) }
   order
 }

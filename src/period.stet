@@ -54,6 +54,12 @@ pub fn Period.shifts_by_start(self) -> List<ShiftId> {
     @shifts[result[at - 1]].span.start <= @shifts[result[at]].span.start
   }
 
+  claim every at in 1..result.size {
+    if @shifts[result[at - 1]].span.start == @shifts[result[at]].span.start {
+      result[at - 1] < result[at]
+    }
+  }
+
   ids: List<ShiftId> = List.filled_by(@shifts.size, id => id)
   prove ids == range_list(0, @shifts.size)
   ids.sorted_by(id => @shifts[id].span.start)

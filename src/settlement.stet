@@ -3,7 +3,7 @@ part proofs/settlement
 
 import ./eligibility { is_eligible, is_qualified }
 import ./ledger { Decision, Ledger }
-import ./ordering { is_group, keeps_days_apart, settling_order }
+import ./ordering { Planner, group_end, is_boundary, is_by_start_from, is_group, keeps_days_apart }
 import ./period { Period, PersonId, Shift, ShiftId }
 import ./rest { Span, is_clear_of, is_safe }
 import ./turns { Books, keeps_the_rules }
@@ -162,31 +162,84 @@ pub fn settle(period: Period) -> Settlement {
     if decision.outcome is :compelled(id) { period.rotation.has(id) }
   }
 
-  settled = settle_in_order(period, settling_order(period))
-  proof keeps_its_members(period, settled.decisions)
-  proof leaves_nobody_free(period, settled.decisions)
-  settled
-}
-
-fn settle_in_order(period: Period, order: [ShiftId]) -> Settlement {
-  claim identical(result.period, period)
-  claim result.decisions.map(decision => decision.shift) == order
-  claim every decision in result.decisions { is_suitable(period, decision) }
-  claim everyone_rests(period, result.decisions)
-  claim totals_add_up(period, result.decisions, result.totals)
-  claim every_turn_is_kept(period, result.decisions)
-  claim result.rotation == rotation_after(period, result.decisions)
-
+  by_start = period.shifts_by_start()
   var ledger = Ledger(period), decisions = List<Decision>()
-  for at, shift_id in order {
+  var planner = Planner(ledger)
+  while decisions.size < by_start.size {
     invariant identical(ledger.period, period)
-    invariant decisions.map(decision => decision.shift) == order[..at]
-    invariant every decision in decisions { is_suitable(period, decision) }
     invariant are_books_after(period, decisions, ledger.books())
     invariant every_turn_is_kept(period, decisions)
+    invariant is_ordered_so_far(period, by_start, decisions)
 
-    decisions.push(ledger.settle(shift_id))
+    start = decisions.size
+    end = group_end(period, by_start, start)
+    group = by_start[start..end]
+    proposed = planner.propose(period, group)
+    made = settle_group(edit ledger, proof_only(decisions), group, proposed)
+    if made.map(decision => decision.shift) != proposed { planner = Planner(ledger) }
+    proof adds_a_group(period, by_start, decisions, made)
+    decisions.append(made)
   }
 
+  proof keeps_its_members(period, decisions)
+  proof leaves_nobody_free(period, decisions)
+  proof suits_everyone(period, decisions)
   Settlement { period, decisions, totals: ledger.totals, rotation: ledger.rotation }
+}
+
+fn shortfall(decisions: [Decision]) -> (Int, Int) {
+  ordering.shortfall(decisions.map(decision => decision.outcome))
+}
+
+// Settles the group in the proposed order if that lessens its shortfall, or else in order of
+// starts.
+fn settle_group(
+  edit ledger: Ledger,
+  earlier: ProofOnly<List<Decision>>,
+  group: [ShiftId],
+  proposed: [ShiftId],
+) -> List<Decision> {
+  proved require is_permutation(proposed, group)
+  proved require are_books_after(ledger.period, earlier, ledger.books())
+  proved require every_turn_is_kept(ledger.period, earlier)
+  claim identical(ledger.period, old ledger.period)
+  claim are_books_after(ledger.period, earlier + result, ledger.books())
+  claim every_turn_is_kept(ledger.period, earlier + result)
+  claim shifts_in(result) == group or shifts_in(result) == proposed
+  claim earns_its_order(ledger.period, earlier, result, group)
+
+  if proposed == group { return settle_in_order(edit ledger, earlier, group) }
+
+  var after_moves = copy ledger
+  moved = settle_in_order(edit after_moves, earlier, proposed)
+  plain = settle_in_order(edit ledger, earlier, group)
+  if shortfall(plain) <= shortfall(moved) { return plain }
+  ledger = after_moves
+  moved
+}
+
+// `earlier` is the decisions that are already in the ledger, which only the claims need.
+fn settle_in_order(
+  edit ledger: Ledger,
+  earlier: ProofOnly<List<Decision>>,
+  order: [ShiftId],
+) -> List<Decision> {
+  proved require are_books_after(ledger.period, earlier, ledger.books())
+  proved require every_turn_is_kept(ledger.period, earlier)
+  claim identical(ledger.period, old ledger.period)
+  claim are_books_after(ledger.period, earlier + result, ledger.books())
+  claim every_turn_is_kept(ledger.period, earlier + result)
+  claim shifts_in(result) == order
+
+  var made = List<Decision>()
+  for at, shift_id in order {
+    invariant identical(ledger.period, old ledger.period)
+    invariant shifts_in(made) == order[..at]
+    invariant are_books_after(ledger.period, earlier + made, ledger.books())
+    invariant every_turn_is_kept(ledger.period, earlier + made)
+
+    made.push(ledger.settle(shift_id))
+  }
+
+  made
 }

@@ -1,15 +1,6 @@
 // Why a move can't put a shift ahead of one that starts long before it.
 part of ordering
 
-// From this place on, no shift starts before one that's ahead of it.
-spec fn is_by_start_from(period: Period, order: [ShiftId], place: Int) -> Bool {
-  every second in 0..order.size {
-    every first in 0..second {
-      second < place or start_of(period, order[first]) <= start_of(period, order[second])
-    }
-  }
-}
-
 // Rearranging a run of shifts changes nothing between them and the shifts outside it.
 proof fn rearranges(period: Period, order: [ShiftId], start: Int, end: Int, run: [ShiftId]) {
   require 0 <= start <= end <= order.size
@@ -18,4 +9,23 @@ proof fn rearranges(period: Period, order: [ShiftId], start: Int, end: Int, run:
   claim is_permutation(order[..start] + run + order[end..], order)
   claim keeps_days_apart(period, order[..start] + run + order[end..])
   claim is_by_start_from(period, order[..start] + run + order[end..], end)
+}
+
+// If each of two runs only rearranges its own part of the order of starts, they can be joined.
+pub proof fn joins(period: Period, by_start: [ShiftId], first: [ShiftId], second: [ShiftId]) {
+  require first.size + second.size <= by_start.size, is_by_start_from(period, by_start, 0)
+  require is_permutation(first, by_start[..first.size]), keeps_days_apart(period, first)
+  require is_permutation(second, by_start[first.size..first.size + second.size])
+  require keeps_days_apart(period, second)
+  claim keeps_days_apart(period, first + second)
+
+  prove every a in by_start[..first.size] {
+    every b in by_start[first.size..first.size + second.size] {
+      start_of(period, a) <= start_of(period, b)
+    }
+  }
+
+  prove every a in first {
+    every b in second { start_of(period, a) <= start_of(period, b) }
+  }
 }
