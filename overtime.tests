@@ -119,3 +119,23 @@ test "a group's moves are found from the rotation that the group before it final
   days.shifts += [ward_shift("early", hours(55, 63), []), ward_shift("late", hours(63, 71), [bo])]
   expect assignments(settle(days))[3..] == [("late", :volunteered(bo)), ("early", :compelled(ann))]
 }
+
+test "awards stay with their people when someone is added to the staff" {
+  first = hospital([nurse("Ann", 0), nurse("Bo", 60)], [ward_shift("mon", hours(7, 15), [0, 1])])
+  awards = read_awards(`[{"shift": "mon", "person": "Ann"}]`, first)
+  corrected = hospital([nurse("Cy", 900)] + first.staff, [ward_shift("mon", hours(7, 15), [1, 2])])
+  expect audit_text(audit(settle(corrected), awards))
+    == "Shifts that match: 1 of 1. People owed a remedy: 0.\n"
+}
+
+test "awards stay with their shifts when those are listed in another order" {
+  first = hospital(
+    [nurse("Ann", 0), nurse("Bo", 60)],
+    [ward_shift("mon", hours(7, 15), [ann]), ward_shift("wed", hours(55, 63), [bo])],
+  )
+  source = `[{"shift": "mon", "person": "Ann"}, {"shift": "wed", "person": "Bo"}]`
+  awards = read_awards(source, first)
+  corrected = Period { ..first, shifts: first.shifts.reversed() }
+  expect audit_text(audit(settle(corrected), awards))
+    == "Shifts that match: 2 of 2. People owed a remedy: 0.\n"
+}
