@@ -1,5 +1,6 @@
-// Worked examples, through the calls that a user has. Hours are counted from the start of Monday.
-import ./src/samples { ann, bo, cy, hours, open_shift }
+// These tests make only the calls that a user can. Hours are counted from the start of Monday.
+import random
+import ./src/samples { ann, bo, cy, hours, open_shift, random_wards }
 
 fn nurse(name: Str, opening_minutes: Minutes, take qualifications: List<Text> = ["RN"]) -> Person {
   Person { name, qualifications, opening_minutes, hourly_rate: 40 }
@@ -138,4 +139,50 @@ test "awards stay with their shifts when those are listed in another order" {
   corrected = Period { ..first, shifts: first.shifts.reversed() }
   expect audit_text(audit(settle(corrected), awards))
     == "Shifts that match: 2 of 2. People owed a remedy: 0.\n"
+}
+
+// The names of each shift that the audit takes to have been worked, and of who worked it.
+fn awards_as_audited(settled: Settlement, findings: Audit) -> Map<Text, Text> {
+  var workers = Map.of(settled.decisions, each => (each.shift, each.outcome.worker()))
+  for difference in findings.differences { workers[difference.shift] = difference.actual }
+  Map.of_pairs(workers.filter_map((shift, id) => {
+    (settled.period.shifts[shift].name, settled.period.staff[try id].name)
+  }))
+}
+
+test "whatever period awards were read for, an audit goes by their names or refuses them" (
+  seed: u64,
+) {
+  var rng = random.new(seed)
+  wards = random_wards(seed)
+  for at in 1..wards.size {
+    // Random wards share their names, but have different numbers of people and shifts.
+    first = wards[at - 1]
+    var second = copy wards[at]
+    rng.shuffle(edit second.staff)
+    rng.shuffle(edit second.shifts)
+    second.agreement.remedy = :makeup_turns
+
+    var named = Map<Text, Text>()
+    for shift in first.shifts {
+      if rng.below(2) == 0 {
+        named[shift.name] = first.staff[rng.below(first.staff.size)].name
+      }
+    }
+
+    entries = named.map((shift, person) => "\{\"shift\": \"{shift}\", \"person\": \"{person}\"}")
+    awards = read_awards("[{entries.join(",")}]", first)
+    are_known = named.all((shift, person) => {
+      second.shifts.any(each => each.name == shift)
+        and second.staff.any(each => each.name == person)
+    })
+
+    settled = settle(second)
+    findings = audit(settled, awards) catch _ {
+      expect not are_known
+      continue
+    }
+
+    expect awards_as_audited(settled, findings) == named
+  }
 }
