@@ -8,6 +8,7 @@ import ./src/comparison
 import ./src/eligibility
 import ./src/explanation
 import ./src/ledger
+import ./src/names
 import ./src/period
 import ./src/reading
 import ./src/remedies
@@ -56,8 +57,8 @@ pub type Remedy = remedies.Remedy
 pub type Money = remedies.Money
 
 // Why a call fails.
-pub type NameError = reading.NameError
-pub type NameProblem = reading.NameProblem
+pub type NameError = names.NameError
+pub type NameProblem = names.NameProblem
 pub type PayError = remedies.PayError
 
 // Reads a period from JSON like examples/week.json.

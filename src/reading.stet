@@ -2,6 +2,7 @@
 // Unknown fields are refused, since a misspelled "leave" would otherwise make someone eligible.
 import json { Json }
 import ./comparison { Awards }
+import ./names { NameError, find_person, has_no_repeats, index_names }
 import ./period { Agreement, Answer, HourlyRate, Period, Person, PersonId, Shift }
 import ./rest { Minutes, Span }
 
@@ -41,49 +42,6 @@ data PeriodFile is Json {
 }
 
 data AwardEntry is Json { shift: Name, person: Name }
-
-pub table NameProblem | message: LogLine {
-  repeated            | "is listed twice"
-  unknown_person      | "isn't on the staff"
-  unknown_shift       | "isn't an open shift"
-  not_a_volunteer     | "isn't one of this shift's volunteers"
-}
-
-pub data NameError { path: Text, name: Text, problem: NameProblem }
-
-pub NameError is Shown {
-  fn text(self) -> LogLine { "{@path}: {@name} {@problem.message}" }
-}
-
-spec fn has_no_repeats(names: [Text]) -> Bool {
-  every later in 0..names.size {
-    every earlier in 0..later { names[earlier] != names[later] }
-  }
-}
-
-// Gives each name its position, which is its id.
-fn index_names(names: [Text], path: Str) -> Map<Text, Size> {
-  claim succeeds == has_no_repeats(names)
-  claim if succeeds {
-    every name, id in result { id < names.size and names[id] == name }
-  }
-
-  var ids = Map<Text, Size>()
-  for id, name in names {
-    // The map holds just the names so far, so a name that it has is a repeat.
-    invariant every earlier in 0..id { ids.has(names[earlier]) }
-    invariant every known, at in ids { at < id and names[at] == known }
-
-    if ids.has(name) { fail NameError { path, name, problem: :repeated } }
-    ids[name] = id
-  }
-
-  ids
-}
-
-fn find_person(ids: Map<Text, PersonId>, name: Str, path: Str) -> PersonId {
-  ids.get(name) else fail NameError { path, name, problem: :unknown_person }
-}
 
 fn span_of(start: Time, end: Time) -> Span {
   Span { start: start.seconds() / 60, end: end.seconds() / 60 }
