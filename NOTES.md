@@ -36,6 +36,7 @@
    more.
 8. No group has more shifts uncovered, or as many uncovered and more compulsory, than it would have
    in order of starts from the same totals, work and rotation.
+9. An audit never takes an award to be of another shift, or to another person, than it named.
 
 ## Other rules
 - A shift is for one person, and isn't split. For two nurses, list two shifts.

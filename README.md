@@ -61,6 +61,10 @@ In your own project, run `stet add FOLDER hospital/overtime` with this folder's 
 
 A settlement, an audit and an explanation each borrow the period that they were made from.
 
+Awards go by name, as in `Map.of_pairs([("night", "Ann")])`, so you can keep them when you correct a
+period. `audit` fails with a `NameError` if they name a shift or a person that the settled period
+lacks, or if two of its people or two of its shifts have the same name.
+
 A quarter with 5,000 staff and 20,000 shifts takes a few seconds. When staff are short, the time
 grows steeply with the shifts in one day: 3,000 for 5,000 people take about 20 seconds.
 
@@ -94,6 +98,7 @@ Of `settle`, for any period, if the call returns:
 
 Of `audit`, for the settlement and awards that it's given, if the call returns:
 
+- Each award counts for the shift and the person that it names, and none is added or left out.
 - The differences are just the shifts that didn't go as they were settled.
 - Each award to someone who wasn't eligible, counting their roster and their other awards, is listed
   once, with a reason that's true. No other award is listed as ineligible.
@@ -101,7 +106,8 @@ Of `audit`, for the settlement and awards that it's given, if the call returns:
 - They're owed for the minutes of the shifts that they missed, less those of the shifts that they
   accepted and got out of turn, or nothing if that leaves none. Their makeup turns add up to that.
   Their pay is the agreement's share of their own rate for it, to the nearest cent.
-- It fails only if someone who is owed pay has no rate, or the figures overflow 64 bits.
+- It fails if an award's name isn't in the period, or the period repeats a name. Otherwise it fails
+  only if someone who is owed pay has no rate, or the figures overflow 64 bits.
 
 Of `read_period`: no two people, and no two shifts, in a period that it accepts have the same name.
 
@@ -128,7 +134,6 @@ and another adds the library to a new project and runs the demo there.
 
 ## What's checked at run time
 
-Ids in a period or in awards that you build yourself are checked, and a bad one panics, as does a
-total that overflows. Nothing checks that the ids in awards were meant for that period, or that
-names and the rotation have no repeats in a period that you build yourself. Someone who is in the
-rotation twice has just the first of those places.
+Ids in a period that you build yourself are checked, and a bad one panics, as does a total that
+overflows. Only `read_awards` and `audit` check such a period for repeated names, and nothing checks
+its rotation for repeats. Someone who is in the rotation twice has just the first of those places.

@@ -3,6 +3,7 @@ pub module
 
 import json
 import ./src/auditing
+import ./src/awards
 import ./src/charges
 import ./src/comparison
 import ./src/eligibility
@@ -27,7 +28,7 @@ pub type Answer = period.Answer
 pub type Span = rest.Span
 pub type Instant = rest.Instant
 pub type Minutes = rest.Minutes
-pub type Awards = comparison.Awards
+pub type Awards = awards.Awards
 
 // The union agreement.
 pub type Agreement = period.Agreement
@@ -74,8 +75,9 @@ pub fn read_awards(source: [u8], period: Period) -> Awards fails json.Error | Na
 // Says who is due each shift, and what the totals and the rotation are afterward.
 pub fn settle(period: Period) -> Settlement { settlement.settle(period) }
 
-// Compares the actual awards with the settlement, and works out what's owed.
-pub fn audit(settled: Settlement, awards: Awards) -> Audit fails PayError {
+// Compares the actual awards with the settlement, and works out what's owed. The awards' names are
+// looked up in the settlement's period, so they needn't have been read for that one.
+pub fn audit(settled: Settlement, awards: Awards) -> Audit fails NameError | PayError {
   auditing.audit(settled, awards)
 }
 

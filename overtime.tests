@@ -186,3 +186,26 @@ test "whatever period awards were read for, an audit goes by their names or refu
     expect awards_as_audited(settled, findings) == named
   }
 }
+
+test "awards can be built by hand, and a name that's unknown or could mean two is refused" {
+  var monday = crowded_monday()
+  expect audit(settle(monday), Map.of_pairs([("day", "Ann")])).passed_over
+    == [PassedOver { person: bo, missed: [0], extra: [], remedy: :pay(480) }]
+  expect audit(settle(monday), Map.of_pairs([("day", "Cy")])) fails NameError {
+    path: "awards",
+    name: "Cy",
+    problem: :unknown_person,
+  }
+
+  expect audit(settle(monday), Map.of_pairs([("sun", "Ann")])) fails NameError {
+    path: "awards",
+    name: "sun",
+    problem: :unknown_shift,
+  }
+
+  if each(true, false) { monday.staff[bo].name = "Ann" } else { monday.shifts[1].name = "day" }
+  expect audit(settle(monday), Map.of_pairs([("day", "Ann")])) fails NameError {
+    problem: :repeated,
+    ..,
+  }
+}

@@ -3,7 +3,6 @@ import overtime { Agreement, ChargeRule, Period, Person, RestRule, Shift, Span, 
 
 const ann = 0
 const bo = 1
-const night = 0
 
 fn main() {
   period = Period {
@@ -28,6 +27,6 @@ fn main() {
   }
 
   // Bo has the lower total, but the shift went to Ann.
-  findings = audit(settle(period), Map.of_pairs([(night, ann)]))
+  findings = audit(settle(period), Map.of_pairs([("night", "Ann")]))
   Console.print(overtime.audit_text(findings).trim_end())
 }

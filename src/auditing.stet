@@ -1,8 +1,10 @@
 // Checks the actual awards against a settlement.
 part proofs/auditing
 
-import ./comparison { Awards, Breach, Difference, are_the_breaches, differences_in }
+import ./awards { AwardIds, Awards, are_as_named, can_look_up, look_up }
+import ./comparison { Breach, Difference, are_the_breaches, differences_in }
 import ./ledger { Decision }
+import ./names { NameError }
 import ./period { Period, PersonId, ShiftId }
 import ./remedies { PassedOver, can_make_good, extra_in, is_owed_exactly, minutes_in, missed_in }
 import ./settlement { Settlement }
@@ -14,7 +16,7 @@ pub data Audit {
   passed_over: List<PassedOver>,
 }
 
-spec fn lost_a_shift(settlement: Settlement, awards: Awards, id: Int) -> Bool {
+spec fn lost_a_shift(settlement: Settlement, awards: AwardIds, id: Int) -> Bool {
   any decision in settlement.decisions {
     decision.outcome is :volunteered(due)
       and due == id
@@ -24,7 +26,7 @@ spec fn lost_a_shift(settlement: Settlement, awards: Awards, id: Int) -> Bool {
 }
 
 // They were due these shifts as a volunteer, and someone else got them.
-spec fn missed_by(decisions: [Decision], awards: Awards, id: PersonId) -> [ShiftId] {
+spec fn missed_by(decisions: [Decision], awards: AwardIds, id: PersonId) -> [ShiftId] {
   decisions
     .filter(each => {
       each.outcome == :volunteered(id) and awards.get(each.shift) is some(actual) and actual != id
@@ -36,7 +38,7 @@ spec fn missed_by(decisions: [Decision], awards: Awards, id: PersonId) -> [Shift
 spec fn extra_for(
   period: Period,
   decisions: [Decision],
-  awards: Awards,
+  awards: AwardIds,
   id: PersonId,
 ) -> [ShiftId] {
   decisions
@@ -50,6 +52,29 @@ spec fn extra_for(
 }
 
 pub fn audit(settlement: Settlement, awards: Awards) -> Audit {
+  // No award is taken to be of another shift, or to another person, than it named.
+  claim if succeeds {
+    any ids: AwardIds {
+      are_as_named(settlement.period, awards, ids)
+        and audit_by_id(settlement, ids) returns findings
+        and identical(result, findings)
+    }
+  }
+
+  // It's refused over a name that can't be looked up, and otherwise only as `audit_by_id` is.
+  claim if can_look_up(settlement.period, awards) { never fails NameError } else { fails NameError }
+
+  claim if look_up(settlement.period, awards) returns ids
+      and audit_by_id(settlement, ids) succeeds {
+    succeeds
+  }
+
+  audit_by_id(settlement, look_up(settlement.period, awards))
+}
+
+// The ids have to be those of the settlement's own period, so this isn't offered to users.
+pub fn audit_by_id(settlement: Settlement, awards: AwardIds) -> Audit {
+  from settlement
   require every shift, id in awards {
     shift < settlement.period.shifts.size and id < settlement.period.staff.size
   }

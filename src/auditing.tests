@@ -7,9 +7,9 @@ import ./settlement { settle }
 
 // `workers` says who actually got each shift.
 fn owed(period: Period, workers: [PersonId]) -> List<(PersonId, Remedy)> {
-  var awards = Awards()
+  var awards = AwardIds()
   for shift, id in workers { awards[shift] = id }
-  audit(settle(period), awards).passed_over.map(found => (found.person, found.remedy))
+  audit_by_id(settle(period), awards).passed_over.map(found => (found.person, found.remedy))
 }
 
 // Ann and Bo volunteer for every shift, and Ann is due them all.
@@ -62,7 +62,7 @@ test "a shift that nobody worked is still charged, which can make someone else d
   period = ward([0, 60], [open_shift(hours(0, 8), [ann, bo]), open_shift(hours(24, 32), [ann, bo])])
   settled = settle(period)
   expect settled.totals == [480, 540]
-  expect audit(settled, Map.of_pairs([(1, ann)])).passed_over
+  expect audit_by_id(settled, Map.of_pairs([(1, ann)])).passed_over
     == [PassedOver { person: bo, missed: [1], extra: [], remedy: :makeup_turns([480]) }]
 }
 
@@ -86,7 +86,7 @@ test "an audit and an explanation both go by the period that was settled" {
   var corrected = copy period
   corrected.staff[ann].leave = [hours(0, 24)]
   for (settled, due) in [(settle(period), ann), (settle(corrected), bo)] {
-    expect audit(settled, Awards()).differences[0].due == :volunteered(due)
+    expect audit_by_id(settled, AwardIds()).differences[0].due == :volunteered(due)
     expect explain(settled, 0).outcome == :volunteered(due)
   }
 }

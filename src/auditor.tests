@@ -1,13 +1,14 @@
 // An auditor who checks the actual awards by hand. Like the clerk, this is written from NOTES.md,
 // and uses none of the library's functions.
 import ./auditing { Audit }
+import ./awards { AwardIds }
 import ./clerk { length, rounded }
-import ./comparison { Awards, Breach, Difference }
+import ./comparison { Breach, Difference }
 import ./period { Period, PersonId, ShiftId }
 import ./remedies { Money, PassedOver, PayError, Remedy }
 import ./settlement { Settlement }
 
-fn differences(settled: Settlement, awards: Awards) -> List<Difference> {
+fn differences(settled: Settlement, awards: AwardIds) -> List<Difference> {
   var found = List<Difference>()
   for decision in settled.decisions {
     actual = awards.get(decision.shift)
@@ -24,7 +25,7 @@ fn differences(settled: Settlement, awards: Awards) -> List<Difference> {
   found
 }
 
-fn breaches(period: Period, awards: Awards) -> List<Breach> {
+fn breaches(period: Period, awards: AwardIds) -> List<Breach> {
   var found = List<Breach>()
   for shift, id in awards {
     others = awards.filter_map((other, worker) => {
@@ -61,7 +62,7 @@ fn remedy(period: Period, id: PersonId, turns: [Size]) -> Remedy {
   :pay(Money.units(rounded(turns.sum() * an_hour_in_millionths, 60 * 10_000)))
 }
 
-pub fn audit(period: Period, settled: Settlement, awards: Awards) -> Audit {
+pub fn audit(period: Period, settled: Settlement, awards: AwardIds) -> Audit {
   var passed_over = List<PassedOver>()
   for id in 0..period.staff.size {
     var missed = List<ShiftId>(), extra = List<ShiftId>()

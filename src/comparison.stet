@@ -1,12 +1,10 @@
 // Compares a settlement with the awards that were actually made.
+import ./awards { AwardIds }
 import ./eligibility { Obstacle, find_obstacle, is_eligible }
 import ./ledger { Decision, Outcome }
 import ./period { Period, PersonId, ShiftId }
 import ./rest { Span }
 import ./settlement { Settlement }
-
-// Who actually got each shift. A shift that nobody worked is left out.
-pub type Awards = Map<ShiftId, PersonId>
 
 pub data Difference { shift: ShiftId, due: Outcome, actual: PersonId? }
 
@@ -14,13 +12,13 @@ pub data Difference { shift: ShiftId, due: Outcome, actual: PersonId? }
 pub data Breach { shift: ShiftId, person: PersonId, obstacle: Obstacle }
 
 // Each shift that didn't go to the person who was due it, in the order of the decisions.
-pub spec fn differences_in(decisions: [Decision], awards: Awards) -> [Difference] {
+pub spec fn differences_in(decisions: [Decision], awards: AwardIds) -> [Difference] {
   decisions.filter(each => awards.get(each.shift) != each.outcome.worker()).map(each => {
     Difference { shift: each.shift, due: each.outcome, actual: awards.get(each.shift) }
   })
 }
 
-pub fn differences(settlement: Settlement, awards: Awards) -> List<Difference> {
+pub fn differences(settlement: Settlement, awards: AwardIds) -> List<Difference> {
   claim result == differences_in(settlement.decisions, awards)
 
   compared = settlement.decisions.map(decision => {
@@ -31,21 +29,21 @@ pub fn differences(settlement: Settlement, awards: Awards) -> List<Difference> {
 }
 
 // The person's roster, and all that they were awarded apart from this shift.
-spec fn other_work(period: Period, awards: Awards, id: PersonId, shift: ShiftId) -> [Span] {
+spec fn other_work(period: Period, awards: AwardIds, id: PersonId, shift: ShiftId) -> [Span] {
   person = period.staff.get(id) else return []
   others = awards.keys().filter(other => awards.get(other) == id).filter(other => other != shift)
   person.roster + others.filter_map(other => period.shifts.get(other)?.span)
 }
 
 // The shift was awarded to someone who wasn't eligible for it.
-spec fn is_wrongful(period: Period, awards: Awards, shift: ShiftId) -> Bool {
+spec fn is_wrongful(period: Period, awards: AwardIds, shift: ShiftId) -> Bool {
   id = awards.get(shift) else return false
   person = period.staff.get(id) else return false
   open = period.shifts.get(shift) else return false
   not is_eligible(period.agreement.rest, person, other_work(period, awards, id, shift), open)
 }
 
-spec fn is_true(period: Period, awards: Awards, breach: Breach) -> Bool {
+spec fn is_true(period: Period, awards: AwardIds, breach: Breach) -> Bool {
   person = period.staff.get(breach.person) else return false
   open = period.shifts.get(breach.shift) else return false
   work = other_work(period, awards, breach.person, breach.shift)
@@ -54,7 +52,7 @@ spec fn is_true(period: Period, awards: Awards, breach: Breach) -> Bool {
 }
 
 // Each ineligible award is listed once, with a reason that's true, and no other award is listed.
-pub spec fn are_the_breaches(period: Period, awards: Awards, listed: [Breach]) -> Bool {
+pub spec fn are_the_breaches(period: Period, awards: AwardIds, listed: [Breach]) -> Bool {
   (every breach in listed { is_true(period, awards, breach) })
     and every shift in 0..period.shifts.size {
       listed.count(breach => breach.shift == shift)
@@ -64,7 +62,7 @@ pub spec fn are_the_breaches(period: Period, awards: Awards, listed: [Breach]) -
 
 // Judges each award by the person's roster and their other actual awards, so when two awards clash,
 // both are listed.
-pub fn breaches(period: Period, awards: Awards) -> List<Breach> {
+pub fn breaches(period: Period, awards: AwardIds) -> List<Breach> {
   claim are_the_breaches(period, awards, result)
 
   shifts_of = awards.keys().group_by(shift => awards[shift])

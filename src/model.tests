@@ -1,5 +1,5 @@
 // Compares the library with people who work by hand, on random wards under random agreements.
-import ./auditing { audit }
+import ./auditing { audit_by_id }
 import ./auditor
 import ./clerk
 import ./explanation { explain }
@@ -51,7 +51,7 @@ test "the audit agrees with an auditor who works by hand" (seed: u64) {
     settled = settle(period)
     awards = random_awards(seed, period, settled)
     by_hand = auditor.audit(period, settled, awards) catch expected {
-      found = audit(settled, awards) catch e {
+      found = audit_by_id(settled, awards) catch e {
         expect e == expected
         continue
       }
@@ -59,7 +59,7 @@ test "the audit agrees with an auditor who works by hand" (seed: u64) {
       panic("{found} was returned, though {expected}")
     }
 
-    expect audit(settled, awards) == by_hand
+    expect audit_by_id(settled, awards) == by_hand
   }
 }
 

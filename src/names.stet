@@ -1,5 +1,5 @@
 // Finds people and shifts by their names.
-import ./period { PersonId }
+import ./period { PersonId, ShiftId }
 
 pub table NameProblem | message: LogLine {
   repeated            | "is listed twice"
@@ -27,6 +27,10 @@ pub fn index_names(names: [Text], path: Str) -> Map<Text, Size> {
     every name, id in result { id < names.size and names[id] == name }
   }
 
+  claim if succeeds {
+    every name in names { result.has(name) }
+  }
+
   var ids = Map<Text, Size>()
   for id, name in names {
     // The map holds just the names so far, so a name that it has is a repeat.
@@ -42,4 +46,8 @@ pub fn index_names(names: [Text], path: Str) -> Map<Text, Size> {
 
 pub fn find_person(ids: Map<Text, PersonId>, name: Str, path: Str) -> PersonId {
   ids.get(name) else fail NameError { path, name, problem: :unknown_person }
+}
+
+pub fn find_shift(ids: Map<Text, ShiftId>, name: Str, path: Str) -> ShiftId {
+  ids.get(name) else fail NameError { path, name, problem: :unknown_shift }
 }

@@ -1,8 +1,8 @@
 // Reads a period and its actual awards from JSON, where people and shifts go by their names.
 // Unknown fields are refused, since a misspelled "leave" would otherwise make someone eligible.
 import json { Json }
-import ./comparison { Awards }
-import ./names { NameError, find_person, has_no_repeats, index_names }
+import ./awards { Awards }
+import ./names { NameError, find_person, find_shift, has_no_repeats, index_names }
 import ./period { Agreement, Answer, HourlyRate, Period, Person, PersonId, Shift }
 import ./rest { Minutes, Span }
 
@@ -99,6 +99,7 @@ pub fn read_period(source: [u8]) -> Period {
   }
 }
 
+// The names are checked here as well as in the audit, so that an error can say where in the file.
 pub fn read_awards(source: [u8], period: Period) -> Awards {
   person_ids = index_names(period.staff.map(person => person.name), "staff")
   shift_ids = index_names(period.shifts.map(shift => shift.name), "shifts")
@@ -106,13 +107,13 @@ pub fn read_awards(source: [u8], period: Period) -> Awards {
   var awards = Awards()
   for at, entry in json.decode_strict<List<AwardEntry>>(source) {
     path = "[{at}].shift"
-    shift = shift_ids.get(entry.shift)
-      else fail NameError { path, name: entry.shift, problem: :unknown_shift }
-    if awards.has(shift) {
+    _ = find_shift(shift_ids, entry.shift, path)
+    if awards.has(entry.shift) {
       fail NameError { path, name: entry.shift, problem: :repeated }
     }
 
-    awards[shift] = find_person(person_ids, entry.person, "[{at}].person")
+    _ = find_person(person_ids, entry.person, "[{at}].person")
+    awards[entry.shift] = entry.person
   }
 
   awards

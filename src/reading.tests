@@ -106,7 +106,7 @@ test "a repeated volunteer counts once" {
 test "each award names a known person and a known shift, once" {
   period = read_period(sample)
   award = `{"shift": "night", "person": "Bo"}`
-  expect read_awards("[{award}]", period).into_list() == [(0, 1)]
+  expect read_awards("[{award}]", period).into_list() == [("night", "Bo")]
   expect read_awards("[{award}, {award}]", period) fails NameError { problem: :repeated, .. }
   expect read_awards(`[{"shift": "day", "person": "Bo"}]`, period) fails NameError {
     problem: :unknown_shift,

@@ -1,4 +1,4 @@
-import ./auditing { audit }
+import ./auditing { audit_by_id }
 import ./explanation { explain }
 import ./period { Shift }
 import ./samples { ann, bo, cy, hours, open_shift, random_awards, random_wards, ward }
@@ -13,7 +13,7 @@ fn named_ward(take shifts: List<Shift>) -> Period {
 }
 
 fn audited(period: Period, awards: [(ShiftId, PersonId)]) -> Text {
-  audit_text(audit(settle(period), Map.of_pairs(awards)))
+  audit_text(audit_by_id(settle(period), Map.of_pairs(awards)))
 }
 
 test "someone whose missed shift was made up is listed, but isn't counted as owed" {
@@ -112,7 +112,9 @@ fn names_in(cell: Str) -> List<Text> {
 test "an audit's report leaves out none of its findings" (seed: u64) {
   for period in random_wards(seed) {
     settled = settle(period)
-    findings = audit(settled, random_awards(seed, period, settled)) catch :no_rate(_) { continue }
+    findings = audit_by_id(settled, random_awards(seed, period, settled)) catch :no_rate(_) {
+      continue
+    }
 
     report = audit_text(findings)
 

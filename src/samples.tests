@@ -1,7 +1,7 @@
 // Short ways to write a period in a test.
 import random
+import ./awards { AwardIds }
 import ./charges { ChargeRule, Percent }
-import ./comparison { Awards }
 import ./period { Agreement, Answer, HourlyRate, Period, Person, PersonId, Shift, ShiftId }
 import ./rest { Minutes, RestRule, Span }
 import ./settlement { Settlement }
@@ -131,7 +131,7 @@ pub fn repeated_wards(seed: u64) -> List<Period> {
 }
 
 // Each shift goes to whoever was due it, to one of its volunteers, to anyone at all or to nobody.
-pub fn random_awards(seed: u64, period: Period, settled: Settlement) -> Awards {
+pub fn random_awards(seed: u64, period: Period, settled: Settlement) -> AwardIds {
   var rng = random.new(~seed), awards = List<(ShiftId, PersonId)>()
   for decision in settled.decisions {
     volunteers = period.shifts[decision.shift].volunteers.keys()

@@ -1,7 +1,12 @@
 // Why the remedies can be worked out from the differences alone.
 part of auditing
 
-proof fn differences_suffice(period: Period, decisions: [Decision], awards: Awards, id: PersonId) {
+proof fn differences_suffice(
+  period: Period,
+  decisions: [Decision],
+  awards: AwardIds,
+  id: PersonId,
+) {
   claim missed_in(differences_in(decisions, awards), id) == missed_by(decisions, awards, id)
   claim extra_in(period, differences_in(decisions, awards), id)
     == extra_for(period, decisions, awards, id)
