@@ -1,27 +1,7 @@
 # Notes
 
 ## Open questions for the owner
-- **Should a shift that nobody worked be charged?** Here it is, to whoever was due it. If Ann is due
-  Monday, which nobody works, and the clerk then gives her Tuesday as still the lowest, Bo is owed
-  for Tuesday. So take a canceled shift out of the file. The audit could instead leave out every
-  shift that has no award, but would then miss one that was wrongly left empty.
-- **How is a makeup turn entered when it's worked?** Here the files have no word for it, and it was
-  already charged when it was missed. Listed as an open shift, it's charged again, and makes whoever
-  was lowest owed one in their turn. So put it in the person's roster. An award could instead be
-  marked as a makeup turn.
-- **Is it a refusal to take one of two clashing shifts and turn down the other?** Here it is if the
-  refused one is settled first, since they could still have accepted it. For shifts that start
-  together, that can depend on which is listed first. The charge could instead be dropped.
-- **What is the required rest?** Here the agreement gives a shortest rest and a longest stretch
-  between rests. A shorter break counts as part of the stretch. So staying on after a rostered shift
-  is allowed, but only up to the longest stretch.
-- **Is anything owed for a shift that nobody worked, or to someone compelled out of turn?** Here
-  both are reported and nothing is owed, since nobody was passed over for someone else.
-- **Does a shift that someone got out of turn offset one that they missed?** Here it does, minute
-  for minute, if they had volunteered for it. Otherwise two people who got each other's shifts would
-  both be owed one, and a single early mistake would be paid for on every shift that it displaced.
-- **What is charged to someone who refuses a shift and is then compelled to work it?** Here the
-  compulsory charge alone, even where the agreement makes that the smaller of the two.
+None.
 
 ## Rules that must always hold
 1. Nobody is assigned a shift without its qualifications, or while they're on leave.
@@ -39,6 +19,16 @@
 9. An audit never takes an award to be of another shift, or to another person, than it named.
 
 ## Other rules
+- The required rest is a shortest rest, and a longest stretch between rests. A shorter break counts
+  as part of the stretch. So staying on after a rostered shift is allowed, up to that limit.
+- A shift that nobody worked is charged in the settlement, to whoever was due it. The audit reports
+  it, and owes nothing for it.
+- Someone who is compelled out of turn is reported, and is owed nothing.
+- Someone who refuses a shift and is then compelled to work it gets the compulsory charge alone,
+  even where that's the smaller of the two.
+- A shift that a volunteer got out of turn offsets one that they missed, minute for minute.
+- A refusal is judged when its shift is settled, even if that person then gets a shift at the same
+  hours.
 - A shift is for one person, and isn't split. For two nurses, list two shifts.
 - If recent shifts took the people that a shift needed, it's tried ahead of the first of those. That
   becomes one of its group's moves if it leaves fewer of the shifts so far uncovered, or as many

@@ -32,6 +32,13 @@ A roster holds all work that is already fixed, including overtime just before an
 but not the open shifts themselves. The actual awards, as in [awards.json](examples/awards.json),
 name a `shift` and a `person` for each shift that was worked.
 
+Three things are easy to get wrong:
+
+- Take a canceled shift out of the period. Otherwise it's charged to whoever was due it.
+- Put a makeup turn in the person's roster. As an open shift, it would be offered and charged again.
+- Leave someone who chose between two clashing shifts off the volunteers for the one that they
+  didn't choose, or it may be charged as a refusal.
+
 ## The order of the shifts
 
 Shifts are taken in order of starts, with ties as listed. A new group begins at each shift that
@@ -128,9 +135,10 @@ random agreements and with times on any minute:
 
 The rest of reading the files, the printed reports, and the command with its exit codes are tested
 by examples. Random periods are also written out and read back, and random audits are read back
-from their reports. Awkward names are tried, to see that no two outcomes or lists read the same.
-A script runs a large hospital's quarter through the built program,
-and another adds the library to a new project and runs the demo there.
+from their reports. Awards are read for one random period and audited against another. Awkward names
+are tried, to see that no two outcomes or lists read the same. A script runs a large hospital's
+quarter through the built program, and another adds the library to a new project and runs the demo
+there.
 
 ## What's checked at run time
 

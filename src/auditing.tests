@@ -57,7 +57,7 @@ test "nothing is owed for a shift that nobody worked" {
   expect owed(due_to_ann([hours(0, 8)]), []).is_empty()
 }
 
-// This is the example in one of NOTES.md's open questions.
+// This is why README.md says to take a canceled shift out of the period.
 test "a shift that nobody worked is still charged, which can make someone else due the next" {
   period = ward([0, 60], [open_shift(hours(0, 8), [ann, bo]), open_shift(hours(24, 32), [ann, bo])])
   settled = settle(period)

@@ -15,7 +15,7 @@ test "nobody gets two shifts at the same time" {
   expect outcomes(period) == [(0, :volunteered(ann)), (1, :compelled(bo)), (2, :uncovered)]
 }
 
-// This is the example in one of NOTES.md's open questions.
+// This is why README.md says to leave someone off the volunteers for a shift they didn't choose.
 test "refusing one of two simultaneous shifts is charged only if that one is settled first" {
   taken = open_shift(hours(0, 8), [ann])
   refused = open_shift(hours(0, 8), accepts: [bo], refuses: [ann])
