@@ -166,6 +166,7 @@ pub fn settle(period: Period) -> Settlement {
   var ledger = Ledger(period), decisions = List<Decision>()
   var planner = Planner(ledger)
   while decisions.size < by_start.size {
+    // The ledger holds just the decisions that were kept, and those are for whole groups.
     invariant identical(ledger.period, period)
     invariant are_books_after(period, decisions, ledger.books())
     invariant every_turn_is_kept(period, decisions)

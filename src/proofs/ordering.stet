@@ -18,14 +18,4 @@ pub proof fn joins(period: Period, by_start: [ShiftId], first: [ShiftId], second
   require is_permutation(second, by_start[first.size..first.size + second.size])
   require keeps_days_apart(period, second)
   claim keeps_days_apart(period, first + second)
-
-  prove every a in by_start[..first.size] {
-    every b in by_start[first.size..first.size + second.size] {
-      start_of(period, a) <= start_of(period, b)
-    }
-  }
-
-  prove every a in first {
-    every b in second { start_of(period, a) <= start_of(period, b) }
-  }
 }

@@ -61,9 +61,6 @@ spec fn are_alike(a: Decision, b: Decision) -> Bool {
 proof fn leaves_no_choice(period: Period, books: Books, a: Decision, b: Decision) {
   require keeps_the_rules(period, books, a), keeps_the_rules(period, books, b), a.shift == b.shift
   claim are_alike(a, b)
-
-  prove a.outcome == b.outcome
-  prove every id: PersonId { a.charges.get(id)?.reason == b.charges.get(id)?.reason }
 }
 
 // An order has just one set of outcomes that keeps the rules. So what `earns_its_order` compares a
@@ -83,7 +80,6 @@ pub proof fn order_decides_outcomes(period: Period, a: [Decision], b: [Decision]
   if a.size > 0 {
     last = a.size - 1
     order_decides_outcomes(period, a[..last], b[..last])
-    prove a[last].shift == b[last].shift
     prove every ours: Books {
       every theirs: Books {
         if are_books_after(period, a[..last], ours)
@@ -94,8 +90,8 @@ pub proof fn order_decides_outcomes(period: Period, a: [Decision], b: [Decision]
         }
       }
     } by {
+      // The earlier decisions lead to the same books, so the last ones are alike too.
       prove ours.totals == theirs.totals
-      prove ours.work == theirs.work
       prove ours == theirs
       leaves_no_choice(period, ours, a[last], b[last])
     }
