@@ -1,13 +1,16 @@
 # Notes
 
 ## Open questions for the owner
-None.
+- Does someone use makeup minutes on a shift that they accepted and really got, though they weren't
+  eligible for it? An offer charged as worked uses them, but being ineligible uses none. Today they
+  do, since they had the work.
 
 ## Rules that must always hold
 1. Nobody is assigned a shift without its qualifications, or while they're on leave.
 2. Nobody is assigned a shift that overlaps their other work, or leaves them without their rest.
-3. A shift goes to the willing, eligible volunteer with the lowest total. Only when there is none is
-   anyone compelled, and then it's the next eligible person in the rotation.
+3. A shift goes to the first willing, eligible volunteer. Those who have makeup minutes are ahead of
+   those who have none, and within each lot it's lowest total and then seniority. Only when there is
+   none is anyone compelled, and then it's the next eligible person in the rotation.
 4. An offer that someone wasn't eligible to accept never counts as their refusal.
 5. Each person's total rises by exactly the minutes charged, once per shift.
 6. A volunteer whose shift went to someone else is listed with what they're owed, and nobody else is
@@ -15,8 +18,13 @@ None.
 7. No shift is settled ahead of one that starts a longest stretch plus a shortest rest before it, or
    more.
 8. No group has more shifts uncovered, or as many uncovered and more compulsory, than it would have
-   in order of starts from the same totals, work and rotation.
-9. An audit never takes an award to be of another shift, or to another person, than it named.
+   in order of starts from the same totals, makeup minutes, work and rotation.
+9. An audit or a closing never takes an award to be of another shift, or to another person, than it
+   named.
+10. Awards that follow the settlement, in its order and with null where uncovered, close with no
+    differences, and with its totals, makeup minutes and rotation.
+11. Closing never owes anyone for shifts that they couldn't all have worked beside their real work.
+12. The next period opens with exactly what this one closed with.
 
 ## Other rules
 - The required rest is a shortest rest, and a longest stretch between rests. A shorter break counts
@@ -26,7 +34,8 @@ None.
 - Someone who is compelled out of turn is reported, and is owed nothing.
 - Someone who refuses a shift and is then compelled to work it gets the compulsory charge alone,
   even where that's the smaller of the two.
-- A shift that a volunteer got out of turn offsets one that they missed, minute for minute.
+- In an audit, a shift that a volunteer got out of turn offsets one that they missed, minute for
+  minute.
 - A refusal is judged when its shift is settled, even if that person then gets a shift at the same
   hours.
 - A shift is for one person, and isn't split. For two nurses, list two shifts.
@@ -45,9 +54,10 @@ None.
 - A shift that is longer than the longest stretch is left uncovered.
 - Half a minute of a charge rounds up. Pay is rounded once for each person, and half a cent goes up.
 - Pay that comes to 0.00, as at a rate of 0, is still listed and counted as a remedy.
-- A makeup turn is as long as the missed shift. Extra minutes cancel the shortest turns first.
-- Closing totals and the next rotation are the settlement's. Actual awards and remedies don't change
-  them.
+- A makeup turn is as long as the missed shift. In an audit, extra minutes cancel the shortest turns
+  first.
+- The totals, makeup minutes and rotation that `settle` prints are the plan's. Those of `close` come
+  from the actual awards and their remedies.
 - An actual award to someone who didn't volunteer, or who refused, is shown as compelled.
 - When two actual awards to one person clash, both are listed as ineligible.
 - Names and qualifications have to match exactly, including their case. An unknown field or name is
@@ -57,3 +67,28 @@ None.
   a stray space or "(compelled)" in it, or is `UNCOVERED`, `nobody` or `-`.
 - Minutes in a file are whole numbers up to 4,294,967,295, and percentages up to 65,535. A rate has
   up to four decimal places.
+
+### Makeup minutes
+- An offer that's charged as worked or refused, even at 0%, uses up the shift's length, down to 0.
+- Being compelled uses none, even after a refusal. Nor does being skipped as ineligible, or being
+  passed over, even where that's paid and charged.
+- An explanation has a Makeup column only if one of the shift's volunteers held some then.
+
+### Closing
+- Each award is judged from the totals, makeup minutes, work and rotation that those listed before
+  it really left.
+- Whoever got the shift is charged, even if ineligible: as worked if they accepted it, and otherwise
+  as compelled alone. Someone compelled goes to the back of the rotation, if they're in it.
+- Others are charged just if they refused, were eligible, and were ahead of any volunteer who got it.
+- An award to null charges its refusals, and owes nothing. An audit checks its shift's name, and then
+  treats it as left out. A shift that's left out of a closing was canceled, and charges nobody.
+- A volunteer is owed all of each shift that they were due and someone else got, unless it clashes
+  with their roster, any of their awards, or shifts owed to them for earlier awards.
+- Remedies take effect after the last award. With pay, each shift owed is charged as worked, and
+  each of those charges is rounded by itself. With makeup turns, its length is added to their makeup
+  minutes, and the turns are listed in the awards' order.
+
+### Carrying
+- `carry` refuses whatever `close` does, including pay that's owed to someone with no rate.
+- A roster keeps all that it had, followed by the shifts really worked, in the awards' order. A shift
+  that's only owed isn't added.
