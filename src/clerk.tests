@@ -7,7 +7,12 @@ import ./ledger { Decision, Outcome }
 import ./period { Period, PersonId, Shift, ShiftId }
 import ./rest { RestRule, Span }
 
-pub data Daybook { decisions: List<Decision>, totals: List<Int>, rotation: List<PersonId> }
+pub data Daybook {
+  decisions: List<Decision>,
+  totals: List<Int>,
+  makeup: List<Int>,
+  rotation: List<PersonId>,
+}
 
 pub fn length(span: Span) -> Int { span.end - span.start }
 
@@ -61,11 +66,16 @@ fn obstacle_after(period: Period, books: Daybook, id: PersonId, shift: Shift) ->
   obstacle(period, id, own.map(each => period.shifts[each.shift].span), shift)
 }
 
+fn call_list(books: Daybook, shift: Shift) -> List<PersonId> {
+  by_total = shift.volunteers.keys().sorted_by(id => (books.totals[id], id))
+  by_total.filter(id => books.makeup[id] != 0) + by_total.filter(id => books.makeup[id] == 0)
+}
+
 fn ring_round(period: Period, books: Daybook, shift_id: ShiftId) -> Decision {
   shift = period.shifts[shift_id]
   rule = period.agreement.charges
   var charges = Map<PersonId, Charge>()
-  for id in shift.volunteers.keys().sorted_by(each => (books.totals[each], each)) {
+  for id in call_list(books, shift) {
     if obstacle_after(period, books, id, shift) is not none { continue }
     if shift.volunteers[id] == :accepts {
       charges[id] = charge(:worked, shift, rule.worked_percent)
@@ -87,10 +97,16 @@ fn ring_round(period: Period, books: Daybook, shift_id: ShiftId) -> Decision {
 
 fn settle_in_order(period: Period, order: [ShiftId]) -> Daybook {
   totals = period.staff.map(person => Int(person.opening_minutes))
-  var books = Daybook { decisions: [], totals, rotation: period.rotation }
+  makeup = period.staff.map(person => Int(person.makeup_minutes))
+  var books = Daybook { decisions: [], totals, makeup, rotation: period.rotation }
   for shift in order {
     decision = ring_round(period, books, shift)
-    for id, charged in decision.charges { books.totals[id] += charged.minutes }
+    for id, charged in decision.charges {
+      books.totals[id] += charged.minutes
+      if charged.reason == :compelled { continue }
+      books.makeup[id] -= min(books.makeup[id], length(period.shifts[shift].span))
+    }
+
     if decision.outcome is :compelled(id) {
       place = books.rotation.find(id) else panic("only the rotation is compelled")
       books.rotation = books.rotation[..place] + books.rotation[place + 1..] + [id]
@@ -204,11 +220,11 @@ pub fn explain(period: Period, earlier: [ShiftId], shift: ShiftId) -> Explanatio
     }
   }
 
-  volunteers = period.shifts[shift].volunteers.map((id, _) => standing(period, books, decision, id))
+  called = call_list(books, period.shifts[shift])
   Explanation {
     period,
     outcome: decision.outcome,
-    volunteers: volunteers.sorted_by(each => (each.total, each.person)),
+    volunteers: called.map(id => standing(period, books, decision, id)),
     rotation: tried,
   }
 }

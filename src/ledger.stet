@@ -3,7 +3,7 @@ import ./charges { Charge }
 import ./eligibility { Obstacle, find_obstacle }
 import ./period { Period, PersonId, Shift, ShiftId }
 import ./rest { Span, is_safe, stays_safe }
-import ./turns { Books, charges_the_right_people, keeps_the_rules, turned_down }
+import ./turns { Books, charges_the_right_people, keeps_the_rules, makeup_left, turned_down }
 
 pub type Outcome = volunteered(PersonId) | compelled(PersonId) | uncovered
 
@@ -41,13 +41,31 @@ fn Decision.add_charges_to(self, edit totals: [Int]) {
   }
 }
 
+fn Decision.use_makeup(self, period: Period, edit makeup: [Int]) {
+  claim every id in 0..makeup.size {
+    makeup[id] == makeup_left(period, self, id, (old makeup)[id])
+  }
+
+  length = period.shifts[@shift].span.minutes()
+  for id, charge in @charges {
+    invariant every each in 0..makeup.size {
+      held = (old makeup)[each]
+      makeup[each] == if _rest.has(each) { held } else { makeup_left(period, self, each, held) }
+    }
+
+    if charge.reason is :worked | :refused { makeup[id] = max(0, makeup[id] - length) }
+  }
+}
+
 pub type Ledger {
   pub readonly period: read Period,
   pub readonly totals: List<Int>,       // Each person's minutes.
+  pub readonly makeup: List<Int>,       // The makeup minutes that each person still has.
   pub readonly work: List<List<Span>>,  // Each person's roster, followed by their overtime.
   pub readonly rotation: List<PersonId>,
 }
   claim @totals.size == @period.staff.size and @work.size == @period.staff.size
+  claim @makeup.size == @period.staff.size
   claim every id, person in @period.staff {
     is_safe(@period.agreement.rest, @work[id], person.roster.size)
   }
@@ -56,13 +74,14 @@ pub fn Ledger.new(period: Period) -> Ledger {
   Ledger {
     period,
     totals: period.staff.map(person => Int(person.opening_minutes)),
+    makeup: period.staff.map(person => Int(person.makeup_minutes)),
     work: period.staff.map(person => person.roster),
     rotation: period.rotation,
   }
 }
 
 pub spec fn Ledger.books(self) -> Books {
-  Books { totals: @totals, work: @work, rotation: @rotation }
+  Books { totals: @totals, makeup: @makeup, work: @work, rotation: @rotation }
 }
 
 spec fn Ledger.may_work(self, id: PersonId, shift: Shift) -> Bool {
@@ -75,8 +94,10 @@ pub fn Ledger.obstacle(self, id: PersonId, shift: Shift) -> Obstacle? {
   find_obstacle(@period.agreement.rest, @period.staff[id], @work[id], shift)
 }
 
-// An offer goes to the lower total first, and in a tie to the more senior person.
+// An offer goes first to those who have makeup minutes. Within each lot it goes to the lower total,
+// and in a tie to the more senior person.
 pub fn Ledger.is_asked_before(self, a: PersonId, b: PersonId) -> Bool {
+  if (@makeup[a] > 0) != (@makeup[b] > 0) { return @makeup[a] > 0 }
   @totals[a] < @totals[b] or (@totals[a] == @totals[b] and a < b)
 }
 
@@ -162,6 +183,10 @@ pub fn Ledger.settle(edit self, shift_id: ShiftId) -> Decision {
     @totals[id] == (old @totals)[id] + result.minutes_charged(id)
   }
 
+  claim every id in 0..@makeup.size {
+    @makeup[id] == makeup_left(@period, result, id, (old @makeup)[id])
+  }
+
   claim every id in 0..@work.size {
     @work[id]
       == if result.outcome.worker() == id {
@@ -181,6 +206,7 @@ pub fn Ledger.settle(edit self, shift_id: ShiftId) -> Decision {
 
   decision = @decide(shift_id)
   decision.add_charges_to(edit @totals)
+  decision.use_makeup(@period, edit @makeup)
   if decision.outcome.worker() is some(id) {
     span = @period.shifts[shift_id].span
     proof stays_safe(@period.agreement.rest, @work[id], @period.staff[id].roster.size, span)

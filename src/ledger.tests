@@ -71,3 +71,29 @@ test "a shift is left uncovered before anyone ineligible or exempt is compelled"
   expect ledger.settle(0).outcome == :uncovered
   expect ledger.totals == [0, 0]
 }
+
+test "those who have makeup minutes are asked first, by total and not by how many they have" {
+  var period = ward([0, 900, 600], [open_shift(hours(0, 8), [ann, bo, cy])])
+  period.staff[bo].makeup_minutes = 2000
+  period.staff[cy].makeup_minutes = 1
+  expect Ledger(period).decide(0).outcome == :volunteered(cy)
+}
+
+test "an offer that's worked or refused uses up its length in makeup minutes, even at 0%" {
+  var period = ward([0, 10, 20], [open_shift(hours(0, 8), accepts: [bo, cy], refuses: [ann])])
+  period.agreement.charges.worked_percent = 0
+  period.agreement.charges.refused_percent = 0
+  for id, minutes in [240, 600, 600] { period.staff[id].makeup_minutes = u32(minutes) }
+  var ledger = Ledger(period)
+  expect ledger.settle(0).outcome == :volunteered(bo)
+  expect ledger.makeup == [0, 120, 600]
+}
+
+test "being ineligible uses no makeup minutes, and nor does being compelled after a refusal" {
+  var period = ward([0, 0], [open_shift(hours(0, 8), refuses: [ann, bo])])
+  period.staff[ann].leave = [hours(0, 24)]
+  for edit person in period.staff { person.makeup_minutes = 600 }
+  var ledger = Ledger(period)
+  expect ledger.settle(0).outcome == :compelled(bo)
+  expect ledger.makeup == [600, 600]
+}

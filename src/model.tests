@@ -12,6 +12,7 @@ test "the settlement agrees with a clerk who works by hand" (seed: u64) {
     by_hand = clerk.settle(period)
     expect settled.decisions == by_hand.decisions
     expect settled.totals == by_hand.totals
+    expect settled.makeup == by_hand.makeup
     expect settled.rotation == by_hand.rotation
   }
 }

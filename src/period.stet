@@ -19,6 +19,7 @@ pub data Person {
   name: Text,
   qualifications: List<Text> = [],
   opening_minutes: Minutes = 0,  // The overtime total before any of these shifts.
+  makeup_minutes: Minutes = 0,   // Until these are used up, they're offered shifts first.
   hourly_rate: HourlyRate? = none,
   roster: List<Span> = [],
   leave: List<Span> = [],

@@ -20,6 +20,7 @@ data PersonEntry {
   name: Name,
   qualifications: List<Name>,
   opening_minutes: Minutes,
+  makeup_minutes: Minutes = 0,
   hourly_rate: HourlyRate?,
   roster: List<SpanEntry>,
   leave: List<SpanEntry> = [],
@@ -52,6 +53,7 @@ fn PersonEntry.person(self) -> Person {
     name: @name,
     qualifications: @qualifications,
     opening_minutes: @opening_minutes,
+    makeup_minutes: @makeup_minutes,
     hourly_rate: @hourly_rate,
     roster: @roster.map(entry => span_of(entry.start, entry.end)),
     leave: @leave.map(entry => span_of(entry.start, entry.end)),

@@ -84,6 +84,14 @@ test "numbers are read up to their limits, and no further" {
   expect complaint("41.125", "41.12555").contains("at most 4 digits")
 }
 
+test "makeup minutes are read up to the same limit, and are 0 if they're left out" {
+  most = sample.replace(`"leave"`, `"makeup_minutes": 4294967295, "leave"`)
+  expect read_period(most).staff.map(person => person.makeup_minutes) == [4_294_967_295, 0]
+  bad = each("4294967296", "-1", "0.5", "null")
+  expect complaint(`"leave"`, `"makeup_minutes": ` + bad + `, "leave"`)
+    .contains("staff[0].makeup_minutes")
+}
+
 test "a shortest rest of 0 is refused, since it would switch off the longest stretch" {
   expect complaint(": 480", ": 0").contains("min_rest_minutes")
   expect complaint(": 480", ": 1") == "accepted"
@@ -139,6 +147,7 @@ fn written(period: Period) -> Text {
     name: person.name,
     qualifications: person.qualifications.map(each => Name(each)),
     opening_minutes: person.opening_minutes,
+    makeup_minutes: person.makeup_minutes,
     hourly_rate: person.hourly_rate,
     roster: person.roster.map(span_entry),
     leave: person.leave.map(span_entry),

@@ -84,6 +84,7 @@ fn random_ward(edit rng: random.Rng) -> Period {
       name: "nurse {id}",
       qualifications: if rng.below(2) == 0 { ["RN"] } else { ["RN", "ICU"] },
       opening_minutes: u32(rng.below(3) * 240),
+      makeup_minutes: if rng.below(3) == 0 { pick(edit rng, [1, 240, 480, 481, 2000]) } else { 0 },
       hourly_rate: if rng.below(12) == 0 { none } else { HourlyRate.units(rng.below(1_000_000)) },
       roster: List.filled_by(rng.below(3), _ => calendar.random_span(edit rng)),
       leave: List.filled_by(rng.below(2), _ => calendar.random_span(edit rng)),

@@ -6,13 +6,14 @@ import ./ledger { Decision, Ledger }
 import ./ordering { Planner, group_end, is_boundary, is_by_start_from, is_group, keeps_days_apart }
 import ./period { Period, PersonId, Shift, ShiftId }
 import ./rest { Span, is_clear_of, is_safe }
-import ./turns { Books, keeps_the_rules }
+import ./turns { Books, keeps_the_rules, makeup_left }
 
 // Only this module can make or change one, so its decisions are always those of its period.
 pub type Settlement {
   pub readonly period: read Period,
   pub readonly decisions: List<Decision>,  // One for each shift, in the order that they were made.
   pub readonly totals: List<Int>,          // Each person's closing minutes.
+  pub readonly makeup: List<Int>,          // The makeup minutes that each person has left.
   pub readonly rotation: List<PersonId>,   // The rotation that the next period starts with.
 }
 
@@ -35,9 +36,21 @@ spec fn rotation_after(period: Period, decisions: [Decision]) -> [PersonId] {
   if last.outcome is :compelled(id) { earlier.filter(other => other != id) + [id] } else { earlier }
 }
 
+spec fn makeup_after(period: Period, decisions: [Decision], id: PersonId) -> Int {
+  person = period.staff.get(id) else return 0
+  last = decisions.last() else return person.makeup_minutes
+  makeup_left(period, last, id, makeup_after(period, decisions[..decisions.size - 1], id))
+}
+
+spec fn is_makeup_after(period: Period, decisions: [Decision], makeup: [Int]) -> Bool {
+  makeup.size == period.staff.size
+    and every id in 0..period.staff.size { makeup[id] == makeup_after(period, decisions, id) }
+}
+
 // These are the books that the period opened with, once these decisions have been entered.
 spec fn are_books_after(period: Period, decisions: [Decision], books: Books) -> Bool {
   totals_add_up(period, decisions, books.totals)
+    and is_makeup_after(period, decisions, books.makeup)
     and books.work.size == period.staff.size
     and (every id in 0..period.staff.size { books.work[id] == work_of(period, decisions, id) })
     and books.rotation == rotation_after(period, decisions)
@@ -144,6 +157,7 @@ pub fn settle(period: Period) -> Settlement {
   claim every decision in result.decisions { is_suitable(period, decision) }
   claim everyone_rests(period, result.decisions)
   claim totals_add_up(period, result.decisions, result.totals)
+  claim is_makeup_after(period, result.decisions, result.makeup)
   claim every_turn_is_kept(period, result.decisions)
   claim result.rotation == rotation_after(period, result.decisions)
 
@@ -185,7 +199,13 @@ pub fn settle(period: Period) -> Settlement {
   proof keeps_its_members(period, decisions)
   proof leaves_nobody_free(period, decisions)
   proof suits_everyone(period, decisions)
-  Settlement { period, decisions, totals: ledger.totals, rotation: ledger.rotation }
+  Settlement {
+    period,
+    decisions,
+    totals: ledger.totals,
+    makeup: ledger.makeup,
+    rotation: ledger.rotation,
+  }
 }
 
 fn shortfall(decisions: [Decision]) -> (Int, Int) {

@@ -6,7 +6,12 @@ import ./period { Period, PersonId, Shift }
 import ./rest { Span }
 
 // How things stand just before a decision. Each person's work includes their roster.
-pub spec data Books { totals: List<Int>, work: List<List<Span>>, rotation: List<PersonId> }
+pub spec data Books {
+  totals: List<Int>,
+  makeup: List<Int>,
+  work: List<List<Span>>,
+  rotation: List<PersonId>,
+}
 
 pub spec fn Books.may_work(self, period: Period, id: PersonId, shift: Shift) -> Bool {
   id < period.staff.size
@@ -14,8 +19,12 @@ pub spec fn Books.may_work(self, period: Period, id: PersonId, shift: Shift) -> 
     and is_eligible(period.agreement.rest, period.staff[id], @work[id], shift)
 }
 
-// The lower total is ahead, and in a tie the more senior person.
+spec fn Books.has_makeup(self, id: PersonId) -> Bool { id < @makeup.size and @makeup[id] > 0 }
+
+// Someone who has makeup minutes is ahead of someone who has none. Otherwise the lower total is
+// ahead, and in a tie the more senior person.
 spec fn Books.is_ahead(self, a: PersonId, b: PersonId) -> Bool {
+  if @has_makeup(a) != @has_makeup(b) { return @has_makeup(a) }
   a < @totals.size
     and b < @totals.size
     and (@totals[a] < @totals[b] or (@totals[a] == @totals[b] and a < b))
@@ -91,4 +100,15 @@ pub spec fn keeps_the_rules(period: Period, books: Books, decision: Decision) ->
     and follows_rotation(period, books, shift, decision.outcome)
     and charges_the_right_people(period, books, shift, decision.outcome, decision.charges)
     and every _, charge in decision.charges { period.agreement.charges.sets(charge, shift.span) }
+}
+
+// What's left of the makeup minutes that someone held, once this decision is entered.
+pub spec fn makeup_left(period: Period, decision: Decision, id: PersonId, held: Int) -> Int {
+  shift = period.shifts.get(decision.shift) else return held
+  reason = decision.charges.get(id)?.reason
+  if reason == :worked or reason == :refused {
+    max(0, held - (shift.span.end - shift.span.start))
+  } else {
+    held
+  }
 }

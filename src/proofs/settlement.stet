@@ -55,7 +55,10 @@ proof fn adds_a_group(period: Period, by_start: [ShiftId], earlier: [Decision], 
 }
 
 spec fn are_alike(a: Decision, b: Decision) -> Bool {
-  a.outcome == b.outcome and every id: PersonId { a.minutes_charged(id) == b.minutes_charged(id) }
+  a.outcome == b.outcome and every id: PersonId {
+    a.minutes_charged(id) == b.minutes_charged(id)
+      and a.charges.get(id)?.reason == b.charges.get(id)?.reason
+  }
 }
 
 proof fn leaves_no_choice(period: Period, books: Books, a: Decision, b: Decision) {
@@ -71,6 +74,7 @@ pub proof fn order_decides_outcomes(period: Period, a: [Decision], b: [Decision]
   claim a.map(each => each.outcome) == b.map(each => each.outcome)
   claim rotation_after(period, a) == rotation_after(period, b)
   claim every id: PersonId { work_of(period, a, id) == work_of(period, b, id) }
+  claim every id: PersonId { makeup_after(period, a, id) == makeup_after(period, b, id) }
   claim every id: PersonId {
     a.sum(each => each.minutes_charged(id)) == b.sum(each => each.minutes_charged(id))
   }
@@ -92,6 +96,7 @@ pub proof fn order_decides_outcomes(period: Period, a: [Decision], b: [Decision]
     } by {
       // The earlier decisions lead to the same books, so the last ones are alike too.
       prove ours.totals == theirs.totals
+      prove ours.makeup == theirs.makeup
       prove ours == theirs
       leaves_no_choice(period, ours, a[last], b[last])
     }
