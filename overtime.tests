@@ -209,3 +209,60 @@ test "awards can be built by hand, and a name that's unknown or could mean two i
     ..,
   }
 }
+
+// From 07:00 to 15:00, where Monday is day 0. Ann, Bo and Cy all volunteer.
+fn day_shift(name: Str, day: Int, refuses: [PersonId] = []) -> Shift {
+  Shift { ..open_shift(hours(day * 24 + 7, day * 24 + 15), [ann, bo, cy], refuses), name }
+}
+
+fn three_nurses(take shifts: List<Shift>) -> Period {
+  hospital([nurse("Ann", 0), nurse("Bo", 60), nurse("Cy", 120)], shifts)
+}
+
+fn makeup_week() -> Period {
+  var week = three_nurses([day_shift("mon", 0), day_shift("wed", 2, [bo]), day_shift("fri", 4)])
+  week.staff[bo].makeup_minutes = 240
+  week.staff[bo].leave = [hours(0, 24)]
+  week.staff[cy].makeup_minutes = 600
+  week
+}
+
+test "a settlement serves makeup minutes, and shows what was used" {
+  week = makeup_week()
+  expect settlement_text(settle(week)) == """
+    ASSIGNMENTS
+    Shift  Goes to
+    mon    Cy
+    wed    Cy
+    fri    Ann
+
+    TOTALS IN MINUTES
+    Person  Opening  Charged  Closing
+    Ann           0      480      480
+    Bo           60      240      300
+    Cy          120      960     1080
+
+    MAKEUP MINUTES
+    Person  Opening  Used  Added  Closing
+    Bo          240   240      0        0
+    Cy          600   600      0        0
+
+    Next rotation: Ann, Bo, Cy
+
+    """
+}
+
+test "an explanation shows the makeup minutes that volunteers held at the time, if any" {
+  week = makeup_week()
+  expect explanation_text(explain(settle(week), 1)) == """
+    VOLUNTEERS
+    Person  Total  Makeup  What happened
+    Bo         60     240  refused: charged 240 min
+    Cy        600     120  worked: charged 480 min
+    Ann         0       0  not reached
+
+    Goes to: Cy
+
+    """
+  expect not explanation_text(explain(settle(week), 2)).contains("Makeup")
+}

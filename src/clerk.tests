@@ -204,7 +204,7 @@ fn standing(period: Period, books: Daybook, decision: Decision, id: PersonId) ->
     turn = :charged(charged)
   }
 
-  Standing { person: id, total: books.totals[id], turn }
+  Standing { person: id, total: books.totals[id], makeup: books.makeup[id], turn }
 }
 
 // Explains the shift from the books as they were after the earlier ones.

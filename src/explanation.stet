@@ -7,8 +7,8 @@ import ./settlement { Settlement }
 
 pub type Turn = charged(Charge) | skipped(Obstacle) | not_reached
 
-// `total` is the person's minutes just before this shift was settled.
-pub data Standing { person: PersonId, total: Int, turn: Turn }
+// `total` and `makeup` are the person's minutes just before this shift was settled.
+pub data Standing { person: PersonId, total: Int, makeup: Int = 0, turn: Turn }
 
 pub data Explanation {
   period: read Period,
@@ -26,7 +26,7 @@ fn standing(ledger: Ledger, decision: Decision, id: PersonId) -> Standing {
     :not_reached
   }
 
-  Standing { person: id, total: ledger.totals[id], turn }
+  Standing { person: id, total: ledger.totals[id], makeup: ledger.makeup[id], turn }
 }
 
 pub fn explain(settlement: Settlement, shift: ShiftId) -> Explanation {

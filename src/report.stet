@@ -61,11 +61,26 @@ fn totals_section(settlement: Settlement) -> Text {
   ])
 }
 
+fn makeup_section(period: Period, added: [Int], closing: [Int]) -> Text {
+  var rows = List<List<Text>>()
+  for id, person in period.staff {
+    opening = Int(person.makeup_minutes)
+    figures = [opening, opening + added[id] - closing[id], added[id], closing[id]]
+    if figures.any(minutes => minutes > 0) {
+      rows.push([person_name(period, id)] + figures.map(minutes => "{minutes}"))
+    }
+  }
+
+  header: List<Text> = ["Person", "Opening", "Used", "Added", "Closing"]
+  section("MAKEUP MINUTES", header, rows, [:left, :right, :right, :right, :right])
+}
+
 pub fn settlement_text(settlement: Settlement) -> Text {
   period = settlement.period
   rotation = settlement.rotation.map(id => person_name(period, id)).join(", ")
   assignments_section(settlement)
     + totals_section(settlement)
+    + makeup_section(period, List.filled(period.staff.size, 0), settlement.makeup)
     + "Next rotation: {if rotation.is_empty() { "nobody" } else { rotation }}\n"
 }
 
@@ -160,9 +175,24 @@ fn standings_section(period: Period, title: Str, standings: [Standing]) -> Text 
   section(title, ["Person", "Total", "What happened"], rows, [:left, :right])
 }
 
+fn volunteers_section(period: Period, standings: [Standing]) -> Text {
+  if standings.all(standing => standing.makeup == 0) {
+    return standings_section(period, "VOLUNTEERS", standings)
+  }
+
+  var rows = List<List<Text>>()
+  for standing in standings {
+    name = person_name(period, standing.person)
+    rows.push([name, "{standing.total}", "{standing.makeup}", turn_text(standing.turn)])
+  }
+
+  header: List<Text> = ["Person", "Total", "Makeup", "What happened"]
+  section("VOLUNTEERS", header, rows, [:left, :right, :right])
+}
+
 pub fn explanation_text(explanation: Explanation) -> Text {
   period = explanation.period
-  standings_section(period, "VOLUNTEERS", explanation.volunteers)
+  volunteers_section(period, explanation.volunteers)
     + standings_section(period, "ROTATION", explanation.rotation)
     + "Goes to: {outcome_text(period, explanation.outcome)}\n"
 }
