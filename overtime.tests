@@ -266,3 +266,11 @@ test "an explanation shows the makeup minutes that volunteers held at the time, 
     """
   expect not explanation_text(explain(settle(week), 2)).contains("Makeup")
 }
+
+test "an audit treats an award to nobody as left out, once it has checked the shift's name" {
+  week = three_nurses([day_shift("mon", 0), day_shift("wed", 2)])
+  settled = settle(week)
+  expect audit(settled, Map.of_pairs([("mon", none), ("wed", "Ann")]))
+    == audit(settled, Map.of_pairs([("wed", "Ann")]))
+  expect audit(settled, Map.of_pairs([("sun", none)])) fails NameError { name: "sun", .. }
+}

@@ -2,22 +2,46 @@
 import ./names { find_person, find_shift, has_no_repeats, index_names }
 import ./period { Period, PersonId, ShiftId }
 
-// Each shift's name, and the name of whoever got it. A shift that nobody worked is left out.
+// Each shift's name, and the name of whoever got it, in the order that the awards were made. A
+// shift that was offered and that nobody worked has none, and a canceled one is left out.
 // These aren't ids, since those come to mean something else when a period is corrected.
-pub type Awards = Map<Text, Text>
+pub type Awards = Map<Text, Text?>
 
-// The same, as positions in one period. These never leave the library.
+// One of those, as positions in one period. These never leave the library.
+pub data Award { shift: ShiftId, person: PersonId? }
+
+// Just the shifts that were worked.
 pub type AwardIds = Map<ShiftId, PersonId>
 
-// The ids are for just the shifts that the awards name, and give each to the person named for it.
+spec fn is_as_named(period: Period, awards: Awards, name: Text, award: Award) -> Bool {
+  shift = period.shifts.get(award.shift) else return false
+  named = awards.get(name) else return false
+  shift.name == name
+    and if award.person is some(id) {
+      id < period.staff.size and named == period.staff[id].name
+    } else {
+      named is none
+    }
+}
+
+// The list has each of the awards, in their order.
+pub spec fn are_listed_as_named(period: Period, awards: Awards, listed: [Award]) -> Bool {
+  listed.size == awards.size
+    and every at, name in awards.keys() { is_as_named(period, awards, name, listed[at]) }
+}
+
+// The ids are for just the shifts that the awards name a person for, and give each to that person.
 pub spec fn are_as_named(period: Period, awards: Awards, ids: AwardIds) -> Bool {
   (every shift, id in ids {
     shift < period.shifts.size
       and id < period.staff.size
-      and awards.get(period.shifts[shift].name) == period.staff[id].name
+      and awards.get(period.shifts[shift].name) is some(named)
+      and named == period.staff[id].name
   })
-    and every name, _ in awards {
-      any shift in 0..period.shifts.size { period.shifts[shift].name == name and ids.has(shift) }
+    and every name, person in awards {
+      person is none or any shift in 0..period.shifts.size {
+        period.shifts[shift].name == name and ids.has(shift)
+      }
     }
 }
 
@@ -25,26 +49,47 @@ pub spec fn are_as_named(period: Period, awards: Awards, ids: AwardIds) -> Bool 
 pub spec fn can_look_up(period: Period, awards: Awards) -> Bool {
   people = period.staff.map(person => person.name)
   shifts = period.shifts.map(shift => shift.name)
-  has_no_repeats(people)
-    and has_no_repeats(shifts)
-    and every shift, person in awards { shifts.has(shift) and people.has(person) }
+  has_no_repeats(people) and has_no_repeats(shifts) and every shift, person in awards {
+    shifts.has(shift) and if person is some(name) { people.has(name) } else { true }
+  }
+}
+
+pub fn look_up_in_order(period: Period, awards: Awards) -> List<Award> {
+  claim succeeds == can_look_up(period, awards)
+  claim if succeeds { are_listed_as_named(period, awards, result) }
+
+  person_ids = index_names(period.staff.map(person => person.name), "staff")
+  shift_ids = index_names(period.shifts.map(shift => shift.name), "shifts")
+
+  names = awards.keys()
+  var listed = List<Award>()
+  for at, name in names {
+    invariant listed.size == at
+    invariant every done in 0..at { is_as_named(period, awards, names[done], listed[done]) }
+
+    var award = Award { shift: find_shift(shift_ids, name, "awards"), person: none }
+    if awards[name] is some(person) { award.person = find_person(person_ids, person, "awards") }
+    listed.push(award)
+  }
+
+  listed
+}
+
+pub fn workers(awards: [Award]) -> AwardIds {
+  claim every shift, id in result { awards.has(Award { shift, person: id }) }
+  claim every award in awards { award.person is none or result.has(award.shift) }
+
+  var ids = AwardIds()
+  for award in awards {
+    if award.person is some(id) { ids[award.shift] = id }
+  }
+
+  ids
 }
 
 pub fn look_up(period: Period, awards: Awards) -> AwardIds {
   claim succeeds == can_look_up(period, awards)
   claim if succeeds { are_as_named(period, awards, result) }
 
-  person_ids = index_names(period.staff.map(person => person.name), "staff")
-  shift_ids = index_names(period.shifts.map(shift => shift.name), "shifts")
-
-  var ids = AwardIds()
-  for shift, person in awards {
-    invariant every name, _ in awards {
-      _rest.has(name) or (shift_ids.get(name) is some(done) and ids.has(done))
-    }
-
-    ids[find_shift(shift_ids, shift, "awards")] = find_person(person_ids, person, "awards")
-  }
-
-  ids
+  workers(look_up_in_order(period, awards))
 }

@@ -42,7 +42,8 @@ data PeriodFile is Json {
   shifts: List<ShiftEntry>,
 }
 
-data AwardEntry is Json { shift: Name, person: Name }
+// The person is `some(none)` for a null, and none if the field was forgotten.
+data AwardEntry is Json { shift: Name, person: Name?? }
 
 fn span_of(start: Time, end: Time) -> Span {
   Span { start: start.seconds() / 60, end: end.seconds() / 60 }
@@ -108,14 +109,16 @@ pub fn read_awards(source: [u8], period: Period) -> Awards {
 
   var awards = Awards()
   for at, entry in json.decode_strict<List<AwardEntry>>(source) {
+    person = entry.person
+      else fail json.Error { path: "[{at}].person", reason: "is needed", cause: :missing }
     path = "[{at}].shift"
     _ = find_shift(shift_ids, entry.shift, path)
     if awards.has(entry.shift) {
       fail NameError { path, name: entry.shift, problem: :repeated }
     }
 
-    _ = find_person(person_ids, entry.person, "[{at}].person")
-    awards[entry.shift] = entry.person
+    if person is some(name) { _ = find_person(person_ids, name, "[{at}].person") }
+    awards[entry.shift] = person
   }
 
   awards

@@ -127,6 +127,19 @@ test "each award names a known person and a known shift, once" {
   }
 }
 
+test "an award's person may be null, but can't be left out" {
+  period = read_period(sample)
+  unworked = `{"shift": "night", "person": null}`
+  expect read_awards("[{unworked}]", period).into_list() == [("night", none)]
+  expect read_awards("[{unworked}, {unworked}]", period) fails NameError { problem: :repeated, .. }
+  expect read_awards(`[{"shift": "day", "person": null}]`, period) fails NameError {
+    name: "day",
+    ..,
+  }
+
+  expect read_awards(`[{"shift": "night"}]`, period) fails json.Error { path: "[0].person", .. }
+}
+
 test "an award with an unknown field is refused" {
   award = `[{"shift": "night", "person": "Bo", "minutes": 240}]`
   expect read_awards(award, read_period(sample)) fails json.Error { .. }
