@@ -2,11 +2,15 @@
 part proofs/settlement
 
 import ./eligibility { is_eligible, is_qualified }
+import ./history {
+  are_books_after, every_turn_is_kept, is_makeup_after, makeup_after, rotation_after, totals_add_up,
+  work_of,
+}
 import ./ledger { Decision, Ledger }
 import ./ordering { Planner, group_end, is_boundary, is_by_start_from, is_group, keeps_days_apart }
 import ./period { Period, PersonId, Shift, ShiftId }
-import ./rest { Span, is_clear_of, is_safe }
-import ./turns { Books, keeps_the_rules, makeup_left }
+import ./rest { is_clear_of, is_safe }
+import ./turns { Books, keeps_the_rules }
 
 // Only this module can make or change one, so its decisions are always those of its period.
 pub type Settlement {
@@ -15,54 +19,6 @@ pub type Settlement {
   pub readonly totals: List<Int>,          // Each person's closing minutes.
   pub readonly makeup: List<Int>,          // The makeup minutes that each person has left.
   pub readonly rotation: List<PersonId>,   // The rotation that the next period starts with.
-}
-
-// The person's roster, followed by the shifts that these decisions give them.
-spec fn work_of(period: Period, decisions: [Decision], id: PersonId) -> [Span] {
-  person = period.staff.get(id) else return []
-  last = decisions.last() else return person.roster
-  earlier = work_of(period, decisions[..decisions.size - 1], id)
-  if last.outcome.worker() == id and period.shifts.get(last.shift) is some(shift) {
-    earlier + [shift.span]
-  } else {
-    earlier
-  }
-}
-
-// Only someone who is compelled moves in the rotation, and they go to the back.
-spec fn rotation_after(period: Period, decisions: [Decision]) -> [PersonId] {
-  last = decisions.last() else return period.rotation
-  earlier = rotation_after(period, decisions[..decisions.size - 1])
-  if last.outcome is :compelled(id) { earlier.filter(other => other != id) + [id] } else { earlier }
-}
-
-spec fn makeup_after(period: Period, decisions: [Decision], id: PersonId) -> Int {
-  person = period.staff.get(id) else return 0
-  last = decisions.last() else return person.makeup_minutes
-  makeup_left(period, last, id, makeup_after(period, decisions[..decisions.size - 1], id))
-}
-
-spec fn is_makeup_after(period: Period, decisions: [Decision], makeup: [Int]) -> Bool {
-  makeup.size == period.staff.size
-    and every id in 0..period.staff.size { makeup[id] == makeup_after(period, decisions, id) }
-}
-
-// These are the books that the period opened with, once these decisions have been entered.
-spec fn are_books_after(period: Period, decisions: [Decision], books: Books) -> Bool {
-  totals_add_up(period, decisions, books.totals)
-    and is_makeup_after(period, decisions, books.makeup)
-    and books.work.size == period.staff.size
-    and (every id in 0..period.staff.size { books.work[id] == work_of(period, decisions, id) })
-    and books.rotation == rotation_after(period, decisions)
-}
-
-// Each decision keeps the rules, by the books that the decisions before it lead to.
-spec fn every_turn_is_kept(period: Period, decisions: [Decision]) -> Bool {
-  last = decisions.last() else return true
-  earlier = decisions[..decisions.size - 1]
-  every_turn_is_kept(period, earlier) and any books: Books {
-    are_books_after(period, earlier, books) and keeps_the_rules(period, books, last)
-  }
 }
 
 // Whoever gets the shift is qualified for it, and isn't on leave.
@@ -76,12 +32,6 @@ spec fn is_suitable(period: Period, decision: Decision) -> Bool {
 spec fn everyone_rests(period: Period, decisions: [Decision]) -> Bool {
   every id, person in period.staff {
     is_safe(period.agreement.rest, work_of(period, decisions, id), person.roster.size)
-  }
-}
-
-spec fn totals_add_up(period: Period, decisions: [Decision], totals: [Int]) -> Bool {
-  totals.size == period.staff.size and every id, person in period.staff {
-    totals[id] == person.opening_minutes + decisions.sum(decision => decision.minutes_charged(id))
   }
 }
 
