@@ -16,11 +16,15 @@ pub spec fn work_of(period: Period, decisions: [Decision], id: PersonId) -> [Spa
   }
 }
 
-// Only someone who is compelled moves in the rotation, and they go to the back.
+// Only someone who is compelled moves in the rotation. They go to the back, if they're in it.
 pub spec fn rotation_after(period: Period, decisions: [Decision]) -> [PersonId] {
   last = decisions.last() else return period.rotation
   earlier = rotation_after(period, decisions[..decisions.size - 1])
-  if last.outcome is :compelled(id) { earlier.filter(other => other != id) + [id] } else { earlier }
+  if last.outcome is :compelled(id) and earlier.has(id) {
+    earlier.filter(other => other != id) + [id]
+  } else {
+    earlier
+  }
 }
 
 pub spec fn makeup_after(period: Period, decisions: [Decision], id: PersonId) -> Int {

@@ -2,8 +2,11 @@
 import ./charges { Charge }
 import ./eligibility { Obstacle, find_obstacle }
 import ./period { Period, PersonId, Shift, ShiftId }
-import ./rest { Span, is_safe, stays_safe }
-import ./turns { Books, charges_the_right_people, keeps_the_rules, makeup_left, turned_down }
+import ./rest { Span }
+import ./turns {
+  Books, charges_the_right_people, is_charged_rightly, is_due, keeps_the_rules, leads_to,
+  makeup_left, turned_down,
+}
 
 pub type Outcome = volunteered(PersonId) | compelled(PersonId) | uncovered
 
@@ -66,9 +69,6 @@ pub type Ledger {
 }
   claim @totals.size == @period.staff.size and @work.size == @period.staff.size
   claim @makeup.size == @period.staff.size
-  claim every id, person in @period.staff {
-    is_safe(@period.agreement.rest, @work[id], person.roster.size)
-  }
 
 pub fn Ledger.new(period: Period) -> Ledger {
   Ledger {
@@ -121,7 +121,9 @@ fn Ledger.first_to_accept(self, shift: Shift) -> PersonId? {
   first
 }
 
-fn Ledger.choose(self, shift: Shift) -> Outcome {
+pub fn Ledger.choose(self, shift: Shift) -> Outcome {
+  claim is_due(@period, @books(), shift, result)
+
   if @first_to_accept(shift) is some(id) { return :volunteered(id) }
   if @rotation.first_where(id => @obstacle(id, shift) is none) is some(id) { return :compelled(id) }
   :uncovered
@@ -163,15 +165,37 @@ fn Ledger.charges(self, shift: Shift, outcome: Outcome) -> Map<PersonId, Charge>
   charges
 }
 
+// Says who is charged, as things stand, if the shift has this outcome. It needn't be the one that's
+// due.
+pub fn Ledger.decision_for(self, shift_id: ShiftId, outcome: Outcome) -> Decision {
+  require shift_id < @period.shifts.size
+  claim result.shift == shift_id and result.outcome == outcome
+  claim is_charged_rightly(@period, @books(), result)
+
+  Decision { shift: shift_id, outcome, charges: @charges(@period.shifts[shift_id], outcome) }
+}
+
 // Says who should work the shift and who is charged for it, as things stand.
 pub fn Ledger.decide(self, shift_id: ShiftId) -> Decision {
   require shift_id < @period.shifts.size
   claim result.shift == shift_id
   claim keeps_the_rules(@period, @books(), result)
 
-  shift = @period.shifts[shift_id]
-  outcome = @choose(shift)
-  Decision { shift: shift_id, outcome, charges: @charges(shift, outcome) }
+  @decision_for(shift_id, @choose(@period.shifts[shift_id]))
+}
+
+// Enters a decision's charges and its work, even if its worker wasn't eligible.
+pub fn Ledger.enter(edit self, decision: Decision) {
+  require decision.shift < @period.shifts.size
+  claim leads_to(@period, (old self).books(), decision, @books())
+
+  decision.add_charges_to(edit @totals)
+  decision.use_makeup(@period, edit @makeup)
+  if decision.outcome.worker() is some(id) { @work[id].push(@period.shifts[decision.shift].span) }
+  if decision.outcome is :compelled(id) and @rotation.has(id) {
+    @rotation.retain(other => other != id)
+    @rotation.push(id)
+  }
 }
 
 // Decides the shift, and enters its charges and its work.
@@ -179,44 +203,9 @@ pub fn Ledger.settle(edit self, shift_id: ShiftId) -> Decision {
   require shift_id < @period.shifts.size
   claim identical(result, (old self).decide(shift_id))
   claim keeps_the_rules(@period, (old self).books(), result)
-  claim every id in 0..@totals.size {
-    @totals[id] == (old @totals)[id] + result.minutes_charged(id)
-  }
-
-  claim every id in 0..@makeup.size {
-    @makeup[id] == makeup_left(@period, result, id, (old @makeup)[id])
-  }
-
-  claim every id in 0..@work.size {
-    @work[id]
-      == if result.outcome.worker() == id {
-        (old @work)[id] + [@period.shifts[shift_id].span]
-      } else {
-        (old @work)[id]
-      }
-  }
-
-  // Only someone who is compelled moves in the rotation, and they go to the back.
-  claim @rotation
-    == if result.outcome is :compelled(id) {
-      (old @rotation).filter(other => other != id) + [id]
-    } else {
-      old @rotation
-    }
+  claim leads_to(@period, (old self).books(), result, @books())
 
   decision = @decide(shift_id)
-  decision.add_charges_to(edit @totals)
-  decision.use_makeup(@period, edit @makeup)
-  if decision.outcome.worker() is some(id) {
-    span = @period.shifts[shift_id].span
-    proof stays_safe(@period.agreement.rest, @work[id], @period.staff[id].roster.size, span)
-    @work[id].push(span)
-  }
-
-  if decision.outcome is :compelled(id) {
-    @rotation.retain(other => other != id)
-    @rotation.push(id)
-  }
-
+  @enter(decision)
   decision
 }

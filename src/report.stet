@@ -7,6 +7,7 @@ import ./explanation { Explanation, Standing, Turn }
 import ./ledger { Outcome }
 import ./period { Period, PersonId, ShiftId }
 import ./remedies { Remedy }
+import ./replay { actual_outcome }
 import ./settlement { Settlement }
 
 // A titled table, or nothing if there are no rows.
@@ -86,8 +87,7 @@ pub fn settlement_text(settlement: Settlement) -> Text {
 
 fn actual_text(period: Period, difference: Difference) -> Text {
   id = difference.actual else return "nobody"
-  was_willing = period.shifts[difference.shift].is_wanted_by(id)
-  outcome_text(period, if was_willing { :volunteered(id) } else { :compelled(id) })
+  outcome_text(period, actual_outcome(period.shifts[difference.shift], id))
 }
 
 fn differences_section(audit: Audit) -> Text {

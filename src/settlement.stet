@@ -9,7 +9,7 @@ import ./history {
 import ./ledger { Decision, Ledger }
 import ./ordering { Planner, group_end, is_boundary, is_by_start_from, is_group, keeps_days_apart }
 import ./period { Period, PersonId, Shift, ShiftId }
-import ./rest { is_clear_of, is_safe }
+import ./rest { is_clear_of, is_safe, stays_safe }
 import ./turns { Books, keeps_the_rules }
 
 // Only this module can make or change one, so its decisions are always those of its period.
@@ -149,6 +149,7 @@ pub fn settle(period: Period) -> Settlement {
   proof keeps_its_members(period, decisions)
   proof leaves_nobody_free(period, decisions)
   proof suits_everyone(period, decisions)
+  proof rests_everyone(period, decisions)
   Settlement {
     period,
     decisions,

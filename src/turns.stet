@@ -94,12 +94,20 @@ pub spec fn charges_the_right_people(
   }
 }
 
+pub spec fn is_due(period: Period, books: Books, shift: Shift, outcome: Outcome) -> Bool {
+  goes_to_lowest(period, books, shift, outcome) and follows_rotation(period, books, shift, outcome)
+}
+
+// The charges are right for the decision's outcome, whether or not that was due.
+pub spec fn is_charged_rightly(period: Period, books: Books, decision: Decision) -> Bool {
+  shift = period.shifts.get(decision.shift) else return false
+  charges_the_right_people(period, books, shift, decision.outcome, decision.charges)
+    and every _, charge in decision.charges { period.agreement.charges.sets(charge, shift.span) }
+}
+
 pub spec fn keeps_the_rules(period: Period, books: Books, decision: Decision) -> Bool {
   shift = period.shifts.get(decision.shift) else return false
-  goes_to_lowest(period, books, shift, decision.outcome)
-    and follows_rotation(period, books, shift, decision.outcome)
-    and charges_the_right_people(period, books, shift, decision.outcome, decision.charges)
-    and every _, charge in decision.charges { period.agreement.charges.sets(charge, shift.span) }
+  is_due(period, books, shift, decision.outcome) and is_charged_rightly(period, books, decision)
 }
 
 // What's left of the makeup minutes that someone held, once this decision is entered.
@@ -111,4 +119,30 @@ pub spec fn makeup_left(period: Period, decision: Decision, id: PersonId, held: 
   } else {
     held
   }
+}
+
+// Entering the decision turns the first books into the second.
+pub spec fn leads_to(period: Period, before: Books, decision: Decision, after: Books) -> Bool {
+  shift = period.shifts.get(decision.shift) else return false
+
+  // Only someone who is compelled moves in the rotation. They go to the back, if they're in it.
+  rotation = if decision.outcome is :compelled(id) and before.rotation.has(id) {
+    before.rotation.filter(other => other != id) + [id]
+  } else {
+    before.rotation
+  }
+
+  after.rotation == rotation
+    and after.totals.size == before.totals.size
+    and after.makeup.size == before.makeup.size
+    and after.work.size == before.work.size
+    and (every id, total in before.totals {
+      after.totals[id] == total + decision.minutes_charged(id)
+    })
+    and (every id, held in before.makeup {
+      after.makeup[id] == makeup_left(period, decision, id, held)
+    })
+    and every id, work in before.work {
+      after.work[id] == if decision.outcome.worker() == id { work + [shift.span] } else { work }
+    }
 }

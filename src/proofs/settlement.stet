@@ -33,6 +33,21 @@ proof fn suits_everyone(period: Period, decisions: [Decision]) {
   if decisions.size > 0 { suits_everyone(period, decisions[..decisions.size - 1]) }
 }
 
+proof fn rests_everyone(period: Period, decisions: [Decision]) {
+  require every_turn_is_kept(period, decisions)
+  claim everyone_rests(period, decisions)
+
+  if decisions.last() is some(last) {
+    earlier = decisions[..decisions.size - 1]
+    rests_everyone(period, earlier)
+    if last.outcome.worker() is some(id) {
+      work = work_of(period, earlier, id)
+      span = period.shifts[last.shift].span
+      stays_safe(period.agreement.rest, work, period.staff[id].roster.size, span)
+    }
+  }
+}
+
 // The decisions are for a whole number of groups, and each group is in an order that it may have.
 spec fn is_ordered_so_far(period: Period, by_start: [ShiftId], decisions: [Decision]) -> Bool {
   decisions.size <= by_start.size
