@@ -132,7 +132,7 @@ fn pay_for(minutes: Int, rate: HourlyRate, percent: Percent) -> Money? {
   Money.units(cents)
 }
 
-fn remedy_for(rule: RemedyRule, person: Person, turns: [Size]) -> Remedy {
+pub fn remedy_for(rule: RemedyRule, person: Person, turns: [Size]) -> Remedy {
   proved require every minutes in turns { minutes > 0 }
   claim if succeeds { makes_good(rule, person, turns.sum(), result) }
   claim if can_make_good(rule, person, turns.sum()) { succeeds }
