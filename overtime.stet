@@ -5,7 +5,9 @@ import json
 import ./src/auditing
 import ./src/awards
 import ./src/charges
+import ./src/closing
 import ./src/comparison
+import ./src/debts
 import ./src/eligibility
 import ./src/explanation
 import ./src/ledger
@@ -13,6 +15,7 @@ import ./src/names
 import ./src/period
 import ./src/reading
 import ./src/remedies
+import ./src/replay
 import ./src/report
 import ./src/rest
 import ./src/settlement
@@ -57,6 +60,11 @@ pub type PassedOver = remedies.PassedOver
 pub type Remedy = remedies.Remedy
 pub type Money = remedies.Money
 
+// How a period closes on its actual awards.
+pub type Closing = closing.Closing
+pub type Ruling = replay.Ruling
+pub type Debt = debts.Debt
+
 // Why a call fails.
 pub type NameError = names.NameError
 pub type NameProblem = names.NameProblem
@@ -79,6 +87,12 @@ pub fn settle(period: Period) -> Settlement { settlement.settle(period) }
 // looked up in the settlement's period, so they needn't have been read for that one.
 pub fn audit(settled: Settlement, awards: Awards) -> Audit fails NameError | PayError {
   auditing.audit(settled, awards)
+}
+
+// Judges each actual award by what the earlier ones really left, and works out what's owed and what
+// the period closes with. The order of the awards matters here, though `==` ignores it.
+pub fn close(period: Period, awards: Awards) -> Closing fails NameError | PayError {
+  closing.close(period, awards)
 }
 
 // Shows where everyone stood when the shift was settled.

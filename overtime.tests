@@ -268,9 +268,66 @@ test "an explanation shows the makeup minutes that volunteers held at the time, 
 }
 
 test "an audit treats an award to nobody as left out, once it has checked the shift's name" {
-  week = three_nurses([day_shift("mon", 0), day_shift("wed", 2)])
+  week = monday_and_wednesday()
   settled = settle(week)
   expect audit(settled, Map.of_pairs([("mon", none), ("wed", "Ann")]))
     == audit(settled, Map.of_pairs([("wed", "Ann")]))
   expect audit(settled, Map.of_pairs([("sun", none)])) fails NameError { name: "sun", .. }
+}
+
+fn monday_and_wednesday() -> Period { three_nurses([day_shift("mon", 0), day_shift("wed", 2)]) }
+
+test "awards are judged in the order that they're listed" {
+  week = monday_and_wednesday()
+  wed = `{"shift": "wed", "person": "Ann"}`
+  mon = `{"shift": "mon", "person": "Bo"}`
+  fair = close(week, read_awards("[{wed}, {mon}]", week))
+  expect fair.differences == [] and fair.totals == [480, 540, 120]
+
+  unfair = close(week, read_awards("[{mon}, {wed}]", week))
+  expect unfair.passed_over == [Debt { person: ann, missed: [0], clashing: [], remedy: :pay(480) }]
+  expect unfair.totals == [960, 540, 120]
+}
+
+test "nobody is owed for two shifts at the same hours, or for one while they really worked" {
+  monday = three_nurses([day_shift("mon", 0), day_shift("mon2", 0)])
+  lost_both = close(monday, Map.of_pairs([("mon", "Bo"), ("mon2", "Cy")]))
+  expect lost_both.differences.map(each => each.due) == [:volunteered(ann), :volunteered(ann)]
+  expect lost_both.passed_over
+    == [Debt { person: ann, missed: [0], clashing: [1], remedy: :pay(480) }]
+  expect lost_both.totals == [480, 540, 600]
+
+  got_one = close(monday, Map.of_pairs([("mon", "Bo"), ("mon2", "Ann")]))
+  expect got_one.differences.map(each => each.shift) == [0]
+  expect got_one.passed_over == [Debt { person: ann, missed: [], clashing: [0], remedy: :nothing }]
+  expect got_one.totals == [480, 540, 120]
+}
+
+test "an award to nobody charges its refusals, and a canceled shift charges nobody" {
+  week = three_nurses([day_shift("mon", 0, refuses: [ann, cy]), day_shift("wed", 2)])
+  unworked = close(week, Map.of_pairs([("mon", none), ("wed", "Bo")]))
+  expect unworked.differences == [Difference { shift: 0, due: :volunteered(bo), actual: none }]
+  expect unworked.passed_over == [] and unworked.totals == [240, 540, 360]
+
+  canceled = close(week, Map.of_pairs([("wed", "Ann")]))
+  expect canceled.differences == [] and canceled.totals == [480, 60, 120]
+}
+
+test "pay is charged for each shift after the last award, and uses no makeup minutes" {
+  var week = monday_and_wednesday()
+  week.staff[ann].makeup_minutes = 100
+  week.agreement.charges.worked_percent = 2  // This is 9.6 minutes a shift.
+  closed = close(week, Map.of_pairs([("mon", "Bo"), ("wed", "Cy")]))
+  expect closed.passed_over
+    == [Debt { person: ann, missed: [0, 1], clashing: [], remedy: :pay(960) }]
+  expect closed.totals == [20, 70, 130] and closed.makeup == [100, 0, 0]
+}
+
+test "a closing is refused over an unknown name, or pay that's owed to someone with no rate" {
+  var week = monday_and_wednesday()
+  week.staff[ann].hourly_rate = none
+  expect close(week, Map.of_pairs([("sun", none)])) fails NameError { name: "sun", .. }
+  expect close(week, Map.of_pairs([("mon", "Di")])) fails NameError { name: "Di", .. }
+  expect close(week, Map.of_pairs([("mon", "Bo")])) fails :no_rate("Ann")
+  expect close(week, Map.of_pairs([("mon", "Ann")])).totals == [480, 60, 120]
 }

@@ -1,0 +1,219 @@
+// Closes a period on its actual awards.
+import ./awards { Award, Awards, are_listed_as_named, can_look_up, look_up_in_order, workers }
+import ./comparison { Breach, Difference, are_the_breaches }
+import ./debts { Debt, could_all_be_worked, debt_to, split }
+import ./history { makeup_after, rotation_after, work_of }
+import ./names { NameError }
+import ./period { Period, PersonId, ShiftId }
+import ./remedies { can_make_good, minutes_in }
+import ./replay { Replay, Ruling, actual_in, are_judged }
+import ./rest { Span }
+
+// Only this module can make or change one, so its figures are always those of its period.
+pub type Closing {
+  pub readonly period: read Period,
+  pub readonly rulings: List<Ruling>,  // One for each award, in their order.
+  pub readonly differences: List<Difference>,
+  pub readonly breaches: List<Breach>,
+  pub readonly passed_over: List<Debt>,
+  pub readonly totals: List<Int>,  // Each person's closing minutes, with their remedies.
+  pub readonly makeup_added: List<Int>,
+  pub readonly makeup: List<Int>,       // Each person's closing makeup minutes, with those added.
+  pub readonly work: List<List<Span>>,  // Each person's roster, followed by their awards.
+  pub readonly rotation: List<PersonId>,
+}
+
+// Each award that didn't go to the person who was due it.
+spec fn differences_in(rulings: [Ruling]) -> [Difference] {
+  rulings.filter(each => each.actual.outcome.worker() != each.due.worker()).map(each => {
+    Difference { shift: each.actual.shift, due: each.due, actual: each.actual.outcome.worker() }
+  })
+}
+
+// They were due these shifts as a volunteer, and someone else got them.
+spec fn lost_by(rulings: [Ruling], id: PersonId) -> [ShiftId] {
+  rulings
+    .filter(each => {
+      each.due == :volunteered(id) and each.actual.outcome.worker() is some(other) and other != id
+    })
+    .map(each => each.actual.shift)
+}
+
+spec fn owed_to(period: Period, rulings: [Ruling], id: PersonId) -> [ShiftId] {
+  person = period.staff.get(id) else return []
+  split(period, person, work_of(period, actual_in(rulings), id), lost_by(rulings, id)).missed
+}
+
+spec fn is_payable(period: Period, rulings: [Ruling], id: PersonId) -> Bool {
+  person = period.staff.get(id) else return true
+  can_make_good(period.agreement.remedy, person, minutes_in(period, owed_to(period, rulings, id)))
+}
+
+// What these shifts come to if each is charged as worked, to the nearest minute.
+spec fn as_worked(period: Period, shifts: [ShiftId]) -> Int {
+  shifts.sum(id => if period.shifts.get(id) is some(shift) {
+    ((shift.span.end - shift.span.start) * period.agreement.charges.worked_percent + 50) / 100
+  } else {
+    0
+  })
+}
+
+// Their figures are what the awards left. On top of that, the shifts that they're owed are charged
+// as worked if the remedy is pay, and are otherwise added to their makeup minutes.
+spec fn Closing.adds_up_for(self, id: PersonId) -> Bool {
+  person = @period.staff.get(id) else return false
+  owed = owed_to(@period, @rulings, id)
+  is_pay = @period.agreement.remedy is :pay_percent(_)
+  charged = actual_in(@rulings).sum(decision => decision.minutes_charged(id))
+    + if is_pay { as_worked(@period, owed) } else { 0 }
+  added = if is_pay { 0 } else { minutes_in(@period, owed) }
+  id < @totals.size
+    and @totals[id] == person.opening_minutes + charged
+    and id < @makeup_added.size
+    and @makeup_added[id] == added
+    and id < @makeup.size
+    and @makeup[id] == makeup_after(@period, actual_in(@rulings), id) + added
+}
+
+fn find_differences(rulings: [Ruling]) -> List<Difference> {
+  claim result == differences_in(rulings)
+
+  compared = rulings.map(each => {
+    Difference { shift: each.actual.shift, due: each.due, actual: each.actual.outcome.worker() }
+  })
+
+  compared.filter(each => each.actual != each.due.worker())
+}
+
+// Gives everyone on the staff a debt, which is empty unless they were passed over.
+fn find_debts(period: Period, rulings: [Ruling], work: [List<Span>]) -> List<Debt> {
+  proved require work.size == period.staff.size
+  proved require every id in 0..work.size { work[id] == work_of(period, actual_in(rulings), id) }
+  claim if succeeds {
+    result.size == period.staff.size and every id, debt in result {
+      debt.person == id
+        and debt.is_for(period, work[id], lost_by(rulings, id))
+        and could_all_be_worked(period, id, work[id], debt.missed)
+    }
+  }
+
+  claim if every id in 0..period.staff.size { is_payable(period, rulings, id) } { succeeds }
+
+  var lost = List.filled(period.staff.size, List<ShiftId>())
+  for at, ruling in rulings {
+    invariant every id in 0..lost.size { lost[id] == lost_by(rulings[..at], id) }
+
+    :volunteered(due) = ruling.due else continue
+    worker = ruling.actual.outcome.worker() else continue
+    if worker != due { lost[due].push(ruling.actual.shift) }
+  }
+
+  var debts = List<Debt>()
+  for id, shifts in lost { debts.push(debt_to(period, id, work[id], shifts)) }
+  debts
+}
+
+// Pay stands in for the shifts, so it counts toward a total as they would have.
+fn charge_for(period: Period, debt: Debt) -> Int {
+  claim result
+    == if period.agreement.remedy is :pay_percent(_) { as_worked(period, debt.missed) } else { 0 }
+
+  if period.agreement.remedy is not :pay_percent(_) { return 0 }
+  debt.missed.sum(
+    id => Int(period.agreement.charges.charge(:worked, period.shifts[id].span).minutes)
+  )
+}
+
+fn makeup_for(debt: Debt) -> Int {
+  if debt.remedy is :makeup_turns(turns) { turns.sum() } else { 0 }
+}
+
+pub fn close(period: Period, awards: Awards) -> Closing {
+  // No award is taken to be of another shift, to another person or in another place than it has.
+  claim if succeeds {
+    any listed: List<Award> {
+      are_listed_as_named(period, awards, listed)
+        and close_by_id(period, listed) returns closed
+        and identical(result, closed)
+    }
+  }
+
+  // It's refused over a name that can't be looked up, and otherwise only as `close_by_id` is.
+  claim if can_look_up(period, awards) { never fails NameError } else { fails NameError }
+  claim if look_up_in_order(period, awards) returns listed
+      and close_by_id(period, listed) succeeds {
+    succeeds
+  }
+
+  close_by_id(period, look_up_in_order(period, awards))
+}
+
+// The ids have to be those of this period, so this isn't offered to users.
+pub fn close_by_id(period: Period, awards: [Award]) -> Closing {
+  from period
+  claim if succeeds {
+    identical(result.period, period) and are_judged(period, awards, result.rulings)
+  }
+
+  // Every award that went another way is listed, and so is every award to someone ineligible.
+  claim if succeeds { result.differences == differences_in(result.rulings) }
+  claim if succeeds { are_the_breaches(period, workers(awards), result.breaches) }
+
+  // A volunteer whose shift went to someone else is listed once, and nobody else is listed.
+  claim if succeeds {
+    every id in 0..period.staff.size {
+      result.passed_over.count(debt => debt.person == id)
+        == if lost_by(result.rulings, id).size > 0 { 1 } else { 0 }
+    }
+  }
+
+  // Each of them is owed for just the shifts that they lost and that don't clash.
+  claim if succeeds {
+    every debt in result.passed_over {
+      work = work_of(period, actual_in(result.rulings), debt.person)
+      debt.is_for(period, work, lost_by(result.rulings, debt.person))
+    }
+  }
+
+  // Nobody is owed for shifts that they couldn't all have worked beside their real work.
+  claim if succeeds {
+    every debt in result.passed_over {
+      work = work_of(period, actual_in(result.rulings), debt.person)
+      could_all_be_worked(period, debt.person, work, debt.missed)
+    }
+  }
+
+  claim if succeeds {
+    every id in 0..period.staff.size { result.adds_up_for(id) }
+  }
+
+  claim if succeeds {
+    result.rotation == rotation_after(period, actual_in(result.rulings))
+  }
+
+  claim if succeeds {
+    result.work.size == period.staff.size
+      and every id, work in result.work { work == work_of(period, actual_in(result.rulings), id) }
+  }
+
+  // A closing is only refused over pay that can't be worked out.
+  claim if replay.replay(period, awards) returns replayed
+      and every id in 0..period.staff.size { is_payable(period, replayed.rulings, id) } {
+    succeeds
+  }
+
+  Replay { rulings, ledger } = replay.replay(period, awards)
+  debts = find_debts(period, rulings, ledger.work)
+  Closing {
+    period,
+    differences: find_differences(rulings),
+    rulings,
+    breaches: comparison.breaches(period, workers(awards)),
+    passed_over: debts.filter(debt => debt.missed.size + debt.clashing.size > 0),
+    totals: debts.map(debt => ledger.totals[debt.person] + charge_for(period, debt)),
+    makeup_added: debts.map(makeup_for),
+    makeup: debts.map(debt => ledger.makeup[debt.person] + makeup_for(debt)),
+    work: ledger.work,
+    rotation: ledger.rotation,
+  }
+}
