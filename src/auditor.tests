@@ -25,7 +25,7 @@ fn differences(settled: Settlement, awards: AwardIds) -> List<Difference> {
   found
 }
 
-fn breaches(period: Period, awards: AwardIds) -> List<Breach> {
+pub fn breaches(period: Period, awards: AwardIds) -> List<Breach> {
   var found = List<Breach>()
   for shift, id in awards {
     others = awards.filter_map((other, worker) => {
@@ -54,7 +54,7 @@ fn turns_left(period: Period, missed: [ShiftId], extra: [ShiftId]) -> List<Size>
   turns
 }
 
-fn remedy(period: Period, id: PersonId, turns: [Size]) -> Remedy {
+pub fn remedy(period: Period, id: PersonId, turns: [Size]) -> Remedy {
   if turns.is_empty() { return :nothing }
   :pay_percent(percent) = period.agreement.remedy else return :makeup_turns(turns)
   rate = period.staff[id].hourly_rate else fail PayError.no_rate(period.staff[id].name)

@@ -53,12 +53,12 @@ pub fn rounded(amount: Int, divisor: Int) -> Int {
   amount / divisor + if amount % divisor * 2 >= divisor { 1 } else { 0 }
 }
 
-fn charge(reason: Reason, shift: Shift, percent: Int) -> Charge {
+pub fn charge(reason: Reason, shift: Shift, percent: Int) -> Charge {
   Charge { reason, minutes: rounded(length(shift.span) * percent, 100) }
 }
 
 // Looks through the decisions so far for this person's shifts.
-fn obstacle_after(period: Period, books: Daybook, id: PersonId, shift: Shift) -> Obstacle? {
+pub fn obstacle_after(period: Period, books: Daybook, id: PersonId, shift: Shift) -> Obstacle? {
   own = books.decisions.filter(each => {
     each.outcome == :volunteered(id) or each.outcome == :compelled(id)
   })
@@ -66,12 +66,12 @@ fn obstacle_after(period: Period, books: Daybook, id: PersonId, shift: Shift) ->
   obstacle(period, id, own.map(each => period.shifts[each.shift].span), shift)
 }
 
-fn call_list(books: Daybook, shift: Shift) -> List<PersonId> {
+pub fn call_list(books: Daybook, shift: Shift) -> List<PersonId> {
   by_total = shift.volunteers.keys().sorted_by(id => (books.totals[id], id))
   by_total.filter(id => books.makeup[id] != 0) + by_total.filter(id => books.makeup[id] == 0)
 }
 
-fn ring_round(period: Period, books: Daybook, shift_id: ShiftId) -> Decision {
+pub fn ring_round(period: Period, books: Daybook, shift_id: ShiftId) -> Decision {
   shift = period.shifts[shift_id]
   rule = period.agreement.charges
   var charges = Map<PersonId, Charge>()
@@ -95,24 +95,30 @@ fn ring_round(period: Period, books: Daybook, shift_id: ShiftId) -> Decision {
   Decision { shift: shift_id, outcome: :uncovered, charges }
 }
 
-fn settle_in_order(period: Period, order: [ShiftId]) -> Daybook {
+pub fn open_books(period: Period) -> Daybook {
   totals = period.staff.map(person => Int(person.opening_minutes))
   makeup = period.staff.map(person => Int(person.makeup_minutes))
-  var books = Daybook { decisions: [], totals, makeup, rotation: period.rotation }
+  Daybook { decisions: [], totals, makeup, rotation: period.rotation }
+}
+
+pub fn write_down(period: Period, edit books: Daybook, decision: Decision) {
+  for id, charged in decision.charges {
+    books.totals[id] += charged.minutes
+    if charged.reason == :compelled { continue }
+    books.makeup[id] -= min(books.makeup[id], length(period.shifts[decision.shift].span))
+  }
+
+  if decision.outcome is :compelled(id) and books.rotation.find(id) is some(place) {
+    books.rotation = books.rotation[..place] + books.rotation[place + 1..] + [id]
+  }
+
+  books.decisions.push(decision)
+}
+
+fn settle_in_order(period: Period, order: [ShiftId]) -> Daybook {
+  var books = open_books(period)
   for shift in order {
-    decision = ring_round(period, books, shift)
-    for id, charged in decision.charges {
-      books.totals[id] += charged.minutes
-      if charged.reason == :compelled { continue }
-      books.makeup[id] -= min(books.makeup[id], length(period.shifts[shift].span))
-    }
-
-    if decision.outcome is :compelled(id) {
-      place = books.rotation.find(id) else panic("only the rotation is compelled")
-      books.rotation = books.rotation[..place] + books.rotation[place + 1..] + [id]
-    }
-
-    books.decisions.push(decision)
+    write_down(period, edit books, ring_round(period, books, shift))
   }
 
   books

@@ -1,9 +1,12 @@
 // Compares the library with people who work by hand, on random wards under random agreements.
 import ./auditing { audit_by_id }
 import ./auditor
+import ./awards { Award }
+import ./bookkeeper
 import ./clerk
+import ./closing { close_by_id }
 import ./explanation { explain }
-import ./samples { random_awards, random_wards, repeated_wards }
+import ./samples { random_award_list, random_awards, random_wards, repeated_wards }
 import ./settlement { settle }
 
 test "the settlement agrees with a clerk who works by hand" (seed: u64) {
@@ -71,5 +74,41 @@ test "each explanation agrees with the clerk's books at the time" (seed: u64) {
     for at, shift in order {
       expect explain(settled, shift) == clerk.explain(period, order[..at], shift)
     }
+  }
+}
+
+test "the closing agrees with a bookkeeper who works by hand" (seed: u64) {
+  for period in random_wards(seed) {
+    awards = random_award_list(seed, period, settle(period))
+    by_hand = bookkeeper.close(period, awards) catch expected {
+      _ = close_by_id(period, awards) catch e {
+        expect e == expected
+        continue
+      }
+
+      panic("the period was closed, though {expected}")
+    }
+
+    closed = close_by_id(period, awards)
+    expect closed.rulings.map(ruling => ruling.actual) == by_hand.books.decisions
+    expect closed.differences == by_hand.differences
+    expect closed.breaches == by_hand.breaches
+    expect closed.passed_over == by_hand.passed_over
+    expect closed.totals == by_hand.books.totals
+    expect closed.makeup == by_hand.books.makeup
+    expect closed.rotation == by_hand.books.rotation
+  }
+}
+
+test "awards that follow the settlement close with no differences, and its figures" (seed: u64) {
+  for period in random_wards(seed) + repeated_wards(seed) {
+    settled = settle(period)
+    awards =
+      settled.decisions.map(each => Award { shift: each.shift, person: each.outcome.worker() })
+    closed = close_by_id(period, awards)
+    expect closed.differences == [] and closed.breaches == [] and closed.passed_over == []
+    expect closed.totals == settled.totals
+    expect closed.makeup == settled.makeup
+    expect closed.rotation == settled.rotation
   }
 }

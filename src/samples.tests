@@ -1,6 +1,6 @@
 // Short ways to write a period in a test.
 import random
-import ./awards { AwardIds }
+import ./awards { Award, AwardIds }
 import ./charges { ChargeRule, Percent }
 import ./period { Agreement, Answer, HourlyRate, Period, Person, PersonId, Shift, ShiftId }
 import ./rest { Minutes, RestRule, Span }
@@ -148,4 +148,17 @@ pub fn random_awards(seed: u64, period: Period, settled: Settlement) -> AwardIds
 
   rng.shuffle(edit awards)
   Map.of_pairs(awards)
+}
+
+// The same, in any order. A shift that nobody worked is awarded to nobody, or else canceled.
+pub fn random_award_list(seed: u64, period: Period, settled: Settlement) -> List<Award> {
+  workers = random_awards(seed, period, settled)
+  var rng = random.new(seed), awards = List<Award>()
+  for shift in 0..period.shifts.size {
+    person = workers.get(shift)
+    if person is not none or rng.below(2) == 0 { awards.push(Award { shift, person }) }
+  }
+
+  rng.shuffle(edit awards)
+  awards
 }
