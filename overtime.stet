@@ -103,4 +103,5 @@ pub fn explain(settled: Settlement, shift: ShiftId) -> Explanation {
 // These are the reports that the command prints.
 pub fn settlement_text(settled: Settlement) -> Text { report.settlement_text(settled) }
 pub fn audit_text(findings: Audit) -> Text { report.audit_text(findings) }
+pub fn closing_text(closed: Closing) -> Text { report.closing_text(closed) }
 pub fn explanation_text(explained: Explanation) -> Text { report.explanation_text(explained) }

@@ -331,3 +331,104 @@ test "a closing is refused over an unknown name, or pay that's owed to someone w
   expect close(week, Map.of_pairs([("mon", "Bo")])) fails :no_rate("Ann")
   expect close(week, Map.of_pairs([("mon", "Ann")])).totals == [480, 60, 120]
 }
+
+test "after a skipped call, a closing pays whoever was skipped, though an audit doesn't" {
+  week = monday_and_wednesday()
+  awards: Awards = Map.of_pairs([("mon", "Cy"), ("wed", "Ann")])
+  expect audit(settle(week), awards).passed_over.map(each => (each.person, each.remedy))
+    == [(ann, :nothing), (bo, :pay(480))]
+  expect closing_text(close(week, awards)) == """
+    DIFFERENCES
+    Shift  Due to  Went to
+    mon    Ann     Cy
+
+    PASSED OVER
+    Person  Owed        Missed  Clashing
+    Ann     pay 480.00  mon     -
+
+    TOTALS IN MINUTES
+    Person  Opening  Charged  Closing
+    Ann           0      960      960
+    Bo           60        0       60
+    Cy          120      480      600
+
+    Next rotation: Ann, Bo, Cy
+
+    """
+}
+
+test "someone whose only lost shift clashes is still listed" {
+  monday = three_nurses([day_shift("mon", 0), day_shift("mon2", 0)])
+  expect closing_text(close(monday, Map.of_pairs([("mon", "Bo"), ("mon2", "Ann")])))
+    .contains("Person  Owed     Missed  Clashing\nAnn     nothing  -       mon\n")
+}
+
+test "an ineligible award is listed, is charged and moves the rotation" {
+  var week =
+    three_nurses([day_shift("mon", 0, refuses: [bo]), ward_shift("wed", hours(55, 63), [])])
+  week.staff[cy].leave = [hours(48, 72)]
+  week.rotation = [bo, cy, ann]
+  expect closing_text(close(week, Map.of_pairs([("mon", "Cy"), ("wed", "Cy")]))) == """
+    DIFFERENCES
+    Shift  Due to          Went to
+    mon    Ann             Cy
+    wed    Bo (compelled)  Cy (compelled)
+
+    INELIGIBLE AWARDS
+    Shift  Went to  Problem
+    wed    Cy       on leave
+
+    PASSED OVER
+    Person  Owed        Missed  Clashing
+    Ann     pay 480.00  mon     -
+
+    TOTALS IN MINUTES
+    Person  Opening  Charged  Closing
+    Ann           0      480      480
+    Bo           60      240      300
+    Cy          120      960     1080
+
+    Next rotation: Bo, Ann, Cy
+
+    """
+}
+
+fn makeup_monday() -> Period {
+  var monday = three_nurses([ward_shift("mon", hours(7, 15), [bo, cy])])
+  monday.agreement.remedy = :makeup_turns
+  monday
+}
+
+test "a makeup turn is added to the person's makeup minutes, and isn't charged" {
+  monday = makeup_monday()
+  expect closing_text(close(monday, Map.of_pairs([("mon", "Cy")]))) == """
+    DIFFERENCES
+    Shift  Due to  Went to
+    mon    Bo      Cy
+
+    PASSED OVER
+    Person  Owed                     Missed  Clashing
+    Bo      1 makeup turn (480 min)  mon     -
+
+    TOTALS IN MINUTES
+    Person  Opening  Charged  Closing
+    Ann           0        0        0
+    Bo           60        0       60
+    Cy          120      480      600
+
+    MAKEUP MINUTES
+    Person  Opening  Used  Added  Closing
+    Bo            0     0    480      480
+
+    Next rotation: Ann, Bo, Cy
+
+    """
+}
+
+test "a later award can't use the makeup minutes that the same closing adds" {
+  var week = makeup_monday()
+  week.shifts.push(day_shift("wed", 2))
+  week.staff[bo].makeup_minutes = 100
+  expect closing_text(close(week, Map.of_pairs([("mon", "Cy"), ("wed", "Bo")])))
+    .contains("Person  Opening  Used  Added  Closing\nBo          100   100    480      480\n")
+}

@@ -2,7 +2,8 @@
 import json
 import unicode { Align }
 import ./auditing { Audit }
-import ./comparison { Difference }
+import ./closing { Closing }
+import ./comparison { Breach, Difference }
 import ./explanation { Explanation, Standing, Turn }
 import ./ledger { Outcome }
 import ./period { Period, PersonId, ShiftId }
@@ -45,12 +46,11 @@ fn assignments_section(settlement: Settlement) -> Text {
   section("ASSIGNMENTS", ["Shift", "Goes to"], rows)
 }
 
-fn totals_section(settlement: Settlement) -> Text {
-  period = settlement.period
+fn totals_section(period: Period, totals: [Int]) -> Text {
   var rows = List<List<Text>>()
   for id, person in period.staff {
     opening = person.opening_minutes
-    closing = settlement.totals[id]
+    closing = totals[id]
     rows.push([person_name(period, id), "{opening}", "{closing - opening}", "{closing}"])
   }
 
@@ -76,13 +76,17 @@ fn makeup_section(period: Period, added: [Int], closing: [Int]) -> Text {
   section("MAKEUP MINUTES", header, rows, [:left, :right, :right, :right, :right])
 }
 
+fn rotation_line(period: Period, rotation: [PersonId]) -> Text {
+  names = rotation.map(id => person_name(period, id)).join(", ")
+  "Next rotation: {if names.is_empty() { "nobody" } else { names }}\n"
+}
+
 pub fn settlement_text(settlement: Settlement) -> Text {
   period = settlement.period
-  rotation = settlement.rotation.map(id => person_name(period, id)).join(", ")
   assignments_section(settlement)
-    + totals_section(settlement)
+    + totals_section(period, settlement.totals)
     + makeup_section(period, List.filled(period.staff.size, 0), settlement.makeup)
-    + "Next rotation: {if rotation.is_empty() { "nobody" } else { rotation }}\n"
+    + rotation_line(period, settlement.rotation)
 }
 
 fn actual_text(period: Period, difference: Difference) -> Text {
@@ -90,10 +94,9 @@ fn actual_text(period: Period, difference: Difference) -> Text {
   outcome_text(period, actual_outcome(period.shifts[difference.shift], id))
 }
 
-fn differences_section(audit: Audit) -> Text {
-  period = audit.period
+fn differences_section(period: Period, differences: [Difference]) -> Text {
   var rows = List<List<Text>>()
-  for difference in audit.differences {
+  for difference in differences {
     rows.push([
       shift_name(period, difference.shift),
       outcome_text(period, difference.due),
@@ -104,10 +107,9 @@ fn differences_section(audit: Audit) -> Text {
   section("DIFFERENCES", ["Shift", "Due to", "Went to"], rows)
 }
 
-fn breaches_section(audit: Audit) -> Text {
-  period = audit.period
+fn breaches_section(period: Period, breaches: [Breach]) -> Text {
   var rows = List<List<Text>>()
-  for breach in audit.breaches {
+  for breach in breaches {
     rows.push([
       shift_name(period, breach.shift),
       person_name(period, breach.person),
@@ -152,10 +154,35 @@ pub fn audit_text(audit: Audit) -> Text {
   period = audit.period
   matching = period.shifts.size - audit.differences.size
   owed = audit.passed_over.count(found => found.remedy is not :nothing)
-  differences_section(audit)
-    + breaches_section(audit)
+  differences_section(period, audit.differences)
+    + breaches_section(period, audit.breaches)
     + passed_over_section(audit)
     + "Shifts that match: {matching} of {period.shifts.size}. People owed a remedy: {owed}.\n"
+}
+
+fn debts_section(closing: Closing) -> Text {
+  period = closing.period
+  var rows = List<List<Text>>()
+  for debt in closing.passed_over {
+    rows.push([
+      person_name(period, debt.person),
+      remedy_text(debt.remedy),
+      shift_names(period, debt.missed),
+      shift_names(period, debt.clashing),
+    ])
+  }
+
+  section("PASSED OVER", ["Person", "Owed", "Missed", "Clashing"], rows)
+}
+
+pub fn closing_text(closing: Closing) -> Text {
+  period = closing.period
+  differences_section(period, closing.differences)
+    + breaches_section(period, closing.breaches)
+    + debts_section(closing)
+    + totals_section(period, closing.totals)
+    + makeup_section(period, closing.makeup_added, closing.makeup)
+    + rotation_line(period, closing.rotation)
 }
 
 fn turn_text(turn: Turn) -> Text {

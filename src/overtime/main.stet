@@ -1,13 +1,14 @@
 // The command that drives the library. Nothing else reads a file or prints.
 import cli
 import io
-import overtime { audit, explain, read_awards, read_period, settle }
+import overtime { Awards, Period, audit, close, explain, read_awards, read_period, settle }
 import system
 
 // Says whose turn it is for overtime.
 type Command =
   | settle(period: cli.File)                   // assign the open shifts
-  | audit(period: cli.File, awards: cli.File)  // check the actual awards, and list what's owed
+  | audit(period: cli.File, awards: cli.File)  // compare the actual awards with the plan
+  | close(period: cli.File, awards: cli.File)  // judge the actual awards, and list what's owed
   | explain(period: cli.File, shift: Text)     // show why one shift goes to whom it does
 
 Command is cli.Cli
@@ -20,21 +21,32 @@ fn load<T: Owned, E: Shown>(file: cli.File, parse: fn([u8]) -> T fails E) -> T {
   parse(source) catch e { fail BadInput { message: "{file.text()}: {e}" } }
 }
 
+fn report_on_awards<E: Shown>(
+  period_file: cli.File,
+  awards_file: cli.File,
+  report: fn(Period, Awards) -> Text fails E,
+) -> Text {
+  period = load(period_file, read_period)
+  awards = load(awards_file, source => read_awards(source, period))
+  report(period, awards) catch e { fail BadInput { message: "{period_file.text()}: {e}" } }
+}
+
 fn run(command: Command) -> Text {
   match command {
     :settle(period_file) => {
       period = load(period_file, read_period)
       overtime.settlement_text(settle(period))
     }
-    :audit(period_file, awards_file) => {
-      period = load(period_file, read_period)
-      awards = load(awards_file, source => read_awards(source, period))
-      findings = audit(settle(period), awards) catch e {
-        fail BadInput { message: "{period_file.text()}: {e}" }
-      }
-
-      overtime.audit_text(findings)
-    }
+    :audit(period_file, awards_file) => report_on_awards(
+      period_file,
+      awards_file,
+      (period, awards) => { overtime.audit_text(audit(settle(period), awards)) },
+    )
+    :close(period_file, awards_file) => report_on_awards(
+      period_file,
+      awards_file,
+      (period, awards) => { overtime.closing_text(close(period, awards)) },
+    )
     :explain(period_file, name) => {
       period = load(period_file, read_period)
       shift = period.shifts.find_where(each => each.name == name)

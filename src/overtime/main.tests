@@ -5,6 +5,7 @@ const week: Str = embed "../../examples/week.json"
 const settled_week: Str = embed "../../examples/settle.txt"
 const awards: Str = embed "../../examples/awards.json"
 const audited_week: Str = embed "../../examples/audit.txt"
+const closed_week: Str = embed "../../examples/close.txt"
 
 fn with_tool(scene: fn()) {
   scenarios.run(
@@ -14,6 +15,9 @@ fn with_tool(scene: fn()) {
     scene,
   )
 }
+
+// These all refuse bad input in the same way.
+const award_commands: List<Text> = ["audit", "close"]
 
 test "the example week is settled" with scenarios {
   with_tool(() => {
@@ -47,6 +51,12 @@ test "the example week is audited" with scenarios {
   })
 }
 
+test "the example week is closed" with scenarios {
+  with_tool(() => {
+    expect run_command("close week.json awards.json") == CommandResult { stdout: closed_week }
+  })
+}
+
 test "an agreement can give makeup turns in place of pay" with scenarios {
   with_tool(() => {
     write_file("turns.json", week.replace(`{"pay_percent": 150}`, `"makeup_turns"`))
@@ -56,9 +66,10 @@ test "an agreement can give makeup turns in place of pay" with scenarios {
 }
 
 test "pay isn't guessed for someone who has no rate" with scenarios {
+  command = each(award_commands)
   with_tool(() => {
     write_file("bad.json", week.replace(`"hourly_rate": 37.75,`, ""))
-    expect run_command("audit bad.json awards.json") == CommandResult {
+    expect run_command("{command} bad.json awards.json") == CommandResult {
       exit_code: 2,
       stderr: "overtime: bad.json: pay is owed to Dee, who has no hourly_rate\n",
     }
@@ -66,9 +77,10 @@ test "pay isn't guessed for someone who has no rate" with scenarios {
 }
 
 test "pay that is too large to count is refused" with scenarios {
+  command = each(award_commands)
   with_tool(() => {
     write_file("bad.json", week.replace("37.75", "900000000000000").replace(": 150", ": 65535"))
-    expect run_command("audit bad.json awards.json") == CommandResult {
+    expect run_command("{command} bad.json awards.json") == CommandResult {
       exit_code: 2,
       stderr: "overtime: bad.json: the pay owed to Dee is too large to count\n",
     }
@@ -76,9 +88,10 @@ test "pay that is too large to count is refused" with scenarios {
 }
 
 test "a mistake in the awards names their file" with scenarios {
+  command = each(award_commands)
   with_tool(() => {
     write_file("bad.json", awards.replace("Cy", "Di"))
-    expect run_command("audit week.json bad.json") == CommandResult {
+    expect run_command("{command} week.json bad.json") == CommandResult {
       exit_code: 2,
       stderr: "overtime: bad.json: \"[3].person\": Di isn't on the staff\n",
     }
