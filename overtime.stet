@@ -19,6 +19,7 @@ import ./src/replay
 import ./src/report
 import ./src/rest
 import ./src/settlement
+import ./src/writing
 
 // What a pay clerk supplies.
 pub type Period = period.Period
@@ -73,6 +74,12 @@ pub type PayError = remedies.PayError
 // Reads a period from JSON like examples/week.json.
 pub fn read_period(source: [u8]) -> Period fails json.Error | NameError {
   reading.read_period(source)
+}
+
+// Writes JSON that `read_period` reads back. It fails only for a period that was built by hand,
+// with a name or a time that `read_period` would refuse.
+pub fn write_period(period: Period) -> Text fails json.Error | NameError {
+  writing.write_period(period)
 }
 
 // Reads the period's actual awards from JSON like examples/awards.json.

@@ -7,16 +7,16 @@ import ./period { Agreement, Answer, HourlyRate, Period, Person, PersonId, Shift
 import ./rest { Minutes, Span }
 
 // A name goes into the report, where a line break in it could pass for a finding.
-type Name = Text
+pub type Name = Text
   where not it.is_blank() and not it.char_list().any(c => c.is_unsafe_to_print()),
     "can't be blank or hold control characters"
 
-type Time = Moment where it.micros() % 60_000_000 == 0, "must be on a whole minute"
+pub type Time = Moment where it.micros() % 60_000_000 == 0, "must be on a whole minute"
 
-data SpanEntry { start: Time, end: Time } where start < end, "must end after it starts"
+pub data SpanEntry { start: Time, end: Time } where start < end, "must end after it starts"
 
 // The roster has no default, and nor do a shift's requirements, so that neither can be forgotten.
-data PersonEntry {
+pub data PersonEntry {
   name: Name,
   qualifications: List<Name>,
   opening_minutes: Minutes,
@@ -26,7 +26,7 @@ data PersonEntry {
   leave: List<SpanEntry> = [],
 }
 
-data ShiftEntry {
+pub data ShiftEntry {
   name: Name,
   start: Time,
   end: Time,
@@ -35,7 +35,7 @@ data ShiftEntry {
   refusals: List<Name> = [],
 } where start < end, "must end after it starts"
 
-data PeriodFile is Json {
+pub data PeriodFile is Json {
   agreement: Agreement,
   staff: List<PersonEntry>,
   rotation: List<Name>,

@@ -1,0 +1,64 @@
+// Writes a period as JSON that can be read back.
+import json
+import ./names { index_names }
+import ./period { Period, Person, PersonId, Shift }
+import ./reading { Name, PeriodFile, PersonEntry, ShiftEntry, SpanEntry, Time }
+import ./rest { Instant, Span }
+
+// Only a period that was built by hand can have a name that the reader would refuse.
+fn checked_name(name: Text, path: Str) -> Name {
+  Name.of(name)
+    else fail json.Error { path, reason: "has a name that's blank or holds control characters" }
+}
+
+// The same goes for a time, since an Instant's range is a little wider than a Moment's.
+fn checked_time(minute: Instant, path: Str) -> Time {
+  Moment.checked_from_seconds(minute * 60)
+    else fail json.Error { path, reason: "has a time that's out of range" }
+}
+
+fn span_entry(span: Span, path: Str) -> SpanEntry {
+  SpanEntry { start: checked_time(span.start, path), end: checked_time(span.end, path) }
+}
+
+fn person_entry(person: Person) -> PersonEntry {
+  PersonEntry {
+    name: checked_name(person.name, "staff"),
+    qualifications: person.qualifications.map(name => checked_name(name, "staff")),
+    opening_minutes: person.opening_minutes,
+    makeup_minutes: person.makeup_minutes,
+    hourly_rate: person.hourly_rate,
+    roster: person.roster.map(span => span_entry(span, "staff")),
+    leave: person.leave.map(span => span_entry(span, "staff")),
+  }
+}
+
+fn names_of(staff: [PersonEntry], ids: [PersonId]) -> List<Name> { ids.map(id => staff[id].name) }
+
+fn shift_entry(staff: [PersonEntry], shift: Shift) -> ShiftEntry {
+  SpanEntry { start, end } = span_entry(shift.span, "shifts")
+  volunteers = shift.volunteers.keys()
+  ShiftEntry {
+    name: checked_name(shift.name, "shifts"),
+    start,
+    end,
+    requires: shift.requires.map(name => checked_name(name, "shifts")),
+    volunteers: names_of(staff, volunteers),
+    refusals: names_of(staff, volunteers.filter(id => not shift.is_wanted_by(id))),
+  }
+}
+
+pub fn write_period(period: Period) -> Text {
+  staff = period.staff.map(person => person_entry(person))
+  file = PeriodFile {
+    agreement: period.agreement,
+    rotation: names_of(staff, period.rotation),
+    shifts: period.shifts.map(shift => shift_entry(staff, shift)),
+    staff,
+  }
+
+  _ = index_names(file.staff.map(entry => entry.name), "staff")
+  _ = index_names(file.shifts.map(entry => entry.name), "shifts")
+  _ = index_names(file.rotation, "rotation")
+  json.pretty(json.encode(file)) + "\n"
+}
