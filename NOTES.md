@@ -92,3 +92,4 @@
 - `carry` refuses whatever `close` does, including pay that's owed to someone with no rate.
 - A roster keeps all that it had, followed by the shifts really worked, in the awards' order. A shift
   that's only owed isn't added.
+- Times are written in UTC.

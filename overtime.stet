@@ -4,6 +4,7 @@ pub module
 import json
 import ./src/auditing
 import ./src/awards
+import ./src/carrying
 import ./src/charges
 import ./src/closing
 import ./src/comparison
@@ -70,6 +71,7 @@ pub type Debt = debts.Debt
 pub type NameError = names.NameError
 pub type NameProblem = names.NameProblem
 pub type PayError = remedies.PayError
+pub type CarryError = carrying.CarryError
 
 // Reads a period from JSON like examples/week.json.
 pub fn read_period(source: [u8]) -> Period fails json.Error | NameError {
@@ -101,6 +103,9 @@ pub fn audit(settled: Settlement, awards: Awards) -> Audit fails NameError | Pay
 pub fn close(period: Period, awards: Awards) -> Closing fails NameError | PayError {
   closing.close(period, awards)
 }
+
+// Returns the next period, which opens with what this one closed with, and has no shifts yet.
+pub fn carry(closed: Closing) -> Period fails CarryError { carrying.carry(closed) }
 
 // Shows where everyone stood when the shift was settled.
 pub fn explain(settled: Settlement, shift: ShiftId) -> Explanation {

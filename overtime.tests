@@ -1,6 +1,6 @@
 // These tests make only the calls that a user can. Hours are counted from the start of Monday.
 import random
-import ./src/samples { ann, bo, cy, hours, open_shift, random_wards }
+import ./src/samples { ann, bo, cy, hours, open_shift, random_award_list, random_wards }
 
 fn nurse(name: Str, opening_minutes: Minutes, take qualifications: List<Text> = ["RN"]) -> Person {
   Person { name, qualifications, opening_minutes, hourly_rate: 40 }
@@ -431,4 +431,74 @@ test "a later award can't use the makeup minutes that the same closing adds" {
   week.staff[bo].makeup_minutes = 100
   expect closing_text(close(week, Map.of_pairs([("mon", "Cy"), ("wed", "Bo")])))
     .contains("Person  Opening  Used  Added  Closing\nBo          100   100    480      480\n")
+}
+
+// The next period, as it's read from what `carry` prints.
+fn carried(period: Period, awards: Awards) -> Period {
+  read_period(write_period(carry(close(period, awards))))
+}
+
+test "the next period opens with the closing totals and makeup minutes, and the real work" {
+  monday = makeup_monday()
+  staff: List<Person> = [
+    nurse("Ann", 0),
+    Person { ..nurse("Bo", 60), makeup_minutes: 480 },
+    Person { ..nurse("Cy", 600), roster: [hours(7, 15)] },
+  ]
+  expect carried(monday, Map.of_pairs([("mon", "Cy")])) == Period { ..monday, staff, shifts: [] }
+}
+
+test "rest holds across periods, and a makeup turn is served in the next" {
+  var next = carried(makeup_monday(), Map.of_pairs([("mon", "Cy")]))
+  next.shifts = [ward_shift("eve", hours(15, 23), [cy]), day_shift("wed", 2)]
+  settled = settle(next)
+  expect assignments(settled) == [("eve", :compelled(ann)), ("wed", :volunteered(bo))]
+  expect settled.totals == [480, 540, 600]
+  expect settlement_text(settled).ends_with("""
+    MAKEUP MINUTES
+    Person  Opening  Used  Added  Closing
+    Bo          480   480      0        0
+
+    Next rotation: Bo, Cy, Ann
+
+    """)
+}
+
+test "figures are carried up to the most that can be read back, and no further" {
+  awards: Awards = Map.of_pairs([("mon", "Cy")])
+  var monday = makeup_monday()
+  monday.staff[bo].makeup_minutes = 4_294_967_295 - 480
+  monday.staff[cy].opening_minutes = 4_294_967_295 - 480
+  next = carried(monday, awards)
+  expect next.staff[bo].makeup_minutes == 4_294_967_295
+  expect next.staff[cy].opening_minutes == 4_294_967_295
+
+  monday.staff[cy].opening_minutes += 1
+  expect carry(close(monday, awards)) fails :total_too_large("Cy")
+  monday.staff[bo].makeup_minutes += 1
+  expect carry(close(monday, awards)) fails :makeup_too_large("Bo")
+}
+
+test "the next period opens with exactly what this one closed with" (seed: u64) {
+  for period in random_wards(seed) {
+    listed = random_award_list(seed, period, settle(period))
+    awards: Awards = Map.of(listed, award => {
+      (period.shifts[award.shift].name, award.person.map(id => period.staff[id].name))
+    })
+
+    closed = close(period, awards) catch :no_rate(_) { continue }
+    var expected = Period { ..period, rotation: closed.rotation, shifts: [] }
+    for id in 0..period.staff.size {
+      expected.staff[id].opening_minutes = u32(closed.totals[id])
+      expected.staff[id].makeup_minutes = u32(closed.makeup[id])
+    }
+
+    for award in listed {
+      if award.person is some(id) {
+        expected.staff[id].roster.push(period.shifts[award.shift].span)
+      }
+    }
+
+    expect carried(period, awards) == expected
+  }
 }

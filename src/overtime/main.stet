@@ -1,7 +1,7 @@
 // The command that drives the library. Nothing else reads a file or prints.
 import cli
 import io
-import overtime { Awards, Period, audit, close, explain, read_awards, read_period, settle }
+import overtime { Awards, Period, audit, carry, close, explain, read_awards, read_period, settle }
 import system
 
 // Says whose turn it is for overtime.
@@ -9,6 +9,7 @@ type Command =
   | settle(period: cli.File)                   // assign the open shifts
   | audit(period: cli.File, awards: cli.File)  // compare the actual awards with the plan
   | close(period: cli.File, awards: cli.File)  // judge the actual awards, and list what's owed
+  | carry(period: cli.File, awards: cli.File)  // print the next period, as JSON
   | explain(period: cli.File, shift: Text)     // show why one shift goes to whom it does
 
 Command is cli.Cli
@@ -37,16 +38,21 @@ fn run(command: Command) -> Text {
       period = load(period_file, read_period)
       overtime.settlement_text(settle(period))
     }
-    :audit(period_file, awards_file) => report_on_awards(
-      period_file,
-      awards_file,
-      (period, awards) => { overtime.audit_text(audit(settle(period), awards)) },
-    )
-    :close(period_file, awards_file) => report_on_awards(
-      period_file,
-      awards_file,
-      (period, awards) => { overtime.closing_text(close(period, awards)) },
-    )
+    :audit(period_file, awards_file) => {
+      report_on_awards(period_file, awards_file, (period, awards) => {
+        overtime.audit_text(audit(settle(period), awards))
+      })
+    }
+    :close(period_file, awards_file) => {
+      report_on_awards(period_file, awards_file, (period, awards) => {
+        overtime.closing_text(close(period, awards))
+      })
+    }
+    :carry(period_file, awards_file) => {
+      report_on_awards(period_file, awards_file, (period, awards) => {
+        overtime.write_period(carry(close(period, awards)))
+      })
+    }
     :explain(period_file, name) => {
       period = load(period_file, read_period)
       shift = period.shifts.find_where(each => each.name == name)

@@ -6,6 +6,7 @@ const settled_week: Str = embed "../../examples/settle.txt"
 const awards: Str = embed "../../examples/awards.json"
 const audited_week: Str = embed "../../examples/audit.txt"
 const closed_week: Str = embed "../../examples/close.txt"
+const next_week: Str = embed "../../examples/next.json"
 
 fn with_tool(scene: fn()) {
   scenarios.run(
@@ -17,7 +18,7 @@ fn with_tool(scene: fn()) {
 }
 
 // These all refuse bad input in the same way.
-const award_commands: List<Text> = ["audit", "close"]
+const award_commands: List<Text> = ["audit", "close", "carry"]
 
 test "the example week is settled" with scenarios {
   with_tool(() => {
@@ -54,6 +55,25 @@ test "the example week is audited" with scenarios {
 test "the example week is closed" with scenarios {
   with_tool(() => {
     expect run_command("close week.json awards.json") == CommandResult { stdout: closed_week }
+  })
+}
+
+test "the example week is carried, and the next one can be settled" with scenarios {
+  with_tool(() => {
+    expect run_command("carry week.json awards.json") == CommandResult { stdout: next_week }
+    write_file("next.json", next_week)
+    expect run_command("settle next.json").stdout.contains("Bo         1200        0     1200\n")
+  })
+}
+
+test "a total that couldn't be read back is closed, but isn't carried" with scenarios {
+  with_tool(() => {
+    write_file("full.json", week.replace(`"opening_minutes": 240`, `"opening_minutes": 4294967295`))
+    expect run_command("close full.json awards.json").stdout.contains("960  4294968255\n")
+    expect run_command("carry full.json awards.json") == CommandResult {
+      exit_code: 2,
+      stderr: "overtime: full.json: the closing total of Bo is too large to carry\n",
+    }
   })
 }
 
