@@ -27,3 +27,24 @@ awk 'BEGIN { printf "[" }
   END { print "]" }' settled > followed.json
 "$PROGRAM" audit period.json followed.json > audited
 [ "$(cat audited)" = "Shifts that match: 20000 of 20000. People owed a remedy: 0." ]
+
+# With null for each uncovered shift, they close with just the settlement's figures.
+awk 'BEGIN { printf "[" }
+  /^s[0-9]/ {
+    person = $2 == "UNCOVERED" ? "null" : "\"" $2 "\""
+    printf "%s{\"shift\":\"%s\",\"person\":%s}", (n++ ? "," : ""), $1, person
+  }
+  END { print "]" }' settled > followed.json
+"$PROGRAM" close period.json followed.json > closed
+sed -n '/^TOTALS IN MINUTES$/,$p' settled | cmp - closed
+
+# The next period opens with the totals and the rotation that the actual awards close with.
+totals() { sed -n '/^TOTALS IN MINUTES$/,/^$/p' "$1" | awk -v at="$2" '/^p[0-9]/ { print $1, $at }'; }
+
+"$PROGRAM" close period.json awards.json > closed
+grep -q '^PASSED OVER$' closed
+"$PROGRAM" carry period.json awards.json > next.json
+"$PROGRAM" settle next.json > opened
+[ "$(totals opened 2 | grep -c .)" = 5000 ]
+[ "$(totals opened 2)" = "$(totals closed 4)" ]
+[ "$(tail -n 1 opened)" = "$(tail -n 1 closed)" ]
