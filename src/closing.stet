@@ -1,13 +1,18 @@
 // Closes a period on its actual awards.
+part proofs/closing
+
 import ./awards { Award, Awards, are_listed_as_named, can_look_up, look_up_in_order, workers }
 import ./comparison { Breach, Difference, are_the_breaches }
 import ./debts { Debt, could_all_be_worked, debt_to, split }
-import ./history { makeup_after, rotation_after, work_of }
+import ./history { are_books_after, every_turn_is_kept, makeup_after, rotation_after, work_of }
+import ./ledger { Decision }
 import ./names { NameError }
 import ./period { Period, PersonId, ShiftId }
 import ./remedies { can_make_good, minutes_in }
-import ./replay { Replay, Ruling, actual_in, are_judged }
+import ./replay { Replay, Ruling, actual_in, are_judged, is_judged }
 import ./rest { Span }
+import ./settlement { order_decides_outcomes, settle, shifts_in }
+import ./turns { Books, keeps_the_rules }
 
 // Only this module can make or change one, so its figures are always those of its period.
 pub type Closing {
@@ -16,10 +21,10 @@ pub type Closing {
   pub readonly differences: List<Difference>,
   pub readonly breaches: List<Breach>,
   pub readonly passed_over: List<Debt>,
-  pub readonly totals: List<Int>,  // Each person's closing minutes, with their remedies.
-  pub readonly makeup_added: List<Int>,
-  pub readonly makeup: List<Int>,       // Each person's closing makeup minutes, with those added.
-  pub readonly work: List<List<Span>>,  // Each person's roster, followed by their awards.
+  pub readonly totals: List<Int>,        // Each person's closing minutes, with their remedies.
+  pub readonly makeup_added: List<Int>,  // The makeup minutes that each person's remedy adds.
+  pub readonly makeup: List<Int>,        // Each person's closing makeup minutes, with those added.
+  pub readonly work: List<List<Span>>,   // Each person's roster, followed by their awards.
   pub readonly rotation: List<PersonId>,
 }
 

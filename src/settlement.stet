@@ -55,7 +55,9 @@ spec fn overlooks_nobody(period: Period, decisions: [Decision], decision: Decisi
   }
 }
 
-spec fn shifts_in(decisions: [Decision]) -> [ShiftId] { decisions.map(decision => decision.shift) }
+pub spec fn shifts_in(decisions: [Decision]) -> [ShiftId] {
+  decisions.map(decision => decision.shift)
+}
 
 // Fewer shifts are uncovered, or as many are uncovered and fewer are compulsory.
 spec fn does_better(decisions: [Decision], others: [Decision]) -> Bool {

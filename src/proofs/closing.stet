@@ -1,0 +1,87 @@
+// Why awards that follow the settlement close just as it did.
+part of closing
+
+// The awards are in the order of the decisions, and are to nobody where a shift is uncovered.
+spec fn follow(awards: [Award], decisions: [Decision]) -> Bool {
+  awards.size == decisions.size and every at, award in awards {
+    award.shift == decisions[at].shift and award.person == decisions[at].outcome.worker()
+  }
+}
+
+proof fn is_upheld(period: Period, books: Books, decision: Decision, award: Award, ruling: Ruling) {
+  require keeps_the_rules(period, books, decision), is_judged(period, books, award, ruling)
+  require award.shift == decision.shift, award.person == decision.outcome.worker()
+  claim ruling.actual.outcome == ruling.due and keeps_the_rules(period, books, ruling.actual)
+}
+
+proof fn all_are_upheld(period: Period, decisions: [Decision], awards: [Award], rulings: [Ruling]) {
+  require every_turn_is_kept(period, decisions), follow(awards, decisions)
+  require are_judged(period, awards, rulings)
+  claim every ruling in rulings { ruling.actual.outcome == ruling.due }
+  claim every_turn_is_kept(period, actual_in(rulings))
+  claim shifts_in(actual_in(rulings)) == shifts_in(decisions)
+
+  if awards.size > 0 {
+    last = awards.size - 1
+    all_are_upheld(period, decisions[..last], awards[..last], rulings[..last])
+    order_decides_outcomes(period, decisions[..last], actual_in(rulings[..last]))
+    prove every planned: Books {
+      every real: Books {
+        if are_books_after(period, decisions[..last], planned)
+            and keeps_the_rules(period, planned, decisions[last])
+            and are_books_after(period, actual_in(rulings[..last]), real)
+            and is_judged(period, real, awards[last], rulings[last]) {
+          rulings[last].actual.outcome == rulings[last].due
+            and keeps_the_rules(period, real, rulings[last].actual)
+        }
+      }
+    } by {
+      // The earlier awards left the books that the settlement had at this point.
+      prove planned.totals == real.totals
+      prove planned.makeup == real.makeup
+      prove planned == real
+      is_upheld(period, real, decisions[last], awards[last], rulings[last])
+    }
+
+    prove actual_in(rulings)[..last] == actual_in(rulings[..last])
+  }
+}
+
+// Awards that follow the settlement close with no differences, owe nothing, and end with its
+// totals, makeup minutes and rotation.
+pub fn closes_as_settled(period: Period, awards: [Award]) -> ProofOnly<Bool> {
+  claim result
+
+  settled = settle(period)
+  replayed = replay.replay(period, awards)
+  prove if follow(awards, settled.decisions) {
+    every id: PersonId { lost_by(replayed.rulings, id) == [] }
+  } by {
+    all_are_upheld(period, settled.decisions, awards, replayed.rulings)
+  }
+
+  closed = close_by_id(period, awards) catch _ {
+    return proof_only(not follow(awards, settled.decisions))
+  }
+
+  spec agrees = closed.differences == []
+    and closed.passed_over == []
+    and closed.totals == settled.totals
+    and closed.makeup == settled.makeup
+    and closed.rotation == settled.rotation
+  prove if follow(awards, settled.decisions) { agrees } by {
+    all_are_upheld(period, settled.decisions, awards, closed.rulings)
+    order_decides_outcomes(period, settled.decisions, actual_in(closed.rulings))
+    prove every id: PersonId { lost_by(closed.rulings, id) == [] }
+    prove every id: PersonId { owed_to(period, closed.rulings, id) == [] }
+    prove closed.differences == []
+    prove every debt in closed.passed_over { false }
+    prove closed.passed_over == []
+    prove every id in 0..period.staff.size { closed.totals[id] == settled.totals[id] }
+    prove closed.totals == settled.totals
+    prove every id in 0..period.staff.size { closed.makeup[id] == settled.makeup[id] }
+    prove closed.makeup == settled.makeup
+  }
+
+  proof_only(not follow(awards, settled.decisions) or agrees)
+}
