@@ -5,6 +5,31 @@ import ./period { Period, Person, PersonId, Shift }
 import ./reading { Name, PeriodFile, PersonEntry, ShiftEntry, SpanEntry, Time }
 import ./rest { Instant, Span }
 
+spec fn are_entries_for(entries: [SpanEntry], spans: [Span]) -> Bool {
+  entries.size == spans.size and every at, span in spans {
+    entries[at].start.seconds() == span.start * 60 and entries[at].end.seconds() == span.end * 60
+  }
+}
+
+spec fn is_entry_for(entry: PersonEntry, person: Person) -> Bool {
+  entry.name == person.name
+    and entry.qualifications.size == person.qualifications.size
+    and (every at, name in person.qualifications { entry.qualifications[at] == name })
+    and entry.opening_minutes == person.opening_minutes
+    and entry.makeup_minutes == person.makeup_minutes
+    and entry.hourly_rate == person.hourly_rate
+    and are_entries_for(entry.roster, person.roster)
+    and are_entries_for(entry.leave, person.leave)
+}
+
+spec fn opens_alike(file: PeriodFile, period: Period) -> Bool {
+  file.agreement == period.agreement
+    and file.staff.size == period.staff.size
+    and (every id, person in period.staff { is_entry_for(file.staff[id], person) })
+    and file.rotation.size == period.rotation.size
+    and every place, id in period.rotation { file.rotation[place] == period.staff[id].name }
+}
+
 // Only a period that was built by hand can have a name that the reader would refuse.
 fn checked_name(name: Text, path: Str) -> Name {
   Name.of(name)
@@ -22,6 +47,8 @@ fn span_entry(span: Span, path: Str) -> SpanEntry {
 }
 
 fn person_entry(person: Person) -> PersonEntry {
+  claim if succeeds { is_entry_for(result, person) }
+
   PersonEntry {
     name: checked_name(person.name, "staff"),
     qualifications: person.qualifications.map(name => checked_name(name, "staff")),
@@ -49,6 +76,11 @@ fn shift_entry(staff: [PersonEntry], shift: Shift) -> ShiftEntry {
 }
 
 pub fn write_period(period: Period) -> Text {
+  // The text has all that a period opens with, so nothing that's carried is lost in writing it.
+  claim if succeeds {
+    any written: PeriodFile { json.means(result, written) and opens_alike(written, period) }
+  }
+
   staff = period.staff.map(person => person_entry(person))
   file = PeriodFile {
     agreement: period.agreement,
@@ -60,5 +92,8 @@ pub fn write_period(period: Period) -> Text {
   _ = index_names(file.staff.map(entry => entry.name), "staff")
   _ = index_names(file.shifts.map(entry => entry.name), "shifts")
   _ = index_names(file.rotation, "rotation")
-  json.pretty(json.encode(file)) + "\n"
+  prove opens_alike(file, period)
+  text = json.pretty(json.encode(file)) + "\n"
+  prove json.means(text, file)
+  text
 }
