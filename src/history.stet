@@ -28,6 +28,8 @@ pub spec fn rotation_after(period: Period, decisions: [Decision]) -> [PersonId] 
 }
 
 pub spec fn makeup_after(period: Period, decisions: [Decision], id: PersonId) -> Int {
+  claim 0 <= result <= (period.staff.get(id)?.makeup_minutes else 0)
+
   person = period.staff.get(id) else return 0
   last = decisions.last() else return person.makeup_minutes
   makeup_left(period, last, id, makeup_after(period, decisions[..decisions.size - 1], id))

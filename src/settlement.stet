@@ -113,6 +113,9 @@ pub fn settle(period: Period) -> Settlement {
   claim every_turn_is_kept(period, result.decisions)
   claim result.rotation == rotation_after(period, result.decisions)
 
+  // Nobody gains makeup minutes from a settlement, or is left owing any.
+  claim every id, person in period.staff { 0 <= result.makeup[id] <= person.makeup_minutes }
+
   // Nobody loses a turn because they were charged for a much later shift first.
   claim keeps_days_apart(period, result.decisions.map(decision => decision.shift))
 
