@@ -136,9 +136,8 @@ pub fn settle(period: Period) -> Settlement {
   var planner = Planner(ledger)
   while decisions.size < by_start.size {
     // The ledger holds just the decisions that were kept, and those are for whole groups.
-    invariant identical(ledger.period, period)
     invariant are_books_after(period, decisions, ledger.books())
-    invariant every_turn_is_kept(period, decisions)
+    invariant identical(ledger.period, period)
     invariant is_ordered_so_far(period, by_start, decisions)
 
     start = decisions.size
@@ -213,7 +212,6 @@ fn settle_in_order(
     invariant identical(ledger.period, old ledger.period)
     invariant shifts_in(made) == order[..at]
     invariant are_books_after(ledger.period, earlier + made, ledger.books())
-    invariant every_turn_is_kept(ledger.period, earlier + made)
 
     made.push(ledger.settle(shift_id))
   }

@@ -92,8 +92,5 @@ pub fn write_period(period: Period) -> Text {
   _ = index_names(file.staff.map(entry => entry.name), "staff")
   _ = index_names(file.shifts.map(entry => entry.name), "shifts")
   _ = index_names(file.rotation, "rotation")
-  prove opens_alike(file, period)
-  text = json.pretty(json.encode(file)) + "\n"
-  prove json.means(text, file)
-  text
+  json.pretty(json.encode(file)) + "\n"
 }

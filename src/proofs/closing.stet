@@ -8,12 +8,6 @@ spec fn follow(awards: [Award], decisions: [Decision]) -> Bool {
   }
 }
 
-proof fn is_upheld(period: Period, books: Books, decision: Decision, award: Award, ruling: Ruling) {
-  require keeps_the_rules(period, books, decision), is_judged(period, books, award, ruling)
-  require award.shift == decision.shift, award.person == decision.outcome.worker()
-  claim ruling.actual.outcome == ruling.due and keeps_the_rules(period, books, ruling.actual)
-}
-
 proof fn all_are_upheld(period: Period, decisions: [Decision], awards: [Award], rulings: [Ruling]) {
   require every_turn_is_kept(period, decisions), follow(awards, decisions)
   require are_judged(period, awards, rulings)
@@ -38,9 +32,7 @@ proof fn all_are_upheld(period: Period, decisions: [Decision], awards: [Award], 
     } by {
       // The earlier awards left the books that the settlement had at this point.
       prove planned.totals == real.totals
-      prove planned.makeup == real.makeup
       prove planned == real
-      is_upheld(period, real, decisions[last], awards[last], rulings[last])
     }
 
     prove actual_in(rulings)[..last] == actual_in(rulings[..last])

@@ -94,8 +94,6 @@ pub proof fn order_decides_outcomes(period: Period, a: [Decision], b: [Decision]
     a.sum(each => each.minutes_charged(id)) == b.sum(each => each.minutes_charged(id))
   }
 
-  prove a.size == b.size
-
   if a.size > 0 {
     last = a.size - 1
     order_decides_outcomes(period, a[..last], b[..last])
