@@ -2,17 +2,59 @@
 
 A library, with a small command, for hospital pay clerks. It offers each open shift to the eligible
 volunteer with the least overtime, and compels the next person in the rotation if nobody accepts.
-It then compares that with the actual awards, and lists the makeup turns or pay owed.
+It then closes the period on the actual awards, lists the makeup turns or pay owed, and carries the
+result into the next period.
 
 ## The command
 
     stet build src/overtime/main.stet -o tmp/overtime
     tmp/overtime settle examples/week.json                        # who is due each shift
-    tmp/overtime audit examples/week.json examples/awards.json    # who was passed over
+    tmp/overtime audit examples/week.json examples/awards.json    # how that differs from the awards
+    tmp/overtime close examples/week.json examples/awards.json    # what's owed, and the real totals
+    tmp/overtime carry examples/week.json examples/awards.json    # the next period
     tmp/overtime explain examples/week.json tue-night             # why, for one shift
 
-The first two print [settle.txt](examples/settle.txt) and [audit.txt](examples/audit.txt). The exit
-code is 0 whatever a report finds, 2 for bad input, and 3 if the output couldn't be written.
+The first four print [settle.txt](examples/settle.txt), [audit.txt](examples/audit.txt),
+[close.txt](examples/close.txt) and [next.json](examples/next.json). The exit code is 0 whatever a
+report finds, 2 for bad input, and 3 if the output couldn't be written.
+
+**Clerks pay from `close`.** `audit` compares the awards with the plan that `settle` makes, so after
+one skipped call it can name the wrong person.
+
+## Closing a period, and carrying it
+
+`close` judges each award by the totals, makeup minutes, work and rotation that the earlier awards
+really left. For the example week, its report has:
+
+    PASSED OVER
+    Person  Owed        Missed     Clashing
+    Ann     nothing     -          mon-ward
+    Dee     pay 453.00  tue-night  -
+
+    TOTALS IN MINUTES
+    Person  Opening  Charged  Closing
+    Ann           0      480      480
+    Bo          240      960     1200
+    Cy           60      720      780
+    Dee         300      480      780
+
+    Next rotation: Bo, Dee, Ann, Cy
+
+Dee is paid for tue-night, and so is charged as if she had worked it. Ann was due mon-ward, but she
+couldn't have worked it as well as mon-icu, which she got, so nothing is owed for it.
+
+`carry` prints the next period, which opens with those totals and that rotation. Each roster gains
+the shifts that the person really worked, so that rest holds across periods. Save it under a new
+name, add the new shifts, rosters and leave, and settle it:
+
+    tmp/overtime carry examples/week.json examples/awards.json > tmp/next.json
+    tmp/overtime settle tmp/next.json
+
+It refuses a total, or makeup minutes, over 4,294,967,295, since that couldn't be read back.
+
+Where the remedy is makeup turns, each shift owed adds its length to the person's makeup minutes,
+which are carried too. In every command, volunteers who have any are offered a shift first. Each
+offer that they work or refuse uses up the shift's length.
 
 ## The files
 
@@ -24,18 +66,21 @@ marked optional. A time is on a whole minute, and has its offset: `2027-01-11T07
 | `agreement.rest` | `min_rest_minutes` is the shortest break that counts as rest, and is at least 1. `max_stretch_minutes` is the longest time from one rest to the next. |
 | `agreement.charges` | `worked_percent`, `refused_percent` and `compelled_percent` say how much of a shift's length is added to a total. |
 | `agreement.remedy` | `"makeup_turns"`, or `{"pay_percent": 150}` for pay at that share of the person's rate. |
-| `staff` | The most senior comes first. Each has a `name`, `qualifications`, `opening_minutes` and a `roster`. `leave` is optional, and so is `hourly_rate` unless they're owed pay. |
+| `staff` | The most senior comes first. Each has a `name`, `qualifications`, `opening_minutes` and a `roster`. `leave` and `makeup_minutes` are optional, and so is `hourly_rate` unless they're owed pay. |
 | `rotation` | Names, with the next to be compelled first. Anyone left out is exempt. |
 | `shifts` | Each has a `name`, a `start`, an `end` and the qualifications that it `requires`. `volunteers` is optional, and so is `refusals`, which lists those of them who turn the offer down. |
 
 A roster holds all work that is already fixed, including overtime just before and after the period,
 but not the open shifts themselves. The actual awards, as in [awards.json](examples/awards.json),
-name a `shift` and a `person` for each shift that was worked.
+each name a `shift` and a `person`, who is `null` if the shift was offered and nobody worked it.
 
-Three things are easy to get wrong:
+These things are easy to get wrong:
 
-- Take a canceled shift out of the period. Otherwise it's charged to whoever was due it.
-- Put a makeup turn in the person's roster. As an open shift, it would be offered and charged again.
+- List the awards in the order that they were made. Another order can change who is owed.
+- Leave a canceled shift out of the awards, since an award to `null` charges its refusals. For
+  `settle` and `audit`, take it out of the period too, or it's charged to whoever was due it.
+- Don't roster a makeup turn by hand. `carry` passes it on as makeup minutes, and it's served from
+  the open shifts that the person volunteers for.
 - Leave someone who chose between two clashing shifts off the volunteers for the one that they
   didn't choose, or it may be charged as a refusal.
 
@@ -43,7 +88,8 @@ Three things are easy to get wrong:
 
 Shifts are taken in order of starts, with ties as listed. A new group begins at each shift that
 starts a longest stretch plus a shortest rest, or more, after the start of the one just before it.
-Groups are settled in turn, each from the totals, work and rotation that the earlier ones left.
+Groups are settled in turn, each from the totals, makeup minutes, work and rotation that the earlier
+ones left.
 
 Within a group, a shift can be moved ahead of recent ones that took the people it needed. The group
 keeps its moves only if they leave fewer of its shifts uncovered than order of starts would, or as
@@ -61,19 +107,22 @@ In your own project, run `stet add FOLDER hospital/overtime` with this folder's 
 | Call | Returns |
 |-|-|
 | `read_period(json)`, `read_awards(json, period)` | The inputs, which you can also build as plain values |
-| `settle(period)` | Each shift's outcome and charges, the closing totals and the next rotation |
+| `settle(period)` | Each shift's outcome and charges, the closing totals and makeup minutes, and the next rotation |
 | `audit(settlement, awards)` | The differences, the ineligible awards and what's owed |
+| `close(period, awards)` | The same by the real awards, with the totals, makeup minutes and rotation that they leave |
+| `carry(closing)`, `write_period(period)` | The next period, and a period's JSON |
 | `explain(settlement, shift)` | Where everyone stood when that shift was settled |
-| `settlement_text`, `audit_text`, `explanation_text` | The report that the command prints for each of those |
+| `settlement_text`, `audit_text`, `closing_text`, `explanation_text` | The report that the command prints for each of those |
 
-A settlement, an audit and an explanation each borrow the period that they were made from.
+A settlement, an audit, a closing and an explanation each borrow the period that they were made from.
 
-Awards go by name, as in `Map.of_pairs([("night", "Ann")])`, so you can keep them when you correct a
-period. `audit` fails with a `NameError` if they name a shift or a person that the settled period
-lacks, or if two of its people or two of its shifts have the same name.
+Awards go by name, as in `Map.of_pairs([("night", "Ann"), ("day", none)])`, so you can keep them when
+you correct a period. `audit` and `close` fail with a `NameError` if they name a shift or a person
+that the period lacks, or if two of its people or two of its shifts have the same name.
 
 A quarter with 5,000 staff and 20,000 shifts takes a few seconds. When staff are short, the time
 grows steeply with the shifts in one day: 3,000 for 5,000 people take about 20 seconds.
+Closing or carrying that quarter takes under a second.
 
 ## What's proved
 
@@ -84,20 +133,23 @@ Of `settle`, for any period, if the call returns:
 - Each shift is decided exactly once, and never ahead of an earlier one that starts a longest
   stretch plus a shortest rest before it, or more.
 - Groups are settled in turn. Each goes in order of starts, with ties as listed, unless the order
-  that it has does better from the same totals, work and rotation: it leaves fewer shifts uncovered,
-  or as many uncovered and fewer compulsory.
+  that it has does better from the same totals, makeup minutes, work and rotation: it leaves fewer
+  shifts uncovered, or as many uncovered and fewer compulsory.
 - Nobody is assigned without the shift's qualifications, or while on leave.
 - No assignment overlaps the person's roster or other assignments, and each has its rest when all
   of them are counted.
-- Each decision keeps these rules, by the totals, work and rotation that the earlier ones lead to:
-  - If any eligible volunteer accepts, the shift goes to the one with the lowest total, or to the
-    more senior in a tie. Otherwise it goes to the first eligible person in the rotation. It's
-    uncovered only if there's no such person.
+- Each decision keeps these rules, by the totals, makeup minutes, work and rotation that the earlier
+  ones lead to:
+  - If any eligible volunteer accepts, the shift goes to the first of them: those who have makeup
+    minutes are ahead, and within each lot it's lowest total and then seniority. Otherwise it goes
+    to the first eligible person in the rotation. It's uncovered only if there's no such person.
   - Whoever works the shift is charged for that. Anyone else is charged just if they refused it,
     were eligible to accept, and were ahead of any volunteer who got it.
   - Each charge is the agreement's share of the shift, to the nearest minute.
 - Each closing total is the opening total plus that person's charges, of which there is at most one
   for each shift.
+- Makeup minutes fall by the length of each shift that's charged as worked or refused, down to 0,
+  and change in no other way.
 - The next rotation is the opening one, with each person moved to the back as they're compelled.
   Nobody joins or leaves it, and nobody who is exempt is compelled.
 - When all is settled, no willing volunteer could still add a compulsory or uncovered shift to their
@@ -105,7 +157,8 @@ Of `settle`, for any period, if the call returns:
 
 Of `audit`, for the settlement and awards that it's given, if the call returns:
 
-- Each award counts for the shift and the person that it names, and none is added or left out.
+- Each award counts for the shift and the person that it names, and none is added. Only those to
+  nobody are left out.
 - The differences are just the shifts that didn't go as they were settled.
 - Each award to someone who wasn't eligible, counting their roster and their other awards, is listed
   once, with a reason that's true. No other award is listed as ineligible.
@@ -116,6 +169,34 @@ Of `audit`, for the settlement and awards that it's given, if the call returns:
 - It fails if an award's name isn't in the period, or the period repeats a name. Otherwise it fails
   only if someone who is owed pay has no rate, or the figures overflow 64 bits.
 
+Of `close`, for any period and awards, if the call returns:
+
+- Each award counts for the shift and the person that it names, in its own place in the order.
+- Who was due each one, and who is charged, follow the rules above, by the totals, makeup minutes,
+  work and rotation that the earlier awards really left. Whoever got it is charged as worked if they
+  accepted it, and otherwise as compelled. A shift that's left out charges nobody.
+- The differences are just the awards that didn't go to whoever was due them, in the awards' order.
+  Ineligible awards are listed as in an audit.
+- A volunteer whose shift went to someone else is listed once as passed over, and nobody else is.
+  They're owed all of each such shift, unless they wouldn't be eligible for it beside their roster,
+  their awards and the earlier shifts that they're owed. Their turns add up to that, or their pay is
+  right to the nearest cent.
+- Nobody is owed for shifts that they couldn't all have worked beside their real work.
+- The closing totals, makeup minutes and rotation are those that the awards left. On top of that,
+  each shift owed is charged as worked if the remedy is pay, or else added to the makeup minutes.
+- Awards that follow the settlement, in its order and with null where uncovered, close with no
+  differences and nobody passed over, and with its totals, makeup minutes and rotation.
+- It fails over names as an audit does, and otherwise only over pay that can't be worked out.
+
+Of `carry`, if the call returns:
+
+- The next period has the same agreement and staff, and no shifts. It opens with the closing's
+  totals, makeup minutes and rotation, and each roster is followed by that person's real awards.
+- It fails just if one of those figures is outside the range that a file can hold.
+
+Of `write_period`: the JSON that it returns has the period's agreement, rotation and staff, with all
+of their figures and times. That `read_period` makes the same period of it is only tested.
+
 Of `read_period`: no two people, and no two shifts, in a period that it accepts have the same name.
 
 The proofs stop at these calls' values. They would allow plain order of starts every time, so they
@@ -124,8 +205,9 @@ don't say that a helpful move is found or kept. Nor do they rule out a panic or 
 ## What's only tested
 
 These are compared with a plain model that shares no functions with the library
-([clerk.tests](src/clerk.tests), [auditor.tests](src/auditor.tests)), on small random wards, under
-random agreements and with times on any minute:
+([clerk.tests](src/clerk.tests), [auditor.tests](src/auditor.tests),
+[bookkeeper.tests](src/bookkeeper.tests)), on small random wards, under random agreements and with
+times on any minute:
 
 - Which moves are found, and that a group keeps them when they help.
 - How the minutes owed are split into makeup turns.
@@ -134,14 +216,15 @@ random agreements and with times on any minute:
 - The explanations.
 
 The rest of reading the files, the printed reports, and the command with its exit codes are tested
-by examples. Random periods are also written out and read back, and random audits are read back
-from their reports. Awards are read for one random period and audited against another. Awkward names
-are tried, to see that no two outcomes or lists read the same. A script runs a large hospital's
-quarter through the built program, and another adds the library to a new project and runs the demo
-there.
+by examples. Random periods are also written out and read back, before and after they're carried,
+and random audits are read back from their reports. Awards are read for one random period and
+audited against another. Awkward names are tried, to see that no two outcomes or lists read the
+same. A script runs a large hospital's quarter through the built program, and another adds the
+library to a new project and runs the demo there.
 
 ## What's checked at run time
 
 Ids in a period that you build yourself are checked, and a bad one panics, as does a total that
-overflows. Only `read_awards` and `audit` check such a period for repeated names, and nothing checks
-its rotation for repeats. Someone who is in the rotation twice has just the first of those places.
+overflows. Only `read_awards`, `audit`, `close` and `write_period` check such a period for repeated
+names, and only `write_period` checks its rotation for repeats. Elsewhere, someone who is in the
+rotation twice has just the first of those places.
