@@ -1,9 +1,10 @@
 # Notes
 
 ## Open questions for the owner
-- Does someone use makeup minutes on a shift that they accepted and really got, though they weren't
-  eligible for it? An offer charged as worked uses them, but being ineligible uses none. Today they
-  do, since they had the work.
+- May `carry --from` keep the last work before TIME, where rest still depends on it? The ticket
+  leaves out all work that ended by then, but someone who worked until midnight could then be
+  assigned a shift that starts at midnight, against rule 2. So today that work stays, as Carrying
+  says below.
 
 ## Rules that must always hold
 1. Nobody is assigned a shift without its qualifications, or while they're on leave.
@@ -24,7 +25,10 @@
 10. Awards that follow the settlement, in its order and with null where uncovered, close with no
     differences, and with its totals, makeup minutes and rotation.
 11. Closing never owes anyone for shifts that they couldn't all have worked beside their real work.
-12. The next period opens with exactly what this one closed with.
+12. The next period opens with exactly what this one closed with, less the past work and leave that
+    `--from` leaves out.
+13. `--from` never changes the totals, makeup minutes or rotation that the next period opens with.
+14. No work or leave that ends after the TIME of `--from` is lost or cut short.
 
 ## Other rules
 - The required rest is a shortest rest, and a longest stretch between rests. A shorter break counts
@@ -70,6 +74,7 @@
 
 ### Makeup minutes
 - An offer that's charged as worked or refused, even at 0%, uses up the shift's length, down to 0.
+- Someone who accepts a shift and really gets it uses them, even if they weren't eligible.
 - Being compelled uses none, even after a refusal. Nor does being skipped as ineligible, or being
   passed over, even where that's paid and charged.
 - An explanation has a Makeup column only if one of the shift's volunteers held some then.
@@ -90,6 +95,12 @@
 
 ### Carrying
 - `carry` refuses whatever `close` does, including pay that's owed to someone with no rate.
-- A roster keeps all that it had, followed by the shifts really worked, in the awards' order. A shift
+- A roster has what it had, followed by the shifts really worked, in the awards' order. A shift
   that's only owed isn't added.
+- `--from TIME` closes the period on all of its input, and then leaves out the work and leave that
+  ended at or before TIME. What stays keeps its order.
+- The exception is work that a shift at TIME would share a stretch with. A roster is kept back to
+  the person's last full rest before TIME, or to work that began a longest stretch or more before
+  TIME, whichever is reached first. That doesn't depend on leave or on work that starts from TIME
+  on, since a clerk may still change those.
 - Times are written in UTC.
