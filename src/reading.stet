@@ -102,6 +102,12 @@ pub fn read_period(source: [u8]) -> Period {
   }
 }
 
+// A message shows * for a path that json didn't write itself, unless it's given as the logged one.
+fn missing_person(at: Size) -> json.Error {
+  error = json.Error { path: "[{at}].person", reason: "is needed", cause: :missing }
+  error.with_logged_path("[{at}].person")
+}
+
 // The names are checked here as well as in the audit, so that an error can say where in the file.
 pub fn read_awards(source: [u8], period: Period) -> Awards {
   person_ids = index_names(period.staff.map(person => person.name), "staff")
@@ -109,8 +115,7 @@ pub fn read_awards(source: [u8], period: Period) -> Awards {
 
   var awards = Awards()
   for at, entry in json.decode_strict<List<AwardEntry>>(source) {
-    person = entry.person
-      else fail json.Error { path: "[{at}].person", reason: "is needed", cause: :missing }
+    person = entry.person else fail missing_person(at)
     path = "[{at}].shift"
     _ = find_shift(shift_ids, entry.shift, path)
     if awards.has(entry.shift) {

@@ -118,6 +118,15 @@ test "a mistake in the awards names their file" with scenarios {
   })
 }
 
+test "an award with no person is refused, and the message says which" with scenarios {
+  command = each(award_commands)
+  with_tool(() => {
+    write_file("bad.json", awards.replace(`, "person": "Ann"`, ""))
+    expect run_command("{command} week.json bad.json")
+      == CommandResult { exit_code: 2, stderr: "overtime: bad.json: \"[1].person\": is needed\n" }
+  })
+}
+
 test "a missing command is bad input" with scenarios {
   with_tool(() => {
     expect run_command("")
