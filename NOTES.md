@@ -100,7 +100,6 @@
 - `--from TIME` closes the period on all of its input, and then leaves out the work and leave that
   ended at or before TIME. What stays keeps its order.
 - The exception is work that a shift at TIME would share a stretch with. A roster is kept back to
-  the person's last full rest before TIME, or to work that began a longest stretch or more before
-  TIME, whichever is reached first. That doesn't depend on leave or on work that starts from TIME
-  on, since a clerk may still change those.
+  the person's last full rest before TIME, but no further than it takes to fill a longest stretch.
+  That doesn't depend on leave, or on work that starts from TIME on, since a clerk may change those.
 - Times are written in UTC.

@@ -87,3 +87,20 @@ pub fn RestRule.allows(self, work: [Span], shift: Span) -> Bool {
 
   @stretch(work, shift).minutes() <= @max_stretch_minutes
 }
+
+// Work that ended by the returned time isn't needed to judge any shift that starts at `from` or
+// later. That time is `from` itself for someone who has just had a full rest.
+pub fn RestRule.cutoff(self, work: [Span], from: Instant) -> Instant {
+  // Walk back through the stretch that a shift would join, until it's too long for any to join it.
+  var cutoff = from, since = from, until = from
+  while until - since < @max_stretch_minutes {
+    earlier = work.filter(duty => duty.start < since)
+    latest = earlier.max_by(duty => duty.end) else break
+    if latest.end + @min_rest_minutes <= since { break }
+    cutoff = min(cutoff, latest.end - 1)
+    since = latest.start
+    until = max(until, latest.end)
+  }
+
+  cutoff
+}
