@@ -502,3 +502,104 @@ test "the next period opens with exactly what this one closed with" (seed: u64) 
     expect carried(period, awards) == expected
   }
 }
+
+// From 07:00 to 15:00, where Monday is day 0.
+fn daytime(day: Int) -> Span { hours(day * 24 + 7, day * 24 + 15) }
+
+const thursday: Instant = 72 * 60
+const wednesday_night = hours(71, 79)
+const midweek_leave = hours(24, 72)
+const saturday_leave = hours(120, 144)
+
+fn rostered_week() -> Period {
+  var week = makeup_monday()
+  week.agreement.charges.refused_percent = 100
+  week.staff[ann].roster = [daytime(5), daytime(1), daytime(3)]
+  week.staff[bo].leave = [midweek_leave, saturday_leave]
+  week.staff[cy].roster = [wednesday_night]
+  week.shifts.push(ward_shift("fri", daytime(4), []))
+  week
+}
+
+const rostered_awards: Awards = Map.of_pairs([("mon", "Cy"), ("fri", "Ann")])
+
+fn carried_from(period: Period, awards: Awards, from: Instant) -> Period {
+  read_period(write_period(carry_from(close(period, awards), from)))
+}
+
+fn rostered_week_from(from: Instant) -> Period {
+  carried_from(rostered_week(), rostered_awards, from)
+}
+
+test "carrying from before the period leaves nothing out" {
+  next = carried(rostered_week(), rostered_awards)
+  expect next.staff[ann].roster == [daytime(5), daytime(1), daytime(3), daytime(4)]
+  expect next.staff[bo].leave == [midweek_leave, saturday_leave]
+  expect next.staff[cy].roster == [wednesday_night, daytime(0)]
+  expect rostered_week_from(-10 * 1440) == next
+}
+
+test "what ended by the time is left out, and the rest stays whole and in order" {
+  is_over = each(true, false)
+  next = rostered_week_from(if is_over { thursday } else { thursday - 1 })
+  expect next.staff[ann].roster == [daytime(5), daytime(3), daytime(4)]
+  expect next.staff[cy].roster == [wednesday_night]
+  leave: List<Span> = if is_over { [saturday_leave] } else { [midweek_leave, saturday_leave] }
+  expect next.staff[bo].leave == leave
+}
+
+test "carrying from after the period leaves everyone on the staff, with no roster or leave" {
+  next = rostered_week_from(7 * 1440)
+  expect next.staff.map(person => person.name) == ["Ann", "Bo", "Cy"]
+  expect next.staff.all(person => person.roster.is_empty() and person.leave.is_empty())
+}
+
+test "the time that's carried from changes no figure" {
+  next = rostered_week_from(each(-10_000_000_000, thursday - 1, thursday, 7 * 1440, 10_000_000_000))
+  expect next.staff.map(person => person.opening_minutes) == [480, 60, 600]
+  expect next.staff.map(person => person.makeup_minutes) == [0, 480, 0]
+  expect next.rotation == [bo, cy, ann] and next.shifts == []
+}
+
+test "the work and leave that stay still count in the next period" {
+  var next = rostered_week_from(thursday)
+  next.shifts = [day_shift("sat", 5), day_shift("sun", 6)]
+  settled = settle(next)
+  expect assignments(settled) == [("sat", :volunteered(cy)), ("sun", :volunteered(bo))]
+  expect settled.totals == [480, 540, 1080]
+}
+
+test "someone whose work ends just as the next period begins still gets their rest" {
+  var next = carried_from(makeup_monday(), Map.of_pairs([("mon", "Cy")]), 15 * 60)
+  expect next.staff[cy].roster == [daytime(0)]
+  next.shifts = [ward_shift("eve", hours(15, 23), [cy])]
+  expect assignments(settle(next)) == [("eve", :compelled(ann))]
+}
+
+test "a night is left out once a full rest has followed it" {
+  expect rostered_week_from(wednesday_night.end + 479).staff[cy].roster == [wednesday_night]
+  expect rostered_week_from(wednesday_night.end + 480).staff[cy].roster == []
+}
+
+test "the next period is settled and closed the same, with its past or without" (seed: u64) {
+  for ward in random_wards(seed) {
+    from = ward.shifts.first()?.span.start else continue
+    var first = Period { ..ward, shifts: ward.shifts.filter(shift => shift.span.start < from) }
+    first.agreement.remedy = :makeup_turns
+    closed = close(first, random_named_awards(seed, first))
+
+    shifts = ward.shifts.filter(shift => shift.span.start >= from)
+    whole = Period { ..carry(closed), shifts }
+    trimmed = Period { ..carry_from(closed, from), shifts }
+    awards = random_named_awards(seed, whole)
+    expect settlement_text(settle(trimmed)) == settlement_text(settle(whole))
+    expect audit_text(audit(settle(trimmed), awards)) == audit_text(audit(settle(whole), awards))
+    expect closing_text(close(trimmed, awards)) == closing_text(close(whole, awards))
+  }
+}
+
+fn random_named_awards(seed: u64, period: Period) -> Awards {
+  Map.of(random_award_list(seed, period, settle(period)), award => {
+    (period.shifts[award.shift].name, award.person.map(id => period.staff[id].name))
+  })
+}

@@ -1,7 +1,7 @@
 // Opens the next period with what this one closed with.
 import ./closing { Closing }
 import ./period { Period, Person, PersonId }
-import ./rest { Minutes }
+import ./rest { Instant, Minutes, RestRule }
 
 // Each case holds the person's name.
 pub type CarryError = total_too_large(Text) | makeup_too_large(Text)
@@ -56,4 +56,21 @@ pub fn carry(closing: Closing) -> Period {
   var staff = List<Person>()
   for id in 0..closing.period.staff.size { staff.push(carried(closing, id)) }
   Period { agreement: closing.period.agreement, staff, rotation: closing.rotation, shifts: [] }
+}
+
+fn without_past(rule: RestRule, person: Person, from: Instant) -> Person {
+  cutoff = rule.cutoff(person.roster, from)
+  Person {
+    ..person,
+    roster: person.roster.filter(duty => duty.end > cutoff),
+    leave: person.leave.filter(span => span.end > from),
+  }
+}
+
+pub fn carry_from(closing: Closing, from: Instant) -> Period {
+  next = carry(closing)
+  Period {
+    ..next,
+    staff: next.staff.map(person => without_past(next.agreement.rest, person, from)),
+  }
 }
