@@ -32,6 +32,7 @@ pub type ShiftId = period.ShiftId
 pub type Answer = period.Answer
 pub type Span = rest.Span
 pub type Instant = rest.Instant
+pub type Time = reading.Time
 pub type Minutes = rest.Minutes
 pub type Awards = awards.Awards
 
@@ -88,6 +89,9 @@ pub fn write_period(period: Period) -> Text fails json.Error | NameError {
 pub fn read_awards(source: [u8], period: Period) -> Awards fails json.Error | NameError {
   reading.read_awards(source, period)
 }
+
+// Converts a Moment that's on a whole minute to the minutes that spans and `carry_from` go by.
+pub fn instant_of(time: Time) -> Instant { reading.instant_of(time) }
 
 // Says who is due each shift, and what the totals and the rotation are afterward.
 pub fn settle(period: Period) -> Settlement { settlement.settle(period) }

@@ -4,7 +4,7 @@ import json { Json }
 import ./awards { Awards }
 import ./names { NameError, find_person, find_shift, has_no_repeats, index_names }
 import ./period { Agreement, Answer, HourlyRate, Period, Person, PersonId, Shift }
-import ./rest { Minutes, Span }
+import ./rest { Instant, Minutes, Span }
 
 // A name goes into the report, where a line break in it could pass for a finding.
 pub type Name = Text
@@ -45,8 +45,10 @@ pub data PeriodFile is Json {
 // The person is `some(none)` for a null, and none if the field was forgotten.
 data AwardEntry is Json { shift: Name, person: Name?? }
 
+pub fn instant_of(time: Time) -> Instant { time.seconds() / 60 }
+
 fn span_of(start: Time, end: Time) -> Span {
-  Span { start: start.seconds() / 60, end: end.seconds() / 60 }
+  Span { start: instant_of(start), end: instant_of(end) }
 }
 
 fn PersonEntry.person(self) -> Person {

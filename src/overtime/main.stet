@@ -6,13 +6,18 @@ import system
 
 // Says whose turn it is for overtime.
 type Command =
-  | settle(period: cli.File)                   // assign the open shifts
+  | settle(period: cli.File)  // assign the open shifts
   | audit(period: cli.File, awards: cli.File)  // compare the actual awards with the plan
   | close(period: cli.File, awards: cli.File)  // judge the actual awards, and list what's owed
-  | carry(period: cli.File, awards: cli.File)  // print the next period, as JSON
-  | explain(period: cli.File, shift: Text)     // show why one shift goes to whom it does
+  | carry(period: cli.File, awards: cli.File, CarryOptions)  // print the next period, as JSON
+  | explain(period: cli.File, shift: Text)  // show why one shift goes to whom it does
+
+data CarryOptions {
+  from: overtime.Time?,  // when the next period begins, to leave out past work and leave
+}
 
 Command is cli.Cli
+CarryOptions is cli.Cli { from as "--from TIME" }
 
 // Says which file is wrong, and how.
 data BadInput { message: Text }
@@ -48,9 +53,13 @@ fn run(command: Command) -> Text {
         overtime.closing_text(close(period, awards))
       })
     }
-    :carry(period_file, awards_file) => {
+    :carry(period_file, awards_file, options) => {
       report_on_awards(period_file, awards_file, (period, awards) => {
-        overtime.write_period(carry(close(period, awards)))
+        closed = close(period, awards)
+        overtime.write_period(match options.from {
+          some(time) => overtime.carry_from(closed, overtime.instant_of(time))
+          none => carry(closed)
+        })
       })
     }
     :explain(period_file, name) => {

@@ -66,6 +66,57 @@ test "the example week is carried, and the next one can be settled" with scenari
   })
 }
 
+test "carrying from before the week prints the same bytes" with scenarios {
+  with_tool(() => {
+    expect run_command("carry week.json awards.json --from 2027-01-01T00:00:00Z")
+      == CommandResult { stdout: next_week }
+  })
+}
+
+test "the past is left out to the minute, in any offset" with scenarios {
+  (time, is_leave_over) = each(
+    ("2027-01-16T05:00:00Z", true),
+    ("2027-01-16T00:00:00-05:00", true),
+    ("2027-01-16T04:59:00Z", false),
+    ("2027-01-16T10:29:00+05:30", false),
+  )
+
+  var expected = read_period(next_week)
+  for edit person in expected.staff {
+    person.roster.clear()
+    if is_leave_over { person.leave.clear() }
+  }
+
+  with_tool(() => {
+    expect run_command("carry week.json awards.json --from {time}")
+      == CommandResult { stdout: overtime.write_period(expected) }
+  })
+}
+
+fn refuses_from(result: CommandResult) -> Bool {
+  result.exit_code == 2 and result.stdout.is_empty() and result.stderr.contains("--from")
+}
+
+test "--from needs a time that a period could hold" with scenarios {
+  time = each("2027-01-14", "2027-01-14T00:00:00", "2027-01-14T00:00:30Z", "")
+  with_tool(() => {
+    expect refuses_from(run_command("carry week.json awards.json --from {time}"))
+  })
+}
+
+test "no other command takes --from" with scenarios {
+  command = each(
+    "settle week.json",
+    "audit week.json awards.json",
+    "close week.json awards.json",
+    "explain week.json tue-night",
+  )
+
+  with_tool(() => {
+    expect refuses_from(run_command("{command} --from 2027-01-14T00:00:00Z"))
+  })
+}
+
 test "a total that couldn't be read back is closed, but isn't carried" with scenarios {
   with_tool(() => {
     write_file("full.json", week.replace(`"opening_minutes": 240`, `"opening_minutes": 4294967295`))
