@@ -1,7 +1,7 @@
 // Opens the next period with what this one closed with.
 import ./closing { Closing }
 import ./period { Period, Person, PersonId }
-import ./rest { Instant, Minutes, RestRule }
+import ./rest { Instant, Minutes, RestRule, is_rested_from }
 
 // Each case holds the person's name.
 pub type CarryError = total_too_large(Text) | makeup_too_large(Text)
@@ -58,7 +58,20 @@ pub fn carry(closing: Closing) -> Period {
   Period { agreement: closing.period.agreement, staff, rotation: closing.rotation, shifts: [] }
 }
 
+// All that ends after `from` stays, whole and in order. No other leave does, and nor does work that
+// they've rested from. Nothing else about them changes.
+spec fn lacks_only_the_past(rule: RestRule, whole: Person, next: Person, from: Instant) -> Bool {
+  next == Person { ..whole, roster: next.roster, leave: next.leave }
+    and next.leave == whole.leave.filter(span => span.end > from)
+    and (any cutoff: Instant {
+      cutoff <= from and next.roster == whole.roster.filter(duty => duty.end > cutoff)
+    })
+    and every duty in next.roster { not is_rested_from(rule, whole.roster, duty, from) }
+}
+
 fn without_past(rule: RestRule, person: Person, from: Instant) -> Person {
+  claim lacks_only_the_past(rule, person, result, from)
+
   cutoff = rule.cutoff(person.roster, from)
   Person {
     ..person,
@@ -68,6 +81,17 @@ fn without_past(rule: RestRule, person: Person, from: Instant) -> Person {
 }
 
 pub fn carry_from(closing: Closing, from: Instant) -> Period {
+  claim succeeds == (carry(closing) succeeds)
+  claim if succeeds and carry(closing) returns whole {
+    result.agreement == whole.agreement
+      and result.rotation == whole.rotation
+      and result.shifts.is_empty()
+      and result.staff.size == whole.staff.size
+      and every id, person in result.staff {
+        lacks_only_the_past(whole.agreement.rest, whole.staff[id], person, from)
+      }
+  }
+
   next = carry(closing)
   Period {
     ..next,

@@ -88,12 +88,33 @@ pub fn RestRule.allows(self, work: [Span], shift: Span) -> Bool {
   @stretch(work, shift).minutes() <= @max_stretch_minutes
 }
 
+// The duty was followed by a full rest from all of `work`, and that was over by `from`.
+pub spec fn is_rested_from(rule: RestRule, work: [Span], duty: Span, from: Instant) -> Bool {
+  any pause: Span {
+    is_full_rest(rule, work, pause) and duty.end <= pause.start and pause.end <= from
+  }
+}
+
+spec fn is_full_rest(rule: RestRule, work: [Span], pause: Span) -> Bool {
+  pause.end - pause.start >= rule.min_rest_minutes and is_clear_of(work, pause)
+}
+
 // Work that ended by the returned time isn't needed to judge any shift that starts at `from` or
 // later. That time is `from` itself for someone who has just had a full rest.
 pub fn RestRule.cutoff(self, work: [Span], from: Instant) -> Instant {
+  claim result <= from
+  claim every duty in work {
+    if is_rested_from(self, work, duty, from) { duty.end <= result }
+  }
+
   // Walk back through the stretch that a shift would join, until it's too long for any to join it.
   var cutoff = from, since = from, until = from
   while until - since < @max_stretch_minutes {
+    invariant since <= cutoff <= from
+    invariant every pause: Span {
+      if is_full_rest(self, work, pause) and pause.end <= from { pause.end <= since }
+    }
+
     earlier = work.filter(duty => duty.start < since)
     latest = earlier.max_by(duty => duty.end) else break
     if latest.end + @min_rest_minutes <= since { break }
