@@ -1,7 +1,7 @@
 // Opens the next period with what this one closed with.
 import ./closing { Closing }
 import ./period { Period, Person, PersonId }
-import ./rest { Instant, Minutes, RestRule, is_rested_from }
+import ./rest { Instant, Minutes, RestRule, is_rested_from, stands_in_for }
 
 // Each case holds the person's name.
 pub type CarryError = total_too_large(Text) | makeup_too_large(Text)
@@ -59,13 +59,14 @@ pub fn carry(closing: Closing) -> Period {
 }
 
 // All that ends after `from` stays, whole and in order. No other leave does, and nor does work that
-// they've rested from. Nothing else about them changes.
+// they've rested from. They have the rest for just the same later shifts. Nothing else changes.
 spec fn lacks_only_the_past(rule: RestRule, whole: Person, next: Person, from: Instant) -> Bool {
   next == Person { ..whole, roster: next.roster, leave: next.leave }
     and next.leave == whole.leave.filter(span => span.end > from)
     and (any cutoff: Instant {
       cutoff <= from and next.roster == whole.roster.filter(duty => duty.end > cutoff)
     })
+    and stands_in_for(rule, next.roster, whole.roster, from)
     and every duty in next.roster { not is_rested_from(rule, whole.roster, duty, from) }
 }
 

@@ -99,10 +99,24 @@ spec fn is_full_rest(rule: RestRule, work: [Span], pause: Span) -> Bool {
   pause.end - pause.start >= rule.min_rest_minutes and is_clear_of(work, pause)
 }
 
+spec fn has_room_for(rule: RestRule, work: [Span], shift: Span) -> Bool {
+  is_clear_of(work, shift) and is_rested(rule, work, shift)
+}
+
+// From `from` on, the same shifts fit beside `kept` as beside `work`, whatever is added to both.
+pub spec fn stands_in_for(rule: RestRule, kept: [Span], work: [Span], from: Instant) -> Bool {
+  every added: List<Span>, shift: Span {
+    if shift.start >= from and (every duty in added { duty.start >= from }) {
+      has_room_for(rule, kept + added, shift) == has_room_for(rule, work + added, shift)
+    }
+  }
+}
+
 // Work that ended by the returned time isn't needed to judge any shift that starts at `from` or
 // later. That time is `from` itself for someone who has just had a full rest.
 pub fn RestRule.cutoff(self, work: [Span], from: Instant) -> Instant {
   claim result <= from
+  claim stands_in_for(self, work.filter(duty => duty.end > result), work, from)
   claim every duty in work {
     if is_rested_from(self, work, duty, from) { duty.end <= result }
   }
@@ -110,7 +124,7 @@ pub fn RestRule.cutoff(self, work: [Span], from: Instant) -> Instant {
   // Walk back through the stretch that a shift would join, until it's too long for any to join it.
   var cutoff = from, since = from, until = from
   while until - since < @max_stretch_minutes {
-    invariant since <= cutoff <= from
+    invariant is_walked(work, from, cutoff, since, until)
     invariant every pause: Span {
       if is_full_rest(self, work, pause) and pause.end <= from { pause.end <= since }
     }
@@ -123,5 +137,6 @@ pub fn RestRule.cutoff(self, work: [Span], from: Instant) -> Instant {
     until = max(until, latest.end)
   }
 
+  proof safe_cut(self, work, from, cutoff, since, until)
   cutoff
 }
