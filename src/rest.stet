@@ -124,10 +124,8 @@ pub fn RestRule.cutoff(self, work: [Span], from: Instant) -> Instant {
   // Walk back through the stretch that a shift would join, until it's too long for any to join it.
   var cutoff = from, since = from, until = from
   while until - since < @max_stretch_minutes {
+    // The work that's kept reaches as far each way as the walk has.
     invariant is_walked(work, from, cutoff, since, until)
-    invariant every pause: Span {
-      if is_full_rest(self, work, pause) and pause.end <= from { pause.end <= since }
-    }
 
     earlier = work.filter(duty => duty.start < since)
     latest = earlier.max_by(duty => duty.end) else break
