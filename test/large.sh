@@ -48,3 +48,13 @@ grep -q '^PASSED OVER$' closed
 [ "$(totals opened 2 | grep -c .)" = 5000 ]
 [ "$(totals opened 2)" = "$(totals closed 4)" ]
 [ "$(tail -n 1 opened)" = "$(tail -n 1 closed)" ]
+
+# Leaving the past behind changes none of those figures, whether that's part of the quarter or all.
+"$PROGRAM" carry period.json awards.json --from 2027-03-01T00:00:00Z > recent.json
+"$PROGRAM" settle recent.json | cmp - opened
+[ "$(grep -c '"end": "2027-01' recent.json)" = 0 ]
+[ "$(grep '"end": "2027-0[34]' recent.json)" = "$(grep '"end": "2027-0[34]' next.json)" ]
+
+"$PROGRAM" carry period.json awards.json --from 2028-01-01T00:00:00Z > bare.json
+"$PROGRAM" settle bare.json | cmp - opened
+[ "$(grep -c '"end"' bare.json)" = 0 ]
