@@ -56,6 +56,23 @@ Where the remedy is makeup turns, each shift owed adds its length to the person'
 which are carried too. In every command, volunteers who have any are offered a shift first. Each
 offer that they work or refuse uses up the shift's length.
 
+### Leaving the past behind
+
+Plain `carry` keeps every old roster entry and all old leave. To drop them, say when the next period
+begins. The time is written as it is in a period, and may be before, during or after this one:
+
+    tmp/overtime carry examples/week.json examples/awards.json --from 2027-01-18T00:00:00-05:00
+
+This leaves out the work and leave that ended at or before that time. Whatever ends later stays
+whole, and the staff, totals, makeup minutes and rotation are the same as without `--from`.
+
+**Work that someone hasn't yet rested from stays too.** If Ann works until 23:00 and the next period
+begins at midnight, her roster keeps that duty, or she could be given the next shift with no rest.
+A later `carry --from` drops it.
+
+Don't add shifts that start before the time that you gave. The file doesn't record it, and they'd be
+judged without the work and leave that were left out.
+
 ## The files
 
 A period is a JSON file like [week.json](examples/week.json). Fields are required unless they're
@@ -111,6 +128,7 @@ In your own project, run `stet add FOLDER hospital/overtime` with this folder's 
 | `audit(settlement, awards)` | The differences, the ineligible awards and what's owed |
 | `close(period, awards)` | The same by the real awards, with the totals, makeup minutes and rotation that they leave |
 | `carry(closing)`, `write_period(period)` | The next period, and a period's JSON |
+| `carry_from(closing, from)`, `instant_of(time)` | The next period as `--from` leaves it, and the `from` for a Moment on a whole minute |
 | `explain(settlement, shift)` | Where everyone stood when that shift was settled |
 | `settlement_text`, `audit_text`, `closing_text`, `explanation_text` | The report that the command prints for each of those |
 
@@ -188,11 +206,20 @@ Of `close`, for any period and awards, if the call returns:
   differences and nobody passed over, and with its totals, makeup minutes and rotation.
 - It fails over names as an audit does, and otherwise only over pay that can't be worked out.
 
-Of `carry`, if the call returns:
+Of `carry` without `--from`, if the call returns:
 
 - The next period has the same agreement and staff, and no shifts. It opens with the closing's
   totals, makeup minutes and rotation, and each roster is followed by that person's real awards.
 - It fails just if one of those figures is outside the range that a file can hold.
+
+Of `carry_from`, if the call returns:
+
+- It fails just when `carry` does. Otherwise only its rosters and leave differ from `carry`'s, so it
+  has the same staff, totals, makeup minutes and rotation.
+- All work and leave that ends after the time stays, whole and in its order, and none is added.
+- No other leave stays, and nor does any work that was followed by a full rest before that time.
+- For any shift that starts at that time or later, a person is free and rested just if they would
+  be with their whole roster. That holds whatever work is added to it from that time on.
 
 Of `write_period`: the JSON that it returns has the period's agreement, rotation and staff, with all
 of their figures and times. That `read_period` makes the same period of it is only tested.
@@ -214,6 +241,10 @@ times on any minute:
 - Which reason is given when someone is ineligible in several ways, and the order of the lists of
   ineligible awards and of those passed over.
 - The explanations.
+
+That `--from` goes no further back into someone's last stretch than their rest needs is tested by a
+search over small rosters. Random next periods are also settled, audited and closed with their past
+and without it, to see that the reports are the same.
 
 The rest of reading the files, the printed reports, and the command with its exit codes are tested
 by examples. Random periods are also written out and read back, before and after they're carried,
