@@ -144,18 +144,22 @@ Closing or carrying that quarter takes under a second.
 
 ## What's proved
 
-The claims are on the functions in src/ that the library's calls pass their arguments to.
+These rules are proved of the answers that the library's calls give, for any input. Reading the files
+and printing the reports are only tested, and the proofs don't rule out a panic or a slow run.
 
-Of `settle`, for any period, if the call returns:
+Someone is *eligible* for a shift if they have its qualifications, aren't on leave or working during
+it, and keep their rest. That means that the shift, with any work and short breaks around it, lies
+between two full rests that are at most a longest stretch apart.
 
-- Each shift is decided exactly once, and never ahead of an earlier one that starts a longest
-  stretch plus a shortest rest before it, or more.
-- Groups are settled in turn. Each goes in order of starts, with ties as listed, unless the order
-  that it has does better from the same totals, makeup minutes, work and rotation: it leaves fewer
-  shifts uncovered, or as many uncovered and fewer compulsory.
-- Nobody is assigned without the shift's qualifications, or while on leave.
-- No assignment overlaps the person's roster or other assignments, and each has its rest when all
-  of them are counted.
+Of `settle`:
+
+- Each shift is decided exactly once. It goes ahead of an earlier shift only if their starts are
+  closer than a longest stretch plus a shortest rest.
+- Groups are settled in turn. Each goes in order of starts, with ties as listed, unless its moves
+  leave fewer of its shifts uncovered, or as many uncovered and fewer compulsory. That a helpful
+  move is found and kept is only tested.
+- Everyone is eligible for each shift that they're assigned, counting their roster and all of their
+  other assignments.
 - Each decision keeps these rules, by the totals, makeup minutes, work and rotation that the earlier
   ones lead to:
   - If any eligible volunteer accepts, the shift goes to the first of them: those who have makeup
@@ -173,7 +177,7 @@ Of `settle`, for any period, if the call returns:
 - When all is settled, no willing volunteer could still add a compulsory or uncovered shift to their
   work, and nobody in the rotation could add an uncovered one.
 
-Of `audit`, for the settlement and awards that it's given, if the call returns:
+Of `audit`:
 
 - Each award counts for the shift and the person that it names, and none is added. Only those to
   nobody are left out.
@@ -187,7 +191,7 @@ Of `audit`, for the settlement and awards that it's given, if the call returns:
 - It fails if an award's name isn't in the period, or the period repeats a name. Otherwise it fails
   only if someone who is owed pay has no rate, or the figures overflow 64 bits.
 
-Of `close`, for any period and awards, if the call returns:
+Of `close`:
 
 - Each award counts for the shift and the person that it names, in its own place in the order.
 - Who was due each one, and who is charged, follow the rules above, by the totals, makeup minutes,
@@ -199,35 +203,35 @@ Of `close`, for any period and awards, if the call returns:
   They're owed all of each such shift, unless they wouldn't be eligible for it beside their roster,
   their awards and the earlier shifts that they're owed. Their turns add up to that, or their pay is
   right to the nearest cent.
-- Nobody is owed for shifts that they couldn't all have worked beside their real work.
+- Nobody is owed for shifts that they couldn't all have worked beside their real work. That's proved
+  within one period only. Today, two clashing shifts in different periods can both be owed
+  ([REVIEWS.md](REVIEWS.md)).
 - The closing totals, makeup minutes and rotation are those that the awards left. On top of that,
   each shift owed is charged as worked if the remedy is pay, or else added to the makeup minutes.
 - Awards that follow the settlement, in its order and with null where uncovered, close with no
   differences and nobody passed over, and with its totals, makeup minutes and rotation.
 - It fails over names as an audit does, and otherwise only over pay that can't be worked out.
 
-Of `carry` without `--from`, if the call returns:
+Of `carry` without `--from`:
 
 - The next period has the same agreement and staff, and no shifts. It opens with the closing's
   totals, makeup minutes and rotation, and each roster is followed by that person's real awards.
 - It fails just if one of those figures is outside the range that a file can hold.
 
-Of `carry_from`, if the call returns:
+Of `carry_from`, which is `carry` with `--from`:
 
 - It fails just when `carry` does. Otherwise only its rosters and leave differ from `carry`'s, so it
   has the same staff, totals, makeup minutes and rotation.
 - All work and leave that ends after the time stays, whole and in its order, and none is added.
 - No other leave stays, and nor does any work that was followed by a full rest before that time.
-- For any shift that starts at that time or later, a person is free and rested just if they would
-  be with their whole roster. That holds whatever work is added to it from that time on.
+- Dropping the old work never changes who is free and rested for a shift that starts at that time or
+  later, whatever work is added from then on. This assumes that you don't then change the rest rule,
+  or the work that began before that time.
 
 Of `write_period`: the JSON that it returns has the period's agreement, rotation and staff, with all
-of their figures and times. That `read_period` makes the same period of it is only tested.
+of their figures and times. Its shifts are only tested, as is reading it back.
 
 Of `read_period`: no two people, and no two shifts, in a period that it accepts have the same name.
-
-The proofs stop at these calls' values. They would allow plain order of starts every time, so they
-don't say that a helpful move is found or kept. Nor do they rule out a panic or a slow run.
 
 ## What's only tested
 
