@@ -69,3 +69,69 @@ owner has already settled in a ticket, such as being compelled out of turn, are 
 - The library from another project, with a repeat in the rotation and times at the ends of their
   range. One blemish: for a time that it can't write, `write_period`'s message is `"*": has a time
   that's out of range`, which doesn't say where.
+
+## 2027-01-07, at d2a5aa9
+
+A second look at the same code, where the review above didn't go. Examples have the same defaults.
+I found no new bug, but the one above is still there, and has a second form.
+
+### The bug above also owes a shift that clashes with real work
+
+**Input.** Take its first period, in which Ann is passed over for sun-night, and `carry` it. Add
+mon-day as before, but with Ann as its only volunteer, and award it to her. Run `close`.
+
+**Right answer.** By rule 11 she is owed nothing, and closes at 720, since she couldn't have worked
+sun-night beside mon-day. With both in one period, `close` gives this answer.
+
+**What it did.** The first `close` owes her 720.00. The second closes her at 1440, with no warning.
+Here the pay is listed before the clashing award is known, so the owner may want only a warning.
+
+### For the owner to decide
+
+I saw each of these. None breaks a written rule, but each could hurt someone.
+
+1. **A shift is left uncovered that volunteers could cover.** Ann (0) has ICU and ER, Bo (60) has
+   ER, and Cy (120) has neither. Three shifts at the same hours are listed as ward (Bo and Cy
+   volunteer), er (Ann and Bo) and icu (Ann). `settle` gives ward to Bo and er to Ann, and icu is
+   UNCOVERED. Listed in reverse, all three are covered. README.md says that it doesn't search for
+   the best order. In 61 of 4,284 random wards with 3 to 5 shifts, an allowed order covered more.
+2. **One person gets all the pay for a run of missed shifts.** Ann (0), Bo (0) and Cy (9000)
+   volunteer for four 8-hour days, and Cy gets them all. `close` owes Ann 1,920.00 and doesn't list
+   Bo, since remedies take effect after the last award. `audit` owes them 960.00 each, and carrying
+   after each day also shares the shifts equally.
+3. **A shift that's listed in two periods is charged twice, and pays someone else.** Ann (0) rightly
+   gets Sunday 19:00 to 07:00 ahead of Bo (60). After `carry`, list that shift and its award again.
+   `close` takes her to 1440, and owes Bo 720.00. The only hint is "already working" beside her
+   award. Bo is also paid if the shift is in Ann's roster to begin with, which README.md rules out.
+4. **Nobody is due the 12-hour night when the clocks go back.** From 2027-11-06T19:00:00-04:00 to
+   2027-11-07T07:00:00-05:00 is 780 minutes, which is over the longest stretch. `settle` leaves it
+   uncovered, and `explain` says "not enough rest" of people with empty rosters. If Bo (60) gets it
+   ahead of Ann (0), she is owed nothing. A longest stretch of 0 is accepted, and does the same.
+5. **Leave doesn't cancel a rostered duty.** Ann (0) is rostered on Monday from 07:00 to 19:00, but
+   is on leave all that day. She gets Tuesday 00:00 to 08:00 ahead of Bo (60). `close` says that she
+   lacked rest, and owes Bo 480.00. README.md doesn't tell clerks to take such a duty out.
+6. **`explain` can contradict what's paid.** Ann (0), Bo (60) and Cy (120) volunteer for mon and
+   wed, which go to Cy and then Bo. `close` pays Ann for wed. `explain` says that wed goes to Bo,
+   with Ann "not reached" at 480. It follows the plan, and no command explains a closing.
+7. **A refusal is charged though the offer should have stopped sooner.** Ann (0) accepts an 8-hour
+   shift, and Bo (60) would refuse it. If Cy is wrongly compelled, or it's awarded to null, `close`
+   charges Bo 480. `settle` charges him nothing.
+8. **Nothing limits the days in a row.** Ann is new and opens at 0, and Bo at 12000. Both volunteer
+   for fourteen 12-hour days running, and `settle` gives her all of them.
+
+### What else I tried
+
+- 10,000 random wards of up to 40 shifts, against a model that finds the moves and groups by
+  replaying each order from the start. 4,138 kept a move. In all of them, `settle` had the model's
+  order, outcomes and totals.
+- About 90 ways to write a rate, a time, a remedy or an award, such as exponents, numbers in quotes,
+  leap seconds, half-hour offsets and misplaced nulls. Each was read rightly or refused with exit
+  code 2, except that a tenth of a microsecond past the minute is taken as the minute.
+- Large periods of other shapes: ten years of old rosters, 1,000 volunteers for every shift, several
+  qualifications, and half the shifts with nobody qualified. Each settled within about 3 s. So did
+  the quarter in test/large.sh under six other rest rules, but with a rest of 2880 and a stretch of
+  1440, which leaves 7,964 shifts uncovered, it took 37 s.
+- The library from another project, with times before 1970, a period with shifts written and read
+  back, and an award corrected in place, which keeps its order. Two blemishes: `swap_remove` on the
+  awards reorders them, which matters to `close`, and a line break in a name that was built by hand
+  is printed as it is after "Next rotation:", where it can pass for a finding.
