@@ -603,3 +603,47 @@ fn random_named_awards(seed: u64, period: Period) -> Awards {
     (period.shifts[award.shift].name, award.person.map(id => period.staff[id].name))
   })
 }
+
+const sunday_night = hours(-5, 7)
+const monday_day = hours(7, 19)
+
+// Ann is so far behind that she's due every shift that she wants.
+fn ann_far_behind(take shifts: List<Shift>) -> Period {
+  hospital([nurse("Ann", 0), nurse("Bo", 2000), nurse("Cy", 2000)], shifts)
+}
+
+fn sunday() -> Period { ann_far_behind([ward_shift("sun", sunday_night, [ann, bo])]) }
+
+// The next period, carried from a time if there is one, with these shifts added.
+fn followed_by(period: Period, awards: Awards, from: Instant?, take shifts: List<Shift>) -> Period {
+  next = match from {
+    some(time) => carried_from(period, awards, time)
+    none => carried(period, awards)
+  }
+
+  Period { ..next, shifts }
+}
+
+fn monday_after_missing(first: Period, from: Instant?) -> Period {
+  mon = ward_shift("mon", monday_day, [ann, cy])
+  followed_by(first, Map.of_pairs([("sun", "Bo")]), from, [mon])
+}
+
+test "nothing is owed for a shift that clashes with one that was owed in the last period" {
+  first = sunday()
+  expect close(first, Map.of_pairs([("sun", "Bo")])).passed_over
+    == [Debt { person: ann, missed: [0], clashing: [], remedy: :pay(720) }]
+
+  next = monday_after_missing(first, each(none, 0))
+  closed = close(next, Map.of_pairs([("mon", "Cy")]))
+  expect closed.differences == [Difference { shift: 0, due: :volunteered(ann), actual: cy }]
+  expect closed.passed_over == [Debt { person: ann, missed: [], clashing: [0], remedy: :nothing }]
+  expect closed.totals == [720, 2720, 2720]
+}
+
+test "two clashing shifts in different periods make one makeup turn" {
+  var first = sunday()
+  first.agreement.remedy = :makeup_turns
+  next = monday_after_missing(first, each(none, 0))
+  expect close(next, Map.of_pairs([("mon", "Cy")])).makeup == [720, 0, 0]
+}
