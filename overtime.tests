@@ -1,6 +1,8 @@
 // These tests make only the calls that a user can. Hours are counted from the start of Monday.
 import random
-import ./src/samples { ann, bo, cy, hours, open_shift, random_award_list, random_wards }
+import ./src/samples {
+  ann, bo, cy, hours, open_shift, random_award_list, random_named_awards, random_wards,
+}
 
 fn nurse(name: Str, opening_minutes: Minutes, take qualifications: List<Text> = ["RN"]) -> Person {
   Person { name, qualifications, opening_minutes, hourly_rate: 40 }
@@ -596,12 +598,6 @@ test "the next period is settled and closed the same, with its past or without" 
     expect audit_text(audit(settle(trimmed), awards)) == audit_text(audit(settle(whole), awards))
     expect closing_text(close(trimmed, awards)) == closing_text(close(whole, awards))
   }
-}
-
-fn random_named_awards(seed: u64, period: Period) -> Awards {
-  Map.of(random_award_list(seed, period, settle(period)), award => {
-    (period.shifts[award.shift].name, award.person.map(id => period.staff[id].name))
-  })
 }
 
 const sunday_night = hours(-5, 7)

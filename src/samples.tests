@@ -1,10 +1,10 @@
 // Short ways to write a period in a test.
 import random
-import ./awards { Award, AwardIds }
+import ./awards { Award, AwardIds, Awards }
 import ./charges { ChargeRule, Percent }
 import ./period { Agreement, Answer, HourlyRate, Period, Person, PersonId, Shift, ShiftId }
 import ./rest { Minutes, RestRule, Span }
-import ./settlement { Settlement }
+import ./settlement { Settlement, settle }
 
 pub const ann = 0
 pub const bo = 1
@@ -161,4 +161,10 @@ pub fn random_award_list(seed: u64, period: Period, settled: Settlement) -> List
 
   rng.shuffle(edit awards)
   awards
+}
+
+pub fn random_named_awards(seed: u64, period: Period) -> Awards {
+  Map.of(random_award_list(seed, period, settle(period)), award => {
+    (period.shifts[award.shift].name, award.person.map(id => period.staff[id].name))
+  })
 }

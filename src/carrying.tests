@@ -1,0 +1,66 @@
+// Takes random wards through a run of short periods, each carried from the one before.
+import random
+import ./clerk
+import ./closing { close }
+import ./period { Shift }
+import ./rest { Span }
+import ./samples { random_named_awards, random_wards }
+
+// The shifts of one period, and the time that the next is carried from, if there is one.
+data Batch { shifts: List<Shift>, next_from: Instant? = none }
+
+// Deals out the ward's shifts in order of starts. Each time is at or before all the later shifts.
+fn random_batches(seed: u64, ward: Period) -> List<Batch> {
+  var rng = random.new(seed)
+  by_start = ward.shifts.sorted_by(shift => shift.span.start)
+  var batches = by_start.chunks(1 + rng.below(3)).map(shifts => Batch { shifts })
+  for at in 1..batches.size {
+    if rng.below(3) > 0 {
+      batches[at - 1].next_from = batches[at].shifts[0].span.start - rng.below(3) * 240
+    }
+  }
+
+  batches
+}
+
+// The ward before any of its shifts, with a rate for everyone so that any pay can be worked out.
+fn opening(ward: Period) -> Period {
+  Period {
+    ..ward,
+    staff: ward.staff.map(person => Person { ..person, hourly_rate: 40 }),
+    shifts: [],
+  }
+}
+
+fn next_period(closed: Closing, from: Instant?) -> Period {
+  if from is some(time) { carry_from(closed, time) } else { carry(closed) }
+}
+
+test "wherever periods end, nobody is owed a shift that clashes with any so far" (seed: u64) {
+  for ward in random_wards(seed) {
+    // Each diary has all that a person has worked or been owed, whatever `carry` remembers.
+    var period = opening(ward), diaries = List.filled(ward.staff.size, List<Span>())
+    for batch in random_batches(seed, ward) {
+      period.shifts = batch.shifts
+      closed = close(period, random_named_awards(seed, period))
+      for ruling in closed.rulings {
+        worker = ruling.actual.outcome.worker() else continue
+        diaries[worker].push(period.shifts[ruling.actual.shift].span)
+      }
+
+      for debt in closed.passed_over {
+        for shift in debt.missed.map(id => period.shifts[id]) {
+          expect clerk.obstacle(ward, debt.person, diaries[debt.person], shift) is none
+          diaries[debt.person].push(shift.span)
+        }
+
+        // Nor is anyone denied a shift that they could have worked.
+        for shift in debt.clashing.map(id => period.shifts[id]) {
+          expect clerk.obstacle(ward, debt.person, diaries[debt.person], shift) is not none
+        }
+      }
+
+      period = next_period(closed, batch.next_from)
+    }
+  }
+}
