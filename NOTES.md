@@ -1,10 +1,7 @@
 # Notes
 
 ## Open questions for the owner
-- May `carry --from` keep the last work before TIME, where rest still depends on it? The ticket
-  leaves out all work that ended by then, but someone who worked until midnight could then be
-  assigned a shift that starts at midnight, against rule 2. So today that work stays, as Carrying
-  says below.
+None.
 
 ## Rules that must always hold
 1. Nobody is assigned a shift without its qualifications, or while they're on leave.
@@ -24,11 +21,12 @@
    named.
 10. Awards that follow the settlement, in its order and with null where uncovered, close with no
     differences, and with its totals, makeup minutes and rotation.
-11. Closing never owes anyone for shifts that they couldn't all have worked beside their real work.
-12. The next period opens with exactly what this one closed with, less the past work and leave that
-    `--from` leaves out.
+11. A closing never owes anyone a shift that clashes with their real work so far, or with another
+    shift owed to them, in this period or an earlier one.
+12. The next period opens with exactly what this one closed with, less the past work, leave and owed
+    shifts that `--from` leaves out.
 13. `--from` never changes the totals, makeup minutes or rotation that the next period opens with.
-14. No work or leave that ends after the TIME of `--from` is lost or cut short.
+14. No work, leave or owed shift that ends after the TIME of `--from` is lost or cut short.
 
 ## Other rules
 - The required rest is a shortest rest, and a longest stretch between rests. A shorter break counts
@@ -88,18 +86,20 @@
 - An award to null charges its refusals, and owes nothing. An audit checks its shift's name, and then
   treats it as left out. A shift that's left out of a closing was canceled, and charges nobody.
 - A volunteer is owed all of each shift that they were due and someone else got, unless it clashes
-  with their roster, any of their awards, or shifts owed to them for earlier awards.
+  with their roster, any of their awards, their `owed`, or shifts owed to them for earlier awards.
 - Remedies take effect after the last award. With pay, each shift owed is charged as worked, and
   each of those charges is rounded by itself. With makeup turns, its length is added to their makeup
   minutes, and the turns are listed in the awards' order.
 
 ### Carrying
 - `carry` refuses whatever `close` does, including pay that's owed to someone with no rate.
-- A roster has what it had, followed by the shifts really worked, in the awards' order. A shift
-  that's only owed isn't added.
-- `--from TIME` closes the period on all of its input, and then leaves out the work and leave that
-  ended at or before TIME. What stays keeps its order.
+- A roster has what it had, followed by the shifts really worked, in the awards' order. In the
+  same way, `owed` is followed by the shifts that this closing owes, under either remedy.
+- `--from TIME` closes the period on all of its input, and then leaves out the work, leave and owed
+  shifts that ended at or before TIME. What stays keeps its order.
 - The exception is work that a shift at TIME would share a stretch with. A roster is kept back to
   the person's last full rest before TIME, but no further than it takes to fill a longest stretch.
   That doesn't depend on leave, or on work that starts from TIME on, since a clerk may change those.
+- The same exception is made again for work and owed shifts together, as if all were worked. A duty
+  stays if either keeps it.
 - Times are written in UTC.

@@ -111,8 +111,8 @@ pub fn close(period: Period, awards: Awards) -> Closing fails NameError | PayErr
 // Returns the next period, which opens with what this one closed with, and has no shifts yet.
 pub fn carry(closed: Closing) -> Period fails CarryError { carrying.carry(closed) }
 
-// The same, for a next period whose shifts all start at `from` or later. It leaves out the leave
-// and the work that had ended by then, except for work that someone's rest still depends on.
+// The same, for a next period whose shifts all start at `from` or later. It leaves out the leave,
+// work and owed shifts that had ended by then, except where rest or a clash still depends on them.
 pub fn carry_from(closed: Closing, from: Instant) -> Period fails CarryError {
   carrying.carry_from(closed, from)
 }

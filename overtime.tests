@@ -444,7 +444,7 @@ test "the next period opens with the closing totals and makeup minutes, and the 
   monday = makeup_monday()
   staff: List<Person> = [
     nurse("Ann", 0),
-    Person { ..nurse("Bo", 60), makeup_minutes: 480 },
+    Person { ..nurse("Bo", 60), makeup_minutes: 480, owed: [hours(7, 15)] },
     Person { ..nurse("Cy", 600), roster: [hours(7, 15)] },
   ]
   expect carried(monday, Map.of_pairs([("mon", "Cy")])) == Period { ..monday, staff, shifts: [] }
@@ -499,6 +499,10 @@ test "the next period opens with exactly what this one closed with" (seed: u64) 
       if award.person is some(id) {
         expected.staff[id].roster.push(period.shifts[award.shift].span)
       }
+    }
+
+    for debt in closed.passed_over {
+      expected.staff[debt.person].owed += debt.missed.map(id => period.shifts[id].span)
     }
 
     expect carried(period, awards) == expected
@@ -631,6 +635,8 @@ test "nothing is owed for a shift that clashes with one that was owed in the las
     == [Debt { person: ann, missed: [0], clashing: [], remedy: :pay(720) }]
 
   next = monday_after_missing(first, each(none, 0))
+  expect next.staff[ann].owed == [sunday_night] and next.staff[ann].roster == []
+
   closed = close(next, Map.of_pairs([("mon", "Cy")]))
   expect closed.differences == [Difference { shift: 0, due: :volunteered(ann), actual: cy }]
   expect closed.passed_over == [Debt { person: ann, missed: [], clashing: [0], remedy: :nothing }]
@@ -642,4 +648,37 @@ test "two clashing shifts in different periods make one makeup turn" {
   first.agreement.remedy = :makeup_turns
   next = monday_after_missing(first, each(none, 0))
   expect close(next, Map.of_pairs([("mon", "Cy")])).makeup == [720, 0, 0]
+}
+
+test "a shift that's only owed doesn't stop anyone from working" {
+  next = monday_after_missing(sunday(), each(none, 0))
+  expect assignments(settle(next)) == [("mon", :volunteered(ann))]
+
+  closed = close(next, Map.of_pairs([("mon", "Ann")]))
+  expect closed.differences == [] and closed.breaches == [] and closed.totals == [1440, 2720, 2000]
+  expect carry(closed).staff[ann].owed == [sunday_night]
+}
+
+// Ann worked on Sunday until 15:00, and is owed a shift that would have been in the same stretch.
+fn monday_after_dusk(from: Instant?) -> Period {
+  var first = ann_far_behind([ward_shift("dusk", hours(-5, -1), [ann, bo])])
+  first.staff[ann].roster = [hours(-13, -9)]
+  early = ward_shift("early", hours(0, 4), [ann, cy])
+  followed_by(first, Map.of_pairs([("dusk", "Bo")]), from, [early])
+}
+
+test "work stays for as long as it shares a stretch with a shift that's owed" {
+  next = monday_after_dusk(each(none, 0))
+  closed = close(next, Map.of_pairs([("early", "Cy")]))
+  expect closed.passed_over == [Debt { person: ann, missed: [], clashing: [0], remedy: :nothing }]
+  expect closed.totals == [240, 2240, 2240]
+  expect monday_after_dusk(thursday).staff[ann] == nurse("Ann", 240)
+}
+
+test "work that rest depends on stays, even where an owed shift fills the stretch" {
+  var first = ann_far_behind([])
+  first.staff[ann].roster = [hours(-9, -1)]
+  first.staff[ann].owed = [hours(-12, 0)]
+  next = followed_by(first, Awards(), 0, [ward_shift("early", hours(0, 8), [ann, bo])])
+  expect assignments(settle(next)) == [("early", :volunteered(bo))]
 }

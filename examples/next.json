@@ -29,7 +29,8 @@
           "end": "2027-01-12T04:00:00.000Z"
         }
       ],
-      "leave": []
+      "leave": [],
+      "owed": []
     },
     {
       "name": "Bo",
@@ -49,7 +50,8 @@
           "end": "2027-01-13T12:00:00.000Z"
         }
       ],
-      "leave": []
+      "leave": [],
+      "owed": []
     },
     {
       "name": "Cy",
@@ -74,7 +76,8 @@
           "start": "2027-01-14T05:00:00.000Z",
           "end": "2027-01-16T05:00:00.000Z"
         }
-      ]
+      ],
+      "owed": []
     },
     {
       "name": "Dee",
@@ -85,7 +88,13 @@
       "makeup_minutes": 0,
       "hourly_rate": 37.7500,
       "roster": [],
-      "leave": []
+      "leave": [],
+      "owed": [
+        {
+          "start": "2027-01-13T04:00:00.000Z",
+          "end": "2027-01-13T12:00:00.000Z"
+        }
+      ]
     }
   ],
   "rotation": [

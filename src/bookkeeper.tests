@@ -39,6 +39,7 @@ fn as_it_went(period: Period, books: Daybook, award: Award) -> Decision {
 
 fn debt(period: Period, awards: [Award], differences: [Difference], id: PersonId) -> Debt {
   var diary = awards.filter(each => each.person == id).map(each => period.shifts[each.shift].span)
+  diary += period.staff[id].owed
   var missed = List<ShiftId>(), clashing = List<ShiftId>(), turns = List<Size>()
   for difference in differences {
     if difference.due != :volunteered(id) or difference.actual is none { continue }

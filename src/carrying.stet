@@ -1,7 +1,7 @@
 // Opens the next period with what this one closed with.
 import ./closing { Closing }
 import ./period { Period, Person, PersonId }
-import ./rest { Instant, Minutes, RestRule, is_rested_from, stands_in_for }
+import ./rest { Instant, Minutes, RestRule, Span, is_rested_from, stands_in_for }
 
 // Each case holds the person's name.
 pub type CarryError = total_too_large(Text) | makeup_too_large(Text)
@@ -15,17 +15,19 @@ pub CarryError is Shown {
   }
 }
 
-// They have the figures and the work that they closed with, and nothing else about them changes.
+// They have the figures, the work and the owed shifts that they closed with. Nothing else changes.
 spec fn opens_as_closed(closing: Closing, id: Int, next: Person) -> Bool {
   person = closing.period.staff.get(id) else return false
   closing.totals.get(id) == Int(next.opening_minutes)
     and closing.makeup.get(id) == Int(next.makeup_minutes)
     and closing.work.get(id) == next.roster
+    and closing.owed.get(id) == next.owed
     and next == Person {
       ..person,
       opening_minutes: next.opening_minutes,
       makeup_minutes: next.makeup_minutes,
       roster: next.roster,
+      owed: next.owed,
     }
 }
 
@@ -37,7 +39,13 @@ fn carried(closing: Closing, id: PersonId) -> Person {
   person = closing.period.staff[id]
   opening_minutes = Minutes.of(closing.totals[id]) else fail CarryError.total_too_large(person.name)
   makeup_minutes = Minutes.of(closing.makeup[id]) else fail CarryError.makeup_too_large(person.name)
-  Person { ..person, opening_minutes, makeup_minutes, roster: closing.work[id] }
+  Person {
+    ..person,
+    opening_minutes,
+    makeup_minutes,
+    roster: closing.work[id],
+    owed: closing.owed[id],
+  }
 }
 
 pub fn carry(closing: Closing) -> Period {
@@ -58,26 +66,47 @@ pub fn carry(closing: Closing) -> Period {
   Period { agreement: closing.period.agreement, staff, rotation: closing.rotation, shifts: [] }
 }
 
-// All that ends after `from` stays, whole and in order. No other leave does, and nor does work that
-// they've rested from. They have the rest for just the same later shifts. Nothing else changes.
+spec fn is_all_after(kept: [Span], whole: [Span], cutoff: Instant) -> Bool {
+  kept == whole.filter(span => span.end > cutoff)
+}
+
+// All that ends after `from` stays, whole and in order, and nothing is added.
+spec fn keeps_the_future(kept: [Span], whole: [Span], from: Instant) -> Bool {
+  any cutoff: Instant { cutoff <= from and is_all_after(kept, whole, cutoff) }
+}
+
+// No past leave stays, and nor does any work or owed shift that a full rest from both has followed.
+// The same later shifts fit beside their work, with what they're owed or without it. Nothing else
+// changes.
 spec fn lacks_only_the_past(rule: RestRule, whole: Person, next: Person, from: Instant) -> Bool {
-  next == Person { ..whole, roster: next.roster, leave: next.leave }
+  busy = whole.roster + whole.owed
+  next == Person { ..whole, roster: next.roster, leave: next.leave, owed: next.owed }
     and next.leave == whole.leave.filter(span => span.end > from)
-    and (any cutoff: Instant {
-      cutoff <= from and next.roster == whole.roster.filter(duty => duty.end > cutoff)
-    })
+    and keeps_the_future(next.roster, whole.roster, from)
+    and keeps_the_future(next.owed, whole.owed, from)
     and stands_in_for(rule, next.roster, whole.roster, from)
-    and every duty in next.roster { not is_rested_from(rule, whole.roster, duty, from) }
+    and stands_in_for(rule, next.roster + next.owed, busy, from)
+    and every span in next.roster + next.owed { not is_rested_from(rule, busy, span, from) }
+}
+
+fn ending_after(spans: [Span], cutoff: Instant) -> List<Span> {
+  claim is_all_after(result, spans, cutoff)
+
+  spans.filter(span => span.end > cutoff)
 }
 
 fn without_past(rule: RestRule, person: Person, from: Instant) -> Person {
   claim lacks_only_the_past(rule, person, result, from)
 
-  cutoff = rule.cutoff(person.roster, from)
+  // The roster decides what clashes together with `owed`, and who is eligible by itself. Either of
+  // those can need more of it than the other.
+  owed_cutoff = rule.cutoff(person.roster + person.owed, from)
+  roster_cutoff = min(owed_cutoff, rule.cutoff(person.roster, from))
   Person {
     ..person,
-    roster: person.roster.filter(duty => duty.end > cutoff),
-    leave: person.leave.filter(span => span.end > from),
+    roster: ending_after(person.roster, roster_cutoff),
+    leave: ending_after(person.leave, from),
+    owed: ending_after(person.owed, owed_cutoff),
   }
 }
 

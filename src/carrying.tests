@@ -5,6 +5,7 @@ import ./closing { close }
 import ./period { Shift }
 import ./rest { Span }
 import ./samples { random_named_awards, random_wards }
+import ./settlement { settle }
 
 // The shifts of one period, and the time that the next is carried from, if there is one.
 data Batch { shifts: List<Shift>, next_from: Instant? = none }
@@ -39,7 +40,7 @@ fn next_period(closed: Closing, from: Instant?) -> Period {
 test "wherever periods end, nobody is owed a shift that clashes with any so far" (seed: u64) {
   for ward in random_wards(seed) {
     // Each diary has all that a person has worked or been owed, whatever `carry` remembers.
-    var period = opening(ward), diaries = List.filled(ward.staff.size, List<Span>())
+    var period = opening(ward), diaries = ward.staff.map(person => person.owed)
     for batch in random_batches(seed, ward) {
       period.shifts = batch.shifts
       closed = close(period, random_named_awards(seed, period))
@@ -61,6 +62,24 @@ test "wherever periods end, nobody is owed a shift that clashes with any so far"
       }
 
       period = next_period(closed, batch.next_from)
+    }
+  }
+}
+
+test "however often the past is left behind, the same is due and the same is owed" (seed: u64) {
+  for ward in random_wards(seed) {
+    var whole = opening(ward), trimmed = opening(ward)
+    for batch in random_batches(seed, ward) {
+      whole.shifts = batch.shifts
+      trimmed.shifts = batch.shifts
+      expect settle(trimmed).decisions == settle(whole).decisions
+
+      awards = random_named_awards(seed, whole)
+      expected = close(whole, awards)
+      closed = close(trimmed, awards)
+      expect closed.rulings == expected.rulings and closed.passed_over == expected.passed_over
+      whole = carry(expected)
+      trimmed = next_period(closed, batch.next_from)
     }
   }
 }

@@ -3,7 +3,7 @@ part proofs/closing
 
 import ./awards { Award, Awards, are_listed_as_named, can_look_up, look_up_in_order, workers }
 import ./comparison { Breach, Difference, are_the_breaches }
-import ./debts { Debt, could_all_be_worked, debt_to, split }
+import ./debts { Debt, could_all_be_worked, debt_to, spans_of, split }
 import ./history { are_books_after, every_turn_is_kept, makeup_after, rotation_after, work_of }
 import ./ledger { Decision }
 import ./names { NameError }
@@ -25,6 +25,7 @@ pub type Closing {
   pub readonly makeup_added: List<Int>,  // The makeup minutes that each person's remedy adds.
   pub readonly makeup: List<Int>,        // Each person's closing makeup minutes, with those added.
   pub readonly work: List<List<Span>>,   // Each person's roster, followed by their awards.
+  pub readonly owed: List<List<Span>>,   // Each person's `owed`, followed by what's owed now.
   pub readonly rotation: List<PersonId>,
 }
 
@@ -133,6 +134,13 @@ fn makeup_for(debt: Debt) -> Int {
   if debt.remedy is :makeup_turns(turns) { turns.sum() } else { 0 }
 }
 
+fn owed_with(period: Period, debt: Debt) -> List<Span> {
+  require debt.person < period.staff.size
+  claim result == period.staff[debt.person].owed + spans_of(period, debt.missed)
+
+  period.staff[debt.person].owed + debt.missed.map(id => period.shifts[id].span)
+}
+
 pub fn close(period: Period, awards: Awards) -> Closing {
   // No award is taken to be of another shift, to another person or in another place than it has.
   claim if succeeds {
@@ -180,7 +188,8 @@ pub fn close_by_id(period: Period, awards: [Award]) -> Closing {
     }
   }
 
-  // Nobody is owed for shifts that they couldn't all have worked beside their real work.
+  // Nobody is owed for shifts that they couldn't all have worked beside their real work, and
+  // what earlier closings owed them.
   claim if succeeds {
     every debt in result.passed_over {
       work = work_of(period, actual_in(result.rulings), debt.person)
@@ -201,6 +210,12 @@ pub fn close_by_id(period: Period, awards: [Award]) -> Closing {
       and every id, work in result.work { work == work_of(period, actual_in(result.rulings), id) }
   }
 
+  claim if succeeds {
+    result.owed.size == period.staff.size and every id, person in period.staff {
+      result.owed[id] == person.owed + spans_of(period, owed_to(period, result.rulings, id))
+    }
+  }
+
   // A closing is only refused over pay that can't be worked out.
   claim if replay.replay(period, awards) returns replayed
       and every id in 0..period.staff.size { is_payable(period, replayed.rulings, id) } {
@@ -219,6 +234,7 @@ pub fn close_by_id(period: Period, awards: [Award]) -> Closing {
     makeup_added: debts.map(makeup_for),
     makeup: debts.map(debt => ledger.makeup[debt.person] + makeup_for(debt)),
     work: ledger.work,
+    owed: debts.map(debt => owed_with(period, debt)),
     rotation: ledger.rotation,
   }
 }

@@ -12,18 +12,18 @@ pub data Debt {
   remedy: Remedy,
 }
 
-spec fn spans_of(period: Period, shifts: [ShiftId]) -> [Span] {
+pub spec fn spans_of(period: Period, shifts: [ShiftId]) -> [Span] {
   shifts.filter_map(id => period.shifts.get(id)?.span)
 }
 
 pub spec data Split { missed: List<ShiftId>, clashing: List<ShiftId> }
 
 // A lost shift is owed if they'd be eligible for it, beside their real work and the earlier ones
-// that they're owed.
+// that they're owed, from this period or another.
 pub spec fn split(period: Period, person: Person, work: [Span], lost: [ShiftId]) -> Split {
   last = lost.last() else return Split { missed: [], clashing: [] }
   earlier = split(period, person, work, lost[..lost.size - 1])
-  busy = work + spans_of(period, earlier.missed)
+  busy = work + person.owed + spans_of(period, earlier.missed)
   if period.shifts.get(last) is some(shift)
       and is_eligible(period.agreement.rest, person, busy, shift) {
     Split { ..earlier, missed: earlier.missed + [last] }
@@ -39,7 +39,8 @@ pub spec fn Debt.is_for(self, period: Period, work: [Span], lost: [ShiftId]) -> 
     and makes_good(period.agreement.remedy, person, minutes_in(period, @missed), @remedy)
 }
 
-// They could have worked every one of these shifts, on top of their real work.
+// They could have worked every one of these shifts, on top of their real work and what earlier
+// closings owed them.
 pub spec fn could_all_be_worked(
   period: Period,
   id: PersonId,
@@ -47,7 +48,8 @@ pub spec fn could_all_be_worked(
   shifts: [ShiftId],
 ) -> Bool {
   person = period.staff.get(id) else return false
-  is_safe(period.agreement.rest, work + spans_of(period, shifts), work.size)
+  fixed = work + person.owed
+  is_safe(period.agreement.rest, fixed + spans_of(period, shifts), fixed.size)
     and every each in shifts {
       period.shifts.get(each) is some(shift)
         and is_qualified(person, shift)
@@ -66,16 +68,16 @@ pub fn debt_to(period: Period, id: PersonId, work: [Span], lost: [ShiftId]) -> D
   claim if can_make_good(period.agreement.remedy, period.staff[id], owed) { succeeds }
 
   person = period.staff[id]
-  var busy = copy work, missed = List<ShiftId>(), clashing = List<ShiftId>()
+  var busy = work + person.owed, missed = List<ShiftId>(), clashing = List<ShiftId>()
   for at, shift_id in lost {
     invariant missed == split(period, person, work, lost[..at]).missed
     invariant clashing == split(period, person, work, lost[..at]).clashing
-    invariant busy == work + spans_of(period, missed)
+    invariant busy == work + person.owed + spans_of(period, missed)
     invariant could_all_be_worked(period, id, work, missed)
 
     shift = period.shifts[shift_id]
     if find_obstacle(period.agreement.rest, person, busy, shift) is none {
-      proof stays_safe(period.agreement.rest, busy, work.size, shift.span)
+      proof stays_safe(period.agreement.rest, busy, work.size + person.owed.size, shift.span)
       busy.push(shift.span)
       missed.push(shift_id)
     } else {

@@ -23,6 +23,7 @@ pub data Person {
   hourly_rate: HourlyRate? = none,
   roster: List<Span> = [],
   leave: List<Span> = [],
+  owed: List<Span> = [],  // What earlier closings owed them. It only decides what clashes.
 }
 
 // What a volunteer says if the offer reaches them.

@@ -24,6 +24,7 @@ pub data PersonEntry {
   hourly_rate: HourlyRate?,
   roster: List<SpanEntry>,
   leave: List<SpanEntry> = [],
+  owed: List<SpanEntry> = [],
 }
 
 pub data ShiftEntry {
@@ -60,6 +61,7 @@ fn PersonEntry.person(self) -> Person {
     hourly_rate: @hourly_rate,
     roster: @roster.map(entry => span_of(entry.start, entry.end)),
     leave: @leave.map(entry => span_of(entry.start, entry.end)),
+    owed: @owed.map(entry => span_of(entry.start, entry.end)),
   }
 }
 

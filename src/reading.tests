@@ -164,6 +164,7 @@ fn written(period: Period) -> Text {
     hourly_rate: person.hourly_rate,
     roster: person.roster.map(span_entry),
     leave: person.leave.map(span_entry),
+    owed: person.owed.map(span_entry),
   })
 
   shifts = period.shifts.map(shift => ShiftEntry {

@@ -112,11 +112,20 @@ pub spec fn stands_in_for(rule: RestRule, kept: [Span], work: [Span], from: Inst
   }
 }
 
+// `kept` is some of the work, including all of it that ends after the cutoff.
+pub spec fn is_cut_at(kept: [Span], work: [Span], cutoff: Instant) -> Bool {
+  (every duty in kept { work.has(duty) })
+    and every duty in work { duty.end <= cutoff or kept.has(duty) }
+}
+
 // Work that ended by the returned time isn't needed to judge any shift that starts at `from` or
 // later. That time is `from` itself for someone who has just had a full rest.
 pub fn RestRule.cutoff(self, work: [Span], from: Instant) -> Instant {
   claim result <= from
-  claim stands_in_for(self, work.filter(duty => duty.end > result), work, from)
+  claim every kept: List<Span> {
+    if is_cut_at(kept, work, result) { stands_in_for(self, kept, work, from) }
+  }
+
   claim every duty in work {
     if is_rested_from(self, work, duty, from) { duty.end <= result }
   }
@@ -135,6 +144,11 @@ pub fn RestRule.cutoff(self, work: [Span], from: Instant) -> Instant {
     until = max(until, latest.end)
   }
 
-  proof safe_cut(self, work, from, cutoff, since, until)
+  prove every kept: List<Span> {
+    if is_cut_at(kept, work, cutoff) { stands_in_for(self, kept, work, from) }
+  } by {
+    safe_cut(self, kept, work, from, cutoff, since, until)
+  }
+
   cutoff
 }

@@ -88,6 +88,7 @@ fn random_ward(edit rng: random.Rng) -> Period {
       hourly_rate: if rng.below(12) == 0 { none } else { HourlyRate.units(rng.below(1_000_000)) },
       roster: List.filled_by(rng.below(3), _ => calendar.random_span(edit rng)),
       leave: List.filled_by(rng.below(2), _ => calendar.random_span(edit rng)),
+      owed: List.filled_by(rng.below(2), _ => calendar.random_span(edit rng)),
     })
 
     if rng.below(4) > 0 { rotation.push(id) }

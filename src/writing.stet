@@ -20,6 +20,7 @@ spec fn is_entry_for(entry: PersonEntry, person: Person) -> Bool {
     and entry.hourly_rate == person.hourly_rate
     and are_entries_for(entry.roster, person.roster)
     and are_entries_for(entry.leave, person.leave)
+    and are_entries_for(entry.owed, person.owed)
 }
 
 spec fn opens_alike(file: PeriodFile, period: Period) -> Bool {
@@ -57,6 +58,7 @@ fn person_entry(person: Person) -> PersonEntry {
     hourly_rate: person.hourly_rate,
     roster: person.roster.map(span => span_entry(span, "staff")),
     leave: person.leave.map(span => span_entry(span, "staff")),
+    owed: person.owed.map(span => span_entry(span, "staff")),
   }
 }
 

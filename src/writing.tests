@@ -12,7 +12,7 @@ test "a period that's written reads back the same" (seed: u64) {
 test "any one person reads back the same, unless no file could hold them" (person: Person) {
   period = Period { ..ward([0], []), staff: [person] }
   names = [person.name] + person.qualifications
-  spans = person.roster + person.leave
+  spans = person.roster + person.leave + person.owed
   if names.all(name => Name.of(name) is not none)
       and spans.all(span => all_time.start <= span.start and span.end <= all_time.end) {
     expect read_period(write_period(period)) == period

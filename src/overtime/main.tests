@@ -84,6 +84,7 @@ test "the past is left out to the minute, in any offset" with scenarios {
   var expected = read_period(next_week)
   for edit person in expected.staff {
     person.roster.clear()
+    person.owed.clear()
     if is_leave_over { person.leave.clear() }
   }
 

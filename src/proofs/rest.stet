@@ -81,11 +81,6 @@ spec fn ends_the_walk(rule: RestRule, work: [Span], since: Instant, until: Insta
   }
 }
 
-spec fn is_cut_at(kept: [Span], work: [Span], cutoff: Instant) -> Bool {
-  (every duty in kept { work.has(duty) })
-    and every duty in work { duty.end <= cutoff or kept.has(duty) }
-}
-
 // A shift's stretch among the kept work serves for all of it, once it's cut back to `since`.
 proof fn same_room(
   rule: RestRule,
@@ -119,6 +114,7 @@ proof fn same_room(
 
 proof fn safe_cut(
   rule: RestRule,
+  kept: [Span],
   work: [Span],
   from: Instant,
   cutoff: Instant,
@@ -126,9 +122,9 @@ proof fn safe_cut(
   until: Instant,
 ) {
   require is_walked(work, from, cutoff, since, until), ends_the_walk(rule, work, since, until)
-  claim stands_in_for(rule, work.filter(duty => duty.end > cutoff), work, from)
+  require is_cut_at(kept, work, cutoff)
+  claim stands_in_for(rule, kept, work, from)
 
-  kept = work.filter(duty => duty.end > cutoff)
   prove every added: List<Span>, shift: Span {
     if shift.start >= from and (every duty in added { duty.start >= from }) {
       has_room_for(rule, kept + added, shift) == has_room_for(rule, work + added, shift)
