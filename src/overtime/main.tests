@@ -218,3 +218,52 @@ test "a compulsory shift is explained by the rotation" with scenarios {
     expect run_command("explain week.json thu-ward") == CommandResult { stdout: expected }
   })
 }
+
+const worked_monday = `
+  {
+    "agreement": {
+      "rest": {"min_rest_minutes": 480, "max_stretch_minutes": 720},
+      "charges": {"worked_percent": 100, "refused_percent": 100, "compelled_percent": 100},
+      "remedy": {"pay_percent": 150}
+    },
+    "staff": [
+      {"name": "Ann", "qualifications": [], "opening_minutes": 0, "hourly_rate": 40,
+       "roster": [{"start": "2027-01-11T07:00:00Z", "end": "2027-01-11T19:00:00Z"}]},
+      {"name": "Bo", "qualifications": [], "opening_minutes": 2000, "hourly_rate": 40, "roster": []},
+      {"name": "Cy", "qualifications": [], "opening_minutes": 2000, "hourly_rate": 40, "roster": []}
+    ],
+    "rotation": ["Ann", "Bo", "Cy"],
+    "shifts": []
+  }
+  `
+
+// Adds a shift with no volunteers to a period that has no shifts, as a clerk would.
+fn with_shift(period: Str, name: Str, start: Str, end: Str) -> Text {
+  shift = "\{\"name\": \"{name}\", \"start\": \"{start}\", \"end\": \"{end}\", \"requires\": []}"
+  period.replace(`"shifts": []`, "\"shifts\": [{shift}]")
+}
+
+fn carry_to_thursday() -> Text {
+  write_file("monday.json", worked_monday)
+  write_file("none.json", "[]")
+  run_command("carry monday.json none.json --from 2027-01-14T00:00:00Z").stdout
+}
+
+test "every command refuses a shift that starts before the time carried from" with scenarios {
+  command = each(
+    "settle next.json",
+    "audit next.json none.json",
+    "close next.json none.json",
+    "carry next.json none.json",
+    "explain next.json night",
+  )
+
+  with_tool(() => {
+    next = with_shift(carry_to_thursday(), "night", "2027-01-11T19:00:00Z", "2027-01-12T07:00:00Z")
+    write_file("next.json", next)
+    expect run_command(command) == CommandResult {
+      exit_code: 2,
+      stderr: "overtime: next.json: night starts before \"from\" (2027-01-14T00:00:00.000Z)\n",
+    }
+  })
+}
