@@ -3,9 +3,11 @@ import random
 import ./clerk
 import ./closing { close }
 import ./period { Shift }
+import ./reading { read_period }
 import ./rest { Span }
 import ./samples { random_named_awards, random_wards }
 import ./settlement { settle }
+import ./writing { write_period }
 
 // The shifts of one period, and the time that the next is carried from, if there is one.
 data Batch { shifts: List<Shift>, next_from: Instant? = none }
@@ -81,5 +83,34 @@ test "however often the past is left behind, the same is due and the same is owe
       whole = carry(expected)
       trimmed = next_period(closed, batch.next_from)
     }
+  }
+}
+
+// The file for the first period, with the second one's shifts pasted in by a clerk.
+fn with_shifts_pasted(period: Period, other: Period) -> Text {
+  field = `"shifts": `
+  (top, _) = write_period(period).cut_text(field)
+  (_, shifts) = write_period(other).cut_text(field)
+  top + field + (shifts else panic("a period's shifts are always written"))
+}
+
+test "a carried file is refused just if a shift is too early, or else judged as ever" (seed: u64) {
+  var rng = random.new(seed)
+  for ward in random_wards(seed) {
+    shifts = copy ward.shifts.first_items(3)
+    from = (rng.choice(shifts) else continue).span.start + rng.below(3) - 1
+    first = opening(ward)
+    closed = close(first, Map())
+    whole = Period { ..carry(closed), shifts }
+    is_too_early = shifts.any(shift => shift.span.start < from)
+    trimmed = read_period(with_shifts_pasted(carry_from(closed, from), whole)) catch _ {
+      expect is_too_early
+      continue
+    }
+
+    awards = random_named_awards(seed, whole)
+    expect settle(trimmed).decisions == settle(whole).decisions
+    expect close(trimmed, awards).passed_over == close(whole, awards).passed_over
+    expect not is_too_early
   }
 }
