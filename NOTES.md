@@ -27,6 +27,8 @@ None.
     shifts that `--from` leaves out.
 13. `--from` never changes the totals, makeup minutes or rotation that the next period opens with.
 14. No work, leave or owed shift that ends after the TIME of `--from` is lost or cut short.
+15. If a later period is accepted, `--from` has changed neither who is due its shifts nor what's
+    owed, under the same agreement and past work.
 
 ## Other rules
 - The required rest is a shortest rest, and a longest stretch between rests. A shorter break counts
@@ -102,4 +104,5 @@ None.
   That doesn't depend on leave, or on work that starts from TIME on, since a clerk may change those.
 - The same exception is made again for work and owed shifts together, as if all were worked. A duty
   stays if either keeps it.
-- Times are written in UTC.
+- A TIME before the period's `from` leaves `from` alone, and only leaves out what had ended by TIME.
+- Times are written in UTC. `owed` is written even if it's empty, and `from` only if there is one.

@@ -71,17 +71,18 @@ pub type Debt = debts.Debt
 // Why a call fails.
 pub type NameError = names.NameError
 pub type NameProblem = names.NameProblem
+pub type EarlyShiftError = reading.EarlyShiftError
 pub type PayError = remedies.PayError
 pub type CarryError = carrying.CarryError
 
-// Reads a period from JSON like examples/week.json.
-pub fn read_period(source: [u8]) -> Period fails json.Error | NameError {
+// Reads a period from JSON like examples/week.json. No shift may start before its `from`.
+pub fn read_period(source: [u8]) -> Period fails json.Error | NameError | EarlyShiftError {
   reading.read_period(source)
 }
 
 // Writes JSON that `read_period` reads back. It fails only for a period that was built by hand,
 // with a name or a time that `read_period` would refuse.
-pub fn write_period(period: Period) -> Text fails json.Error | NameError {
+pub fn write_period(period: Period) -> Text fails json.Error | NameError | EarlyShiftError {
   writing.write_period(period)
 }
 
@@ -113,6 +114,7 @@ pub fn carry(closed: Closing) -> Period fails CarryError { carrying.carry(closed
 
 // The same, for a next period whose shifts all start at `from` or later. It leaves out the leave,
 // work and owed shifts that had ended by then, except where rest or a clash still depends on them.
+// That time becomes the period's `from`, unless it already has a later one.
 pub fn carry_from(closed: Closing, from: Instant) -> Period fails CarryError {
   carrying.carry_from(closed, from)
 }

@@ -542,7 +542,7 @@ test "carrying from before the period leaves nothing out" {
   expect next.staff[ann].roster == [daytime(5), daytime(1), daytime(3), daytime(4)]
   expect next.staff[bo].leave == [midweek_leave, saturday_leave]
   expect next.staff[cy].roster == [wednesday_night, daytime(0)]
-  expect rostered_week_from(-10 * 1440) == next
+  expect rostered_week_from(-10 * 1440) == Period { ..next, from: -10 * 1440 }
 }
 
 test "what ended by the time is left out, and the rest stays whole and in order" {
@@ -561,10 +561,17 @@ test "carrying from after the period leaves everyone on the staff, with no roste
 }
 
 test "the time that's carried from changes no figure" {
-  next = rostered_week_from(each(-10_000_000_000, thursday - 1, thursday, 7 * 1440, 10_000_000_000))
+  from = each(-10_000_000_000, thursday - 1, thursday, 7 * 1440, 10_000_000_000)
+  week = rostered_week()
+  next = carry_from(close(week, rostered_awards), from)
   expect next.staff.map(person => person.opening_minutes) == [480, 60, 600]
   expect next.staff.map(person => person.makeup_minutes) == [0, 480, 0]
   expect next.rotation == [bo, cy, ann] and next.shifts == []
+  if from.abs() == 10_000_000_000 {
+    expect write_period(next) fails json.Error { path: "from", .. }  // No file can hold this time.
+  } else {
+    expect read_period(write_period(next)) == next
+  }
 }
 
 test "the work and leave that stay still count in the next period" {

@@ -55,6 +55,7 @@ pub fn carry(closing: Closing) -> Period {
 
   claim if succeeds {
     result.agreement == closing.period.agreement
+      and result.from == closing.period.from
       and result.rotation == closing.rotation
       and result.shifts.is_empty()
       and result.staff.size == closing.period.staff.size
@@ -63,7 +64,13 @@ pub fn carry(closing: Closing) -> Period {
 
   var staff = List<Person>()
   for id in 0..closing.period.staff.size { staff.push(carried(closing, id)) }
-  Period { agreement: closing.period.agreement, staff, rotation: closing.rotation, shifts: [] }
+  Period {
+    agreement: closing.period.agreement,
+    staff,
+    rotation: closing.rotation,
+    shifts: [],
+    from: closing.period.from,
+  }
 }
 
 spec fn is_all_after(kept: [Span], whole: [Span], cutoff: Instant) -> Bool {
@@ -122,9 +129,15 @@ pub fn carry_from(closing: Closing, from: Instant) -> Period {
       }
   }
 
+  // The time is recorded, and never goes back, since what was left out is gone for good.
+  claim if succeeds {
+    result.from == if closing.period.from is some(later) and later > from { later } else { from }
+  }
+
   next = carry(closing)
   Period {
     ..next,
+    from: max(from, next.from else from),
     staff: next.staff.map(person => without_past(next.agreement.rest, person, from)),
   }
 }

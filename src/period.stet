@@ -1,6 +1,6 @@
 // All that a pay clerk supplies about one batch of open shifts.
 import ./charges { ChargeRule, Percent }
-import ./rest { Minutes, RestRule, Span }
+import ./rest { Instant, Minutes, RestRule, Span }
 
 // A position in a period's staff, so a lower id is a more senior person.
 pub type PersonId = Size
@@ -43,11 +43,17 @@ pub data Period {
   staff: List<Person>,       // The most senior is first.
   rotation: List<PersonId>,  // The next to be compelled is first. Anyone left out is exempt.
   shifts: List<Shift>,
+  from: Instant? = none,  // A shift that starts before this may depend on what was left out.
 }
   where every id in rotation { id < staff.size },
     every shift in shifts {
       every id, _ in shift.volunteers { id < staff.size }
     }
+
+pub spec fn Period.has_no_early_shift(self) -> Bool {
+  time = @from else return true
+  every shift in @shifts { shift.span.start >= time }
+}
 
 // Shifts that start together keep the order that they were listed in.
 pub fn Period.shifts_by_start(self) -> List<ShiftId> {

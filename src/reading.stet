@@ -37,10 +37,25 @@ pub data ShiftEntry {
 } where start < end, "must end after it starts"
 
 pub data PeriodFile is Json {
+  from: Time? = none,
   agreement: Agreement,
   staff: List<PersonEntry>,
   rotation: List<Name>,
   shifts: List<ShiftEntry>,
+}
+
+pub data EarlyShiftError { shift: Text, from: Time }
+
+pub EarlyShiftError is Shown {
+  fn text(self) -> LogLine { "shift {@shift} starts before `from` ({@from})" }
+}
+
+// An earlier shift would be judged without the work and leave that were left behind.
+pub fn PeriodFile.check_starts(self) {
+  from = @from else return
+  if @shifts.first_where(shift => shift.start < from) is some(early) {
+    fail EarlyShiftError { shift: early.name, from }
+  }
 }
 
 // The person is `some(none)` for a null, and none if the field was forgotten.
@@ -85,15 +100,22 @@ pub fn read_period(source: [u8]) -> Period {
   claim if succeeds { has_no_repeats(result.staff.map(person => person.name)) }
   claim if succeeds { has_no_repeats(result.shifts.map(shift => shift.name)) }
 
+  claim if succeeds { result.has_no_early_shift() }
+
   file = json.decode_strict<PeriodFile>(source)
   ids = index_names(file.staff.map(entry => entry.name), "staff")
   _ = index_names(file.shifts.map(entry => entry.name), "shifts")
   _ = index_names(file.rotation, "rotation")
+  file.check_starts()
 
   var shifts = List<Shift>()
   for at, entry in file.shifts {
     invariant shifts.size == at
       and every done in 0..at { shifts[done].name == file.shifts[done].name }
+
+    invariant every done in 0..at {
+      shifts[done].span.start == instant_of(file.shifts[done].start)
+    }
 
     shifts.push(entry.shift(ids, "shifts[{at}]"))
   }
@@ -103,6 +125,7 @@ pub fn read_period(source: [u8]) -> Period {
     staff: file.staff.map(entry => entry.person()),
     rotation: file.rotation.map(name => find_person(ids, name, "rotation")),
     shifts,
+    from: file.from.map(instant_of),
   }
 }
 

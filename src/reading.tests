@@ -92,6 +92,15 @@ test "makeup minutes are read up to the same limit, and are 0 if they're left ou
     .contains("staff[0].makeup_minutes")
 }
 
+fn complaint_from(time: Str) -> Text { complaint(`"staff":`, "\"from\": \"{time}\", \"staff\":") }
+
+test "from is a time like any other, and no shift may start even a minute before it" {
+  expect complaint_from("2027-03-14T04:00:00Z") == "accepted"
+  expect complaint_from("2027-03-14T09:31:00+05:30")
+    == "shift night starts before `from` (2027-03-14T04:01:00.000Z)"
+  expect complaint_from("2027-03-14T03:00:30Z") == `"from": must be on a whole minute`
+}
+
 test "a shortest rest of 0 is refused, since it would switch off the longest stretch" {
   expect complaint(": 480", ": 0").contains("min_rest_minutes")
   expect complaint(": 480", ": 1") == "accepted"

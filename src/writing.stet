@@ -25,6 +25,7 @@ spec fn is_entry_for(entry: PersonEntry, person: Person) -> Bool {
 
 spec fn opens_alike(file: PeriodFile, period: Period) -> Bool {
   file.agreement == period.agreement
+    and file.from.map(time => time.seconds()) == period.from.map(minute => minute * 60)
     and file.staff.size == period.staff.size
     and (every id, person in period.staff { is_entry_for(file.staff[id], person) })
     and file.rotation.size == period.rotation.size
@@ -85,6 +86,7 @@ pub fn write_period(period: Period) -> Text {
 
   staff = period.staff.map(person => person_entry(person))
   file = PeriodFile {
+    from: period.from.map(minute => checked_time(minute, "from")),
     agreement: period.agreement,
     rotation: names_of(staff, period.rotation),
     shifts: period.shifts.map(shift => shift_entry(staff, shift)),
@@ -94,5 +96,6 @@ pub fn write_period(period: Period) -> Text {
   _ = index_names(file.staff.map(entry => entry.name), "staff")
   _ = index_names(file.shifts.map(entry => entry.name), "shifts")
   _ = index_names(file.rotation, "rotation")
+  file.check_starts()
   json.pretty(json.encode(file)) + "\n"
 }

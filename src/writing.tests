@@ -1,5 +1,5 @@
 import ./names { NameError }
-import ./reading { read_period }
+import ./reading { EarlyShiftError, read_period }
 import ./samples { ann, hours, open_shift, random_wards, ward }
 
 // These are the first and the last minutes that a file can hold.
@@ -47,4 +47,10 @@ test "a period that repeats a person, a shift or a place in the rotation isn't w
 
   twice = Period { ..ward([0], []), rotation: [ann, ann] }
   expect write_period(twice) fails NameError { path: "rotation", .. }
+}
+
+test "a period isn't written with a shift that starts before its from" {
+  period = Period { ..ward([0], [open_shift(hours(0, 8))]), from: 0 }
+  expect read_period(write_period(period)) == period
+  expect write_period(Period { ..period, from: 1 }) fails EarlyShiftError { shift: "shift", .. }
 }

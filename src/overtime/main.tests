@@ -66,10 +66,11 @@ test "the example week is carried, and the next one can be settled" with scenari
   })
 }
 
-test "carrying from before the week prints the same bytes" with scenarios {
+test "carrying from before the week only adds that time" with scenarios {
+  expected = "\{\n  \"from\": \"2027-01-01T00:00:00.000Z\"," + next_week.trim_prefix("\{")
   with_tool(() => {
     expect run_command("carry week.json awards.json --from 2027-01-01T00:00:00Z")
-      == CommandResult { stdout: next_week }
+      == CommandResult { stdout: expected }
   })
 }
 
@@ -82,6 +83,8 @@ test "the past is left out to the minute, in any offset" with scenarios {
   )
 
   var expected = read_period(next_week)
+  leave_end = expected.staff[2].leave[0].end
+  expected.from = if is_leave_over { leave_end } else { leave_end - 1 }
   for edit person in expected.staff {
     person.roster.clear()
     person.owed.clear()
@@ -263,7 +266,26 @@ test "every command refuses a shift that starts before the time carried from" wi
     write_file("next.json", next)
     expect run_command(command) == CommandResult {
       exit_code: 2,
-      stderr: "overtime: next.json: night starts before \"from\" (2027-01-14T00:00:00.000Z)\n",
+      stderr: "overtime: next.json: shift night starts before `from` (2027-01-14T00:00:00.000Z)\n",
     }
+  })
+}
+
+test "a shift may start just at the time carried from" with scenarios {
+  with_tool(() => {
+    next = with_shift(carry_to_thursday(), "night", "2027-01-14T00:00:00Z", "2027-01-14T12:00:00Z")
+    write_file("next.json", next)
+    expect run_command("settle next.json").stdout.contains("night  Ann (compelled)\n")
+  })
+}
+
+test "the time carried from is kept, and only ever moves forward" with scenarios {
+  (option, day) =
+    each(("", 14), (" --from 2027-01-11T00:00:00Z", 14), (" --from 2027-01-18T00:00:00Z", 18))
+
+  with_tool(() => {
+    write_file("next.json", carry_to_thursday())
+    expect run_command("carry next.json none.json{option}").stdout
+      .contains("\"from\": \"2027-01-{day}T00:00:00.000Z\"")
   })
 }
