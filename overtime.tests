@@ -689,3 +689,55 @@ test "work that rest depends on stays, even where an owed shift fills the stretc
   next = followed_by(first, Awards(), 0, [ward_shift("early", hours(0, 8), [ann, bo])])
   expect assignments(settle(next)) == [("early", :volunteered(bo))]
 }
+
+const dee = 3
+const eve = 4
+
+// All four volunteer for two shifts at the same hours.
+fn east_and_west() -> Period {
+  hospital(
+    [nurse("Ann", 0), nurse("Bo", 60), nurse("Cy", 120), nurse("Dee", 180)],
+    ["east", "west"].map(name => ward_shift(name, daytime(0), [ann, bo, cy, dee])),
+  )
+}
+
+test "a shift that clashes for whoever was due it is owed to the next in line" {
+  monday = east_and_west()
+  closed = close(monday, Map.of_pairs([("east", "Cy"), ("west", "Dee")]))
+  expect closed.differences.map(each => each.due) == [:volunteered(ann), :volunteered(ann)]
+  expect closed.passed_over == [
+    Debt { person: ann, missed: [0], clashing: [1], remedy: :pay(480) },
+    Debt { person: bo, missed: [1], clashing: [], remedy: :pay(480) },
+  ]
+  expect closed.totals == [480, 540, 600, 660]
+  expect carry(closed).staff[bo].owed == [daytime(0)]
+}
+
+test "only the first in line who could have worked a shift is owed it" {
+  monday = east_and_west()
+  closed = close(monday, Map.of_pairs([("east", "Dee"), ("west", "Ann")]))
+  expect closed.passed_over == [
+    Debt { person: ann, missed: [], clashing: [0], remedy: :nothing },
+    Debt { person: bo, missed: [0], clashing: [], remedy: :pay(480) },
+  ]
+  expect closed.totals == [480, 540, 120, 660]
+}
+
+test "the line stops before whoever got the shift" {
+  monday = east_and_west()
+  closed = close(monday, Map.of_pairs([("east", "Bo"), ("west", "Cy")]))
+  expect closed.passed_over == [Debt { person: ann, missed: [0], clashing: [1], remedy: :pay(480) }]
+  expect closed.totals == [480, 540, 600, 180]
+}
+
+test "a shift that someone was due comes before one that they were next in line for" {
+  var monday = east_and_west()
+  monday.staff.push(nurse("Eve", 240))
+  monday.shifts.push(ward_shift("late", hours(15, 23), [bo, eve]))
+  closed = close(monday, Map.of_pairs([("east", "Cy"), ("west", "Dee"), ("late", "Eve")]))
+  expect closed.passed_over == [
+    Debt { person: ann, missed: [0], clashing: [1], remedy: :pay(480) },
+    Debt { person: bo, missed: [2], clashing: [], remedy: :pay(480) },
+  ]
+  expect closed.totals == [480, 540, 600, 660, 720]
+}
