@@ -37,28 +37,64 @@ fn as_it_went(period: Period, books: Daybook, award: Award) -> Decision {
   Decision { shift: award.shift, outcome: :compelled(id), charges }
 }
 
-fn debt(period: Period, awards: [Award], differences: [Difference], id: PersonId) -> Debt {
-  var diary = awards.filter(each => each.person == id).map(each => period.shifts[each.shift].span)
-  diary += period.staff[id].owed
-  var missed = List<ShiftId>(), clashing = List<ShiftId>(), turns = List<Size>()
-  for difference in differences {
-    if difference.due != :volunteered(id) or difference.actual is none { continue }
-    shift = period.shifts[difference.shift]
-    if clerk.obstacle(period, id, diary, shift) is not none {
-      clashing.push(difference.shift)
-      continue
-    }
+// Those who would have said yes to the call, down to whoever got the shift.
+fn line_for(period: Period, books: Daybook, award: Award) -> List<PersonId> {
+  shift = period.shifts[award.shift]
+  var line = List<PersonId>()
+  for id in clerk.call_list(books, shift) {
+    if shift.volunteers[id] == :refuses { continue }
+    if clerk.obstacle_after(period, books, id, shift) is not none { continue }
+    if award.person == id { break }
+    line.push(id)
+  }
 
-    diary.push(shift.span)
-    missed.push(difference.shift)
-    turns.push(length(shift.span))
+  line
+}
+
+// Who is owed each shift.
+type Owing = Map<ShiftId, PersonId>
+
+fn has_room(period: Period, awards: [Award], owing: Owing, id: PersonId, shift: ShiftId) -> Bool {
+  own = awards.filter(each => each.person == id or owing.get(each.shift) == id)
+  diary = period.staff[id].owed + own.map(each => period.shifts[each.shift].span)
+  clerk.obstacle(period, id, diary, period.shifts[shift]) is none
+}
+
+// A shift that was due to a volunteer, and that someone else got.
+data Loss { shift: ShiftId, due: PersonId, line: List<PersonId> }
+
+fn share_out(period: Period, awards: [Award], losses: [Loss]) -> Owing {
+  var owing = Owing()
+  for loss in losses {
+    if has_room(period, awards, owing, loss.due, loss.shift) { owing[loss.shift] = loss.due }
+  }
+
+  for loss in losses {
+    for id in loss.line {
+      if owing.has(loss.shift) { break }
+      if has_room(period, awards, owing, id, loss.shift) { owing[loss.shift] = id }
+    }
+  }
+
+  owing
+}
+
+fn debt(period: Period, losses: [Loss], owing: Owing, id: PersonId) -> Debt {
+  var missed = List<ShiftId>(), clashing = List<ShiftId>(), turns = List<Size>()
+  for loss in losses {
+    if owing.get(loss.shift) == id {
+      missed.push(loss.shift)
+      turns.push(length(period.shifts[loss.shift].span))
+    } else if loss.due == id {
+      clashing.push(loss.shift)
+    }
   }
 
   Debt { person: id, missed, clashing, remedy: auditor.remedy(period, id, turns) }
 }
 
 pub fn close(period: Period, awards: [Award]) -> Accounts {
-  var books = clerk.open_books(period), differences = List<Difference>()
+  var books = clerk.open_books(period), differences = List<Difference>(), losses = List<Loss>()
   for award in awards {
     due = clerk.ring_round(period, books, award.shift).outcome
     decision = as_it_went(period, books, award)
@@ -66,12 +102,17 @@ pub fn close(period: Period, awards: [Award]) -> Accounts {
       differences.push(Difference { shift: award.shift, due, actual: award.person })
     }
 
+    if due is :volunteered(id) and award.person is some(worker) and worker != id {
+      losses.push(Loss { shift: award.shift, due: id, line: line_for(period, books, award) })
+    }
+
     clerk.write_down(period, edit books, decision)
   }
 
+  owing = share_out(period, awards, losses)
   var passed_over = List<Debt>()
   for id in 0..period.staff.size {
-    owed = debt(period, awards, differences, id)
+    owed = debt(period, losses, owing, id)
     for shift_id in owed.missed {
       shift = period.shifts[shift_id]
       if period.agreement.remedy == :makeup_turns {

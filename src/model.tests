@@ -6,7 +6,7 @@ import ./bookkeeper
 import ./clerk
 import ./closing { close_by_id }
 import ./explanation { explain }
-import ./samples { random_award_list, random_awards, random_wards, repeated_wards }
+import ./samples { eager_wards, random_award_list, random_awards, random_wards, repeated_wards }
 import ./settlement { settle }
 
 test "the settlement agrees with a clerk who works by hand" (seed: u64) {
@@ -78,7 +78,7 @@ test "each explanation agrees with the clerk's books at the time" (seed: u64) {
 }
 
 test "the closing agrees with a bookkeeper who works by hand" (seed: u64) {
-  for period in random_wards(seed) {
+  for period in random_wards(seed) + eager_wards(seed) {
     awards = random_award_list(seed, period, settle(period))
     by_hand = bookkeeper.close(period, awards) catch expected {
       _ = close_by_id(period, awards) catch e {
@@ -110,5 +110,29 @@ test "awards that follow the settlement close with no differences, and its figur
     expect closed.totals == settled.totals
     expect closed.makeup == settled.makeup
     expect closed.rotation == settled.rotation
+  }
+}
+
+test "a shift that passed over someone who had room for it is owed to one person" (seed: u64) {
+  for ward in eager_wards(seed) {
+    var period = copy ward
+    period.agreement.remedy = :makeup_turns
+    closed = close_by_id(period, random_award_list(seed, period, settle(period)))
+
+    var books = clerk.open_books(period)
+    for decision in closed.rulings.map(ruling => ruling.actual) {
+      shift = period.shifts[decision.shift]
+      owed = closed.passed_over.count(debt => debt.missed.has(decision.shift))
+      expect owed <= 1
+      for id in clerk.call_list(books, shift) {
+        if (decision.outcome.worker() else break) == id { break }
+        busy = closed.work[id] + closed.owed[id]
+        if shift.is_wanted_by(id) and clerk.obstacle(period, id, busy, shift) is none {
+          expect owed == 1
+        }
+      }
+
+      clerk.write_down(period, edit books, decision)
+    }
   }
 }

@@ -114,6 +114,20 @@ pub fn random_wards(seed: u64) -> List<Period> {
   List.filled_by(20, _ => random_ward(edit rng))
 }
 
+// Everyone accepts each shift that they don't refuse, so the lines for them are long.
+pub fn eager_wards(seed: u64) -> List<Period> {
+  var wards = random_wards(seed)
+  for edit period in wards {
+    period.shifts = period.shifts.map(shift => {
+      var volunteers = copy shift.volunteers
+      for id in 0..period.staff.size { _ = volunteers.get_or_insert(id, :accepts) }
+      Shift { ..shift, volunteers }
+    })
+  }
+
+  wards
+}
+
 // Each ward's shifts happen twice. The second run starts within a minute of where a group would
 // begin, and meets the totals, work and rotation that the first one left.
 pub fn repeated_wards(seed: u64) -> List<Period> {
