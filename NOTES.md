@@ -11,8 +11,9 @@ None.
    none is anyone compelled, and then it's the next eligible person in the rotation.
 4. An offer that someone wasn't eligible to accept never counts as their refusal.
 5. Each person's total rises by exactly the minutes charged, once per shift.
-6. A volunteer whose shift went to someone else is listed with what they're owed, and nobody else is
-   owed anything.
+6. A volunteer whose shift went to someone else is listed with what they're owed. If it clashes for
+   them, it's owed to the first in its line for whom it doesn't. Nobody else is owed anything, and
+   a shift is owed to one person at most.
 7. No shift is settled ahead of one that starts a longest stretch plus a shortest rest before it, or
    more.
 8. No group has more shifts uncovered, or as many uncovered and more compulsory, than it would have
@@ -88,7 +89,11 @@ None.
 - An award to null charges its refusals, and owes nothing. An audit checks its shift's name, and then
   treats it as left out. A shift that's left out of a closing was canceled, and charges nobody.
 - A volunteer is owed all of each shift that they were due and someone else got, unless it clashes
-  with their roster, any of their awards, their `owed`, or shifts owed to them for earlier awards.
+  with their roster, any of their awards, their `owed`, or earlier such shifts that they're owed.
+- Then the shifts that clashed go down their lines, in the awards' order, counting everything owed
+  so far. A line is the volunteers who accepted the shift and were eligible at that award, in the
+  order of offer then. It stops before whoever got it, if they're in it.
+- A shift is under Clashing only for the person who was due it.
 - Remedies take effect after the last award. With pay, each shift owed is charged as worked, and
   each of those charges is rounded by itself. With makeup turns, its length is added to their makeup
   minutes, and the turns are listed in the awards' order.

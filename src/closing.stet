@@ -3,12 +3,15 @@ part proofs/closing
 
 import ./awards { Award, Awards, are_listed_as_named, can_look_up, look_up_in_order, workers }
 import ./comparison { Breach, Difference, are_the_breaches }
-import ./debts { Debt, could_all_be_worked, debt_to, spans_of, split }
+import ./debts { Debt, find_debts, is_payable }
 import ./history { are_books_after, every_turn_is_kept, makeup_after, rotation_after, work_of }
 import ./ledger { Decision }
 import ./names { NameError }
+import ./owing {
+  all_owed_could_be_worked, clashing_for, could_all_be_worked, losses_are_listed, owed_to, spans_of,
+}
 import ./period { Period, PersonId, ShiftId }
-import ./remedies { can_make_good, minutes_in }
+import ./remedies { minutes_in }
 import ./replay { Replay, Ruling, actual_in, are_judged, is_judged }
 import ./rest { Span }
 import ./settlement { order_decides_outcomes, settle, shifts_in }
@@ -34,25 +37,6 @@ spec fn differences_in(rulings: [Ruling]) -> [Difference] {
   rulings.filter(each => each.actual.outcome.worker() != each.due.worker()).map(each => {
     Difference { shift: each.actual.shift, due: each.due, actual: each.actual.outcome.worker() }
   })
-}
-
-// They were due these shifts as a volunteer, and someone else got them.
-spec fn lost_by(rulings: [Ruling], id: PersonId) -> [ShiftId] {
-  rulings
-    .filter(each => {
-      each.due == :volunteered(id) and each.actual.outcome.worker() is some(other) and other != id
-    })
-    .map(each => each.actual.shift)
-}
-
-spec fn owed_to(period: Period, rulings: [Ruling], id: PersonId) -> [ShiftId] {
-  person = period.staff.get(id) else return []
-  split(period, person, work_of(period, actual_in(rulings), id), lost_by(rulings, id)).missed
-}
-
-spec fn is_payable(period: Period, rulings: [Ruling], id: PersonId) -> Bool {
-  person = period.staff.get(id) else return true
-  can_make_good(period.agreement.remedy, person, minutes_in(period, owed_to(period, rulings, id)))
 }
 
 // What these shifts come to if each is charged as worked, to the nearest minute.
@@ -89,34 +73,6 @@ fn find_differences(rulings: [Ruling]) -> List<Difference> {
   })
 
   compared.filter(each => each.actual != each.due.worker())
-}
-
-// Gives everyone on the staff a debt, which is empty unless they were passed over.
-fn find_debts(period: Period, rulings: [Ruling], work: [List<Span>]) -> List<Debt> {
-  proved require work.size == period.staff.size
-  proved require every id in 0..work.size { work[id] == work_of(period, actual_in(rulings), id) }
-  claim if succeeds {
-    result.size == period.staff.size and every id, debt in result {
-      debt.person == id
-        and debt.is_for(period, work[id], lost_by(rulings, id))
-        and could_all_be_worked(period, id, work[id], debt.missed)
-    }
-  }
-
-  claim if every id in 0..period.staff.size { is_payable(period, rulings, id) } { succeeds }
-
-  var lost = List.filled(period.staff.size, List<ShiftId>())
-  for at, ruling in rulings {
-    invariant every id in 0..lost.size { lost[id] == lost_by(rulings[..at], id) }
-
-    :volunteered(due) = ruling.due else continue
-    worker = ruling.actual.outcome.worker() else continue
-    if worker != due { lost[due].push(ruling.actual.shift) }
-  }
-
-  var debts = List<Debt>()
-  for id, shifts in lost { debts.push(debt_to(period, id, work[id], shifts)) }
-  debts
 }
 
 // Pay stands in for the shifts, so it counts toward a total as they would have.
@@ -172,28 +128,26 @@ pub fn close_by_id(period: Period, awards: [Award]) -> Closing {
   claim if succeeds { result.differences == differences_in(result.rulings) }
   claim if succeeds { are_the_breaches(period, workers(awards), result.breaches) }
 
-  // A volunteer whose shift went to someone else is listed once, and nobody else is listed.
+  // A volunteer whose shift went to someone else is listed once, as is anyone who is owed a shift
+  // as the next in line. Nobody else is listed.
   claim if succeeds {
     every id in 0..period.staff.size {
-      result.passed_over.count(debt => debt.person == id)
-        == if lost_by(result.rulings, id).size > 0 { 1 } else { 0 }
+      is_listed = result.rulings.any(ruling => ruling.passed_over() == id)
+        or owed_to(period, result.rulings, id).size > 0
+      result.passed_over.count(debt => debt.person == id) == if is_listed { 1 } else { 0 }
     }
   }
 
-  // Each of them is owed for just the shifts that they lost and that don't clash.
+  // Each lost shift is owed to whoever was due it or, if it clashes, to the next in line.
   claim if succeeds {
-    every debt in result.passed_over {
-      work = work_of(period, actual_in(result.rulings), debt.person)
-      debt.is_for(period, work, lost_by(result.rulings, debt.person))
-    }
+    every debt in result.passed_over { debt.is_for(period, result.rulings) }
   }
 
   // Nobody is owed for shifts that they couldn't all have worked beside their real work, and
   // what earlier closings owed them.
   claim if succeeds {
     every debt in result.passed_over {
-      work = work_of(period, actual_in(result.rulings), debt.person)
-      could_all_be_worked(period, debt.person, work, debt.missed)
+      could_all_be_worked(period, result.rulings, debt.person, debt.missed)
     }
   }
 
@@ -224,6 +178,20 @@ pub fn close_by_id(period: Period, awards: [Award]) -> Closing {
 
   Replay { rulings, ledger } = replay.replay(period, awards)
   debts = find_debts(period, rulings, ledger.work)
+  prove every debt in debts {
+    could_all_be_worked(period, rulings, debt.person, debt.missed)
+  } by {
+    all_owed_could_be_worked(period, rulings, debt.person)
+  }
+
+  prove every id in 0..debts.size {
+    (debts[id].missed.size + debts[id].clashing.size > 0)
+      == (rulings.any(ruling => ruling.passed_over() == id)
+        or owed_to(period, rulings, id).size > 0)
+  } by {
+    losses_are_listed(period, rulings, rulings.size, id)
+  }
+
   Closing {
     period,
     differences: find_differences(rulings),

@@ -1,90 +1,140 @@
-// What a closing owes to a volunteer who was passed over.
-import ./eligibility { find_obstacle, is_eligible, is_qualified }
-import ./period { Period, Person, PersonId, ShiftId }
+// What a closing owes to the volunteers who were passed over.
+import ./eligibility { find_obstacle }
+import ./history { work_of }
+import ./owing {
+  clashes, clashing_for, commitments_of, fits, missed_by, next_in_line, owed_as_due, owed_so_far,
+  owed_to, spans_of,
+}
+import ./period { Period, PersonId, ShiftId }
 import ./remedies { Remedy, can_make_good, makes_good, minutes_in, remedy_for }
-import ./rest { Span, is_clear_of, is_safe, stays_safe }
+import ./replay { Ruling, actual_in }
+import ./rest { Span }
 
-// They were due the shifts in both lists, and someone else got them.
+// Someone else got the shifts in both lists.
 pub data Debt {
   person: PersonId,
-  missed: List<ShiftId>,    // The remedy is for all of these.
-  clashing: List<ShiftId>,  // They couldn't have worked these as well, so nothing is owed for them.
+  missed: List<ShiftId>,    // They were due these, or next in line. The remedy is for all of them.
+  clashing: List<ShiftId>,  // They were due these, but couldn't have worked them as well.
   remedy: Remedy,
 }
 
-pub spec fn spans_of(period: Period, shifts: [ShiftId]) -> [Span] {
-  shifts.filter_map(id => period.shifts.get(id)?.span)
-}
-
-pub spec data Split { missed: List<ShiftId>, clashing: List<ShiftId> }
-
-// A lost shift is owed if they'd be eligible for it, beside their real work and the earlier ones
-// that they're owed, from this period or another.
-pub spec fn split(period: Period, person: Person, work: [Span], lost: [ShiftId]) -> Split {
-  last = lost.last() else return Split { missed: [], clashing: [] }
-  earlier = split(period, person, work, lost[..lost.size - 1])
-  busy = work + person.owed + spans_of(period, earlier.missed)
-  if period.shifts.get(last) is some(shift)
-      and is_eligible(period.agreement.rest, person, busy, shift) {
-    Split { ..earlier, missed: earlier.missed + [last] }
-  } else {
-    Split { ..earlier, clashing: earlier.clashing + [last] }
-  }
-}
-
-pub spec fn Debt.is_for(self, period: Period, work: [Span], lost: [ShiftId]) -> Bool {
+pub spec fn Debt.is_for(self, period: Period, rulings: [Ruling]) -> Bool {
   person = period.staff.get(@person) else return false
-  @missed == split(period, person, work, lost).missed
-    and @clashing == split(period, person, work, lost).clashing
+  @missed == owed_to(period, rulings, @person)
+    and @clashing == clashing_for(period, rulings, rulings.size, @person)
     and makes_good(period.agreement.remedy, person, minutes_in(period, @missed), @remedy)
 }
 
-// They could have worked every one of these shifts, on top of their real work and what earlier
-// closings owed them.
-pub spec fn could_all_be_worked(
-  period: Period,
-  id: PersonId,
-  work: [Span],
-  shifts: [ShiftId],
-) -> Bool {
-  person = period.staff.get(id) else return false
-  fixed = work + person.owed
-  is_safe(period.agreement.rest, fixed + spans_of(period, shifts), fixed.size)
-    and every each in shifts {
-      period.shifts.get(each) is some(shift)
-        and is_qualified(person, shift)
-        and is_clear_of(person.leave, shift.span)
-    }
+pub spec fn is_payable(period: Period, rulings: [Ruling], id: PersonId) -> Bool {
+  person = period.staff.get(id) else return true
+  can_make_good(period.agreement.remedy, person, minutes_in(period, owed_to(period, rulings, id)))
 }
 
-// `work` is their roster and all of their awards. `lost` is the shifts that they were due and
-// someone else got, in the order of the awards.
-pub fn debt_to(period: Period, id: PersonId, work: [Span], lost: [ShiftId]) -> Debt {
-  require id < period.staff.size
-  claim if succeeds { result.person == id and result.is_for(period, work, lost) }
-  claim if succeeds { could_all_be_worked(period, id, work, result.missed) }
+// Here and below, `busy` has each person's real work, and everything that's owed to them so far.
+fn has_room(period: Period, busy: [List<Span>], id: PersonId, shift: ShiftId) -> Bool {
+  find_obstacle(period.agreement.rest, period.staff[id], busy[id], period.shifts[shift]) is none
+}
 
-  spec owed = minutes_in(period, split(period, period.staff[id], work, lost).missed)
-  claim if can_make_good(period.agreement.remedy, period.staff[id], owed) { succeeds }
+// Owes each lost shift to whoever was due it, if they have room. Says which of the awards clashed.
+fn owe_those_due(period: Period, rulings: [Ruling], edit busy: [List<Span>]) -> List<Bool> {
+  proved require every id in 0..busy.size { busy[id] == commitments_of(period, rulings, id) }
+  claim result.size == rulings.size
+    and every at in 0..rulings.size { result[at] == clashes(period, rulings, at) }
+  claim every id in 0..busy.size {
+    busy[id]
+      == commitments_of(period, rulings, id)
+        + spans_of(period, owed_as_due(period, rulings, rulings.size, id))
+  }
 
-  person = period.staff[id]
-  var busy = work + person.owed, missed = List<ShiftId>(), clashing = List<ShiftId>()
-  for at, shift_id in lost {
-    invariant missed == split(period, person, work, lost[..at]).missed
-    invariant clashing == split(period, person, work, lost[..at]).clashing
-    invariant busy == work + person.owed + spans_of(period, missed)
-    invariant could_all_be_worked(period, id, work, missed)
+  var clashed = List.filled(rulings.size, false)
+  for at, ruling in rulings {
+    invariant every each in 0..rulings.size {
+      clashed[each] == (each < at and clashes(period, rulings, each))
+    }
 
-    shift = period.shifts[shift_id]
-    if find_obstacle(period.agreement.rest, person, busy, shift) is none {
-      proof stays_safe(period.agreement.rest, busy, work.size + person.owed.size, shift.span)
-      busy.push(shift.span)
-      missed.push(shift_id)
+    invariant every id in 0..busy.size {
+      busy[id]
+        == commitments_of(period, rulings, id)
+          + spans_of(period, owed_as_due(period, rulings, at, id))
+    }
+
+    due = ruling.passed_over() else continue
+    shift = ruling.actual.shift
+    if has_room(period, busy, due, shift) {
+      busy[due].push(period.shifts[shift].span)
     } else {
-      clashing.push(shift_id)
+      clashed[at] = true
     }
   }
 
-  remedy = remedy_for(period.agreement.remedy, person, period.lengths(missed))
-  Debt { person: id, missed, clashing, remedy }
+  clashed
+}
+
+fn first_with_room(period: Period, rulings: [Ruling], at: Size, busy: [List<Span>]) -> PersonId? {
+  proved require at < rulings.size
+  proved require every id in 0..busy.size {
+    busy[id]
+      == commitments_of(period, rulings, id)
+        + spans_of(period, owed_so_far(period, rulings, at, id))
+  }
+
+  claim result == next_in_line(period, rulings, at)
+
+  ruling = rulings[at]
+  for place, id in ruling.line {
+    invariant every ahead in ruling.line[..place] {
+      not fits(period, rulings, ahead, owed_so_far(period, rulings, at, ahead), ruling.actual.shift)
+    }
+
+    if has_room(period, busy, id, ruling.actual.shift) { return id }
+  }
+
+  none
+}
+
+// Gives everyone on the staff a debt, which is empty unless they were passed over. `work` has each
+// person's roster and all of their awards.
+pub fn find_debts(period: Period, rulings: [Ruling], work: [List<Span>]) -> List<Debt> {
+  proved require work.size == period.staff.size
+  proved require every id in 0..work.size { work[id] == work_of(period, actual_in(rulings), id) }
+  claim if succeeds {
+    result.size == period.staff.size
+      and every id, debt in result { debt.person == id and debt.is_for(period, rulings) }
+  }
+
+  claim if every id in 0..period.staff.size { is_payable(period, rulings, id) } { succeeds }
+
+  var busy = List.filled_by(work.size, id => work[id] + period.staff[id].owed)
+  clashed = owe_those_due(period, rulings, edit busy)
+
+  var missed = List.filled(work.size, List<ShiftId>())
+  var clashing = List.filled(work.size, List<ShiftId>())
+  for at, ruling in rulings {
+    invariant every id in 0..work.size { missed[id] == missed_by(period, rulings, at, id) }
+    invariant every id in 0..work.size { clashing[id] == clashing_for(period, rulings, at, id) }
+    invariant every id in 0..work.size {
+      owed = owed_so_far(period, rulings, at, id)
+      busy[id] == commitments_of(period, rulings, id) + spans_of(period, owed)
+    }
+
+    due = ruling.passed_over() else continue
+    shift = ruling.actual.shift
+    if not clashed[at] {
+      missed[due].push(shift)
+      continue
+    }
+
+    clashing[due].push(shift)
+    next = first_with_room(period, rulings, at, busy) else continue
+    missed[next].push(shift)
+    busy[next].push(period.shifts[shift].span)
+  }
+
+  var debts = List<Debt>()
+  for id, person in period.staff {
+    remedy = remedy_for(period.agreement.remedy, person, period.lengths(missed[id]))
+    debts.push(Debt { person: id, missed: missed[id], clashing: clashing[id], remedy })
+  }
+
+  debts
 }

@@ -1,9 +1,18 @@
-import ./samples { ann, hours, open_shift, ward }
+import ./awards { Award }
+import ./replay { replay }
+import ./samples { ann, bo, cy, hours, open_shift, ward }
 
-// Ann lost a shift at each of these times, in this order.
+// `workers` says who actually got each shift.
+fn debts_after(period: Period, workers: [PersonId]) -> List<Debt> {
+  awards = List.filled_by(workers.size, shift => Award { shift, person: workers[shift] })
+  replayed = replay(period, awards)
+  find_debts(period, replayed.rulings, replayed.ledger.work)
+}
+
+// Ann lost a shift at each of these times, in this order, and was then awarded her work.
 fn owed(work: [Span], lost: [Span]) -> Debt {
-  period = ward([0], lost.map(span => open_shift(span, [ann])))
-  debt_to(period, ann, work, List.filled_by(lost.size, id => ShiftId(id)))
+  period = ward([0, 0], (lost + work).map(span => open_shift(span, [ann])))
+  debts_after(period, lost.map(_ => PersonId(bo)) + work.map(_ => PersonId(ann)))[ann]
 }
 
 test "each lost shift is owed in full, in the order of the awards" {
@@ -24,4 +33,26 @@ test "a shift that's owed can make a later award clash, but one that clashes can
 test "shifts that fit in pairs aren't all owed if together they make too long a stretch" {
   debt = owed([hours(4, 9)], [hours(0, 4), hours(12, 16)])
   expect debt.missed == [0] and debt.clashing == [1]
+}
+
+test "shifts stay in the awards' order, though those that someone was due are decided first" {
+  var period =
+    ward([0, 10, 9000], [open_shift(hours(0, 4), [ann, bo]), open_shift(hours(48, 60), [bo])])
+  period.staff[ann].owed = [hours(0, 8)]
+  expect debts_after(period, [cy, cy])[bo]
+    == Debt { person: bo, missed: [0, 1], clashing: [], remedy: :makeup_turns([240, 720]) }
+}
+
+test "shifts at the same hours go down the line, one to each person" {
+  period = ward([0, 10, 20, 9000], List.filled(4, open_shift(hours(0, 8), [cy, bo, ann])))
+  expect debts_after(period, [3, 3, 3, 3]).map(debt => (debt.missed, debt.clashing))
+    == [([0], [1, 2, 3]), ([1], []), ([2], []), ([], [])]
+}
+
+test "pay isn't guessed for the next in line" {
+  var period = ward([0, 10, 9000], [open_shift(hours(0, 8), [ann, bo])])
+  period.agreement.remedy = :pay_percent(150)
+  period.staff[ann].owed = [hours(0, 8)]
+  period.staff[bo].name = "Bo"
+  expect debts_after(period, [cy]) fails :no_rate("Bo")
 }

@@ -4,8 +4,8 @@ import ./eligibility { Obstacle, find_obstacle }
 import ./period { Period, PersonId, Shift, ShiftId }
 import ./rest { Span }
 import ./turns {
-  Books, charges_the_right_people, is_charged_rightly, is_due, keeps_the_rules, leads_to,
-  makeup_left, turned_down,
+  Books, charges_the_right_people, is_charged_rightly, is_due, is_the_line, keeps_the_rules,
+  leads_to, makeup_left, turned_down,
 }
 
 pub type Outcome = volunteered(PersonId) | compelled(PersonId) | uncovered
@@ -127,6 +127,25 @@ pub fn Ledger.choose(self, shift: Shift) -> Outcome {
   if @first_to_accept(shift) is some(id) { return :volunteered(id) }
   if @rotation.first_where(id => @obstacle(id, shift) is none) is some(id) { return :compelled(id) }
   :uncovered
+}
+
+fn Ledger.would_take(self, id: PersonId, shift: Shift) -> Bool {
+  shift.is_wanted_by(id) and @obstacle(id, shift) is none
+}
+
+// The eligible volunteers who accept the shift, in the order of offer. The line stops before
+// whoever got the shift, if they're in it.
+pub fn Ledger.line(self, shift: Shift, worker: PersonId?) -> List<PersonId> {
+  claim is_the_line(@period, @books(), shift, worker, result)
+
+  var line = shift.volunteers.keys()
+  if worker is some(last) and @would_take(last, shift) {
+    line.retain(id => @is_asked_before(id, last))
+  }
+
+  line.retain(id => @would_take(id, shift))
+  line.sort_with((a, b) => @is_asked_before(a, b))
+  line
 }
 
 // The offer stops at the first volunteer who accepts it.

@@ -4,10 +4,27 @@ import ./awards { Award }
 import ./history { are_books_after }
 import ./ledger { Decision, Ledger, Outcome }
 import ./period { Period, PersonId, Shift }
-import ./turns { Books, is_charged_rightly, is_due }
+import ./turns { Books, is_charged_rightly, is_due, is_the_line }
 
 // Who was due a shift when it was awarded, and who really got it and was charged.
-pub data Ruling { due: Outcome, actual: Decision }
+pub data Ruling {
+  due: Outcome,
+  actual: Decision,
+  line: List<PersonId>,  // The willing, eligible volunteers in order, up to whoever got the shift.
+}
+
+// The volunteer who was due the shift, if someone else got it.
+pub fn Ruling.passed_over(self) -> PersonId? {
+  // Other claims call this, so a slip here would change them too.
+  claim every id: PersonId {
+    (result == id)
+      == (@due == :volunteered(id) and @actual.outcome.worker() is some(other) and other != id)
+  }
+
+  :volunteered(due) = @due else return none
+  worker = try @actual.outcome.worker()
+  if worker == due { none } else { due }
+}
 
 // There is a ruling for each award, and the ledger stands where the last one left it.
 pub data Replay { rulings: List<Ruling>, ledger: Ledger }
@@ -27,6 +44,7 @@ pub spec fn is_judged(period: Period, books: Books, award: Award, ruling: Ruling
     and is_due(period, books, shift, ruling.due)
     and is_outcome_of(shift, award.person, ruling.actual.outcome)
     and is_charged_rightly(period, books, ruling.actual)
+    and is_the_line(period, books, shift, award.person, ruling.line)
 }
 
 pub spec fn actual_in(rulings: [Ruling]) -> [Decision] { rulings.map(ruling => ruling.actual) }
@@ -61,8 +79,9 @@ pub fn replay(period: Period, awards: [Award]) -> Replay {
     shift = period.shifts[award.shift]
     due = ledger.choose(shift)
     actual = ledger.decision_for(award.shift, actual_outcome(shift, award.person))
+    line = ledger.line(shift, award.person)
     ledger.enter(actual)
-    rulings.push(Ruling { due, actual })
+    rulings.push(Ruling { due, actual, line })
   }
 
   Replay { rulings, ledger }

@@ -41,3 +41,12 @@ test "someone compelled out of turn goes to the back, but someone exempt doesn't
   expect replayed(period, [bo]).ledger.rotation == [ann, cy, bo]
   expect replayed(period, [3]).ledger.rotation == [ann, bo, cy]
 }
+
+test "a line is in the order of offer, and only stops before a worker who is in it" {
+  var period = ward([0, 10, 20, 30, 5], [open_shift(hours(0, 8), [ann, bo, cy, 3], refuses: [4])])
+  period.staff[3].makeup_minutes = 1
+  expect replayed(period, [bo]).rulings[0].line == [3, ann]
+  expect replayed(period, [4]).rulings[0].line == [3, ann, bo, cy]
+  period.staff[bo].leave = [hours(0, 24)]
+  expect replayed(period, [bo]).rulings[0].line == [3, ann, cy]
+}

@@ -47,6 +47,36 @@ spec fn goes_to_lowest(period: Period, books: Books, shift: Shift, outcome: Outc
   }
 }
 
+// They could and would have worked the shift. If that goes for whoever got it too, they were ahead.
+pub spec fn is_in_line(
+  period: Period,
+  books: Books,
+  shift: Shift,
+  worker: PersonId?,
+  id: PersonId,
+) -> Bool {
+  is_willing_and_able(period, books, shift, id)
+    and if worker is some(last) and is_willing_and_able(period, books, shift, last) {
+      books.is_ahead(id, last)
+    } else {
+      true
+    }
+}
+
+pub spec fn is_the_line(
+  period: Period,
+  books: Books,
+  shift: Shift,
+  worker: PersonId?,
+  line: [PersonId],
+) -> Bool {
+  opaque
+  (every id: PersonId { line.has(id) == is_in_line(period, books, shift, worker, id) })
+    and every later in 0..line.size {
+      every earlier in 0..later { not books.is_ahead(line[later], line[earlier]) }
+    }
+}
+
 // Everyone ahead of a compelled person was ineligible, as is everyone if a shift is uncovered.
 spec fn follows_rotation(period: Period, books: Books, shift: Shift, outcome: Outcome) -> Bool {
   match outcome {

@@ -47,9 +47,12 @@ pub fn closes_as_settled(period: Period, awards: [Award]) -> ProofOnly<Bool> {
   settled = settle(period)
   replayed = replay.replay(period, awards)
   prove if follow(awards, settled.decisions) {
-    every id: PersonId { lost_by(replayed.rulings, id) == [] }
+    every id: PersonId { owed_to(period, replayed.rulings, id) == [] }
   } by {
     all_are_upheld(period, settled.decisions, awards, replayed.rulings)
+    prove every id: PersonId { owed_to(period, replayed.rulings, id) == [] } by {
+      losses_are_listed(period, replayed.rulings, replayed.rulings.size, id)
+    }
   }
 
   closed = close_by_id(period, awards) catch _ {
@@ -64,8 +67,11 @@ pub fn closes_as_settled(period: Period, awards: [Award]) -> ProofOnly<Bool> {
   prove if follow(awards, settled.decisions) { agrees } by {
     all_are_upheld(period, settled.decisions, awards, closed.rulings)
     order_decides_outcomes(period, settled.decisions, actual_in(closed.rulings))
-    prove every id: PersonId { lost_by(closed.rulings, id) == [] }
-    prove every id: PersonId { owed_to(period, closed.rulings, id) == [] }
+    prove every ruling in closed.rulings { ruling.passed_over() is none }
+    prove every id: PersonId { owed_to(period, closed.rulings, id) == [] } by {
+      losses_are_listed(period, closed.rulings, closed.rulings.size, id)
+    }
+
     prove closed.differences == []
     prove every debt in closed.passed_over { false }
     prove closed.passed_over == []

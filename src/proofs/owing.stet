@@ -1,0 +1,156 @@
+// Why everyone could have worked all that they're owed. That holds in the order that the shifts are
+// decided, since each fits beside those before it, and the awards' order has the same shifts.
+part of owing
+
+proof fn one_more_fits(
+  period: Period,
+  rulings: [Ruling],
+  id: PersonId,
+  shifts: [ShiftId],
+  added: ShiftId,
+) {
+  require could_all_be_worked(period, rulings, id, shifts), fits(period, rulings, id, shifts, added)
+  claim could_all_be_worked(period, rulings, id, shifts + [added])
+
+  prove not shifts.has(added)
+  prove (shifts + [added]).filter(other => other != added) == shifts
+  prove every shift in shifts {
+    fits(period, rulings, id, (shifts + [added]).filter(other => other != shift), shift)
+  } by {
+    still_fits(period, rulings, id, shifts, added, shift)
+  }
+}
+
+proof fn still_fits(
+  period: Period,
+  rulings: [Ruling],
+  id: PersonId,
+  shifts: [ShiftId],
+  added: ShiftId,
+  shift: ShiftId,
+) {
+  require shifts.has(shift), shift != added, fits(period, rulings, id, shifts, added)
+  require fits(period, rulings, id, shifts.filter(other => other != shift), shift)
+  claim fits(period, rulings, id, (shifts + [added]).filter(other => other != shift), shift)
+
+  rule = period.agreement.rest
+  span = period.shifts[shift].span
+  added_span = period.shifts[added].span
+  all = commitments_of(period, rulings, id) + spans_of(period, shifts)
+  others =
+    commitments_of(period, rulings, id) + spans_of(period, shifts.filter(other => other != shift))
+  prove all.has(span)
+  rested_beside_less(rule, others, all, span)
+  stays_rested(rule, all, span, added_span)
+  rested_beside_less(rule, all + [added_span], others + [added_span], span)
+  prove others + [added_span]
+    == commitments_of(period, rulings, id)
+      + spans_of(period, (shifts + [added]).filter(other => other != shift))
+}
+
+proof fn those_due_fit(period: Period, rulings: [Ruling], count: Int, id: PersonId) {
+  claim could_all_be_worked(period, rulings, id, owed_as_due(period, rulings, count, id))
+  decreases count
+
+  if rulings.get(count - 1) is some(last) {
+    those_due_fit(period, rulings, count - 1, id)
+    earlier = owed_as_due(period, rulings, count - 1, id)
+    if fits(period, rulings, id, earlier, last.actual.shift) {
+      one_more_fits(period, rulings, id, earlier, last.actual.shift)
+    }
+  }
+}
+
+proof fn those_next_fit(period: Period, rulings: [Ruling], count: Int, id: PersonId) {
+  claim could_all_be_worked(period, rulings, id, owed_so_far(period, rulings, count, id))
+  decreases count
+
+  if rulings.get(count - 1) is some(last) {
+    those_next_fit(period, rulings, count - 1, id)
+    earlier = owed_so_far(period, rulings, count - 1, id)
+    if clashes(period, rulings, count - 1) and next_in_line(period, rulings, count - 1) == id {
+      one_more_fits(period, rulings, id, earlier, last.actual.shift)
+      prove owed_so_far(period, rulings, count, id) == earlier + [last.actual.shift]
+    }
+  } else {
+    those_due_fit(period, rulings, rulings.size, id)
+  }
+}
+
+proof fn same_shifts(period: Period, rulings: [Ruling], count: Int, id: PersonId, shift: ShiftId) {
+  claim missed_by(period, rulings, count, id).count_of(shift)
+      + owed_as_due(period, rulings, rulings.size, id).count_of(shift)
+    == owed_as_due(period, rulings, count, id).count_of(shift)
+      + owed_so_far(period, rulings, count, id).count_of(shift)
+  decreases count
+
+  if count > 0 { same_shifts(period, rulings, count - 1, id, shift) }
+}
+
+proof fn fits_beside_less(
+  period: Period,
+  rulings: [Ruling],
+  id: PersonId,
+  more: [ShiftId],
+  less: [ShiftId],
+  shift: ShiftId,
+) {
+  require fits(period, rulings, id, more, shift), every other in less { more.has(other) }
+  claim fits(period, rulings, id, less, shift)
+
+  fixed = commitments_of(period, rulings, id)
+  prove every span in spans_of(period, less) { spans_of(period, more).has(span) }
+  rested_beside_less(
+    period.agreement.rest,
+    fixed + spans_of(period, more),
+    fixed + spans_of(period, less),
+    period.shifts[shift].span,
+  )
+}
+
+pub proof fn all_owed_could_be_worked(period: Period, rulings: [Ruling], id: PersonId) {
+  claim could_all_be_worked(period, rulings, id, owed_to(period, rulings, id))
+
+  decided = owed_so_far(period, rulings, rulings.size, id)
+  listed = owed_to(period, rulings, id)
+  those_next_fit(period, rulings, rulings.size, id)
+  prove every shift: ShiftId { listed.count_of(shift) == decided.count_of(shift) } by {
+    same_shifts(period, rulings, rulings.size, id, shift)
+  }
+
+  prove every shift in listed { decided.has(shift) } by {
+    count_of_positive(listed, shift)
+    count_of_positive(decided, shift)
+  }
+
+  prove every shift in listed {
+    fits(period, rulings, id, listed.filter(other => other != shift), shift)
+  } by {
+    fits_beside_less(
+      period,
+      rulings,
+      id,
+      decided.filter(other => other != shift),
+      listed.filter(other => other != shift),
+      shift,
+    )
+  }
+}
+
+// A lost shift is on one of the two lists of whoever was due it, and only lost shifts are on any.
+pub proof fn losses_are_listed(period: Period, rulings: [Ruling], count: Int, id: PersonId) {
+  require 0 <= count <= rulings.size
+  claim if any at in 0..count { rulings[at].passed_over() == id } {
+    missed_by(period, rulings, count, id).size + clashing_for(period, rulings, count, id).size > 0
+  } else {
+    clashing_for(period, rulings, count, id) == []
+  }
+
+  claim if every ruling in rulings { ruling.passed_over() is none } {
+    missed_by(period, rulings, count, id) == []
+  }
+
+  decreases count
+
+  if count > 0 { losses_are_listed(period, rulings, count - 1, id) }
+}
