@@ -30,6 +30,12 @@ pub spec fn are_listed_as_named(period: Period, awards: Awards, listed: [Award])
     and every at, name in awards.keys() { is_as_named(period, awards, name, listed[at]) }
 }
 
+pub spec fn repeats_no_shift(awards: [Award]) -> Bool {
+  every later in 0..awards.size {
+    every earlier in 0..later { awards[earlier].shift != awards[later].shift }
+  }
+}
+
 // The ids are for just the shifts that the awards name a person for, and give each to that person.
 pub spec fn are_as_named(period: Period, awards: Awards, ids: AwardIds) -> Bool {
   (every shift, id in ids {
@@ -57,6 +63,7 @@ pub spec fn can_look_up(period: Period, awards: Awards) -> Bool {
 pub fn look_up_in_order(period: Period, awards: Awards) -> List<Award> {
   claim succeeds == can_look_up(period, awards)
   claim if succeeds { are_listed_as_named(period, awards, result) }
+  claim if succeeds { repeats_no_shift(result) }
 
   person_ids = index_names(period.staff.map(person => person.name), "staff")
   shift_ids = index_names(period.shifts.map(shift => shift.name), "shifts")

@@ -1,7 +1,9 @@
 // Closes a period on its actual awards.
 part proofs/closing
 
-import ./awards { Award, Awards, are_listed_as_named, can_look_up, look_up_in_order, workers }
+import ./awards {
+  Award, Awards, are_listed_as_named, can_look_up, look_up_in_order, repeats_no_shift, workers,
+}
 import ./comparison { Breach, Difference, are_the_breaches }
 import ./debts { Debt, find_debts, is_payable }
 import ./history { are_books_after, every_turn_is_kept, makeup_after, rotation_after, work_of }
@@ -65,6 +67,14 @@ spec fn Closing.adds_up_for(self, id: PersonId) -> Bool {
     and @makeup[id] == makeup_after(@period, actual_in(@rulings), id) + added
 }
 
+spec fn share_no_shift(debts: [Debt]) -> Bool {
+  every debt in debts {
+    every other in debts {
+      debt.person == other.person or every shift in debt.missed { not other.missed.has(shift) }
+    }
+  }
+}
+
 fn find_differences(rulings: [Ruling]) -> List<Difference> {
   claim result == differences_in(rulings)
 
@@ -107,6 +117,9 @@ pub fn close(period: Period, awards: Awards) -> Closing {
     }
   }
 
+  // A shift is owed to one person at most.
+  claim if succeeds { share_no_shift(result.passed_over) }
+
   // It's refused over a name that can't be looked up, and otherwise only as `close_by_id` is.
   claim if can_look_up(period, awards) { never fails NameError } else { fails NameError }
   claim if look_up_in_order(period, awards) returns listed
@@ -142,6 +155,8 @@ pub fn close_by_id(period: Period, awards: [Award]) -> Closing {
   claim if succeeds {
     every debt in result.passed_over { debt.is_for(period, result.rulings) }
   }
+
+  claim if succeeds and repeats_no_shift(awards) { share_no_shift(result.passed_over) }
 
   // Nobody is owed for shifts that they couldn't all have worked beside their real work, and
   // what earlier closings owed them.

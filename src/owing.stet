@@ -87,6 +87,12 @@ pub spec fn creditor(period: Period, rulings: [Ruling], at: Int) -> PersonId? {
 
 // All that they're owed, in the awards' order.
 pub spec fn missed_by(period: Period, rulings: [Ruling], count: Int, id: PersonId) -> [ShiftId] {
+  claim every shift in result {
+    any at in 0..rulings.size {
+      rulings[at].actual.shift == shift and creditor(period, rulings, at) == id
+    }
+  }
+
   decreases count
 
   last = rulings.get(count - 1) else return []

@@ -51,6 +51,11 @@ pub spec fn actual_in(rulings: [Ruling]) -> [Decision] { rulings.map(ruling => r
 
 // Each award has its ruling, by the books that the awards before it lead to.
 pub spec fn are_judged(period: Period, awards: [Award], rulings: [Ruling]) -> Bool {
+  claim if result {
+    rulings.size == awards.size
+      and every at, award in awards { rulings[at].actual.shift == award.shift }
+  }
+
   if rulings.size != awards.size { return false }
   if awards.size == 0 { return true }
   last = awards.size - 1
