@@ -741,3 +741,21 @@ test "a shift that someone was due comes before one that they were next in line 
   ]
   expect closed.totals == [480, 540, 600, 660, 720]
 }
+
+// Ann worked sun, and the next period lists a shift of that name at these times.
+fn sunday_again(span: Span) -> Period {
+  followed_by(sunday(), Map.of_pairs([("sun", "Ann")]), none, [ward_shift("sun", span, [ann, bo])])
+}
+
+test "a shift that was carried can't be awarded to the same person again" {
+  next = sunday_again(sunday_night)
+  expect close(next, Map.of_pairs([("sun", "Ann")])) fails
+}
+
+test "an award that only overlaps a roster's entry is ineligible, and is charged" {
+  next = sunday_again(each(hours(-5, 6), hours(-4, 7)))
+  closed = close(next, Map.of_pairs([("sun", "Ann")]))
+  expect closed.breaches == [Breach { shift: 0, person: ann, obstacle: :already_working }]
+  expect closed.passed_over == [Debt { person: bo, missed: [0], clashing: [], remedy: :pay(660) }]
+  expect closed.totals == [1380, 2660, 2000]
+}

@@ -289,3 +289,19 @@ test "the time carried from is kept, and only ever moves forward" with scenarios
       .contains("\"from\": \"2027-01-{day}T00:00:00.000Z\"")
   })
 }
+
+test "an award that's already in the roster is refused, except by an audit" with scenarios {
+  command = each("close", "carry")
+  with_tool(() => {
+    next =
+      with_shift(next_week, "mon-icu", "2027-01-11T15:00:00-05:00", "2027-01-11T23:00:00-05:00")
+    write_file("next.json", next)
+    write_file("again.json", `[{"shift": "mon-icu", "person": "Ann"}]`)
+    expect run_command("{command} next.json again.json") == CommandResult {
+      exit_code: 2,
+      stderr: "overtime: next.json: shift mon-icu is awarded to Ann, whose roster already has it\n",
+    }
+
+    expect run_command("audit next.json again.json").stdout.contains("Ann      already working\n")
+  })
+}
