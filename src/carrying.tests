@@ -3,7 +3,7 @@ import random
 import ./clerk
 import ./closing { close }
 import ./period { Shift }
-import ./reading { read_period }
+import ./reading { EarlyShiftError, read_period }
 import ./rest { Span }
 import ./samples { random_named_awards, random_wards }
 import ./settlement { settle }
@@ -112,5 +112,23 @@ test "a carried file is refused just if a shift is too early, or else judged as 
     expect settle(trimmed).decisions == settle(whole).decisions
     expect close(trimmed, awards).passed_over == close(whole, awards).passed_over
     expect not is_too_early
+  }
+}
+
+test "nobody is charged in a later period for a shift that they've worked" (seed: u64) {
+  for ward in random_wards(seed) {
+    var period = opening(ward), worked = List<(Shift, Text)>()
+    for batch in random_batches(seed, ward) {
+      period.shifts = batch.shifts
+      awards = random_named_awards(seed, period)
+      worked += batch.shifts.filter_map(shift => (shift, try try awards.get(shift.name)))
+      period = next_period(close(period, awards), batch.next_from)
+    }
+
+    for (shift, person) in worked {
+      again = Period { ..ward, shifts: [Shift { ..shift, name: "again" }] }
+      next = read_period(with_shifts_pasted(period, again)) catch EarlyShiftError(_) { continue }
+      expect close(next, Map.of_pairs([("again", person)])) fails
+    }
   }
 }
