@@ -81,6 +81,8 @@ None.
 - An explanation has a Makeup column only if one of the shift's volunteers held some then.
 
 ### Closing
+- An award is refused if that person's roster has an entry with exactly the shift's start and end.
+  Two awards to one person at the same hours aren't refused, and are both listed as ineligible.
 - Each award is judged from the totals, makeup minutes, work and rotation that those listed before
   it really left.
 - Whoever got the shift is charged, even if ineligible: as worked if they accepted it, and otherwise

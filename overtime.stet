@@ -72,6 +72,7 @@ pub type Debt = debts.Debt
 pub type NameError = names.NameError
 pub type NameProblem = names.NameProblem
 pub type EarlyShiftError = reading.EarlyShiftError
+pub type AlreadyRosteredError = awards.AlreadyRosteredError
 pub type PayError = remedies.PayError
 pub type CarryError = carrying.CarryError
 
@@ -105,7 +106,8 @@ pub fn audit(settled: Settlement, awards: Awards) -> Audit fails NameError | Pay
 
 // Judges each actual award by what the earlier ones really left, and works out what's owed and what
 // the period closes with. The order of the awards matters here, though `==` ignores it.
-pub fn close(period: Period, awards: Awards) -> Closing fails NameError | PayError {
+pub fn close(period: Period, awards: Awards) -> Closing
+    fails NameError | AlreadyRosteredError | PayError {
   closing.close(period, awards)
 }
 

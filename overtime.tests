@@ -749,7 +749,12 @@ fn sunday_again(span: Span) -> Period {
 
 test "a shift that was carried can't be awarded to the same person again" {
   next = sunday_again(sunday_night)
-  expect close(next, Map.of_pairs([("sun", "Ann")])) fails
+  expect close(next, Map.of_pairs([("sun", "Ann")])) fails AlreadyRosteredError {
+    shift: "sun",
+    person: "Ann",
+  }
+
+  expect close(next, Map.of_pairs([("sun", each("Bo", none))])) succeeds
 }
 
 test "an award that only overlaps a roster's entry is ineligible, and is charged" {

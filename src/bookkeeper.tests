@@ -1,7 +1,7 @@
 // A bookkeeper who closes a period by hand. Like the clerk, this is written from NOTES.md, and uses
 // none of the library's functions.
 import ./auditor
-import ./awards { Award }
+import ./awards { AlreadyRosteredError, Award }
 import ./charges { Charge }
 import ./clerk { Daybook, charge, length }
 import ./comparison { Breach, Difference }
@@ -93,9 +93,20 @@ fn debt(period: Period, losses: [Loss], owing: Owing, id: PersonId) -> Debt {
   Debt { person: id, missed, clashing, remedy: auditor.remedy(period, id, turns) }
 }
 
+fn check_roster(period: Period, award: Award) {
+  person = period.staff[award.person else return]
+  shift = period.shifts[award.shift]
+  for duty in person.roster {
+    if duty.start == shift.span.start and duty.end == shift.span.end {
+      fail AlreadyRosteredError { shift: shift.name, person: person.name }
+    }
+  }
+}
+
 pub fn close(period: Period, awards: [Award]) -> Accounts {
   var books = clerk.open_books(period), differences = List<Difference>(), losses = List<Loss>()
   for award in awards {
+    check_roster(period, award)
     due = clerk.ring_round(period, books, award.shift).outcome
     decision = as_it_went(period, books, award)
     if decision.outcome != due {

@@ -2,7 +2,8 @@
 part proofs/closing
 
 import ./awards {
-  Award, Awards, are_listed_as_named, can_look_up, look_up_in_order, repeats_no_shift, workers,
+  AlreadyRosteredError, Award, Awards, are_listed_as_named, can_look_up, check_not_rostered,
+  look_up_in_order, repeats_no_shift, workers,
 }
 import ./comparison { Breach, Difference, are_the_breaches }
 import ./debts { Debt, find_debts, is_payable }
@@ -185,12 +186,17 @@ pub fn close_by_id(period: Period, awards: [Award]) -> Closing {
     }
   }
 
-  // A closing is only refused over pay that can't be worked out.
-  claim if replay.replay(period, awards) returns replayed
+  // A closing is refused over an award that's already in its person's roster, and otherwise only
+  // over pay that can't be worked out.
+  spec are_new = every award in awards { not award.is_rostered(period) }
+  claim if are_new { never fails AlreadyRosteredError } else { fails AlreadyRosteredError }
+  claim if are_new
+      and replay.replay(period, awards) returns replayed
       and every id in 0..period.staff.size { is_payable(period, replayed.rulings, id) } {
     succeeds
   }
 
+  check_not_rostered(period, awards)
   Replay { rulings, ledger } = replay.replay(period, awards)
   debts = find_debts(period, rulings, ledger.work)
   prove every debt in debts {

@@ -6,6 +6,10 @@ import ./turns { Books, keeps_the_rules, makeup_left }
 
 // The person's roster, followed by the shifts that these decisions give them.
 pub spec fn work_of(period: Period, decisions: [Decision], id: PersonId) -> [Span] {
+  claim if period.staff.get(id) is some(person) {
+    every duty in person.roster { result.has(duty) }
+  }
+
   person = period.staff.get(id) else return []
   last = decisions.last() else return person.roster
   earlier = work_of(period, decisions[..decisions.size - 1], id)

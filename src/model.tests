@@ -6,7 +6,9 @@ import ./bookkeeper
 import ./clerk
 import ./closing { close_by_id }
 import ./explanation { explain }
-import ./samples { eager_wards, random_award_list, random_awards, random_wards, repeated_wards }
+import ./samples {
+  careless_award_list, eager_wards, random_award_list, random_awards, random_wards, repeated_wards,
+}
 import ./settlement { settle }
 
 test "the settlement agrees with a clerk who works by hand" (seed: u64) {
@@ -78,11 +80,18 @@ test "each explanation agrees with the clerk's books at the time" (seed: u64) {
 }
 
 test "the closing agrees with a bookkeeper who works by hand" (seed: u64) {
+  is_careless = each(false, true)
   for period in random_wards(seed) + eager_wards(seed) {
-    awards = random_award_list(seed, period, settle(period))
+    settled = settle(period)
+    awards = if is_careless {
+      careless_award_list(seed, period, settled)
+    } else {
+      random_award_list(seed, period, settled)
+    }
+
     by_hand = bookkeeper.close(period, awards) catch expected {
       _ = close_by_id(period, awards) catch e {
-        expect e == expected
+        expect "{e}" == "{expected}"
         continue
       }
 

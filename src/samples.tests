@@ -166,7 +166,7 @@ pub fn random_awards(seed: u64, period: Period, settled: Settlement) -> AwardIds
 }
 
 // The same, in any order. A shift that nobody worked is awarded to nobody, or else canceled.
-pub fn random_award_list(seed: u64, period: Period, settled: Settlement) -> List<Award> {
+pub fn careless_award_list(seed: u64, period: Period, settled: Settlement) -> List<Award> {
   workers = random_awards(seed, period, settled)
   var rng = random.new(seed), awards = List<Award>()
   for shift in 0..period.shifts.size {
@@ -176,6 +176,14 @@ pub fn random_award_list(seed: u64, period: Period, settled: Settlement) -> List
 
   rng.shuffle(edit awards)
   awards
+}
+
+// The same, less those that a closing refuses because they're in their person's roster.
+pub fn random_award_list(seed: u64, period: Period, settled: Settlement) -> List<Award> {
+  careless_award_list(seed, period, settled).filter(award => {
+    id = award.person else return true
+    not period.staff[id].roster.has(period.shifts[award.shift].span)
+  })
 }
 
 pub fn random_named_awards(seed: u64, period: Period) -> Awards {

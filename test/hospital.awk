@@ -26,7 +26,11 @@ BEGIN {
     put(comma(p) "{\"name\":\"p" p "\",\"qualifications\":[\"u" (p % units) "\"],")
     put("\"opening_minutes\":" below(2000) ",\"hourly_rate\":40,\"roster\":[")
     duties = 0
-    for (d = 0; d < days; d++) if (below(2)) put(comma(duties++) "{" span(d * 3 + p % 3) "}")
+    for (d = 0; d < days; d++) if (below(2)) {
+      slot = d * 3 + p % 3
+      put(comma(duties++) "{" span(slot) "}")
+      rostered["\"p" p "\"", slot] = 1
+    }
     put("]}")
   }
 
@@ -37,12 +41,17 @@ BEGIN {
   put_award("[")
   for (s = 0; s < shifts; s++) {
     unit = below(units)
-    put(comma(s) "{\"name\":\"s" s "\"," span(below(days * 3)))
+    slot = below(days * 3)
+    put(comma(s) "{\"name\":\"s" s "\"," span(slot))
     put(",\"requires\":[\"u" unit "\"],\"volunteers\":[")
     count = below(volunteers + 1)
     for (v = 0; v < count; v++) put(comma(v) (last = member(unit)))
     put("],\"refusals\":[" (count && below(2) ? last : "") "]}")
-    put_award(comma(s) "{\"shift\":\"s" s "\",\"person\":" member(unit) "}")
+
+    # A closing refuses an award to someone who is rostered for just those hours.
+    worker = member(unit)
+    if ((worker, slot) in rostered) worker = "null"
+    put_award(comma(s) "{\"shift\":\"s" s "\",\"person\":" worker "}")
   }
 
   put("]}")
