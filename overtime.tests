@@ -764,3 +764,35 @@ test "an award that only overlaps a roster's entry is ineligible, and is charged
   expect closed.passed_over == [Debt { person: bo, missed: [0], clashing: [], remedy: :pay(660) }]
   expect closed.totals == [1380, 2660, 2000]
 }
+
+test "a shift with no award is listed, though one that's awarded to nobody isn't" {
+  monday = east_and_west()
+  figures = """
+    TOTALS IN MINUTES
+    Person  Opening  Charged  Closing
+    Ann           0      480      480
+    Bo           60        0       60
+    Cy          120        0      120
+    Dee         180        0      180
+
+    Next rotation: Ann, Bo, Cy, Dee
+
+    """
+  expect closing_text(close(monday, Map.of_pairs([("west", "Ann")])))
+    == "NO AWARD\nShift\neast\n\n" + figures
+  expect closing_text(close(monday, Map.of_pairs([("east", none), ("west", "Ann")]))) == figures
+}
+
+test "shifts with no award come after those passed over, in the period's order" {
+  week = three_nurses([day_shift("fri, late", 4), day_shift("wed", 2), day_shift("mon", 0)])
+  expect closing_text(close(week, Map.of_pairs([("wed", "Bo")]))).contains("""
+    Ann     pay 480.00  wed     -
+
+    NO AWARD
+    Shift
+    "fri, late"
+    mon
+
+    TOTALS IN MINUTES
+    """)
+}
