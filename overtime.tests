@@ -796,3 +796,15 @@ test "shifts with no award come after those passed over, in the period's order" 
     TOTALS IN MINUTES
     """)
 }
+
+test "every shift either has an award or is reported as having none" (seed: u64) {
+  for ward in random_wards(seed) {
+    awards = random_named_awards(seed, ward)
+    closed = close(ward, awards) catch :no_rate(_) { continue }
+    printed = closing_text(closed)
+    (_, rest) = printed.cut_text("NO AWARD\nShift\n")
+    (listed, _) = (rest else "").cut_text("\n\n")
+    left_out = ward.shifts.map(shift => shift.name).filter(name => not awards.has(name))
+    expect listed == left_out.join("\n")
+  }
+}
