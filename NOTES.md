@@ -89,7 +89,8 @@ None.
   as compelled alone. Someone compelled goes to the back of the rotation, if they're in it.
 - Others are charged just if they refused, were eligible, and were ahead of any volunteer who got it.
 - An award to null charges its refusals, and owes nothing. An audit checks its shift's name, and then
-  treats it as left out. A shift that's left out of a closing was canceled, and charges nobody.
+  treats it as left out. A shift that's left out of a closing charges nobody, and is listed under
+  NO AWARD in the period's order.
 - A volunteer is owed all of each shift that they were due and someone else got, unless it clashes
   with their roster, any of their awards, their `owed`, or earlier such shifts that they're owed.
 - Then the shifts that clashed go down their lines, in the awards' order, counting everything owed

@@ -780,7 +780,8 @@ test "a shift with no award is listed, though one that's awarded to nobody isn't
     """
   expect closing_text(close(monday, Map.of_pairs([("west", "Ann")])))
     == "NO AWARD\nShift\neast\n\n" + figures
-  expect closing_text(close(monday, Map.of_pairs([("east", none), ("west", "Ann")]))) == figures
+  expect closing_text(close(monday, Map.of_pairs([("east", none), ("west", "Ann")])))
+    == "DIFFERENCES\nShift  Due to  Went to\neast   Ann     nobody\n\n" + figures
 }
 
 test "shifts with no award come after those passed over, in the period's order" {

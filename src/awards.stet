@@ -111,6 +111,26 @@ pub fn check_not_rostered(period: Period, awards: [Award]) {
   }
 }
 
+// These are the shifts that no award names, in the period's order.
+pub spec fn are_left_out(period: Period, awards: [Award], shifts: [ShiftId]) -> Bool {
+  (every at in 1..shifts.size { shifts[at - 1] < shifts[at] }) and every shift: ShiftId {
+    shifts.has(shift)
+      == (shift < period.shifts.size and every award in awards { award.shift != shift })
+  }
+}
+
+pub fn left_out(period: Period, awards: [Award]) -> List<ShiftId> {
+  claim are_left_out(period, awards, result)
+
+  awarded = Set.of(awards.map(award => award.shift))
+  var shifts = List<ShiftId>()
+  for shift in 0..period.shifts.size {
+    if not awarded.has(shift) { shifts.push(shift) }
+  }
+
+  shifts
+}
+
 pub fn workers(awards: [Award]) -> AwardIds {
   claim every shift, id in result { awards.has(Award { shift, person: id }) }
   claim every award in awards { award.person is none or result.has(award.shift) }

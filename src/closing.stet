@@ -2,8 +2,8 @@
 part proofs/closing
 
 import ./awards {
-  AlreadyRosteredError, Award, Awards, are_listed_as_named, can_look_up, check_not_rostered,
-  look_up_in_order, repeats_no_shift, workers,
+  AlreadyRosteredError, Award, Awards, are_left_out, are_listed_as_named, can_look_up,
+  check_not_rostered, left_out, look_up_in_order, repeats_no_shift, workers,
 }
 import ./comparison { Breach, Difference, are_the_breaches }
 import ./debts { Debt, find_debts, is_payable }
@@ -27,11 +27,12 @@ pub type Closing {
   pub readonly differences: List<Difference>,
   pub readonly breaches: List<Breach>,
   pub readonly passed_over: List<Debt>,
-  pub readonly totals: List<Int>,        // Each person's closing minutes, with their remedies.
-  pub readonly makeup_added: List<Int>,  // The makeup minutes that each person's remedy adds.
-  pub readonly makeup: List<Int>,        // Each person's closing makeup minutes, with those added.
-  pub readonly work: List<List<Span>>,   // Each person's roster, followed by their awards.
-  pub readonly owed: List<List<Span>>,   // Each person's `owed`, followed by what's owed now.
+  pub readonly unawarded: List<ShiftId>,  // The shifts that were canceled, or forgotten.
+  pub readonly totals: List<Int>,         // Each person's closing minutes, with their remedies.
+  pub readonly makeup_added: List<Int>,   // The makeup minutes that each person's remedy adds.
+  pub readonly makeup: List<Int>,         // Each person's closing makeup minutes, with those added.
+  pub readonly work: List<List<Span>>,    // Each person's roster, followed by their awards.
+  pub readonly owed: List<List<Span>>,    // Each person's `owed`, followed by what's owed now.
   pub readonly rotation: List<PersonId>,
 }
 
@@ -142,6 +143,9 @@ pub fn close_by_id(period: Period, awards: [Award]) -> Closing {
   claim if succeeds { result.differences == differences_in(result.rulings) }
   claim if succeeds { are_the_breaches(period, workers(awards), result.breaches) }
 
+  // No shift goes unnoticed for want of an award.
+  claim if succeeds { are_left_out(period, awards, result.unawarded) }
+
   // A volunteer whose shift went to someone else is listed once, as is anyone who is owed a shift
   // as the next in line. Nobody else is listed.
   claim if succeeds {
@@ -219,6 +223,7 @@ pub fn close_by_id(period: Period, awards: [Award]) -> Closing {
     rulings,
     breaches: comparison.breaches(period, workers(awards)),
     passed_over: debts.filter(debt => debt.missed.size + debt.clashing.size > 0),
+    unawarded: left_out(period, awards),
     totals: debts.map(debt => ledger.totals[debt.person] + charge_for(period, debt)),
     makeup_added: debts.map(makeup_for),
     makeup: debts.map(debt => ledger.makeup[debt.person] + makeup_for(debt)),

@@ -175,11 +175,18 @@ fn debts_section(closing: Closing) -> Text {
   section("PASSED OVER", ["Person", "Owed", "Missed", "Clashing"], rows)
 }
 
+fn unawarded_section(closing: Closing) -> Text {
+  var rows = List<List<Text>>()
+  for shift in closing.unawarded { rows.push([shift_name(closing.period, shift)]) }
+  section("NO AWARD", ["Shift"], rows)
+}
+
 pub fn closing_text(closing: Closing) -> Text {
   period = closing.period
   differences_section(period, closing.differences)
     + breaches_section(period, closing.breaches)
     + debts_section(closing)
+    + unawarded_section(closing)
     + totals_section(period, closing.totals)
     + makeup_section(period, closing.makeup_added, closing.makeup)
     + rotation_line(period, closing.rotation)

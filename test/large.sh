@@ -38,6 +38,11 @@ awk 'BEGIN { printf "[" }
 "$PROGRAM" close period.json followed.json > closed
 sed -n '/^TOTALS IN MINUTES$/,$p' settled | cmp - closed
 
+# With no awards at all, each shift is listed as having none.
+echo '[]' > none.json
+"$PROGRAM" close period.json none.json > closed
+[ "$(sed -n '/^NO AWARD$/,/^$/p' closed | grep -c '^s[0-9]')" = 20000 ]
+
 # The next period opens with the totals and the rotation that the actual awards close with.
 totals() { sed -n '/^TOTALS IN MINUTES$/,/^$/p' "$1" | awk -v at="$2" '/^p[0-9]/ { print $1, $at }'; }
 
