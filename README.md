@@ -41,11 +41,20 @@ really left. For the example week, its report has:
     Next rotation: Bo, Dee, Ann, Cy
 
 Dee is paid for tue-night, and so is charged as if she had worked it. Ann was due mon-ward, but she
-couldn't have worked it as well as mon-icu, which she got, so nothing is owed for it.
+couldn't have worked it as well as mon-icu, which she got, so she is owed nothing for it.
+
+A shift that clashes like that is owed to the next in line for whom it doesn't, once everyone has
+what they were due. The line is the volunteers who accepted it and were eligible at that award, in
+the order of offer, and it stops before whoever got it if they're in it. Here Bo was next, and he
+got mon-ward, so nobody is owed it.
+
+**Check the table NO AWARD,** if there is one. It lists the shifts that the awards leave out, which
+charge nobody. If one of them wasn't canceled, add its award and close again.
 
 `carry` prints the next period, which opens with those totals and that rotation. Each roster gains
-the shifts that the person really worked, so that rest holds across periods. Save it under a new
-name, add the new shifts, rosters and leave, and settle it:
+the shifts that the person really worked, so that rest holds across periods. Their `owed` gains the
+shifts that this closing owes them, so that they aren't later owed one that clashes. Save it under a
+new name, add the new shifts, rosters and leave, and settle it:
 
     tmp/overtime carry examples/week.json examples/awards.json > tmp/next.json
     tmp/overtime settle tmp/next.json
@@ -56,22 +65,33 @@ Where the remedy is makeup turns, each shift owed adds its length to the person'
 which are carried too. In every command, volunteers who have any are offered a shift first. Each
 offer that they work or refuse uses up the shift's length.
 
+There are two limits to what a closing can catch across periods:
+
+- A remedy stands even if the person works a clashing shift in a later period. `owed` never makes
+  anyone ineligible, and nothing is taken back.
+- `close` and `carry` refuse an award if that person's roster has an entry with exactly the shift's
+  start and end, as it does when a shift is listed in two periods. Any other overlap is only listed
+  as "already working". That award is charged, and someone else may be owed for it. Nor is a repeat
+  noticed if it's awarded to someone else.
+
 ### Leaving the past behind
 
-Plain `carry` keeps every old roster entry and all old leave. To drop them, say when the next period
+Plain `carry` keeps all old work, leave and owed shifts. To drop them, say when the next period
 begins. The time is written as it is in a period, and may be before, during or after this one:
 
     tmp/overtime carry examples/week.json examples/awards.json --from 2027-01-18T00:00:00-05:00
 
-This leaves out the work and leave that ended at or before that time. Whatever ends later stays
-whole, and the staff, totals, makeup minutes and rotation are the same as without `--from`.
+This leaves out those that ended at or before that time. Whatever ends later stays whole, and the
+staff, totals, makeup minutes and rotation are the same as without `--from`.
 
 **Work that someone hasn't yet rested from stays too.** If Ann works until 23:00 and the next period
 begins at midnight, her roster keeps that duty, or she could be given the next shift with no rest.
-A later `carry --from` drops it.
+In the same way, an owed shift stays while a new one could clash with it, and so does the work in
+its stretch. A later `carry --from` drops them.
 
-Don't add shifts that start before the time that you gave. The file doesn't record it, and they'd be
-judged without the work and leave that were left out.
+The time is saved as the period's `from`, unless that's already later, and `carry` keeps it. Every
+command refuses a period with a shift that starts before `from`, since it would be judged without
+what was left out.
 
 ## The files
 
@@ -80,10 +100,11 @@ marked optional. A time is on a whole minute, and has its offset: `2027-01-11T07
 
 | Field | Meaning |
 |-|-|
+| `from` | Optional. No shift may start before this time. `carry --from` sets it. |
 | `agreement.rest` | `min_rest_minutes` is the shortest break that counts as rest, and is at least 1. `max_stretch_minutes` is the longest time from one rest to the next. |
 | `agreement.charges` | `worked_percent`, `refused_percent` and `compelled_percent` say how much of a shift's length is added to a total. |
 | `agreement.remedy` | `"makeup_turns"`, or `{"pay_percent": 150}` for pay at that share of the person's rate. |
-| `staff` | The most senior comes first. Each has a `name`, `qualifications`, `opening_minutes` and a `roster`. `leave` and `makeup_minutes` are optional, and so is `hourly_rate` unless they're owed pay. |
+| `staff` | The most senior comes first. Each has a `name`, `qualifications`, `opening_minutes` and a `roster`. `leave`, `owed` and `makeup_minutes` are optional, and so is `hourly_rate` unless they're owed pay. `leave` and `owed` are written like a roster. |
 | `rotation` | Names, with the next to be compelled first. Anyone left out is exempt. |
 | `shifts` | Each has a `name`, a `start`, an `end` and the qualifications that it `requires`. `volunteers` is optional, and so is `refusals`, which lists those of them who turn the offer down. |
 
@@ -100,6 +121,11 @@ These things are easy to get wrong:
   the open shifts that the person volunteers for.
 - Leave someone who chose between two clashing shifts off the volunteers for the one that they
   didn't choose, or it may be charged as a refusal.
+- Take a duty that leave replaces out of the roster, or it still counts against the person's rest.
+- Carry without `--from` before changing the rest rule. It keeps only the work that the old rule
+  needs.
+- The night when the clocks go back is an hour longer, and may exceed the longest stretch. Then
+  nobody is eligible for it, so it's left uncovered and nobody is owed it.
 
 ## The order of the shifts
 
@@ -136,7 +162,11 @@ A settlement, an audit, a closing and an explanation each borrow the period that
 
 Awards go by name, as in `Map.of_pairs([("night", "Ann"), ("day", none)])`, so you can keep them when
 you correct a period. `audit` and `close` fail with a `NameError` if they name a shift or a person
-that the period lacks, or if two of its people or two of its shifts have the same name.
+that the period lacks, or if two of its people or two of its shifts have the same name. `close`
+fails with an `AlreadyRosteredError` over an award that's already in its person's roster.
+
+`read_period` and `write_period` fail with an `EarlyShiftError` if a shift starts before `from`. The
+other calls don't check that, so if you add shifts to a carried period in code, keep to its `from`.
 
 A quarter with 5,000 staff and 20,000 shifts takes a few seconds. When staff are short, the time
 grows steeply with the shifts in one day: 3,000 for 5,000 people take about 20 seconds.
@@ -198,40 +228,49 @@ Of `close`:
   work and rotation that the earlier awards really left. Whoever got it is charged as worked if they
   accepted it, and otherwise as compelled. A shift that's left out charges nobody.
 - The differences are just the awards that didn't go to whoever was due them, in the awards' order.
-  Ineligible awards are listed as in an audit.
-- A volunteer whose shift went to someone else is listed once as passed over, and nobody else is.
-  They're owed all of each such shift, unless they wouldn't be eligible for it beside their roster,
-  their awards and the earlier shifts that they're owed. Their turns add up to that, or their pay is
-  right to the nearest cent.
-- Nobody is owed for shifts that they couldn't all have worked beside their real work. That's proved
-  within one period only. Today, two clashing shifts in different periods can both be owed
-  ([REVIEWS.md](REVIEWS.md)).
+  Ineligible awards are listed as in an audit. The shifts with no award are all listed, in the
+  period's order, and no others are.
+- A volunteer whose shift went to someone else is owed all of it, unless it clashes. That means that
+  they wouldn't be eligible for it beside their roster, their awards, their `owed` and the earlier
+  such shifts that they're owed.
+- Then each shift that clashed is owed to the first in its line for whom it doesn't, counting
+  everything owed so far. A shift is owed to one person at most.
+- Everyone who lost a shift that they were due, or is owed one, is listed once as passed over, and
+  nobody else is. Their turns add up to what they're owed, or their pay is right to the nearest cent.
+- Nobody is owed for shifts that they couldn't all have worked beside their real work so far and
+  their `owed`.
 - The closing totals, makeup minutes and rotation are those that the awards left. On top of that,
   each shift owed is charged as worked if the remedy is pay, or else added to the makeup minutes.
 - Awards that follow the settlement, in its order and with null where uncovered, close with no
   differences and nobody passed over, and with its totals, makeup minutes and rotation.
-- It fails over names as an audit does, and otherwise only over pay that can't be worked out.
+- It fails over names as an audit does, and over any award whose exact times are in its person's
+  roster. Otherwise it fails only over pay that can't be worked out.
 
 Of `carry` without `--from`:
 
-- The next period has the same agreement and staff, and no shifts. It opens with the closing's
-  totals, makeup minutes and rotation, and each roster is followed by that person's real awards.
+- The next period has the same agreement, staff and `from`, and no shifts. It opens with the
+  closing's totals, makeup minutes and rotation. Each roster is followed by that person's real
+  awards, and each `owed` by the shifts that the closing owes them.
 - It fails just if one of those figures is outside the range that a file can hold.
 
 Of `carry_from`, which is `carry` with `--from`:
 
-- It fails just when `carry` does. Otherwise only its rosters and leave differ from `carry`'s, so it
-  has the same staff, totals, makeup minutes and rotation.
-- All work and leave that ends after the time stays, whole and in its order, and none is added.
-- No other leave stays, and nor does any work that was followed by a full rest before that time.
-- Dropping the old work never changes who is free and rested for a shift that starts at that time or
-  later, whatever work is added from then on. This assumes that you don't then change the rest rule,
-  or the work that began before that time.
+- It fails just when `carry` does. Otherwise only its rosters, leave, `owed` and `from` differ from
+  `carry`'s, so it has the same staff, totals, makeup minutes and rotation.
+- Its `from` is the given time, unless the period's was later.
+- All work, leave and owed shifts that end after the time stay, whole and in their order, and none
+  is added.
+- No other leave stays, and nor does any work or owed shift that was followed by a full rest from
+  both before that time.
+- Dropping them never changes who is free and rested for a shift that starts at that time or later,
+  with their owed shifts counted or not, whatever is added from then on. This assumes that you don't
+  then change the rest rule, or the work and owed shifts that began before that time.
 
-Of `write_period`: the JSON that it returns has the period's agreement, rotation and staff, with all
-of their figures and times. Its shifts are only tested, as is reading it back.
+Of `write_period`: the JSON that it returns has the period's `from`, agreement, rotation and staff,
+with all of their figures and times. Its shifts are only tested, as is reading it back.
 
 Of `read_period`: no two people, and no two shifts, in a period that it accepts have the same name.
+None of its shifts starts before its `from`.
 
 ## What's only tested
 
@@ -249,6 +288,11 @@ times on any minute:
 That `--from` goes no further back into someone's last stretch than their rest needs is tested by a
 search over small rosters. Random next periods are also settled, audited and closed with their past
 and without it, to see that the reports are the same.
+
+The proofs take one closing or one carry at a time. What they add up to is tested on random runs of
+periods ([carrying.tests](src/carrying.tests)): nobody is owed a shift that clashes with any so far,
+`--from` changes neither who is due nor what's owed, and a shift that someone worked can't be
+awarded to them again.
 
 The rest of reading the files, the printed reports, and the command with its exit codes are tested
 by examples. Random periods are also written out and read back, before and after they're carried,
