@@ -76,11 +76,8 @@ pub fn closes_as_settled(period: Period, awards: [Award]) -> ProofOnly<Bool> {
 
     prove closed.differences == []
     prove every debt in closed.passed_over { false }
-    prove closed.passed_over == []
     prove every id in 0..period.staff.size { closed.totals[id] == settled.totals[id] }
-    prove closed.totals == settled.totals
     prove every id in 0..period.staff.size { closed.makeup[id] == settled.makeup[id] }
-    prove closed.makeup == settled.makeup
   }
 
   proof_only(not follow(awards, settled.decisions) or agrees)

@@ -12,7 +12,6 @@ proof fn one_more_fits(
   require could_all_be_worked(period, rulings, id, shifts), fits(period, rulings, id, shifts, added)
   claim could_all_be_worked(period, rulings, id, shifts + [added])
 
-  prove not shifts.has(added)
   prove (shifts + [added]).filter(other => other != added) == shifts
   prove every shift in shifts {
     fits(period, rulings, id, (shifts + [added]).filter(other => other != shift), shift)
@@ -39,13 +38,9 @@ proof fn still_fits(
   all = commitments_of(period, rulings, id) + spans_of(period, shifts)
   others =
     commitments_of(period, rulings, id) + spans_of(period, shifts.filter(other => other != shift))
-  prove all.has(span)
   rested_beside_less(rule, others, all, span)
   stays_rested(rule, all, span, added_span)
   rested_beside_less(rule, all + [added_span], others + [added_span], span)
-  prove others + [added_span]
-    == commitments_of(period, rulings, id)
-      + spans_of(period, (shifts + [added]).filter(other => other != shift))
 }
 
 proof fn those_due_fit(period: Period, rulings: [Ruling], count: Int, id: PersonId) {
@@ -70,7 +65,6 @@ proof fn those_next_fit(period: Period, rulings: [Ruling], count: Int, id: Perso
     earlier = owed_so_far(period, rulings, count - 1, id)
     if clashes(period, rulings, count - 1) and next_in_line(period, rulings, count - 1) == id {
       one_more_fits(period, rulings, id, earlier, last.actual.shift)
-      prove owed_so_far(period, rulings, count, id) == earlier + [last.actual.shift]
     }
   } else {
     those_due_fit(period, rulings, rulings.size, id)
@@ -98,14 +92,7 @@ proof fn fits_beside_less(
   require fits(period, rulings, id, more, shift), every other in less { more.has(other) }
   claim fits(period, rulings, id, less, shift)
 
-  fixed = commitments_of(period, rulings, id)
   prove every span in spans_of(period, less) { spans_of(period, more).has(span) }
-  rested_beside_less(
-    period.agreement.rest,
-    fixed + spans_of(period, more),
-    fixed + spans_of(period, less),
-    period.shifts[shift].span,
-  )
 }
 
 pub proof fn all_owed_could_be_worked(period: Period, rulings: [Ruling], id: PersonId) {
@@ -118,10 +105,7 @@ pub proof fn all_owed_could_be_worked(period: Period, rulings: [Ruling], id: Per
     same_shifts(period, rulings, rulings.size, id, shift)
   }
 
-  prove every shift in listed { decided.has(shift) } by {
-    count_of_positive(listed, shift)
-    count_of_positive(decided, shift)
-  }
+  prove every shift in listed { decided.has(shift) } by { count_of_positive(listed, shift) }
 
   prove every shift in listed {
     fits(period, rulings, id, listed.filter(other => other != shift), shift)

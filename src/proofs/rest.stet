@@ -36,10 +36,6 @@ proof fn keeps_a_stretch(
 pub proof fn rested_beside_less(rule: RestRule, work: [Span], less: [Span], shift: Span) {
   require is_rested(rule, work, shift), every duty in less { duty == shift or work.has(duty) }
   claim is_rested(rule, less, shift)
-
-  prove every own: Span {
-    if rests_around(rule, work, shift, own) { rests_around(rule, less, shift, own) }
-  }
 }
 
 pub proof fn stays_rested(rule: RestRule, work: [Span], earlier: Span, added: Span) {
