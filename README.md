@@ -236,7 +236,8 @@ Of `close`:
 - Then each shift that clashed is owed to the first in its line for whom it doesn't, counting
   everything owed so far. A shift is owed to one person at most.
 - Everyone who lost a shift that they were due, or is owed one, is listed once as passed over, and
-  nobody else is. Their turns add up to what they're owed, or their pay is right to the nearest cent.
+  nobody else is. Their turns add up to what they're owed, or their pay is right to the nearest
+  cent.
 - Nobody is owed for shifts that they couldn't all have worked beside their real work so far and
   their `owed`.
 - The closing totals, makeup minutes and rotation are those that the awards left. On top of that,

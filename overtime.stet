@@ -105,7 +105,8 @@ pub fn audit(settled: Settlement, awards: Awards) -> Audit fails NameError | Pay
 }
 
 // Judges each actual award by what the earlier ones really left, and works out what's owed and what
-// the period closes with. The order of the awards matters here, though `==` ignores it.
+// the period closes with. The order of the awards matters here, though `==` ignores it. An award is
+// refused if its person's roster already has exactly that shift's times.
 pub fn close(period: Period, awards: Awards) -> Closing
     fails NameError | AlreadyRosteredError | PayError {
   closing.close(period, awards)

@@ -11,7 +11,7 @@ import ./history { are_books_after, every_turn_is_kept, makeup_after, rotation_a
 import ./ledger { Decision }
 import ./names { NameError }
 import ./owing {
-  all_owed_could_be_worked, clashing_for, could_all_be_worked, losses_are_listed, owed_to, spans_of,
+  all_owed_could_be_worked, could_all_be_worked, losses_are_listed, owed_to, spans_of,
 }
 import ./period { Period, PersonId, ShiftId }
 import ./remedies { minutes_in }

@@ -232,8 +232,10 @@ const worked_monday = `
     "staff": [
       {"name": "Ann", "qualifications": [], "opening_minutes": 0, "hourly_rate": 40,
        "roster": [{"start": "2027-01-11T07:00:00Z", "end": "2027-01-11T19:00:00Z"}]},
-      {"name": "Bo", "qualifications": [], "opening_minutes": 2000, "hourly_rate": 40, "roster": []},
-      {"name": "Cy", "qualifications": [], "opening_minutes": 2000, "hourly_rate": 40, "roster": []}
+      {"name": "Bo", "qualifications": [], "opening_minutes": 2000, "hourly_rate": 40,
+       "roster": []},
+      {"name": "Cy", "qualifications": [], "opening_minutes": 2000, "hourly_rate": 40,
+       "roster": []}
     ],
     "rotation": ["Ann", "Bo", "Cy"],
     "shifts": []
