@@ -1,8 +1,6 @@
 // These tests make only the calls that a user can. Hours are counted from the start of Monday.
 import random
-import ./src/samples {
-  ann, bo, cy, hours, open_shift, random_award_list, random_named_awards, random_wards,
-}
+import ./src/samples { ann, bo, cy, hours, open_shift, random_named_awards, random_wards }
 
 fn nurse(name: Str, opening_minutes: Minutes, take qualifications: List<Text> = ["RN"]) -> Person {
   Person { name, qualifications, opening_minutes, hourly_rate: 40 }
@@ -212,9 +210,12 @@ test "awards can be built by hand, and a name that's unknown or could mean two i
   }
 }
 
-// From 07:00 to 15:00, where Monday is day 0. Ann, Bo and Cy all volunteer.
+// From 07:00 to 15:00, where Monday is day 0.
+fn daytime(day: Int) -> Span { hours(day * 24 + 7, day * 24 + 15) }
+
+// Ann, Bo and Cy all volunteer.
 fn day_shift(name: Str, day: Int, refuses: [PersonId] = []) -> Shift {
-  Shift { ..open_shift(hours(day * 24 + 7, day * 24 + 15), [ann, bo, cy], refuses), name }
+  Shift { ..open_shift(daytime(day), [ann, bo, cy], refuses), name }
 }
 
 fn three_nurses(take shifts: List<Shift>) -> Period {
@@ -483,11 +484,7 @@ test "figures are carried up to the most that can be read back, and no further" 
 
 test "the next period opens with exactly what this one closed with" (seed: u64) {
   for period in random_wards(seed) {
-    listed = random_award_list(seed, period, settle(period))
-    awards: Awards = Map.of(listed, award => {
-      (period.shifts[award.shift].name, award.person.map(id => period.staff[id].name))
-    })
-
+    awards = random_named_awards(seed, period)
     closed = close(period, awards) catch :no_rate(_) { continue }
     var expected = Period { ..period, rotation: closed.rotation, shifts: [] }
     for id in 0..period.staff.size {
@@ -495,9 +492,10 @@ test "the next period opens with exactly what this one closed with" (seed: u64) 
       expected.staff[id].makeup_minutes = u32(closed.makeup[id])
     }
 
-    for award in listed {
-      if award.person is some(id) {
-        expected.staff[id].roster.push(period.shifts[award.shift].span)
+    spans = Map.of(period.shifts, shift => (shift.name, shift.span))
+    for edit person in expected.staff {
+      for shift, worker in awards {
+        if worker == person.name { person.roster.push(spans[shift]) }
       }
     }
 
@@ -508,9 +506,6 @@ test "the next period opens with exactly what this one closed with" (seed: u64) 
     expect carried(period, awards) == expected
   }
 }
-
-// From 07:00 to 15:00, where Monday is day 0.
-fn daytime(day: Int) -> Span { hours(day * 24 + 7, day * 24 + 15) }
 
 const thursday: Instant = 72 * 60
 const wednesday_night = hours(71, 79)

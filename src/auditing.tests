@@ -1,15 +1,14 @@
+import ./awards { workers }
 import ./explanation { explain }
 import ./period { HourlyRate, PersonId }
 import ./remedies { Remedy }
 import ./rest { Span }
-import ./samples { ann, bo, cy, hours, open_shift, ward }
+import ./samples { ann, awards_to, bo, cy, hours, open_shift, ward }
 import ./settlement { settle }
 
-// `workers` says who actually got each shift.
-fn owed(period: Period, workers: [PersonId]) -> List<(PersonId, Remedy)> {
-  var awards = AwardIds()
-  for shift, id in workers { awards[shift] = id }
-  audit_by_id(settle(period), awards).passed_over.map(found => (found.person, found.remedy))
+fn owed(period: Period, people: [PersonId?]) -> List<(PersonId, Remedy)> {
+  findings = audit_by_id(settle(period), workers(awards_to(people)))
+  findings.passed_over.map(found => (found.person, found.remedy))
 }
 
 // Ann and Bo volunteer for every shift, and Ann is due them all.

@@ -1,18 +1,15 @@
-import ./awards { Award }
 import ./replay { replay }
-import ./samples { ann, bo, cy, hours, open_shift, ward }
+import ./samples { ann, awards_to, bo, cy, hours, open_shift, ward }
 
-// `workers` says who actually got each shift.
-fn debts_after(period: Period, workers: [PersonId]) -> List<Debt> {
-  awards = List.filled_by(workers.size, shift => Award { shift, person: workers[shift] })
-  replayed = replay(period, awards)
+fn debts_after(period: Period, people: [PersonId?]) -> List<Debt> {
+  replayed = replay(period, awards_to(people))
   find_debts(period, replayed.rulings, replayed.ledger.work)
 }
 
 // Ann lost a shift at each of these times, in this order, and was then awarded her work.
 fn owed(work: [Span], lost: [Span]) -> Debt {
   period = ward([0, 0], (lost + work).map(span => open_shift(span, [ann])))
-  debts_after(period, lost.map(_ => PersonId(bo)) + work.map(_ => PersonId(ann)))[ann]
+  debts_after(period, lost.map(_ => some(PersonId(bo))) + work.map(_ => some(PersonId(ann))))[ann]
 }
 
 test "each lost shift is owed in full, in the order of the awards" {

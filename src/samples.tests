@@ -32,6 +32,11 @@ pub fn ward(totals: [Minutes], take shifts: List<Shift>) -> Period {
   Period { agreement, staff, rotation: List.filled_by(totals.size, id => id), shifts }
 }
 
+// Awards the period's first shifts, in the order that they're listed, to these people.
+pub fn awards_to(people: [PersonId?]) -> List<Award> {
+  List.filled_by(people.size, shift => Award { shift, person: people[shift] })
+}
+
 fn pick<T: Copy + Owned>(edit rng: random.Rng, choices: [T]) -> T {
   choices[rng.below(choices.size)]
 }
