@@ -291,7 +291,7 @@ search over small rosters. Random next periods are also settled, audited and clo
 and without it, to see that the reports are the same.
 
 The proofs take one closing or one carry at a time. What they add up to is tested on random runs of
-periods ([carrying.tests](src/carrying.tests)): nobody is owed a shift that clashes with any so far,
+periods ([runs.tests](tests/runs.tests)): nobody is owed a shift that clashes with any so far,
 `--from` changes neither who is due nor what's owed, and a shift that someone worked can't be
 awarded to them again.
 

@@ -1,27 +1,11 @@
 // These tests make only the calls that a user can. Hours are counted from the start of Monday.
 import random
 import ./src/samples { ann, bo, cy, hours, open_shift, random_named_awards, random_wards }
-
-fn nurse(name: Str, opening_minutes: Minutes, take qualifications: List<Text> = ["RN"]) -> Person {
-  Person { name, qualifications, opening_minutes, hourly_rate: 40 }
-}
-
-fn ward_shift(name: Str, span: Span, accepts: [PersonId]) -> Shift {
-  Shift { ..open_shift(span, accepts), name }
+import ./tests/hospital {
+  assignments, day_shift, daytime, hospital, next_period, nurse, three_nurses, ward_shift,
 }
 
 fn icu_shift(name: Str, span: Span) -> Shift { Shift { name, span, requires: ["RN", "ICU"] } }
-
-// The rotation is in the order of the staff.
-fn hospital(take staff: List<Person>, take shifts: List<Shift>) -> Period {
-  agreement = Agreement {
-    rest: RestRule { min_rest_minutes: 480, max_stretch_minutes: 720 },
-    charges: ChargeRule { worked_percent: 100, refused_percent: 50, compelled_percent: 100 },
-    remedy: :pay_percent(150),
-  }
-
-  Period { agreement, rotation: List.filled_by(staff.size, id => id), staff, shifts }
-}
 
 // Moving short ahead of day spares Ann a compulsory shift, but leaves her unrested for icu.
 fn crowded_monday() -> Period {
@@ -33,10 +17,6 @@ fn crowded_monday() -> Period {
       icu_shift("icu", hours(19, 27)),
     ],
   )
-}
-
-fn assignments(settled: Settlement) -> List<(Text, Outcome)> {
-  settled.decisions.map(each => (settled.period.shifts[each.shift].name, each.outcome))
 }
 
 test "a move isn't kept if it leaves a shift uncovered that order of starts covers" {
@@ -208,18 +188,6 @@ test "awards can be built by hand, and a name that's unknown or could mean two i
     problem: :repeated,
     ..,
   }
-}
-
-// From 07:00 to 15:00, where Monday is day 0.
-fn daytime(day: Int) -> Span { hours(day * 24 + 7, day * 24 + 15) }
-
-// Ann, Bo and Cy all volunteer.
-fn day_shift(name: Str, day: Int, refuses: [PersonId] = []) -> Shift {
-  Shift { ..open_shift(daytime(day), [ann, bo, cy], refuses), name }
-}
-
-fn three_nurses(take shifts: List<Shift>) -> Period {
-  hospital([nurse("Ann", 0), nurse("Bo", 60), nurse("Cy", 120)], shifts)
 }
 
 fn makeup_week() -> Period {
@@ -436,11 +404,6 @@ test "a later award can't use the makeup minutes that the same closing adds" {
     .contains("Person  Opening  Used  Added  Closing\nBo          100   100    480      480\n")
 }
 
-// The next period, as it's read from what `carry` prints.
-fn carried(period: Period, awards: Awards) -> Period {
-  read_period(write_period(carry(close(period, awards))))
-}
-
 test "the next period opens with the closing totals and makeup minutes, and the real work" {
   monday = makeup_monday()
   staff: List<Person> = [
@@ -448,11 +411,12 @@ test "the next period opens with the closing totals and makeup minutes, and the 
     Person { ..nurse("Bo", 60), makeup_minutes: 480, owed: [hours(7, 15)] },
     Person { ..nurse("Cy", 600), roster: [hours(7, 15)] },
   ]
-  expect carried(monday, Map.of_pairs([("mon", "Cy")])) == Period { ..monday, staff, shifts: [] }
+  expect next_period(close(monday, Map.of_pairs([("mon", "Cy")])))
+    == Period { ..monday, staff, shifts: [] }
 }
 
 test "rest holds across periods, and a makeup turn is served in the next" {
-  var next = carried(makeup_monday(), Map.of_pairs([("mon", "Cy")]))
+  var next = next_period(close(makeup_monday(), Map.of_pairs([("mon", "Cy")])))
   next.shifts = [ward_shift("eve", hours(15, 23), [cy]), day_shift("wed", 2)]
   settled = settle(next)
   expect assignments(settled) == [("eve", :compelled(ann)), ("wed", :volunteered(bo))]
@@ -472,7 +436,7 @@ test "figures are carried up to the most that can be read back, and no further" 
   var monday = makeup_monday()
   monday.staff[bo].makeup_minutes = 4_294_967_295 - 480
   monday.staff[cy].opening_minutes = 4_294_967_295 - 480
-  next = carried(monday, awards)
+  next = next_period(close(monday, awards))
   expect next.staff[bo].makeup_minutes == 4_294_967_295
   expect next.staff[cy].opening_minutes == 4_294_967_295
 
@@ -503,7 +467,7 @@ test "the next period opens with exactly what this one closed with" (seed: u64) 
       expected.staff[debt.person].owed += debt.missed.map(id => period.shifts[id].span)
     }
 
-    expect carried(period, awards) == expected
+    expect next_period(closed) == expected
   }
 }
 
@@ -524,16 +488,12 @@ fn rostered_week() -> Period {
 
 const rostered_awards: Awards = Map.of_pairs([("mon", "Cy"), ("fri", "Ann")])
 
-fn carried_from(period: Period, awards: Awards, from: Instant) -> Period {
-  read_period(write_period(carry_from(close(period, awards), from)))
-}
-
 fn rostered_week_from(from: Instant) -> Period {
-  carried_from(rostered_week(), rostered_awards, from)
+  next_period(close(rostered_week(), rostered_awards), from)
 }
 
 test "carrying from before the period leaves nothing out" {
-  next = carried(rostered_week(), rostered_awards)
+  next = next_period(close(rostered_week(), rostered_awards))
   expect next.staff[ann].roster == [daytime(5), daytime(1), daytime(3), daytime(4)]
   expect next.staff[bo].leave == [midweek_leave, saturday_leave]
   expect next.staff[cy].roster == [wednesday_night, daytime(0)]
@@ -578,7 +538,7 @@ test "the work and leave that stay still count in the next period" {
 }
 
 test "someone whose work ends just as the next period begins still gets their rest" {
-  var next = carried_from(makeup_monday(), Map.of_pairs([("mon", "Cy")]), 15 * 60)
+  var next = next_period(close(makeup_monday(), Map.of_pairs([("mon", "Cy")])), 15 * 60)
   expect next.staff[cy].roster == [daytime(0)]
   next.shifts = [ward_shift("eve", hours(15, 23), [cy])]
   expect assignments(settle(next)) == [("eve", :compelled(ann))]
@@ -616,19 +576,9 @@ fn ann_far_behind(take shifts: List<Shift>) -> Period {
 
 fn sunday() -> Period { ann_far_behind([ward_shift("sun", sunday_night, [ann, bo])]) }
 
-// The next period, carried from a time if there is one, with these shifts added.
-fn followed_by(period: Period, awards: Awards, from: Instant?, take shifts: List<Shift>) -> Period {
-  next = match from {
-    some(time) => carried_from(period, awards, time)
-    none => carried(period, awards)
-  }
-
-  Period { ..next, shifts }
-}
-
 fn monday_after_missing(first: Period, from: Instant?) -> Period {
   mon = ward_shift("mon", monday_day, [ann, cy])
-  followed_by(first, Map.of_pairs([("sun", "Bo")]), from, [mon])
+  next_period(close(first, Map.of_pairs([("sun", "Bo")])), from, [mon])
 }
 
 test "nothing is owed for a shift that clashes with one that was owed in the last period" {
@@ -666,7 +616,7 @@ fn monday_after_dusk(from: Instant?) -> Period {
   var first = ann_far_behind([ward_shift("dusk", hours(-5, -1), [ann, bo])])
   first.staff[ann].roster = [hours(-13, -9)]
   early = ward_shift("early", hours(0, 4), [ann, cy])
-  followed_by(first, Map.of_pairs([("dusk", "Bo")]), from, [early])
+  next_period(close(first, Map.of_pairs([("dusk", "Bo")])), from, [early])
 }
 
 test "work stays for as long as it shares a stretch with a shift that's owed" {
@@ -681,7 +631,7 @@ test "work that rest depends on stays, even where an owed shift fills the stretc
   var first = ann_far_behind([])
   first.staff[ann].roster = [hours(-9, -1)]
   first.staff[ann].owed = [hours(-12, 0)]
-  next = followed_by(first, Awards(), 0, [ward_shift("early", hours(0, 8), [ann, bo])])
+  next = next_period(close(first, Awards()), 0, [ward_shift("early", hours(0, 8), [ann, bo])])
   expect assignments(settle(next)) == [("early", :volunteered(bo))]
 }
 
@@ -739,7 +689,8 @@ test "a shift that someone was due comes before one that they were next in line 
 
 // Ann worked sun, and the next period lists a shift of that name at these times.
 fn sunday_again(span: Span) -> Period {
-  followed_by(sunday(), Map.of_pairs([("sun", "Ann")]), none, [ward_shift("sun", span, [ann, bo])])
+  again = ward_shift("sun", span, [ann, bo])
+  next_period(close(sunday(), Map.of_pairs([("sun", "Ann")])), shifts: [again])
 }
 
 test "a shift that was carried can't be awarded to the same person again" {

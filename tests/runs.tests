@@ -1,13 +1,12 @@
 // Takes random wards through a run of short periods, each carried from the one before.
 import random
-import ./clerk
-import ./closing { close }
-import ./period { Shift }
-import ./reading { EarlyShiftError, read_period }
-import ./rest { Span }
-import ./samples { random_named_awards, random_wards }
-import ./settlement { settle }
-import ./writing { write_period }
+import overtime {
+  EarlyShiftError, Instant, Period, Person, Shift, carry, carry_from, close, read_period, settle,
+  write_period,
+}
+import ../src/clerk
+import ../src/samples { random_named_awards, random_wards }
+import ./hospital { next_period }
 
 // The shifts of one period, and the time that the next is carried from, if there is one.
 data Batch { shifts: List<Shift>, next_from: Instant? = none }
@@ -33,10 +32,6 @@ fn opening(ward: Period) -> Period {
     staff: ward.staff.map(person => Person { ..person, hourly_rate: 40 }),
     shifts: [],
   }
-}
-
-fn next_period(closed: Closing, from: Instant?) -> Period {
-  if from is some(time) { carry_from(closed, time) } else { carry(closed) }
 }
 
 test "wherever periods end, nobody is owed a shift that clashes with any so far" (seed: u64) {

@@ -1,0 +1,58 @@
+// The helpers that the tests in this folder share. Those tests make only the calls that a user can.
+// Hours are counted from the start of Monday.
+import overtime {
+  Agreement, ChargeRule, Closing, Instant, Minutes, Outcome, Period, Person, PersonId, RestRule,
+  Settlement, Shift, Span, carry, carry_from, read_period, write_period,
+}
+import ../src/samples { ann, bo, cy, hours, open_shift }
+
+pub fn nurse(
+  name: Str,
+  opening_minutes: Minutes,
+  take qualifications: List<Text> = ["RN"],
+) -> Person {
+  Person { name, qualifications, opening_minutes, hourly_rate: 40 }
+}
+
+// The rotation is in the order of the staff.
+pub fn hospital(take staff: List<Person>, take shifts: List<Shift>) -> Period {
+  agreement = Agreement {
+    rest: RestRule { min_rest_minutes: 480, max_stretch_minutes: 720 },
+    charges: ChargeRule { worked_percent: 100, refused_percent: 50, compelled_percent: 100 },
+    remedy: :pay_percent(150),
+  }
+
+  Period { agreement, rotation: List.filled_by(staff.size, id => id), staff, shifts }
+}
+
+pub fn three_nurses(take shifts: List<Shift>) -> Period {
+  hospital([nurse("Ann", 0), nurse("Bo", 60), nurse("Cy", 120)], shifts)
+}
+
+// From 07:00 to 15:00, where Monday is day 0.
+pub fn daytime(day: Int) -> Span { hours(day * 24 + 7, day * 24 + 15) }
+
+pub fn ward_shift(name: Str, span: Span, accepts: [PersonId]) -> Shift {
+  Shift { ..open_shift(span, accepts), name }
+}
+
+// Ann, Bo and Cy all volunteer.
+pub fn day_shift(name: Str, day: Int, refuses: [PersonId] = []) -> Shift {
+  Shift { ..open_shift(daytime(day), [ann, bo, cy], refuses), name }
+}
+
+pub fn assignments(settled: Settlement) -> List<(Text, Outcome)> {
+  settled.decisions.map(each => (settled.period.shifts[each.shift].name, each.outcome))
+}
+
+// The next period as a clerk gets it. It's carried, from a time if there is one, and printed. Then
+// it's read back, and these shifts are added.
+pub fn next_period(
+  closed: Closing,
+  from: Instant? = none,
+  take shifts: List<Shift> = [],
+) -> Period {
+  carried = if from is some(time) { carry_from(closed, time) } else { carry(closed) }
+  next = read_period(write_period(carried))
+  Period { ..next, shifts: next.shifts + shifts }
+}
