@@ -56,3 +56,17 @@ pub fn next_period(
   next = read_period(write_period(carried))
   Period { ..next, shifts: next.shifts + shifts }
 }
+
+pub fn icu_shift(name: Str, span: Span) -> Shift { Shift { name, span, requires: ["RN", "ICU"] } }
+
+// Moving short ahead of day spares Ann a compulsory shift, but leaves her unrested for icu.
+pub fn crowded_monday() -> Period {
+  hospital(
+    [nurse("Ann", 60, ["RN", "ICU"]), nurse("Bo", 0)],
+    [
+      ward_shift("day", hours(7, 15), [ann, bo]),
+      ward_shift("short", hours(7, 11), [bo]),
+      icu_shift("icu", hours(19, 27)),
+    ],
+  )
+}
