@@ -70,3 +70,5 @@ pub fn crowded_monday() -> Period {
     ],
   )
 }
+
+pub fn monday_and_wednesday() -> Period { three_nurses([day_shift("mon", 0), day_shift("wed", 2)]) }
