@@ -9,6 +9,7 @@ import ./settlement { Settlement, settle }
 pub const ann = 0
 pub const bo = 1
 pub const cy = 2
+pub const dee = 3
 
 pub const agreement = Agreement {
   rest: RestRule { min_rest_minutes: 480, max_stretch_minutes: 720 },

@@ -4,7 +4,7 @@ import overtime {
   Agreement, ChargeRule, Closing, Instant, Minutes, Outcome, Period, Person, PersonId, RestRule,
   Settlement, Shift, Span, carry, carry_from, read_period, write_period,
 }
-import ../src/samples { ann, bo, cy, hours, open_shift }
+import ../src/samples { ann, bo, cy, dee, hours, open_shift }
 
 pub fn nurse(
   name: Str,
@@ -72,3 +72,20 @@ pub fn crowded_monday() -> Period {
 }
 
 pub fn monday_and_wednesday() -> Period { three_nurses([day_shift("mon", 0), day_shift("wed", 2)]) }
+
+// All four volunteer for two shifts at the same hours.
+pub fn east_and_west() -> Period {
+  hospital(
+    [nurse("Ann", 0), nurse("Bo", 60), nurse("Cy", 120), nurse("Dee", 180)],
+    ["east", "west"].map(name => ward_shift(name, daytime(0), [ann, bo, cy, dee])),
+  )
+}
+
+// Ann is so far behind that she's due every shift that she wants.
+pub fn ann_far_behind(take shifts: List<Shift>) -> Period {
+  hospital([nurse("Ann", 0), nurse("Bo", 2000), nurse("Cy", 2000)], shifts)
+}
+
+pub const sunday_night = hours(-5, 7)
+
+pub fn sunday() -> Period { ann_far_behind([ward_shift("sun", sunday_night, [ann, bo])]) }
