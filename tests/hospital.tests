@@ -89,3 +89,9 @@ pub fn ann_far_behind(take shifts: List<Shift>) -> Period {
 pub const sunday_night = hours(-5, 7)
 
 pub fn sunday() -> Period { ann_far_behind([ward_shift("sun", sunday_night, [ann, bo])]) }
+
+pub fn makeup_monday() -> Period {
+  var monday = three_nurses([ward_shift("mon", hours(7, 15), [bo, cy])])
+  monday.agreement.remedy = :makeup_turns
+  monday
+}
