@@ -6,7 +6,8 @@ import overtime {
 }
 import ../src/samples { ann, bo, cy, hours, random_named_awards, random_wards }
 import ./hospital {
-  ann_far_behind, assignments, day_shift, daytime, makeup_monday, next_period, nurse, ward_shift,
+  ann_far_behind, assignments, day_shift, daytime, four_nurses, makeup_monday, next_period, nurse,
+  ward_shift,
 }
 
 const thursday: Instant = 72 * 60
@@ -53,6 +54,13 @@ test "carrying from after the period leaves everyone on the staff, with no roste
   next = rostered_week_from(7 * 1440)
   expect next.staff.map(person => person.name) == ["Ann", "Bo", "Cy"]
   expect next.staff.all(person => person.roster.is_empty() and person.leave.is_empty())
+}
+
+test "a time before the period's from leaves that alone, and drops only what had ended by then" {
+  var week = Period { ..four_nurses([]), from: thursday }
+  week.staff[ann].roster = [daytime(0), daytime(1)]
+  next = next_period(close(week, Awards()), from: 24 * 60)
+  expect next.from == thursday and next.staff[ann].roster == [daytime(1)]
 }
 
 // What stays, because rest or a clash depends on it.

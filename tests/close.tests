@@ -5,8 +5,8 @@ import overtime {
 }
 import ../src/samples { ann, bo, cy, hours, random_named_awards, random_wards }
 import ./hospital {
-  day_shift, east_and_west, monday_and_wednesday, next_period, sunday, sunday_night, three_nurses,
-  ward_shift,
+  day_shift, daytime, east_and_west, four_nurses, monday_and_wednesday, next_period, sunday,
+  sunday_night, three_nurses, ward_shift,
 }
 
 // Judging and charging the awards.
@@ -121,6 +121,18 @@ test "an award that only overlaps a roster's entry is ineligible, and is charged
   expect closed.breaches == [Breach { shift: 0, person: ann, obstacle: :already_working }]
   expect closed.passed_over == [Debt { person: bo, missed: [0], clashing: [], remedy: :pay(660) }]
   expect closed.totals == [1380, 2660, 2000]
+}
+
+test "two awards to one person at the same hours aren't refused, and are both ineligible" {
+  monday = four_nurses(["east", "west"].map(name => ward_shift(name, daytime(0), [ann, bo])))
+  closed = close(monday, Map.of_pairs([("east", "Ann"), ("west", "Ann")]))
+  expect closed.breaches == [
+    Breach { shift: 0, person: ann, obstacle: :already_working },
+    Breach { shift: 1, person: ann, obstacle: :already_working },
+  ]
+  expect closed.differences == [Difference { shift: 1, due: :volunteered(bo), actual: ann }]
+  expect closed.passed_over == [Debt { person: bo, missed: [1], clashing: [], remedy: :pay(480) }]
+  expect closed.totals == [960, 540, 120, 180]
 }
 
 // Shifts that have no award.

@@ -29,12 +29,18 @@ pub fn three_nurses(take shifts: List<Shift>) -> Period {
   hospital([nurse("Ann", 0), nurse("Bo", 60), nurse("Cy", 120)], shifts)
 }
 
+pub fn four_nurses(take shifts: List<Shift>) -> Period {
+  hospital([nurse("Ann", 0), nurse("Bo", 60), nurse("Cy", 120), nurse("Dee", 180)], shifts)
+}
+
 // From 07:00 to 15:00, where Monday is day 0.
 pub fn daytime(day: Int) -> Span { hours(day * 24 + 7, day * 24 + 15) }
 
 pub fn ward_shift(name: Str, span: Span, accepts: [PersonId]) -> Shift {
   Shift { ..open_shift(span, accepts), name }
 }
+
+pub fn icu_shift(name: Str, span: Span) -> Shift { Shift { name, span, requires: ["RN", "ICU"] } }
 
 // Ann, Bo and Cy all volunteer.
 pub fn day_shift(name: Str, day: Int, refuses: [PersonId] = []) -> Shift {
@@ -57,7 +63,7 @@ pub fn next_period(
   Period { ..next, shifts: next.shifts + shifts }
 }
 
-pub fn icu_shift(name: Str, span: Span) -> Shift { Shift { name, span, requires: ["RN", "ICU"] } }
+// Periods that several files start from.
 
 // Moving short ahead of day spares Ann a compulsory shift, but leaves her unrested for icu.
 pub fn crowded_monday() -> Period {
@@ -75,10 +81,7 @@ pub fn monday_and_wednesday() -> Period { three_nurses([day_shift("mon", 0), day
 
 // All four volunteer for two shifts at the same hours.
 pub fn east_and_west() -> Period {
-  hospital(
-    [nurse("Ann", 0), nurse("Bo", 60), nurse("Cy", 120), nurse("Dee", 180)],
-    ["east", "west"].map(name => ward_shift(name, daytime(0), [ann, bo, cy, dee])),
-  )
+  four_nurses(["east", "west"].map(name => ward_shift(name, daytime(0), [ann, bo, cy, dee])))
 }
 
 // Ann is so far behind that she's due every shift that she wants.

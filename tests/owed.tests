@@ -1,9 +1,11 @@
 // Who is owed each shift of a closing, and what they get for it.
-import overtime { Debt, Difference, Instant, Period, carry, close, closing_text, settle }
-import ../src/samples { ann, bo, cy, hours }
+import overtime {
+  Awards, Debt, Difference, Instant, PassedOver, Period, audit, carry, close, closing_text, settle,
+}
+import ../src/samples { ann, bo, cy, dee, hours }
 import ./hospital {
-  assignments, day_shift, daytime, east_and_west, makeup_monday, monday_and_wednesday, next_period,
-  nurse, sunday, sunday_night, three_nurses, ward_shift,
+  assignments, day_shift, daytime, east_and_west, four_nurses, makeup_monday, monday_and_wednesday,
+  next_period, nurse, sunday, sunday_night, three_nurses, ward_shift,
 }
 
 // The remedies.
@@ -88,6 +90,21 @@ test "a shift that clashes for whoever was due it is owed to the next in line" {
   expect carry(closed).staff[bo].owed == [daytime(0)]
 }
 
+test "the next in line gets a makeup turn too, and both turns are carried" {
+  var monday = east_and_west()
+  monday.agreement.remedy = :makeup_turns
+  closed = close(monday, Map.of_pairs([("east", "Cy"), ("west", "Dee")]))
+  expect closing_text(closed).contains("""
+    Person  Owed                     Missed  Clashing
+    Ann     1 makeup turn (480 min)  east    west
+    Bo      1 makeup turn (480 min)  west    -
+
+    """)
+  expect closed.totals == [0, 60, 600, 660]
+  expect next_period(closed).staff.map(person => (person.makeup_minutes, person.owed))
+    == [(480, [daytime(0)]), (480, [daytime(0)]), (0, []), (0, [])]
+}
+
 test "only the first in line who could have worked a shift is owed it" {
   monday = east_and_west()
   closed = close(monday, Map.of_pairs([("east", "Dee"), ("west", "Ann")]))
@@ -147,6 +164,28 @@ test "two clashing shifts in different periods make one makeup turn" {
   first.agreement.remedy = :makeup_turns
   next = monday_after_missing(first, each(none, 0))
   expect close(next, Map.of_pairs([("mon", "Cy")])).makeup == [720, 0, 0]
+}
+
+test "a shift that clashes with `owed` goes down its line, though an audit takes no notice" {
+  var monday = four_nurses([ward_shift("east", daytime(0), [ann, bo])])
+  monday.staff[ann].owed = [daytime(0)]
+  awards: Awards = Map.of_pairs([("east", "Cy")])
+  closed = close(monday, awards)
+  expect closing_text(closed).starts_with("""
+    DIFFERENCES
+    Shift  Due to  Went to
+    east   Ann     Cy (compelled)
+
+    PASSED OVER
+    Person  Owed        Missed  Clashing
+    Ann     nothing     -       east
+    Bo      pay 480.00  east    -
+
+    TOTALS IN MINUTES
+    """)
+  expect closed.totals == [0, 540, 600, 180] and closed.rotation == [ann, bo, dee, cy]
+  expect audit(settle(monday), awards).passed_over
+    == [PassedOver { person: ann, missed: [0], extra: [], remedy: :pay(480) }]
 }
 
 test "a shift that's only owed doesn't stop anyone from working" {

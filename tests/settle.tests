@@ -1,11 +1,43 @@
 // Settling a period, and explaining one of its shifts.
 import overtime {
-  Charge, Period, Span, Standing, audit, audit_text, explain, explanation_text, read_awards, settle,
-  settlement_text,
+  Breach, Charge, Period, Span, Standing, audit, audit_text, close, explain, explanation_text,
+  instant_of, read_awards, settle, settlement_text,
 }
+import time
 import ../src/samples { ann, bo, cy, hours }
 import ./hospital {
-  assignments, crowded_monday, day_shift, icu_shift, nurse, three_nurses, ward_shift,
+  assignments, crowded_monday, day_shift, four_nurses, icu_shift, nurse, three_nurses, ward_shift,
+}
+
+// Who is eligible.
+
+test "leave doesn't cancel a rostered duty, or the rest that's needed after it" {
+  var week = four_nurses([ward_shift("tue", hours(24, 32), [ann, bo])])
+  week.staff[ann].roster = [hours(7, 19)]
+  week.staff[ann].leave = [hours(0, 24)]
+  expect explanation_text(explain(settle(week), 0)) == """
+    VOLUNTEERS
+    Person  Total  What happened
+    Ann         0  skipped: not enough rest
+    Bo         60  worked: charged 480 min
+
+    Goes to: Bo
+
+    """
+}
+
+test "nobody is due a 12-hour night when the clocks go back, and nobody is owed it" {
+  span = Span {
+    start: instant_of(try time.parse("2027-11-06T19:00:00-04:00")),
+    end: instant_of(try time.parse("2027-11-07T07:00:00-05:00")),
+  }
+
+  week = four_nurses([ward_shift("night", span, [ann, bo])])
+  expect assignments(settle(week)) == [("night", :uncovered)]
+
+  closed = close(week, Map.of_pairs([("night", "Bo")]))
+  expect closed.breaches == [Breach { shift: 0, person: bo, obstacle: :unrested }]
+  expect closed.passed_over == [] and closed.totals == [0, 840, 120, 180]
 }
 
 // The order of the shifts.
