@@ -13,6 +13,7 @@ import ./src/eligibility
 import ./src/explanation
 import ./src/ledger
 import ./src/names
+import ./src/offsetting
 import ./src/period
 import ./src/reading
 import ./src/remedies
@@ -59,7 +60,7 @@ pub type Obstacle = eligibility.Obstacle
 pub type Audit = auditing.Audit
 pub type Difference = comparison.Difference
 pub type Breach = comparison.Breach
-pub type PassedOver = remedies.PassedOver
+pub type PassedOver = offsetting.PassedOver
 pub type Remedy = remedies.Remedy
 pub type Money = remedies.Money
 

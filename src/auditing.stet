@@ -5,8 +5,9 @@ import ./awards { AwardIds, Awards, are_as_named, can_look_up, look_up }
 import ./comparison { Breach, Difference, are_the_breaches, differences_in }
 import ./ledger { Decision }
 import ./names { NameError }
+import ./offsetting { PassedOver, extra_in, is_owed_exactly, missed_in }
 import ./period { Period, PersonId, ShiftId }
-import ./remedies { PassedOver, can_make_good, extra_in, is_owed_exactly, minutes_in, missed_in }
+import ./remedies { can_make_good, minutes_in }
 import ./settlement { Settlement }
 
 pub data Audit {
@@ -26,7 +27,7 @@ spec fn lost_a_shift(settlement: Settlement, awards: AwardIds, id: Int) -> Bool 
 }
 
 // They were due these shifts as a volunteer, and someone else got them.
-spec fn missed_by(decisions: [Decision], awards: AwardIds, id: PersonId) -> [ShiftId] {
+spec fn missed_against_plan(decisions: [Decision], awards: AwardIds, id: PersonId) -> [ShiftId] {
   decisions
     .filter(each => {
       each.outcome == :volunteered(id) and awards.get(each.shift) is some(actual) and actual != id
@@ -35,7 +36,7 @@ spec fn missed_by(decisions: [Decision], awards: AwardIds, id: PersonId) -> [Shi
 }
 
 // They got these shifts, which they had accepted and weren't due.
-spec fn extra_for(
+spec fn extra_against_plan(
   period: Period,
   decisions: [Decision],
   awards: AwardIds,
@@ -100,8 +101,8 @@ pub fn audit_by_id(settlement: Settlement, awards: AwardIds) -> Audit {
   // Each of them is owed for just the shifts that they missed, less the extra ones that they got.
   claim if succeeds {
     every found in result.passed_over {
-      found.missed == missed_by(settlement.decisions, awards, found.person)
-        and found.extra == extra_for(period, settlement.decisions, awards, found.person)
+      found.missed == missed_against_plan(settlement.decisions, awards, found.person)
+        and found.extra == extra_against_plan(period, settlement.decisions, awards, found.person)
         and is_owed_exactly(period, found)
     }
   }
@@ -111,8 +112,8 @@ pub fn audit_by_id(settlement: Settlement, awards: AwardIds) -> Audit {
     can_make_good(
       period.agreement.remedy,
       person,
-      minutes_in(period, missed_by(settlement.decisions, awards, id))
-        - minutes_in(period, extra_for(period, settlement.decisions, awards, id)),
+      minutes_in(period, missed_against_plan(settlement.decisions, awards, id))
+        - minutes_in(period, extra_against_plan(period, settlement.decisions, awards, id)),
     )
   } {
     succeeds
@@ -120,13 +121,14 @@ pub fn audit_by_id(settlement: Settlement, awards: AwardIds) -> Audit {
 
   differences = comparison.differences(settlement, awards)
   prove every id: PersonId {
-    missed_in(differences, id) == missed_by(settlement.decisions, awards, id)
-      and extra_in(period, differences, id) == extra_for(period, settlement.decisions, awards, id)
+    missed_in(differences, id) == missed_against_plan(settlement.decisions, awards, id)
+      and extra_in(period, differences, id)
+        == extra_against_plan(period, settlement.decisions, awards, id)
   } by {
     differences_suffice(period, settlement.decisions, awards, id)
   }
 
   breaches = comparison.breaches(settlement.period, awards)
-  passed_over = remedies.passed_over(settlement.period, differences)
+  passed_over = offsetting.passed_over(settlement.period, differences)
   Audit { period: settlement.period, differences, breaches, passed_over }
 }

@@ -4,8 +4,9 @@ import ./auditing { Audit }
 import ./awards { AwardIds }
 import ./clerk { length, rounded }
 import ./comparison { Breach, Difference }
+import ./offsetting { PassedOver }
 import ./period { Period, PersonId, ShiftId }
-import ./remedies { Money, PassedOver, PayError, Remedy }
+import ./remedies { Money, PayError, Remedy }
 import ./settlement { Settlement }
 
 fn differences(settled: Settlement, awards: AwardIds) -> List<Difference> {

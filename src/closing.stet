@@ -6,7 +6,7 @@ import ./awards {
   check_not_rostered, left_out, look_up_in_order, repeats_no_shift, workers,
 }
 import ./comparison { Breach, Difference, are_the_breaches }
-import ./debts { Debt, find_debts, is_payable }
+import ./debts { Debt, closing_can_pay, find_debts }
 import ./history { are_books_after, every_turn_is_kept, makeup_after, rotation_after, work_of }
 import ./ledger { Decision }
 import ./names { NameError }
@@ -196,7 +196,7 @@ pub fn close_by_id(period: Period, awards: [Award]) -> Closing {
   claim if are_new { never fails AlreadyRosteredError } else { fails AlreadyRosteredError }
   claim if are_new
       and replay.replay(period, awards) returns replayed
-      and every id in 0..period.staff.size { is_payable(period, replayed.rulings, id) } {
+      and every id in 0..period.staff.size { closing_can_pay(period, replayed.rulings, id) } {
     succeeds
   }
 

@@ -25,7 +25,7 @@ pub spec fn Debt.is_for(self, period: Period, rulings: [Ruling]) -> Bool {
     and makes_good(period.agreement.remedy, person, minutes_in(period, @missed), @remedy)
 }
 
-pub spec fn is_payable(period: Period, rulings: [Ruling], id: PersonId) -> Bool {
+pub spec fn closing_can_pay(period: Period, rulings: [Ruling], id: PersonId) -> Bool {
   person = period.staff.get(id) else return true
   can_make_good(period.agreement.remedy, person, minutes_in(period, owed_to(period, rulings, id)))
 }
@@ -102,7 +102,7 @@ pub fn find_debts(period: Period, rulings: [Ruling], work: [List<Span>]) -> List
       and every id, debt in result { debt.person == id and debt.is_for(period, rulings) }
   }
 
-  claim if every id in 0..period.staff.size { is_payable(period, rulings, id) } { succeeds }
+  claim if every id in 0..period.staff.size { closing_can_pay(period, rulings, id) } { succeeds }
 
   var busy = List.filled_by(work.size, id => work[id] + period.staff[id].owed)
   clashed = owe_those_due(period, rulings, edit busy)
