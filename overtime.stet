@@ -4,6 +4,7 @@ pub module
 import json
 import ./src/auditing
 import ./src/awards
+import ./src/breaches
 import ./src/carrying
 import ./src/charges
 import ./src/closing
@@ -59,7 +60,7 @@ pub type Obstacle = eligibility.Obstacle
 // What an audit finds.
 pub type Audit = auditing.Audit
 pub type Difference = comparison.Difference
-pub type Breach = comparison.Breach
+pub type Breach = breaches.Breach
 pub type PassedOver = offsetting.PassedOver
 pub type Remedy = remedies.Remedy
 pub type Money = remedies.Money

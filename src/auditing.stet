@@ -2,7 +2,8 @@
 part proofs/auditing
 
 import ./awards { AwardIds, Awards, are_as_named, can_look_up, look_up }
-import ./comparison { Breach, Difference, are_the_breaches, differences_in }
+import ./breaches { Breach, are_the_breaches, find_breaches }
+import ./comparison { Difference, compare_with_plan, differences_from_plan }
 import ./ledger { Decision }
 import ./names { NameError }
 import ./offsetting { PassedOver, extra_in, is_owed_exactly, missed_in }
@@ -85,7 +86,7 @@ pub fn audit_by_id(settlement: Settlement, awards: AwardIds) -> Audit {
 
   // Every shift that went another way is listed, and so is every award to someone ineligible.
   claim if succeeds {
-    result.differences == differences_in(settlement.decisions, awards)
+    result.differences == differences_from_plan(settlement.decisions, awards)
   }
 
   claim if succeeds { are_the_breaches(period, awards, result.breaches) }
@@ -119,7 +120,7 @@ pub fn audit_by_id(settlement: Settlement, awards: AwardIds) -> Audit {
     succeeds
   }
 
-  differences = comparison.differences(settlement, awards)
+  differences = compare_with_plan(settlement, awards)
   prove every id: PersonId {
     missed_in(differences, id) == missed_against_plan(settlement.decisions, awards, id)
       and extra_in(period, differences, id)
@@ -128,7 +129,7 @@ pub fn audit_by_id(settlement: Settlement, awards: AwardIds) -> Audit {
     differences_suffice(period, settlement.decisions, awards, id)
   }
 
-  breaches = comparison.breaches(settlement.period, awards)
+  breaches = find_breaches(settlement.period, awards)
   passed_over = offsetting.passed_over(settlement.period, differences)
   Audit { period: settlement.period, differences, breaches, passed_over }
 }

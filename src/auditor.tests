@@ -2,8 +2,9 @@
 // and uses none of the library's functions.
 import ./auditing { Audit }
 import ./awards { AwardIds }
+import ./breaches { Breach }
 import ./clerk { length, rounded }
-import ./comparison { Breach, Difference }
+import ./comparison { Difference }
 import ./offsetting { PassedOver }
 import ./period { Period, PersonId, ShiftId }
 import ./remedies { Money, PayError, Remedy }

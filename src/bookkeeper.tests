@@ -2,9 +2,10 @@
 // none of the library's functions.
 import ./auditor
 import ./awards { AlreadyRosteredError, Award }
+import ./breaches { Breach }
 import ./charges { Charge }
 import ./clerk { Daybook, charge, length }
-import ./comparison { Breach, Difference }
+import ./comparison { Difference }
 import ./debts { Debt }
 import ./ledger { Decision }
 import ./period { Period, PersonId, ShiftId }

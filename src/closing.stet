@@ -5,7 +5,8 @@ import ./awards {
   AlreadyRosteredError, Award, Awards, are_left_out, are_listed_as_named, can_look_up,
   check_not_rostered, left_out, look_up_in_order, repeats_no_shift, workers,
 }
-import ./comparison { Breach, Difference, are_the_breaches }
+import ./breaches { Breach, are_the_breaches, find_breaches }
+import ./comparison { Difference, compare_with_rulings, differences_from_rulings }
 import ./debts { Debt, closing_can_pay, find_debts }
 import ./history { are_books_after, every_turn_is_kept, makeup_after, rotation_after, work_of }
 import ./ledger { Decision }
@@ -34,13 +35,6 @@ pub type Closing {
   pub readonly work: List<List<Span>>,    // Each person's roster, followed by their awards.
   pub readonly owed: List<List<Span>>,    // Each person's `owed`, followed by what's owed now.
   pub readonly rotation: List<PersonId>,
-}
-
-// Each award that didn't go to the person who was due it.
-spec fn differences_in(rulings: [Ruling]) -> [Difference] {
-  rulings.filter(each => each.actual.outcome.worker() != each.due.worker()).map(each => {
-    Difference { shift: each.actual.shift, due: each.due, actual: each.actual.outcome.worker() }
-  })
 }
 
 // What these shifts come to if each is charged as worked, to the nearest minute.
@@ -75,16 +69,6 @@ spec fn share_no_shift(debts: [Debt]) -> Bool {
       debt.person == other.person or every shift in debt.missed { not other.missed.has(shift) }
     }
   }
-}
-
-fn find_differences(rulings: [Ruling]) -> List<Difference> {
-  claim result == differences_in(rulings)
-
-  compared = rulings.map(each => {
-    Difference { shift: each.actual.shift, due: each.due, actual: each.actual.outcome.worker() }
-  })
-
-  compared.filter(each => each.actual != each.due.worker())
 }
 
 // Pay stands in for the shifts, so it counts toward a total as they would have.
@@ -140,7 +124,10 @@ pub fn close_by_id(period: Period, awards: [Award]) -> Closing {
   }
 
   // Every award that went another way is listed, and so is every award to someone ineligible.
-  claim if succeeds { result.differences == differences_in(result.rulings) }
+  claim if succeeds {
+    result.differences == differences_from_rulings(result.rulings)
+  }
+
   claim if succeeds { are_the_breaches(period, workers(awards), result.breaches) }
 
   // No shift goes unnoticed for want of an award.
@@ -219,9 +206,9 @@ pub fn close_by_id(period: Period, awards: [Award]) -> Closing {
 
   Closing {
     period,
-    differences: find_differences(rulings),
+    differences: compare_with_rulings(rulings),
     rulings,
-    breaches: comparison.breaches(period, workers(awards)),
+    breaches: find_breaches(period, workers(awards)),
     passed_over: debts.filter(debt => debt.missed.size + debt.clashing.size > 0),
     unawarded: left_out(period, awards),
     totals: debts.map(debt => ledger.totals[debt.person] + charge_for(period, debt)),

@@ -1,25 +1,22 @@
-// Compares a settlement with the awards that were actually made.
+// Finds the shifts that didn't go to whoever was due them. An audit takes who was due from the
+// settlement's plan, and a closing takes it from its own rulings.
 import ./awards { AwardIds }
-import ./eligibility { Obstacle, find_obstacle, is_eligible }
 import ./ledger { Decision, Outcome }
-import ./period { Period, PersonId, ShiftId }
-import ./rest { Span }
+import ./period { PersonId, ShiftId }
+import ./replay { Ruling }
 import ./settlement { Settlement }
 
 pub data Difference { shift: ShiftId, due: Outcome, actual: PersonId? }
 
-// An actual award to someone who wasn't eligible for it.
-pub data Breach { shift: ShiftId, person: PersonId, obstacle: Obstacle }
-
 // Each shift that didn't go to the person who was due it, in the order of the decisions.
-pub spec fn differences_in(decisions: [Decision], awards: AwardIds) -> [Difference] {
+pub spec fn differences_from_plan(decisions: [Decision], awards: AwardIds) -> [Difference] {
   decisions.filter(each => awards.get(each.shift) != each.outcome.worker()).map(each => {
     Difference { shift: each.shift, due: each.outcome, actual: awards.get(each.shift) }
   })
 }
 
-pub fn differences(settlement: Settlement, awards: AwardIds) -> List<Difference> {
-  claim result == differences_in(settlement.decisions, awards)
+pub fn compare_with_plan(settlement: Settlement, awards: AwardIds) -> List<Difference> {
+  claim result == differences_from_plan(settlement.decisions, awards)
 
   compared = settlement.decisions.map(decision => {
     Difference { shift: decision.shift, due: decision.outcome, actual: awards.get(decision.shift) }
@@ -28,64 +25,19 @@ pub fn differences(settlement: Settlement, awards: AwardIds) -> List<Difference>
   compared.filter(each => each.actual != each.due.worker())
 }
 
-// The person's roster, and all that they were awarded apart from this shift.
-spec fn other_work(period: Period, awards: AwardIds, id: PersonId, shift: ShiftId) -> [Span] {
-  person = period.staff.get(id) else return []
-  others = awards.keys().filter(other => awards.get(other) == id).filter(other => other != shift)
-  person.roster + others.filter_map(other => period.shifts.get(other)?.span)
+// Each award that didn't go to the person who was due it.
+pub spec fn differences_from_rulings(rulings: [Ruling]) -> [Difference] {
+  rulings.filter(each => each.actual.outcome.worker() != each.due.worker()).map(each => {
+    Difference { shift: each.actual.shift, due: each.due, actual: each.actual.outcome.worker() }
+  })
 }
 
-// The shift was awarded to someone who wasn't eligible for it.
-spec fn is_wrongful(period: Period, awards: AwardIds, shift: ShiftId) -> Bool {
-  id = awards.get(shift) else return false
-  person = period.staff.get(id) else return false
-  open = period.shifts.get(shift) else return false
-  not is_eligible(period.agreement.rest, person, other_work(period, awards, id, shift), open)
-}
+pub fn compare_with_rulings(rulings: [Ruling]) -> List<Difference> {
+  claim result == differences_from_rulings(rulings)
 
-spec fn is_true(period: Period, awards: AwardIds, breach: Breach) -> Bool {
-  person = period.staff.get(breach.person) else return false
-  open = period.shifts.get(breach.shift) else return false
-  work = other_work(period, awards, breach.person, breach.shift)
-  awards.get(breach.shift) == breach.person
-    and breach.obstacle.is_true_of(period.agreement.rest, person, work, open)
-}
+  compared = rulings.map(each => {
+    Difference { shift: each.actual.shift, due: each.due, actual: each.actual.outcome.worker() }
+  })
 
-// Each ineligible award is listed once, with a reason that's true, and no other award is listed.
-pub spec fn are_the_breaches(period: Period, awards: AwardIds, listed: [Breach]) -> Bool {
-  (every breach in listed { is_true(period, awards, breach) })
-    and every shift in 0..period.shifts.size {
-      listed.count(breach => breach.shift == shift)
-        == if is_wrongful(period, awards, shift) { 1 } else { 0 }
-    }
-}
-
-// Judges each award by the person's roster and their other actual awards, so when two awards clash,
-// both are listed.
-pub fn breaches(period: Period, awards: AwardIds) -> List<Breach> {
-  claim are_the_breaches(period, awards, result)
-
-  shifts_of = awards.keys().group_by(shift => awards[shift])
-  order = period.shifts_by_start()
-  var listed = List<Breach>()
-  for at, shift in order {
-    invariant every breach in listed { is_true(period, awards, breach) }
-    invariant every each in 0..period.shifts.size {
-      listed.count(breach => breach.shift == each)
-        == if is_wrongful(period, awards, each) { order[..at].count_of(each) } else { 0 }
-    }
-
-    id = awards.get(shift) else continue
-    prove shifts_of[id] == awards.keys().filter(other => awards.get(other) == id)
-    person = period.staff[id]
-    others = shifts_of[id].filter(other => other != shift).map(other => period.shifts[other].span)
-    work = person.roster + others
-    prove work == other_work(period, awards, id, shift)
-    if find_obstacle(period.agreement.rest, person, work, period.shifts[shift]) is some(obstacle) {
-      listed.push(Breach { shift, person: id, obstacle })
-    }
-  }
-
-  prove every each in 0..period.shifts.size { order.count_of(each) == 1 }
-  listed
+  compared.filter(each => each.actual != each.due.worker())
 }

@@ -2,8 +2,9 @@
 import json
 import unicode { Align }
 import ./auditing { Audit }
+import ./breaches { Breach }
 import ./closing { Closing }
-import ./comparison { Breach, Difference }
+import ./comparison { Difference }
 import ./explanation { Explanation, Standing, Turn }
 import ./ledger { Outcome }
 import ./period { Period, PersonId, ShiftId }

@@ -7,8 +7,8 @@ proof fn differences_suffice(
   awards: AwardIds,
   id: PersonId,
 ) {
-  claim missed_in(differences_in(decisions, awards), id)
+  claim missed_in(differences_from_plan(decisions, awards), id)
     == missed_against_plan(decisions, awards, id)
-  claim extra_in(period, differences_in(decisions, awards), id)
+  claim extra_in(period, differences_from_plan(decisions, awards), id)
     == extra_against_plan(period, decisions, awards, id)
 }
