@@ -12,7 +12,7 @@ import ./history { are_books_after, every_turn_is_kept, makeup_after, rotation_a
 import ./ledger { Decision }
 import ./names { NameError }
 import ./owing {
-  all_owed_could_be_worked, could_all_be_worked, losses_are_listed, owed_to, spans_of,
+  all_owed_could_be_worked, could_all_be_worked, losses_are_listed, newly_owed, spans_of,
 }
 import ./period { Period, PersonId, ShiftId }
 import ./remedies { minutes_in }
@@ -50,7 +50,7 @@ spec fn as_worked(period: Period, shifts: [ShiftId]) -> Int {
 // as worked if the remedy is pay, and are otherwise added to their makeup minutes.
 spec fn Closing.adds_up_for(self, id: PersonId) -> Bool {
   person = @period.staff.get(id) else return false
-  owed = owed_to(@period, @rulings, id)
+  owed = newly_owed(@period, @rulings, id)
   is_pay = @period.agreement.remedy is :pay_percent(_)
   charged = actual_in(@rulings).sum(decision => decision.minutes_charged(id))
     + if is_pay { as_worked(@period, owed) } else { 0 }
@@ -138,7 +138,7 @@ pub fn close_by_id(period: Period, awards: [Award]) -> Closing {
   claim if succeeds {
     every id in 0..period.staff.size {
       is_listed = result.rulings.any(ruling => ruling.passed_over() == id)
-        or owed_to(period, result.rulings, id).size > 0
+        or newly_owed(period, result.rulings, id).size > 0
       result.passed_over.count(debt => debt.person == id) == if is_listed { 1 } else { 0 }
     }
   }
@@ -173,7 +173,7 @@ pub fn close_by_id(period: Period, awards: [Award]) -> Closing {
 
   claim if succeeds {
     result.owed.size == period.staff.size and every id, person in period.staff {
-      result.owed[id] == person.owed + spans_of(period, owed_to(period, result.rulings, id))
+      result.owed[id] == person.owed + spans_of(period, newly_owed(period, result.rulings, id))
     }
   }
 
@@ -199,7 +199,7 @@ pub fn close_by_id(period: Period, awards: [Award]) -> Closing {
   prove every id in 0..debts.size {
     (debts[id].missed.size + debts[id].clashing.size > 0)
       == (rulings.any(ruling => ruling.passed_over() == id)
-        or owed_to(period, rulings, id).size > 0)
+        or newly_owed(period, rulings, id).size > 0)
   } by {
     losses_are_listed(period, rulings, rulings.size, id)
   }

@@ -2,8 +2,8 @@
 import ./eligibility { find_obstacle }
 import ./history { work_of }
 import ./owing {
-  clashes, clashing_for, commitments_of, fits, missed_by, next_in_line, owed_as_due, owed_so_far,
-  owed_to, spans_of,
+  clashes, clashing_for, commitments_of, fits, newly_owed, newly_owed_up_to, next_in_line,
+  owed_during_round_one, owed_during_round_two, spans_of,
 }
 import ./period { Period, PersonId, ShiftId }
 import ./remedies { Remedy, can_make_good, makes_good, minutes_in, remedy_for }
@@ -20,14 +20,18 @@ pub data Debt {
 
 pub spec fn Debt.is_for(self, period: Period, rulings: [Ruling]) -> Bool {
   person = period.staff.get(@person) else return false
-  @missed == owed_to(period, rulings, @person)
+  @missed == newly_owed(period, rulings, @person)
     and @clashing == clashing_for(period, rulings, rulings.size, @person)
     and makes_good(period.agreement.remedy, person, minutes_in(period, @missed), @remedy)
 }
 
 pub spec fn closing_can_pay(period: Period, rulings: [Ruling], id: PersonId) -> Bool {
   person = period.staff.get(id) else return true
-  can_make_good(period.agreement.remedy, person, minutes_in(period, owed_to(period, rulings, id)))
+  can_make_good(
+    period.agreement.remedy,
+    person,
+    minutes_in(period, newly_owed(period, rulings, id)),
+  )
 }
 
 // Here and below, `busy` has each person's real work, and everything that's owed to them so far.
@@ -43,7 +47,7 @@ fn owe_those_due(period: Period, rulings: [Ruling], edit busy: [List<Span>]) -> 
   claim every id in 0..busy.size {
     busy[id]
       == commitments_of(period, rulings, id)
-        + spans_of(period, owed_as_due(period, rulings, rulings.size, id))
+        + spans_of(period, owed_during_round_one(period, rulings, rulings.size, id))
   }
 
   var clashed = List.filled(rulings.size, false)
@@ -55,7 +59,7 @@ fn owe_those_due(period: Period, rulings: [Ruling], edit busy: [List<Span>]) -> 
     invariant every id in 0..busy.size {
       busy[id]
         == commitments_of(period, rulings, id)
-          + spans_of(period, owed_as_due(period, rulings, at, id))
+          + spans_of(period, owed_during_round_one(period, rulings, at, id))
     }
 
     due = ruling.passed_over() else continue
@@ -75,7 +79,7 @@ fn first_with_room(period: Period, rulings: [Ruling], at: Size, busy: [List<Span
   proved require every id in 0..busy.size {
     busy[id]
       == commitments_of(period, rulings, id)
-        + spans_of(period, owed_so_far(period, rulings, at, id))
+        + spans_of(period, owed_during_round_two(period, rulings, at, id))
   }
 
   claim result == next_in_line(period, rulings, at)
@@ -83,7 +87,13 @@ fn first_with_room(period: Period, rulings: [Ruling], at: Size, busy: [List<Span
   ruling = rulings[at]
   for place, id in ruling.line {
     invariant every ahead in ruling.line[..place] {
-      not fits(period, rulings, ahead, owed_so_far(period, rulings, at, ahead), ruling.actual.shift)
+      not fits(
+        period,
+        rulings,
+        ahead,
+        owed_during_round_two(period, rulings, at, ahead),
+        ruling.actual.shift,
+      )
     }
 
     if has_room(period, busy, id, ruling.actual.shift) { return id }
@@ -110,10 +120,10 @@ pub fn find_debts(period: Period, rulings: [Ruling], work: [List<Span>]) -> List
   var missed = List.filled(work.size, List<ShiftId>())
   var clashing = List.filled(work.size, List<ShiftId>())
   for at, ruling in rulings {
-    invariant every id in 0..work.size { missed[id] == missed_by(period, rulings, at, id) }
+    invariant every id in 0..work.size { missed[id] == newly_owed_up_to(period, rulings, at, id) }
     invariant every id in 0..work.size { clashing[id] == clashing_for(period, rulings, at, id) }
     invariant every id in 0..work.size {
-      owed = owed_so_far(period, rulings, at, id)
+      owed = owed_during_round_two(period, rulings, at, id)
       busy[id] == commitments_of(period, rulings, id) + spans_of(period, owed)
     }
 

@@ -1,5 +1,11 @@
 // Who is owed each shift of a closing, stated for claims. None of this is run.
-// `at` is an award's place among the rulings, and `count` limits a list to the first awards.
+//
+// Round one owes each lost shift to whoever was due it, unless it clashes. Round two owes each that
+// clashed to the first in its line for whom it doesn't. A person's `owed_during_…` lists grow as
+// the rounds go, and decide what clashes. `newly_owed` has the same shifts as they end with, but in
+// the awards' order. None of those has what earlier closings owed, which is `Person.owed`.
+//
+// `at` is an award's place among the rulings, and `count` says how many awards have been taken.
 part proofs/owing
 
 import ./eligibility { is_eligible }
@@ -32,12 +38,17 @@ pub spec fn fits(
   is_eligible(period.agreement.rest, person, busy, shift)
 }
 
-// They're owed each shift that they were due and lost, if it fits beside the earlier ones of these.
-pub spec fn owed_as_due(period: Period, rulings: [Ruling], count: Int, id: PersonId) -> [ShiftId] {
+// Round one owes them each shift that they were due and lost, if it fits beside the earlier ones.
+pub spec fn owed_during_round_one(
+  period: Period,
+  rulings: [Ruling],
+  count: Int,
+  id: PersonId,
+) -> [ShiftId] {
   decreases count
 
   last = rulings.get(count - 1) else return []
-  earlier = owed_as_due(period, rulings, count - 1, id)
+  earlier = owed_during_round_one(period, rulings, count - 1, id)
   if last.passed_over() == id and fits(period, rulings, id, earlier, last.actual.shift) {
     earlier + [last.actual.shift]
   } else {
@@ -49,7 +60,13 @@ pub spec fn owed_as_due(period: Period, rulings: [Ruling], count: Int, id: Perso
 pub spec fn clashes(period: Period, rulings: [Ruling], at: Int) -> Bool {
   rulings.get(at) is some(ruling)
     and ruling.passed_over() is some(due)
-    and not fits(period, rulings, due, owed_as_due(period, rulings, at, due), ruling.actual.shift)
+    and not fits(
+      period,
+      rulings,
+      due,
+      owed_during_round_one(period, rulings, at, due),
+      ruling.actual.shift,
+    )
 }
 
 // The first in this shift's line whom it fits, beside everything that they're owed so far.
@@ -58,16 +75,21 @@ pub spec fn next_in_line(period: Period, rulings: [Ruling], at: Int) -> PersonId
 
   ruling = rulings.get(at) else return none
   ruling.line.first_where(id => {
-    fits(period, rulings, id, owed_so_far(period, rulings, at, id), ruling.actual.shift)
+    fits(period, rulings, id, owed_during_round_two(period, rulings, at, id), ruling.actual.shift)
   })
 }
 
-// All that they're owed as the person due, followed by what has come to them down a line so far.
-pub spec fn owed_so_far(period: Period, rulings: [Ruling], count: Int, id: PersonId) -> [ShiftId] {
+// All that round one owed them, followed by what has come to them down a line so far.
+pub spec fn owed_during_round_two(
+  period: Period,
+  rulings: [Ruling],
+  count: Int,
+  id: PersonId,
+) -> [ShiftId] {
   decreases (count, 0)
 
-  last = rulings.get(count - 1) else return owed_as_due(period, rulings, rulings.size, id)
-  earlier = owed_so_far(period, rulings, count - 1, id)
+  last = rulings.get(count - 1) else return owed_during_round_one(period, rulings, rulings.size, id)
+  earlier = owed_during_round_two(period, rulings, count - 1, id)
   if clashes(period, rulings, count - 1) and next_in_line(period, rulings, count - 1) == id {
     earlier + [last.actual.shift]
   } else {
@@ -85,8 +107,13 @@ pub spec fn creditor(period: Period, rulings: [Ruling], at: Int) -> PersonId? {
   }
 }
 
-// All that they're owed, in the awards' order.
-pub spec fn missed_by(period: Period, rulings: [Ruling], count: Int, id: PersonId) -> [ShiftId] {
+// What either round owes them for the first `count` awards, in the awards' order.
+pub spec fn newly_owed_up_to(
+  period: Period,
+  rulings: [Ruling],
+  count: Int,
+  id: PersonId,
+) -> [ShiftId] {
   claim every shift in result {
     any at in 0..rulings.size {
       rulings[at].actual.shift == shift and creditor(period, rulings, at) == id
@@ -96,10 +123,16 @@ pub spec fn missed_by(period: Period, rulings: [Ruling], count: Int, id: PersonI
   decreases count
 
   last = rulings.get(count - 1) else return []
-  earlier = missed_by(period, rulings, count - 1, id)
+  earlier = newly_owed_up_to(period, rulings, count - 1, id)
   if creditor(period, rulings, count - 1) == id { earlier + [last.actual.shift] } else { earlier }
 }
 
+// All that this closing owes them, in the awards' order.
+pub spec fn newly_owed(period: Period, rulings: [Ruling], id: PersonId) -> [ShiftId] {
+  newly_owed_up_to(period, rulings, rulings.size, id)
+}
+
+// They were due these shifts, and round one didn't owe them.
 pub spec fn clashing_for(period: Period, rulings: [Ruling], count: Int, id: PersonId) -> [ShiftId] {
   decreases count
 
@@ -110,10 +143,6 @@ pub spec fn clashing_for(period: Period, rulings: [Ruling], count: Int, id: Pers
   } else {
     earlier
   }
-}
-
-pub spec fn owed_to(period: Period, rulings: [Ruling], id: PersonId) -> [ShiftId] {
-  missed_by(period, rulings, rulings.size, id)
 }
 
 // They could have worked every one of these shifts, on top of their commitments.

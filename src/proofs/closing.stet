@@ -49,10 +49,10 @@ pub fn closes_as_settled(period: Period, awards: [Award]) -> ProofOnly<Bool> {
   settled = settle(period)
   replayed = replay.replay(period, awards)
   prove if follow(awards, settled.decisions) {
-    every id: PersonId { owed_to(period, replayed.rulings, id) == [] }
+    every id: PersonId { newly_owed(period, replayed.rulings, id) == [] }
   } by {
     all_are_upheld(period, settled.decisions, awards, replayed.rulings)
-    prove every id: PersonId { owed_to(period, replayed.rulings, id) == [] } by {
+    prove every id: PersonId { newly_owed(period, replayed.rulings, id) == [] } by {
       losses_are_listed(period, replayed.rulings, replayed.rulings.size, id)
     }
   }
@@ -70,7 +70,7 @@ pub fn closes_as_settled(period: Period, awards: [Award]) -> ProofOnly<Bool> {
     all_are_upheld(period, settled.decisions, awards, closed.rulings)
     order_decides_outcomes(period, settled.decisions, actual_in(closed.rulings))
     prove every ruling in closed.rulings { ruling.passed_over() is none }
-    prove every id: PersonId { owed_to(period, closed.rulings, id) == [] } by {
+    prove every id: PersonId { newly_owed(period, closed.rulings, id) == [] } by {
       losses_are_listed(period, closed.rulings, closed.rulings.size, id)
     }
 

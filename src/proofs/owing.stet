@@ -43,39 +43,39 @@ proof fn still_fits(
   rested_beside_less(rule, all + [added_span], others + [added_span], span)
 }
 
-proof fn those_due_fit(period: Period, rulings: [Ruling], count: Int, id: PersonId) {
-  claim could_all_be_worked(period, rulings, id, owed_as_due(period, rulings, count, id))
+proof fn round_one_fits(period: Period, rulings: [Ruling], count: Int, id: PersonId) {
+  claim could_all_be_worked(period, rulings, id, owed_during_round_one(period, rulings, count, id))
   decreases count
 
   if rulings.get(count - 1) is some(last) {
-    those_due_fit(period, rulings, count - 1, id)
-    earlier = owed_as_due(period, rulings, count - 1, id)
+    round_one_fits(period, rulings, count - 1, id)
+    earlier = owed_during_round_one(period, rulings, count - 1, id)
     if fits(period, rulings, id, earlier, last.actual.shift) {
       one_more_fits(period, rulings, id, earlier, last.actual.shift)
     }
   }
 }
 
-proof fn those_next_fit(period: Period, rulings: [Ruling], count: Int, id: PersonId) {
-  claim could_all_be_worked(period, rulings, id, owed_so_far(period, rulings, count, id))
+proof fn round_two_fits(period: Period, rulings: [Ruling], count: Int, id: PersonId) {
+  claim could_all_be_worked(period, rulings, id, owed_during_round_two(period, rulings, count, id))
   decreases count
 
   if rulings.get(count - 1) is some(last) {
-    those_next_fit(period, rulings, count - 1, id)
-    earlier = owed_so_far(period, rulings, count - 1, id)
+    round_two_fits(period, rulings, count - 1, id)
+    earlier = owed_during_round_two(period, rulings, count - 1, id)
     if clashes(period, rulings, count - 1) and next_in_line(period, rulings, count - 1) == id {
       one_more_fits(period, rulings, id, earlier, last.actual.shift)
     }
   } else {
-    those_due_fit(period, rulings, rulings.size, id)
+    round_one_fits(period, rulings, rulings.size, id)
   }
 }
 
 proof fn same_shifts(period: Period, rulings: [Ruling], count: Int, id: PersonId, shift: ShiftId) {
-  claim missed_by(period, rulings, count, id).count_of(shift)
-      + owed_as_due(period, rulings, rulings.size, id).count_of(shift)
-    == owed_as_due(period, rulings, count, id).count_of(shift)
-      + owed_so_far(period, rulings, count, id).count_of(shift)
+  claim newly_owed_up_to(period, rulings, count, id).count_of(shift)
+      + owed_during_round_one(period, rulings, rulings.size, id).count_of(shift)
+    == owed_during_round_one(period, rulings, count, id).count_of(shift)
+      + owed_during_round_two(period, rulings, count, id).count_of(shift)
   decreases count
 
   if count > 0 { same_shifts(period, rulings, count - 1, id, shift) }
@@ -96,11 +96,11 @@ proof fn fits_beside_less(
 }
 
 pub proof fn all_owed_could_be_worked(period: Period, rulings: [Ruling], id: PersonId) {
-  claim could_all_be_worked(period, rulings, id, owed_to(period, rulings, id))
+  claim could_all_be_worked(period, rulings, id, newly_owed(period, rulings, id))
 
-  decided = owed_so_far(period, rulings, rulings.size, id)
-  listed = owed_to(period, rulings, id)
-  those_next_fit(period, rulings, rulings.size, id)
+  decided = owed_during_round_two(period, rulings, rulings.size, id)
+  listed = newly_owed(period, rulings, id)
+  round_two_fits(period, rulings, rulings.size, id)
   prove every shift: ShiftId { listed.count_of(shift) == decided.count_of(shift) } by {
     same_shifts(period, rulings, rulings.size, id, shift)
   }
@@ -125,13 +125,15 @@ pub proof fn all_owed_could_be_worked(period: Period, rulings: [Ruling], id: Per
 pub proof fn losses_are_listed(period: Period, rulings: [Ruling], count: Int, id: PersonId) {
   require 0 <= count <= rulings.size
   claim if any at in 0..count { rulings[at].passed_over() == id } {
-    missed_by(period, rulings, count, id).size + clashing_for(period, rulings, count, id).size > 0
+    newly_owed_up_to(period, rulings, count, id).size
+        + clashing_for(period, rulings, count, id).size
+      > 0
   } else {
     clashing_for(period, rulings, count, id) == []
   }
 
   claim if every ruling in rulings { ruling.passed_over() is none } {
-    missed_by(period, rulings, count, id) == []
+    newly_owed_up_to(period, rulings, count, id) == []
   }
 
   decreases count
