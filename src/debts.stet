@@ -1,8 +1,8 @@
-// What a closing owes to the volunteers who were passed over.
+// What a closing owes each volunteer, in two rounds. owing.stet states the same rule for claims.
 import ./eligibility { find_obstacle }
 import ./history { work_of }
 import ./owing {
-  clashes, clashing_for, commitments_of, fits, newly_owed, newly_owed_up_to, next_in_line,
+  clashes, clashing_for, commitments_of, creditor, fits, newly_owed, newly_owed_up_to, next_in_line,
   owed_during_round_one, owed_during_round_two, spans_of,
 }
 import ./period { Period, PersonId, ShiftId }
@@ -34,16 +34,25 @@ pub spec fn closing_can_pay(period: Period, rulings: [Ruling], id: PersonId) -> 
   )
 }
 
+spec fn are_the_clashes(period: Period, rulings: [Ruling], clashed: [Bool]) -> Bool {
+  clashed.size == rulings.size
+    and every at in 0..rulings.size { clashed[at] == clashes(period, rulings, at) }
+}
+
+spec fn are_the_creditors(period: Period, rulings: [Ruling], creditors: [PersonId?]) -> Bool {
+  creditors.size == rulings.size
+    and every at in 0..rulings.size { creditors[at] == creditor(period, rulings, at) }
+}
+
 // Here and below, `busy` has each person's real work, and everything that's owed to them so far.
 fn has_room(period: Period, busy: [List<Span>], id: PersonId, shift: ShiftId) -> Bool {
   find_obstacle(period.agreement.rest, period.staff[id], busy[id], period.shifts[shift]) is none
 }
 
-// Owes each lost shift to whoever was due it, if they have room. Says which of the awards clashed.
+// Round one owes each lost shift to whoever was due it, if they have room. Says which ones clashed.
 fn owe_those_due(period: Period, rulings: [Ruling], edit busy: [List<Span>]) -> List<Bool> {
   proved require every id in 0..busy.size { busy[id] == commitments_of(period, rulings, id) }
-  claim result.size == rulings.size
-    and every at in 0..rulings.size { result[at] == clashes(period, rulings, at) }
+  claim are_the_clashes(period, rulings, result)
   claim every id in 0..busy.size {
     busy[id]
       == commitments_of(period, rulings, id)
@@ -102,6 +111,82 @@ fn first_with_room(period: Period, rulings: [Ruling], at: Size, busy: [List<Span
   none
 }
 
+// Round two owes each shift that clashed to the first in its line who has room. Says who is owed
+// each award's shift after both rounds, if anyone is.
+fn owe_next_in_line(
+  period: Period,
+  rulings: [Ruling],
+  clashed: [Bool],
+  edit busy: [List<Span>],
+) -> List<PersonId?> {
+  proved require are_the_clashes(period, rulings, clashed)
+  proved require every id in 0..busy.size {
+    busy[id]
+      == commitments_of(period, rulings, id)
+        + spans_of(period, owed_during_round_one(period, rulings, rulings.size, id))
+  }
+
+  claim are_the_creditors(period, rulings, result)
+
+  var creditors = rulings.map(ruling => ruling.passed_over())
+  for at, ruling in rulings {
+    invariant every each in 0..rulings.size {
+      creditors[each]
+        == if each < at { creditor(period, rulings, each) } else { rulings[each].passed_over() }
+    }
+
+    invariant every id in 0..busy.size {
+      owed = owed_during_round_two(period, rulings, at, id)
+      busy[id] == commitments_of(period, rulings, id) + spans_of(period, owed)
+    }
+
+    if not clashed[at] { continue }
+    next = first_with_room(period, rulings, at, busy)
+    if next is some(id) { busy[id].push(period.shifts[ruling.actual.shift].span) }
+    creditors[at] = next
+  }
+
+  creditors
+}
+
+// Lists the shifts that each person is owed.
+fn list_missed(period: Period, rulings: [Ruling], creditors: [PersonId?]) -> List<List<ShiftId>> {
+  proved require are_the_creditors(period, rulings, creditors)
+  claim result.size == period.staff.size
+    and every id in 0..period.staff.size { result[id] == newly_owed(period, rulings, id) }
+
+  var missed = List.filled(period.staff.size, List<ShiftId>())
+  for at, ruling in rulings {
+    invariant every id in 0..missed.size { missed[id] == newly_owed_up_to(period, rulings, at, id) }
+
+    if creditors[at] is some(id) { missed[id].push(ruling.actual.shift) }
+  }
+
+  missed
+}
+
+// Lists the shifts that each person was due, but that clashed.
+fn list_clashing(period: Period, rulings: [Ruling], clashed: [Bool]) -> List<List<ShiftId>> {
+  proved require are_the_clashes(period, rulings, clashed)
+  claim result.size == period.staff.size and every id in 0..period.staff.size {
+    result[id] == clashing_for(period, rulings, rulings.size, id)
+  }
+
+  var clashing = List.filled(period.staff.size, List<ShiftId>())
+  for at, ruling in rulings {
+    invariant every id in 0..clashing.size { clashing[id] == clashing_for(period, rulings, at, id) }
+
+    if clashed[at] and ruling.passed_over() is some(due) { clashing[due].push(ruling.actual.shift) }
+  }
+
+  clashing
+}
+
+fn priced_debt(period: Period, id: PersonId, missed: [ShiftId], clashing: [ShiftId]) -> Debt {
+  remedy = remedy_for(period.agreement.remedy, period.staff[id], period.lengths(missed))
+  Debt { person: id, missed, clashing, remedy }
+}
+
 // Gives everyone on the staff a debt, which is empty unless they were passed over. `work` has each
 // person's roster and all of their awards.
 pub fn find_debts(period: Period, rulings: [Ruling], work: [List<Span>]) -> List<Debt> {
@@ -116,34 +201,13 @@ pub fn find_debts(period: Period, rulings: [Ruling], work: [List<Span>]) -> List
 
   var busy = List.filled_by(work.size, id => work[id] + period.staff[id].owed)
   clashed = owe_those_due(period, rulings, edit busy)
+  creditors = owe_next_in_line(period, rulings, clashed, edit busy)
 
-  var missed = List.filled(work.size, List<ShiftId>())
-  var clashing = List.filled(work.size, List<ShiftId>())
-  for at, ruling in rulings {
-    invariant every id in 0..work.size { missed[id] == newly_owed_up_to(period, rulings, at, id) }
-    invariant every id in 0..work.size { clashing[id] == clashing_for(period, rulings, at, id) }
-    invariant every id in 0..work.size {
-      owed = owed_during_round_two(period, rulings, at, id)
-      busy[id] == commitments_of(period, rulings, id) + spans_of(period, owed)
-    }
-
-    due = ruling.passed_over() else continue
-    shift = ruling.actual.shift
-    if not clashed[at] {
-      missed[due].push(shift)
-      continue
-    }
-
-    clashing[due].push(shift)
-    next = first_with_room(period, rulings, at, busy) else continue
-    missed[next].push(shift)
-    busy[next].push(period.shifts[shift].span)
-  }
-
+  missed = list_missed(period, rulings, creditors)
+  clashing = list_clashing(period, rulings, clashed)
   var debts = List<Debt>()
-  for id, person in period.staff {
-    remedy = remedy_for(period.agreement.remedy, person, period.lengths(missed[id]))
-    debts.push(Debt { person: id, missed: missed[id], clashing: clashing[id], remedy })
+  for id in 0..period.staff.size {
+    debts.push(priced_debt(period, id, missed[id], clashing[id]))
   }
 
   debts
