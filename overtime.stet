@@ -21,6 +21,7 @@ import ./src/remedies
 import ./src/replay
 import ./src/report
 import ./src/rest
+import ./src/screening
 import ./src/settlement
 import ./src/writing
 
@@ -74,7 +75,7 @@ pub type Debt = debts.Debt
 pub type NameError = names.NameError
 pub type NameProblem = names.NameProblem
 pub type EarlyShiftError = reading.EarlyShiftError
-pub type AlreadyRosteredError = awards.AlreadyRosteredError
+pub type AlreadyRosteredError = screening.AlreadyRosteredError
 pub type PayError = remedies.PayError
 pub type CarryError = carrying.CarryError
 

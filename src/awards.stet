@@ -82,55 +82,6 @@ pub fn look_up_in_order(period: Period, awards: Awards) -> List<Award> {
   listed
 }
 
-pub data AlreadyRosteredError { shift: Text, person: Text }
-
-pub AlreadyRosteredError is Shown {
-  fn text(self) -> LogLine {
-    "shift {@shift} is awarded to {@person}, whose roster already has it"
-  }
-}
-
-// Its person's roster has an entry with exactly the shift's start and end.
-pub spec fn Award.is_rostered(self, period: Period) -> Bool {
-  @person is some(id)
-    and period.staff.get(id) is some(person)
-    and period.shifts.get(@shift) is some(shift)
-    and person.roster.has(shift.span)
-}
-
-// `carry` rosters each shift that it has charged, so to close such an award would charge it twice.
-pub fn check_not_rostered(period: Period, awards: [Award]) {
-  claim succeeds == every award in awards { not award.is_rostered(period) }
-
-  for award in awards {
-    person = period.staff[award.person else continue]
-    shift = period.shifts[award.shift]
-    if person.roster.has(shift.span) {
-      fail AlreadyRosteredError { shift: shift.name, person: person.name }
-    }
-  }
-}
-
-// These are the shifts that no award names, in the period's order.
-pub spec fn are_left_out(period: Period, awards: [Award], shifts: [ShiftId]) -> Bool {
-  (every at in 1..shifts.size { shifts[at - 1] < shifts[at] }) and every shift: ShiftId {
-    shifts.has(shift)
-      == (shift < period.shifts.size and every award in awards { award.shift != shift })
-  }
-}
-
-pub fn left_out(period: Period, awards: [Award]) -> List<ShiftId> {
-  claim are_left_out(period, awards, result)
-
-  awarded = Set.of(awards.map(award => award.shift))
-  var shifts = List<ShiftId>()
-  for shift in 0..period.shifts.size {
-    if not awarded.has(shift) { shifts.push(shift) }
-  }
-
-  shifts
-}
-
 pub fn workers(awards: [Award]) -> AwardIds {
   claim every shift, id in result { awards.has(Award { shift, person: id }) }
   claim every award in awards { award.person is none or result.has(award.shift) }

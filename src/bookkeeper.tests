@@ -1,7 +1,7 @@
 // A bookkeeper who closes a period by hand. Like the clerk, this is written from NOTES.md, and uses
 // none of the library's functions.
 import ./auditor
-import ./awards { AlreadyRosteredError, Award }
+import ./awards { Award }
 import ./breaches { Breach }
 import ./charges { Charge }
 import ./clerk { Daybook, charge, length }
@@ -9,6 +9,7 @@ import ./comparison { Difference }
 import ./debts { Debt }
 import ./ledger { Decision }
 import ./period { Period, PersonId, ShiftId }
+import ./screening { AlreadyRosteredError }
 
 pub data Accounts {
   books: Daybook,

@@ -2,8 +2,7 @@
 part proofs/closing
 
 import ./awards {
-  AlreadyRosteredError, Award, Awards, are_left_out, are_listed_as_named, can_look_up,
-  check_not_rostered, left_out, look_up_in_order, repeats_no_shift, workers,
+  Award, Awards, are_listed_as_named, can_look_up, look_up_in_order, repeats_no_shift, workers,
 }
 import ./breaches { Breach, are_the_breaches, find_breaches }
 import ./comparison { Difference, compare_with_rulings, differences_from_rulings }
@@ -18,6 +17,9 @@ import ./period { Period, PersonId, ShiftId }
 import ./remedies { minutes_in }
 import ./replay { Replay, Ruling, actual_in, are_judged, is_judged }
 import ./rest { Span }
+import ./screening {
+  AlreadyRosteredError, are_the_unawarded, check_not_rostered, find_unawarded, is_rostered,
+}
 import ./settlement { order_decides_outcomes, settle, shifts_in }
 import ./turns { Books, keeps_the_rules }
 
@@ -131,7 +133,7 @@ pub fn close_by_id(period: Period, awards: [Award]) -> Closing {
   claim if succeeds { are_the_breaches(period, workers(awards), result.breaches) }
 
   // No shift goes unnoticed for want of an award.
-  claim if succeeds { are_left_out(period, awards, result.unawarded) }
+  claim if succeeds { are_the_unawarded(period, awards, result.unawarded) }
 
   // A volunteer whose shift went to someone else is listed once, as is anyone who is owed a shift
   // as the next in line. Nobody else is listed.
@@ -179,7 +181,7 @@ pub fn close_by_id(period: Period, awards: [Award]) -> Closing {
 
   // A closing is refused over an award that's already in its person's roster, and otherwise only
   // over pay that can't be worked out.
-  spec are_new = every award in awards { not award.is_rostered(period) }
+  spec are_new = every award in awards { not is_rostered(period, award) }
   claim if are_new { never fails AlreadyRosteredError } else { fails AlreadyRosteredError }
   claim if are_new
       and replay.replay(period, awards) returns replayed
@@ -210,7 +212,7 @@ pub fn close_by_id(period: Period, awards: [Award]) -> Closing {
     rulings,
     breaches: find_breaches(period, workers(awards)),
     passed_over: debts.filter(debt => debt.missed.size + debt.clashing.size > 0),
-    unawarded: left_out(period, awards),
+    unawarded: find_unawarded(period, awards),
     totals: debts.map(debt => ledger.totals[debt.person] + charge_for(period, debt)),
     makeup_added: debts.map(makeup_for),
     makeup: debts.map(debt => ledger.makeup[debt.person] + makeup_for(debt)),

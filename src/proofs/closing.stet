@@ -12,7 +12,7 @@ proof fn all_are_upheld(period: Period, decisions: [Decision], awards: [Award], 
   require every_turn_is_kept(period, decisions), follow(awards, decisions)
   require are_judged(period, awards, rulings)
   claim every ruling in rulings { ruling.actual.outcome == ruling.due }
-  claim every award in awards { not award.is_rostered(period) }
+  claim every award in awards { not is_rostered(period, award) }
   claim every_turn_is_kept(period, actual_in(rulings))
   claim shifts_in(actual_in(rulings)) == shifts_in(decisions)
 
@@ -27,7 +27,7 @@ proof fn all_are_upheld(period: Period, decisions: [Decision], awards: [Award], 
             and are_books_after(period, actual_in(rulings[..last]), real)
             and is_judged(period, real, awards[last], rulings[last]) {
           rulings[last].actual.outcome == rulings[last].due
-            and not awards[last].is_rostered(period)
+            and not is_rostered(period, awards[last])
             and keeps_the_rules(period, real, rulings[last].actual)
         }
       }
