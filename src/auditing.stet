@@ -1,7 +1,7 @@
 // Checks the actual awards against a settlement.
 part proofs/auditing
 
-import ./awards { AwardIds, Awards, are_as_named, can_look_up, look_up }
+import ./awards { Awards, WorkerByShift, are_workers_as_named, can_look_up, look_up_workers }
 import ./breaches { Breach, are_the_breaches, find_breaches }
 import ./comparison { Difference, compare_with_plan, differences_from_plan }
 import ./ledger { Decision }
@@ -18,7 +18,7 @@ pub data Audit {
   passed_over: List<PassedOver>,
 }
 
-spec fn lost_a_shift(settlement: Settlement, awards: AwardIds, id: Int) -> Bool {
+spec fn lost_a_shift(settlement: Settlement, awards: WorkerByShift, id: Int) -> Bool {
   any decision in settlement.decisions {
     decision.outcome is :volunteered(due)
       and due == id
@@ -28,7 +28,11 @@ spec fn lost_a_shift(settlement: Settlement, awards: AwardIds, id: Int) -> Bool 
 }
 
 // They were due these shifts as a volunteer, and someone else got them.
-spec fn missed_against_plan(decisions: [Decision], awards: AwardIds, id: PersonId) -> [ShiftId] {
+spec fn missed_against_plan(
+  decisions: [Decision],
+  awards: WorkerByShift,
+  id: PersonId,
+) -> [ShiftId] {
   decisions
     .filter(each => {
       each.outcome == :volunteered(id) and awards.get(each.shift) is some(actual) and actual != id
@@ -40,7 +44,7 @@ spec fn missed_against_plan(decisions: [Decision], awards: AwardIds, id: PersonI
 spec fn extra_against_plan(
   period: Period,
   decisions: [Decision],
-  awards: AwardIds,
+  awards: WorkerByShift,
   id: PersonId,
 ) -> [ShiftId] {
   decisions
@@ -56,8 +60,8 @@ spec fn extra_against_plan(
 pub fn audit(settlement: Settlement, awards: Awards) -> Audit {
   // No award is taken to be of another shift, or to another person, than it named.
   claim if succeeds {
-    any ids: AwardIds {
-      are_as_named(settlement.period, awards, ids)
+    any ids: WorkerByShift {
+      are_workers_as_named(settlement.period, awards, ids)
         and audit_by_id(settlement, ids) returns findings
         and identical(result, findings)
     }
@@ -66,16 +70,16 @@ pub fn audit(settlement: Settlement, awards: Awards) -> Audit {
   // It's refused over a name that can't be looked up, and otherwise only as `audit_by_id` is.
   claim if can_look_up(settlement.period, awards) { never fails NameError } else { fails NameError }
 
-  claim if look_up(settlement.period, awards) returns ids
+  claim if look_up_workers(settlement.period, awards) returns ids
       and audit_by_id(settlement, ids) succeeds {
     succeeds
   }
 
-  audit_by_id(settlement, look_up(settlement.period, awards))
+  audit_by_id(settlement, look_up_workers(settlement.period, awards))
 }
 
 // The ids have to be those of the settlement's own period, so this isn't offered to users.
-pub fn audit_by_id(settlement: Settlement, awards: AwardIds) -> Audit {
+pub fn audit_by_id(settlement: Settlement, awards: WorkerByShift) -> Audit {
   from settlement
   require every shift, id in awards {
     shift < settlement.period.shifts.size and id < settlement.period.staff.size

@@ -1,4 +1,4 @@
-import ./awards { workers }
+import ./awards { workers_in }
 import ./explanation { explain }
 import ./period { HourlyRate, PersonId }
 import ./remedies { Remedy }
@@ -7,7 +7,7 @@ import ./samples { ann, awards_to, bo, cy, hours, open_shift, ward }
 import ./settlement { settle }
 
 fn owed(period: Period, people: [PersonId?]) -> List<(PersonId, Remedy)> {
-  findings = audit_by_id(settle(period), workers(awards_to(people)))
+  findings = audit_by_id(settle(period), workers_in(awards_to(people)))
   findings.passed_over.map(found => (found.person, found.remedy))
 }
 
@@ -85,7 +85,7 @@ test "an audit and an explanation both go by the period that was settled" {
   var corrected = copy period
   corrected.staff[ann].leave = [hours(0, 24)]
   for (settled, due) in [(settle(period), ann), (settle(corrected), bo)] {
-    expect audit_by_id(settled, AwardIds()).differences[0].due == :volunteered(due)
+    expect audit_by_id(settled, WorkerByShift()).differences[0].due == :volunteered(due)
     expect explain(settled, 0).outcome == :volunteered(due)
   }
 }

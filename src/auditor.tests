@@ -1,7 +1,7 @@
 // An auditor who checks the actual awards by hand. Like the clerk, this is written from NOTES.md,
 // and uses none of the library's functions.
 import ./auditing { Audit }
-import ./awards { AwardIds }
+import ./awards { WorkerByShift }
 import ./breaches { Breach }
 import ./clerk { length, rounded }
 import ./comparison { Difference }
@@ -10,7 +10,7 @@ import ./period { Period, PersonId, ShiftId }
 import ./remedies { Money, PayError, Remedy }
 import ./settlement { Settlement }
 
-fn differences(settled: Settlement, awards: AwardIds) -> List<Difference> {
+fn differences(settled: Settlement, awards: WorkerByShift) -> List<Difference> {
   var found = List<Difference>()
   for decision in settled.decisions {
     actual = awards.get(decision.shift)
@@ -27,7 +27,7 @@ fn differences(settled: Settlement, awards: AwardIds) -> List<Difference> {
   found
 }
 
-pub fn breaches(period: Period, awards: AwardIds) -> List<Breach> {
+pub fn breaches(period: Period, awards: WorkerByShift) -> List<Breach> {
   var found = List<Breach>()
   for shift, id in awards {
     others = awards.filter_map((other, worker) => {
@@ -64,7 +64,7 @@ pub fn remedy(period: Period, id: PersonId, turns: [Size]) -> Remedy {
   :pay(Money.units(rounded(turns.sum() * an_hour_in_millionths, 60 * 10_000)))
 }
 
-pub fn audit(period: Period, settled: Settlement, awards: AwardIds) -> Audit {
+pub fn audit(period: Period, settled: Settlement, awards: WorkerByShift) -> Audit {
   var passed_over = List<PassedOver>()
   for id in 0..period.staff.size {
     var missed = List<ShiftId>(), extra = List<ShiftId>()

@@ -1,19 +1,19 @@
-// The awards that were actually made.
+// The awards that were actually made, and how their names are looked up in a period.
 import ./names { find_person, find_shift, has_no_repeats, index_names }
 import ./period { Period, PersonId, ShiftId }
 
-// Each shift's name, and the name of whoever got it, in the order that the awards were made. A
-// shift that was offered and that nobody worked has none, and a canceled one is left out.
-// These aren't ids, since those come to mean something else when a period is corrected.
+// What a user passes: each shift's name, and the name of whoever got it, in the order that the
+// awards were made. A shift that was offered and that nobody worked has none, and a canceled one is
+// left out. These aren't ids, since those come to mean something else when a period is corrected.
 pub type Awards = Map<Text, Text?>
 
-// One of those, as positions in one period. These never leave the library.
-pub data Award { shift: ShiftId, person: PersonId? }
+// One of those, as positions in one period. A closing goes through a list of these in order.
+pub data AwardById { shift: ShiftId, person: PersonId? }
 
-// Just the shifts that were worked.
-pub type AwardIds = Map<ShiftId, PersonId>
+// Who worked each shift, with no awards to nobody. That's all that an audit or a breach goes by.
+pub type WorkerByShift = Map<ShiftId, PersonId>
 
-spec fn is_as_named(period: Period, awards: Awards, name: Text, award: Award) -> Bool {
+spec fn is_as_named(period: Period, awards: Awards, name: Text, award: AwardById) -> Bool {
   shift = period.shifts.get(award.shift) else return false
   named = awards.get(name) else return false
   shift.name == name
@@ -25,19 +25,19 @@ spec fn is_as_named(period: Period, awards: Awards, name: Text, award: Award) ->
 }
 
 // The list has each of the awards, in their order.
-pub spec fn are_listed_as_named(period: Period, awards: Awards, listed: [Award]) -> Bool {
+pub spec fn are_awards_as_named(period: Period, awards: Awards, listed: [AwardById]) -> Bool {
   listed.size == awards.size
     and every at, name in awards.keys() { is_as_named(period, awards, name, listed[at]) }
 }
 
-pub spec fn repeats_no_shift(awards: [Award]) -> Bool {
+pub spec fn repeats_no_shift(awards: [AwardById]) -> Bool {
   every later in 0..awards.size {
     every earlier in 0..later { awards[earlier].shift != awards[later].shift }
   }
 }
 
 // The ids are for just the shifts that the awards name a person for, and give each to that person.
-pub spec fn are_as_named(period: Period, awards: Awards, ids: AwardIds) -> Bool {
+pub spec fn are_workers_as_named(period: Period, awards: Awards, ids: WorkerByShift) -> Bool {
   (every shift, id in ids {
     shift < period.shifts.size
       and id < period.staff.size
@@ -60,21 +60,22 @@ pub spec fn can_look_up(period: Period, awards: Awards) -> Bool {
   }
 }
 
-pub fn look_up_in_order(period: Period, awards: Awards) -> List<Award> {
+// Keeps the awards' order, and those to nobody.
+pub fn look_up_awards(period: Period, awards: Awards) -> List<AwardById> {
   claim succeeds == can_look_up(period, awards)
-  claim if succeeds { are_listed_as_named(period, awards, result) }
+  claim if succeeds { are_awards_as_named(period, awards, result) }
   claim if succeeds { repeats_no_shift(result) }
 
   person_ids = index_names(period.staff.map(person => person.name), "staff")
   shift_ids = index_names(period.shifts.map(shift => shift.name), "shifts")
 
   names = awards.keys()
-  var listed = List<Award>()
+  var listed = List<AwardById>()
   for at, name in names {
     invariant listed.size == at
     invariant every done in 0..at { is_as_named(period, awards, names[done], listed[done]) }
 
-    var award = Award { shift: find_shift(shift_ids, name, "awards"), person: none }
+    var award = AwardById { shift: find_shift(shift_ids, name, "awards"), person: none }
     if awards[name] is some(person) { award.person = find_person(person_ids, person, "awards") }
     listed.push(award)
   }
@@ -82,11 +83,11 @@ pub fn look_up_in_order(period: Period, awards: Awards) -> List<Award> {
   listed
 }
 
-pub fn workers(awards: [Award]) -> AwardIds {
-  claim every shift, id in result { awards.has(Award { shift, person: id }) }
+pub fn workers_in(awards: [AwardById]) -> WorkerByShift {
+  claim every shift, id in result { awards.has(AwardById { shift, person: id }) }
   claim every award in awards { award.person is none or result.has(award.shift) }
 
-  var ids = AwardIds()
+  var ids = WorkerByShift()
   for award in awards {
     if award.person is some(id) { ids[award.shift] = id }
   }
@@ -94,9 +95,9 @@ pub fn workers(awards: [Award]) -> AwardIds {
   ids
 }
 
-pub fn look_up(period: Period, awards: Awards) -> AwardIds {
+pub fn look_up_workers(period: Period, awards: Awards) -> WorkerByShift {
   claim succeeds == can_look_up(period, awards)
-  claim if succeeds { are_as_named(period, awards, result) }
+  claim if succeeds { are_workers_as_named(period, awards, result) }
 
-  workers(look_up_in_order(period, awards))
+  workers_in(look_up_awards(period, awards))
 }

@@ -1,7 +1,7 @@
 // A bookkeeper who closes a period by hand. Like the clerk, this is written from NOTES.md, and uses
 // none of the library's functions.
 import ./auditor
-import ./awards { Award }
+import ./awards { AwardById }
 import ./breaches { Breach }
 import ./charges { Charge }
 import ./clerk { Daybook, charge, length }
@@ -19,7 +19,7 @@ pub data Accounts {
 }
 
 // Goes down the call list as far as the volunteer who got the shift, if there is one.
-fn as_it_went(period: Period, books: Daybook, award: Award) -> Decision {
+fn as_it_went(period: Period, books: Daybook, award: AwardById) -> Decision {
   shift = period.shifts[award.shift]
   rule = period.agreement.charges
   var charges = Map<PersonId, Charge>()
@@ -40,7 +40,7 @@ fn as_it_went(period: Period, books: Daybook, award: Award) -> Decision {
 }
 
 // Those who would have said yes to the call, down to whoever got the shift.
-fn line_for(period: Period, books: Daybook, award: Award) -> List<PersonId> {
+fn line_for(period: Period, books: Daybook, award: AwardById) -> List<PersonId> {
   shift = period.shifts[award.shift]
   var line = List<PersonId>()
   for id in clerk.call_list(books, shift) {
@@ -56,7 +56,13 @@ fn line_for(period: Period, books: Daybook, award: Award) -> List<PersonId> {
 // Who is owed each shift.
 type Owing = Map<ShiftId, PersonId>
 
-fn has_room(period: Period, awards: [Award], owing: Owing, id: PersonId, shift: ShiftId) -> Bool {
+fn has_room(
+  period: Period,
+  awards: [AwardById],
+  owing: Owing,
+  id: PersonId,
+  shift: ShiftId,
+) -> Bool {
   own = awards.filter(each => each.person == id or owing.get(each.shift) == id)
   diary = period.staff[id].owed + own.map(each => period.shifts[each.shift].span)
   clerk.obstacle(period, id, diary, period.shifts[shift]) is none
@@ -65,7 +71,7 @@ fn has_room(period: Period, awards: [Award], owing: Owing, id: PersonId, shift: 
 // A shift that was due to a volunteer, and that someone else got.
 data Loss { shift: ShiftId, due: PersonId, line: List<PersonId> }
 
-fn share_out(period: Period, awards: [Award], losses: [Loss]) -> Owing {
+fn share_out(period: Period, awards: [AwardById], losses: [Loss]) -> Owing {
   var owing = Owing()
   for loss in losses {
     if has_room(period, awards, owing, loss.due, loss.shift) { owing[loss.shift] = loss.due }
@@ -95,7 +101,7 @@ fn debt(period: Period, losses: [Loss], owing: Owing, id: PersonId) -> Debt {
   Debt { person: id, missed, clashing, remedy: auditor.remedy(period, id, turns) }
 }
 
-fn check_roster(period: Period, award: Award) {
+fn check_roster(period: Period, award: AwardById) {
   person = period.staff[award.person else return]
   shift = period.shifts[award.shift]
   for duty in person.roster {
@@ -105,7 +111,7 @@ fn check_roster(period: Period, award: Award) {
   }
 }
 
-pub fn close(period: Period, awards: [Award]) -> Accounts {
+pub fn close(period: Period, awards: [AwardById]) -> Accounts {
   var books = clerk.open_books(period), differences = List<Difference>(), losses = List<Loss>()
   for award in awards {
     check_roster(period, award)

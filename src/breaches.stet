@@ -1,5 +1,5 @@
 // Finds the awards that went to someone who wasn't eligible, in an audit or a closing.
-import ./awards { AwardIds }
+import ./awards { WorkerByShift }
 import ./eligibility { Obstacle, find_obstacle, is_eligible }
 import ./period { Period, PersonId, ShiftId }
 import ./rest { Span }
@@ -8,21 +8,21 @@ import ./rest { Span }
 pub data Breach { shift: ShiftId, person: PersonId, obstacle: Obstacle }
 
 // The person's roster, and all that they were awarded apart from this shift.
-spec fn other_work(period: Period, awards: AwardIds, id: PersonId, shift: ShiftId) -> [Span] {
+spec fn other_work(period: Period, awards: WorkerByShift, id: PersonId, shift: ShiftId) -> [Span] {
   person = period.staff.get(id) else return []
   others = awards.keys().filter(other => awards.get(other) == id).filter(other => other != shift)
   person.roster + others.filter_map(other => period.shifts.get(other)?.span)
 }
 
 // The shift was awarded to someone who wasn't eligible for it.
-spec fn is_wrongful(period: Period, awards: AwardIds, shift: ShiftId) -> Bool {
+spec fn is_wrongful(period: Period, awards: WorkerByShift, shift: ShiftId) -> Bool {
   id = awards.get(shift) else return false
   person = period.staff.get(id) else return false
   open = period.shifts.get(shift) else return false
   not is_eligible(period.agreement.rest, person, other_work(period, awards, id, shift), open)
 }
 
-spec fn is_true(period: Period, awards: AwardIds, breach: Breach) -> Bool {
+spec fn is_true(period: Period, awards: WorkerByShift, breach: Breach) -> Bool {
   person = period.staff.get(breach.person) else return false
   open = period.shifts.get(breach.shift) else return false
   work = other_work(period, awards, breach.person, breach.shift)
@@ -31,7 +31,7 @@ spec fn is_true(period: Period, awards: AwardIds, breach: Breach) -> Bool {
 }
 
 // Each ineligible award is listed once, with a reason that's true, and no other award is listed.
-pub spec fn are_the_breaches(period: Period, awards: AwardIds, listed: [Breach]) -> Bool {
+pub spec fn are_the_breaches(period: Period, awards: WorkerByShift, listed: [Breach]) -> Bool {
   (every breach in listed { is_true(period, awards, breach) })
     and every shift in 0..period.shifts.size {
       listed.count(breach => breach.shift == shift)
@@ -41,7 +41,7 @@ pub spec fn are_the_breaches(period: Period, awards: AwardIds, listed: [Breach])
 
 // Judges each award by the person's roster and their other actual awards, so when two awards clash,
 // both are listed.
-pub fn find_breaches(period: Period, awards: AwardIds) -> List<Breach> {
+pub fn find_breaches(period: Period, awards: WorkerByShift) -> List<Breach> {
   claim are_the_breaches(period, awards, result)
 
   shifts_of = awards.keys().group_by(shift => awards[shift])

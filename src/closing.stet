@@ -2,7 +2,7 @@
 part proofs/closing
 
 import ./awards {
-  Award, Awards, are_listed_as_named, can_look_up, look_up_in_order, repeats_no_shift, workers,
+  AwardById, Awards, are_awards_as_named, can_look_up, look_up_awards, repeats_no_shift, workers_in,
 }
 import ./breaches { Breach, are_the_breaches, find_breaches }
 import ./comparison { Difference, compare_with_rulings, differences_from_rulings }
@@ -98,8 +98,8 @@ fn owed_with(period: Period, debt: Debt) -> List<Span> {
 pub fn close(period: Period, awards: Awards) -> Closing {
   // No award is taken to be of another shift, to another person or in another place than it has.
   claim if succeeds {
-    any listed: List<Award> {
-      are_listed_as_named(period, awards, listed)
+    any listed: List<AwardById> {
+      are_awards_as_named(period, awards, listed)
         and close_by_id(period, listed) returns closed
         and identical(result, closed)
     }
@@ -110,16 +110,15 @@ pub fn close(period: Period, awards: Awards) -> Closing {
 
   // It's refused over a name that can't be looked up, and otherwise only as `close_by_id` is.
   claim if can_look_up(period, awards) { never fails NameError } else { fails NameError }
-  claim if look_up_in_order(period, awards) returns listed
-      and close_by_id(period, listed) succeeds {
+  claim if look_up_awards(period, awards) returns listed and close_by_id(period, listed) succeeds {
     succeeds
   }
 
-  close_by_id(period, look_up_in_order(period, awards))
+  close_by_id(period, look_up_awards(period, awards))
 }
 
 // The ids have to be those of this period, so this isn't offered to users.
-pub fn close_by_id(period: Period, awards: [Award]) -> Closing {
+pub fn close_by_id(period: Period, awards: [AwardById]) -> Closing {
   from period
   claim if succeeds {
     identical(result.period, period) and are_judged(period, awards, result.rulings)
@@ -130,7 +129,9 @@ pub fn close_by_id(period: Period, awards: [Award]) -> Closing {
     result.differences == differences_from_rulings(result.rulings)
   }
 
-  claim if succeeds { are_the_breaches(period, workers(awards), result.breaches) }
+  claim if succeeds {
+    are_the_breaches(period, workers_in(awards), result.breaches)
+  }
 
   // No shift goes unnoticed for want of an award.
   claim if succeeds { are_the_unawarded(period, awards, result.unawarded) }
@@ -210,7 +211,7 @@ pub fn close_by_id(period: Period, awards: [Award]) -> Closing {
     period,
     differences: compare_with_rulings(rulings),
     rulings,
-    breaches: find_breaches(period, workers(awards)),
+    breaches: find_breaches(period, workers_in(awards)),
     passed_over: debts.filter(debt => debt.missed.size + debt.clashing.size > 0),
     unawarded: find_unawarded(period, awards),
     totals: debts.map(debt => ledger.totals[debt.person] + charge_for(period, debt)),

@@ -1,7 +1,7 @@
 // Compares the library with people who work by hand, on random wards under random agreements.
 import ./auditing { audit_by_id }
 import ./auditor
-import ./awards { Award }
+import ./awards { AwardById }
 import ./bookkeeper
 import ./clerk
 import ./closing { close_by_id }
@@ -113,7 +113,7 @@ test "awards that follow the settlement close with no differences, and its figur
   for period in random_wards(seed) + repeated_wards(seed) {
     settled = settle(period)
     awards =
-      settled.decisions.map(each => Award { shift: each.shift, person: each.outcome.worker() })
+      settled.decisions.map(each => AwardById { shift: each.shift, person: each.outcome.worker() })
     closed = close_by_id(period, awards)
     expect closed.differences == [] and closed.breaches == [] and closed.passed_over == []
     expect closed.totals == settled.totals

@@ -1,6 +1,6 @@
 // Goes through the actual awards in the order that they were made, and judges each by the books
 // that the earlier ones really left.
-import ./awards { Award }
+import ./awards { AwardById }
 import ./history { are_books_after }
 import ./ledger { Decision, Ledger, Outcome }
 import ./period { Period, PersonId, Shift }
@@ -38,7 +38,7 @@ spec fn is_outcome_of(shift: Shift, person: PersonId?, outcome: Outcome) -> Bool
   }
 }
 
-pub spec fn is_judged(period: Period, books: Books, award: Award, ruling: Ruling) -> Bool {
+pub spec fn is_judged(period: Period, books: Books, award: AwardById, ruling: Ruling) -> Bool {
   shift = period.shifts.get(award.shift) else return false
   ruling.actual.shift == award.shift
     and is_due(period, books, shift, ruling.due)
@@ -50,7 +50,7 @@ pub spec fn is_judged(period: Period, books: Books, award: Award, ruling: Ruling
 pub spec fn actual_in(rulings: [Ruling]) -> [Decision] { rulings.map(ruling => ruling.actual) }
 
 // Each award has its ruling, by the books that the awards before it lead to.
-pub spec fn are_judged(period: Period, awards: [Award], rulings: [Ruling]) -> Bool {
+pub spec fn are_judged(period: Period, awards: [AwardById], rulings: [Ruling]) -> Bool {
   claim if result {
     rulings.size == awards.size
       and every at, award in awards { rulings[at].actual.shift == award.shift }
@@ -70,7 +70,7 @@ pub fn actual_outcome(shift: Shift, person: PersonId?) -> Outcome {
   if shift.is_wanted_by(id) { :volunteered(id) } else { :compelled(id) }
 }
 
-pub fn replay(period: Period, awards: [Award]) -> Replay {
+pub fn replay(period: Period, awards: [AwardById]) -> Replay {
   from period
   claim are_judged(period, awards, result.rulings)
   claim are_books_after(period, actual_in(result.rulings), result.ledger.books())

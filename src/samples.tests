@@ -1,6 +1,6 @@
 // Short ways to write a period in a test.
 import random
-import ./awards { Award, AwardIds, Awards }
+import ./awards { AwardById, Awards, WorkerByShift }
 import ./charges { ChargeRule, Percent }
 import ./period { Agreement, Answer, HourlyRate, Period, Person, PersonId, Shift, ShiftId }
 import ./rest { Minutes, RestRule, Span }
@@ -34,8 +34,8 @@ pub fn ward(totals: [Minutes], take shifts: List<Shift>) -> Period {
 }
 
 // Awards the period's first shifts, in the order that they're listed, to these people.
-pub fn awards_to(people: [PersonId?]) -> List<Award> {
-  List.filled_by(people.size, shift => Award { shift, person: people[shift] })
+pub fn awards_to(people: [PersonId?]) -> List<AwardById> {
+  List.filled_by(people.size, shift => AwardById { shift, person: people[shift] })
 }
 
 fn pick<T: Copy + Owned>(edit rng: random.Rng, choices: [T]) -> T {
@@ -153,7 +153,7 @@ pub fn repeated_wards(seed: u64) -> List<Period> {
 }
 
 // Each shift goes to whoever was due it, to one of its volunteers, to anyone at all or to nobody.
-pub fn random_awards(seed: u64, period: Period, settled: Settlement) -> AwardIds {
+pub fn random_awards(seed: u64, period: Period, settled: Settlement) -> WorkerByShift {
   var rng = random.new(~seed), awards = List<(ShiftId, PersonId)>()
   for decision in settled.decisions {
     volunteers = period.shifts[decision.shift].volunteers.keys()
@@ -172,12 +172,12 @@ pub fn random_awards(seed: u64, period: Period, settled: Settlement) -> AwardIds
 }
 
 // The same, in any order. A shift that nobody worked is awarded to nobody, or else canceled.
-pub fn careless_award_list(seed: u64, period: Period, settled: Settlement) -> List<Award> {
+pub fn careless_award_list(seed: u64, period: Period, settled: Settlement) -> List<AwardById> {
   workers = random_awards(seed, period, settled)
-  var rng = random.new(seed), awards = List<Award>()
+  var rng = random.new(seed), awards = List<AwardById>()
   for shift in 0..period.shifts.size {
     person = workers.get(shift)
-    if person is not none or rng.below(2) == 0 { awards.push(Award { shift, person }) }
+    if person is not none or rng.below(2) == 0 { awards.push(AwardById { shift, person }) }
   }
 
   rng.shuffle(edit awards)
@@ -185,7 +185,7 @@ pub fn careless_award_list(seed: u64, period: Period, settled: Settlement) -> Li
 }
 
 // The same, less those that a closing refuses because they're in their person's roster.
-pub fn random_award_list(seed: u64, period: Period, settled: Settlement) -> List<Award> {
+pub fn random_award_list(seed: u64, period: Period, settled: Settlement) -> List<AwardById> {
   careless_award_list(seed, period, settled).filter(award => {
     id = award.person else return true
     not period.staff[id].roster.has(period.shifts[award.shift].span)

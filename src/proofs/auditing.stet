@@ -4,7 +4,7 @@ part of auditing
 proof fn differences_suffice(
   period: Period,
   decisions: [Decision],
-  awards: AwardIds,
+  awards: WorkerByShift,
   id: PersonId,
 ) {
   claim missed_in(differences_from_plan(decisions, awards), id)

@@ -2,13 +2,18 @@
 part of closing
 
 // The awards are in the order of the decisions, and are to nobody where a shift is uncovered.
-spec fn follow(awards: [Award], decisions: [Decision]) -> Bool {
+spec fn follow(awards: [AwardById], decisions: [Decision]) -> Bool {
   awards.size == decisions.size and every at, award in awards {
     award.shift == decisions[at].shift and award.person == decisions[at].outcome.worker()
   }
 }
 
-proof fn all_are_upheld(period: Period, decisions: [Decision], awards: [Award], rulings: [Ruling]) {
+proof fn all_are_upheld(
+  period: Period,
+  decisions: [Decision],
+  awards: [AwardById],
+  rulings: [Ruling],
+) {
   require every_turn_is_kept(period, decisions), follow(awards, decisions)
   require are_judged(period, awards, rulings)
   claim every ruling in rulings { ruling.actual.outcome == ruling.due }
@@ -43,7 +48,7 @@ proof fn all_are_upheld(period: Period, decisions: [Decision], awards: [Award], 
 
 // Awards that follow the settlement close with no differences, owe nothing, and end with its
 // totals, makeup minutes and rotation.
-pub fn closes_as_settled(period: Period, awards: [Award]) -> ProofOnly<Bool> {
+pub fn closes_as_settled(period: Period, awards: [AwardById]) -> ProofOnly<Bool> {
   claim result
 
   settled = settle(period)
