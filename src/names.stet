@@ -44,6 +44,8 @@ pub fn index_names(names: [Text], path: Str) -> Map<Text, Size> {
   ids
 }
 
+pub fn check_no_repeats(names: [Text], path: Str) { _ = index_names(names, path) }
+
 pub fn find_person(ids: Map<Text, PersonId>, name: Str, path: Str) -> PersonId {
   ids.get(name) else fail NameError { path, name, problem: :unknown_person }
 }

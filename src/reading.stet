@@ -2,7 +2,7 @@
 // Unknown fields are refused, since a misspelled "leave" would otherwise make someone eligible.
 import json { Json }
 import ./awards { Awards }
-import ./names { NameError, find_person, find_shift, has_no_repeats, index_names }
+import ./names { NameError, check_no_repeats, find_person, find_shift, has_no_repeats, index_names }
 import ./period { Agreement, Answer, HourlyRate, Period, Person, PersonId, Shift }
 import ./rest { Instant, Minutes, Span }
 
@@ -51,11 +51,21 @@ pub EarlyShiftError is Shown {
 }
 
 // An earlier shift would be judged without the work and leave that were left behind.
-pub fn PeriodFile.check_starts(self) {
+fn PeriodFile.check_starts(self) {
   from = @from else return
   if @shifts.first_where(shift => shift.start < from) is some(early) {
     fail EarlyShiftError { shift: early.name, from }
   }
+}
+
+// Refuses a file that repeats a person, a shift or a place in the rotation, or has a shift before
+// its `from`. Returns each person's id, since looking for repeats finds those anyway.
+pub fn PeriodFile.check(self) -> Map<Text, PersonId> {
+  ids = index_names(@staff.map(entry => entry.name), "staff")
+  check_no_repeats(@shifts.map(entry => entry.name), "shifts")
+  check_no_repeats(@rotation, "rotation")
+  @check_starts()
+  ids
 }
 
 // The person is `some(none)` for a null, and none if the field was forgotten.
@@ -103,10 +113,7 @@ pub fn read_period(source: [u8]) -> Period {
   claim if succeeds { result.has_no_early_shift() }
 
   file = json.decode_strict<PeriodFile>(source)
-  ids = index_names(file.staff.map(entry => entry.name), "staff")
-  _ = index_names(file.shifts.map(entry => entry.name), "shifts")
-  _ = index_names(file.rotation, "rotation")
-  file.check_starts()
+  ids = file.check()
 
   var shifts = List<Shift>()
   for at, entry in file.shifts {

@@ -1,6 +1,5 @@
 // Writes a period as JSON that can be read back.
 import json
-import ./names { index_names }
 import ./period { Period, Person, PersonId, Shift }
 import ./reading { Name, PeriodFile, PersonEntry, ShiftEntry, SpanEntry, Time }
 import ./rest { Instant, Span }
@@ -93,9 +92,6 @@ pub fn write_period(period: Period) -> Text {
     staff,
   }
 
-  _ = index_names(file.staff.map(entry => entry.name), "staff")
-  _ = index_names(file.shifts.map(entry => entry.name), "shifts")
-  _ = index_names(file.rotation, "rotation")
-  file.check_starts()
+  _ = file.check()  // What `read_period` would refuse isn't written.
   json.pretty(json.encode(file)) + "\n"
 }
