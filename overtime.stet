@@ -23,6 +23,7 @@ import ./src/report
 import ./src/rest
 import ./src/screening
 import ./src/settlement
+import ./src/spans
 import ./src/writing
 
 // What a pay clerk supplies.
@@ -33,10 +34,10 @@ pub type HourlyRate = period.HourlyRate
 pub type Shift = period.Shift
 pub type ShiftId = period.ShiftId
 pub type Answer = period.Answer
-pub type Span = rest.Span
-pub type Instant = rest.Instant
+pub type Span = spans.Span
+pub type Instant = spans.Instant
 pub type Time = reading.Time
-pub type Minutes = rest.Minutes
+pub type Minutes = spans.Minutes
 pub type Awards = awards.Awards
 
 // The union agreement.

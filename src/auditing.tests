@@ -2,9 +2,9 @@ import ./awards { workers_in }
 import ./explanation { explain }
 import ./period { HourlyRate, PersonId }
 import ./remedies { Remedy }
-import ./rest { Span }
 import ./samples { ann, awards_to, bo, cy, hours, open_shift, ward }
 import ./settlement { settle }
+import ./spans { Span }
 
 fn owed(period: Period, people: [PersonId?]) -> List<(PersonId, Remedy)> {
   findings = audit_by_id(settle(period), workers_in(awards_to(people)))

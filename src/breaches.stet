@@ -2,7 +2,7 @@
 import ./awards { WorkerByShift }
 import ./eligibility { Obstacle, find_obstacle, is_eligible }
 import ./period { Period, PersonId, ShiftId }
-import ./rest { Span }
+import ./spans { Span }
 
 // An actual award to someone who wasn't eligible for it.
 pub data Breach { shift: ShiftId, person: PersonId, obstacle: Obstacle }

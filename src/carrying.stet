@@ -1,7 +1,8 @@
 // Opens the next period with what this one closed with.
 import ./closing { Closing }
 import ./period { Period, Person, PersonId }
-import ./rest { Instant, Minutes, RestRule, Span, is_rested_from, stands_in_for }
+import ./rest { RestRule, is_rested_from, stands_in_for }
+import ./spans { Instant, Minutes, Span }
 
 // Each case holds the person's name.
 pub type CarryError = total_too_large(Text) | makeup_too_large(Text)

@@ -1,5 +1,5 @@
 // How the agreement counts worked and refused time toward a person's total.
-import ./rest { Span }
+import ./spans { Span }
 
 pub type Percent = u16
 

@@ -5,7 +5,8 @@ import ./eligibility { Obstacle }
 import ./explanation { Explanation, Standing, Turn }
 import ./ledger { Decision, Outcome }
 import ./period { Period, PersonId, Shift, ShiftId }
-import ./rest { RestRule, Span }
+import ./rest { RestRule }
+import ./spans { Span }
 
 pub data Daybook {
   decisions: List<Decision>,

@@ -16,11 +16,11 @@ import ./owing {
 import ./period { Period, PersonId, ShiftId }
 import ./remedies { minutes_in }
 import ./replay { Replay, Ruling, actual_in, are_judged, is_judged }
-import ./rest { Span }
 import ./screening {
   AlreadyRosteredError, are_the_unawarded, check_not_rostered, find_unawarded, is_rostered,
 }
 import ./settlement { order_decides_outcomes, settle, shifts_in }
+import ./spans { Span }
 import ./turns { Books, keeps_the_rules }
 
 // Only this module can make or change one, so its figures are always those of its period.

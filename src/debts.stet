@@ -8,7 +8,7 @@ import ./owing {
 import ./period { Period, PersonId, ShiftId }
 import ./remedies { Remedy, can_make_good, makes_good, minutes_in, remedy_for }
 import ./replay { Ruling, actual_in }
-import ./rest { Span }
+import ./spans { Span }
 
 // Someone else got the shifts in both lists.
 pub data Debt {

@@ -1,6 +1,7 @@
 // Who may work a shift.
 import ./period { Person, Shift }
-import ./rest { RestRule, Span, is_clear_of, is_rested }
+import ./rest { RestRule, is_rested }
+import ./spans { Span, is_clear_of }
 
 pub table Obstacle | description: Str {
   unqualified      | "not qualified"

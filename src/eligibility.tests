@@ -7,7 +7,7 @@ test "every one of the shift's qualifications is needed" {
   expect find_obstacle(rule, Person { ..nurse, qualifications: ["RN"] }, [], shift) == :unqualified
 }
 
-fn away_until(end: rest.Instant) -> Person { Person { ..nurse, leave: [Span { start: 0, end }] } }
+fn away_until(end: spans.Instant) -> Person { Person { ..nurse, leave: [Span { start: 0, end }] } }
 
 test "leave rules out a shift that it overlaps, and needs no rest after it" {
   expect find_obstacle(rule, away_until(1001), [], shift) == :on_leave

@@ -1,7 +1,7 @@
 // The books that a run of decisions leads to, stated for claims. None of this is run.
 import ./ledger { Decision }
 import ./period { Period, PersonId }
-import ./rest { Span }
+import ./spans { Span }
 import ./turns { Books, keeps_the_rules, makeup_left }
 
 // The person's roster, followed by the shifts that these decisions give them.

@@ -2,7 +2,7 @@
 import ./charges { Charge }
 import ./eligibility { Obstacle, find_obstacle }
 import ./period { Period, PersonId, Shift, ShiftId }
-import ./rest { Span }
+import ./spans { Span }
 import ./turns {
   Books, charges_the_right_people, is_charged_rightly, is_due, is_the_line, keeps_the_rules,
   leads_to, makeup_left, turned_down,

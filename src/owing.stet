@@ -12,7 +12,8 @@ import ./eligibility { is_eligible }
 import ./history { work_of }
 import ./period { Period, PersonId, ShiftId }
 import ./replay { Ruling, actual_in }
-import ./rest { Span, rested_beside_less, stays_rested }
+import ./rest { rested_beside_less, stays_rested }
+import ./spans { Span }
 
 pub spec fn spans_of(period: Period, shifts: [ShiftId]) -> [Span] {
   shifts.filter_map(id => period.shifts.get(id)?.span)

@@ -1,6 +1,7 @@
 // All that a pay clerk supplies about one batch of open shifts.
 import ./charges { ChargeRule, Percent }
-import ./rest { Instant, Minutes, RestRule, Span }
+import ./rest { RestRule }
+import ./spans { Instant, Minutes, Span }
 
 // A position in a period's staff, so a lower id is a more senior person.
 pub type PersonId = Size

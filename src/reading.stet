@@ -4,7 +4,7 @@ import json { Json }
 import ./awards { Awards }
 import ./names { NameError, check_no_repeats, find_person, find_shift, has_no_repeats, index_names }
 import ./period { Agreement, Answer, HourlyRate, Period, Person, PersonId, Shift }
-import ./rest { Instant, Minutes, Span }
+import ./spans { Instant, Minutes, Span }
 
 // A name goes into the report, where a line break in it could pass for a finding.
 pub type Name = Text

@@ -1,18 +1,7 @@
-// Spans of time, and the rule about rest between them.
+// The rule about rest between spans of work.
 part proofs/rest
 
-pub type Minutes = u32
-
-// Whole minutes since the start of 1970 in UTC. The range holds any Moment.
-pub type Instant = Int where -10_000_000_000 <= it <= 10_000_000_000
-
-pub data Span { start: Instant, end: Instant } where start < end
-
-pub fn Span.minutes(self) -> Size { @end - @start }
-
-pub fn Span.overlaps(self, other: Span) -> Bool { @start < other.end and other.start < @end }
-
-fn Span.contains(self, other: Span) -> Bool { @start <= other.start and other.end <= @end }
+import ./spans { Instant, Minutes, Span, is_clear_of }
 
 // If no break at all counted as a rest, work could go on for ever without exceeding any stretch.
 pub type RestMinutes = Minutes where it >= 1, "must be at least 1, which makes any break a rest"
@@ -22,10 +11,6 @@ pub data RestRule { min_rest_minutes: RestMinutes, max_stretch_minutes: Minutes 
 
 pub fn RestRule.separates(self, a: Span, b: Span) -> Bool {
   a.end + @min_rest_minutes <= b.start or b.end + @min_rest_minutes <= a.start
-}
-
-pub spec fn is_clear_of(spans: [Span], shift: Span) -> Bool {
-  every span in spans { span.end <= shift.start or shift.end <= span.start }
 }
 
 // There is a full rest from all of `work` just before the stretch, and another just after it, and

@@ -3,8 +3,9 @@ import random
 import ./awards { AwardById, Awards, WorkerByShift }
 import ./charges { ChargeRule, Percent }
 import ./period { Agreement, Answer, HourlyRate, Period, Person, PersonId, Shift, ShiftId }
-import ./rest { Minutes, RestRule, Span }
+import ./rest { RestRule }
 import ./settlement { Settlement, settle }
+import ./spans { Minutes, Span }
 
 pub const ann = 0
 pub const bo = 1

@@ -9,7 +9,8 @@ import ./history {
 import ./ledger { Decision, Ledger }
 import ./ordering { Planner, group_end, is_boundary, is_by_start_from, is_group, keeps_days_apart }
 import ./period { Period, PersonId, Shift, ShiftId }
-import ./rest { is_clear_of, is_safe, stays_safe }
+import ./rest { is_safe, stays_safe }
+import ./spans { is_clear_of }
 import ./turns { Books, keeps_the_rules }
 
 // Only this module can make or change one, so its decisions are always those of its period.

@@ -3,7 +3,7 @@ import ./charges { Charge }
 import ./eligibility { is_eligible }
 import ./ledger { Decision, Outcome }
 import ./period { Period, PersonId, Shift }
-import ./rest { Span }
+import ./spans { Span }
 
 // How things stand just before a decision. Each person's work includes their roster.
 pub spec data Books {

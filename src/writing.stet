@@ -2,7 +2,7 @@
 import json
 import ./period { Period, Person, PersonId, Shift }
 import ./reading { Name, PeriodFile, PersonEntry, ShiftEntry, SpanEntry, Time }
-import ./rest { Instant, Span }
+import ./spans { Instant, Span }
 
 spec fn are_entries_for(entries: [SpanEntry], spans: [Span]) -> Bool {
   entries.size == spans.size and every at, span in spans {
