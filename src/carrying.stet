@@ -1,8 +1,8 @@
 // Opens the next period with what this one closed with.
 import ./closing { Closing }
+import ./past { lacks_only_the_past, without_past }
 import ./period { Period, Person, PersonId }
-import ./rest { RestRule, is_rested_from, stands_in_for }
-import ./spans { Instant, Minutes, Span }
+import ./spans { Instant, Minutes }
 
 // Each case holds the person's name.
 pub type CarryError = total_too_large(Text) | makeup_too_large(Text)
@@ -71,50 +71,6 @@ pub fn carry(closing: Closing) -> Period {
     rotation: closing.rotation,
     shifts: [],
     from: closing.period.from,
-  }
-}
-
-spec fn is_all_after(kept: [Span], whole: [Span], cutoff: Instant) -> Bool {
-  kept == whole.filter(span => span.end > cutoff)
-}
-
-// All that ends after `from` stays, whole and in order, and nothing is added.
-spec fn keeps_the_future(kept: [Span], whole: [Span], from: Instant) -> Bool {
-  any cutoff: Instant { cutoff <= from and is_all_after(kept, whole, cutoff) }
-}
-
-// No past leave stays, and nor does any work or owed shift that a full rest from both has followed.
-// The same later shifts fit beside their work, with what they're owed or without it. Nothing else
-// changes.
-spec fn lacks_only_the_past(rule: RestRule, whole: Person, next: Person, from: Instant) -> Bool {
-  busy = whole.roster + whole.owed
-  next == Person { ..whole, roster: next.roster, leave: next.leave, owed: next.owed }
-    and next.leave == whole.leave.filter(span => span.end > from)
-    and keeps_the_future(next.roster, whole.roster, from)
-    and keeps_the_future(next.owed, whole.owed, from)
-    and stands_in_for(rule, next.roster, whole.roster, from)
-    and stands_in_for(rule, next.roster + next.owed, busy, from)
-    and every span in next.roster + next.owed { not is_rested_from(rule, busy, span, from) }
-}
-
-fn ending_after(spans: [Span], cutoff: Instant) -> List<Span> {
-  claim is_all_after(result, spans, cutoff)
-
-  spans.filter(span => span.end > cutoff)
-}
-
-fn without_past(rule: RestRule, person: Person, from: Instant) -> Person {
-  claim lacks_only_the_past(rule, person, result, from)
-
-  // The roster decides what clashes together with `owed`, and who is eligible by itself. Either of
-  // those can need more of it than the other.
-  owed_cutoff = rule.cutoff(person.roster + person.owed, from)
-  roster_cutoff = min(owed_cutoff, rule.cutoff(person.roster, from))
-  Person {
-    ..person,
-    roster: ending_after(person.roster, roster_cutoff),
-    leave: ending_after(person.leave, from),
-    owed: ending_after(person.owed, owed_cutoff),
   }
 }
 

@@ -1,6 +1,7 @@
 // The rule about rest between spans of work.
 part proofs/rest
 
+import ./past { find_cutoff }
 import ./spans { Instant, Minutes, Span, is_clear_of }
 
 // If no break at all counted as a rest, work could go on for ever without exceeding any stretch.
@@ -15,7 +16,7 @@ pub fn RestRule.separates(self, a: Span, b: Span) -> Bool {
 
 // There is a full rest from all of `work` just before the stretch, and another just after it, and
 // the shift is inside it.
-spec fn rests_around(rule: RestRule, work: [Span], shift: Span, stretch: Span) -> Bool {
+pub spec fn rests_around(rule: RestRule, work: [Span], shift: Span, stretch: Span) -> Bool {
   stretch.start <= shift.start and shift.end <= stretch.end and every duty in work {
     duty.end + rule.min_rest_minutes <= stretch.start
       or (stretch.start <= duty.start and duty.end <= stretch.end)
@@ -73,67 +74,7 @@ pub fn RestRule.allows(self, work: [Span], shift: Span) -> Bool {
   @stretch(work, shift).minutes() <= @max_stretch_minutes
 }
 
-// The duty was followed by a full rest from all of `work`, and that was over by `from`.
-pub spec fn is_rested_from(rule: RestRule, work: [Span], duty: Span, from: Instant) -> Bool {
-  any pause: Span {
-    is_full_rest(rule, work, pause) and duty.end <= pause.start and pause.end <= from
-  }
-}
-
-spec fn is_full_rest(rule: RestRule, work: [Span], pause: Span) -> Bool {
-  pause.end - pause.start >= rule.min_rest_minutes and is_clear_of(work, pause)
-}
-
-spec fn has_room_for(rule: RestRule, work: [Span], shift: Span) -> Bool {
-  is_clear_of(work, shift) and is_rested(rule, work, shift)
-}
-
-// From `from` on, the same shifts fit beside `kept` as beside `work`, whatever is added to both.
-pub spec fn stands_in_for(rule: RestRule, kept: [Span], work: [Span], from: Instant) -> Bool {
-  every added: List<Span>, shift: Span {
-    if shift.start >= from and (every duty in added { duty.start >= from }) {
-      has_room_for(rule, kept + added, shift) == has_room_for(rule, work + added, shift)
-    }
-  }
-}
-
-// `kept` is some of the work, including all of it that ends after the cutoff.
-pub spec fn is_cut_at(kept: [Span], work: [Span], cutoff: Instant) -> Bool {
-  (every duty in kept { work.has(duty) })
-    and every duty in work { duty.end <= cutoff or kept.has(duty) }
-}
-
-// Work that ended by the returned time isn't needed to judge any shift that starts at `from` or
-// later. That time is `from` itself for someone who has just had a full rest.
+// The library's users can call this, and only this module can declare it. past.stet has the rule.
 pub fn RestRule.cutoff(self, work: [Span], from: Instant) -> Instant {
-  claim result <= from
-  claim every kept: List<Span> {
-    if is_cut_at(kept, work, result) { stands_in_for(self, kept, work, from) }
-  }
-
-  claim every duty in work {
-    if is_rested_from(self, work, duty, from) { duty.end <= result }
-  }
-
-  // Walk back through the stretch that a shift would join, until it's too long for any to join it.
-  var cutoff = from, since = from, until = from
-  while until - since < @max_stretch_minutes {
-    // The work that's kept reaches as far each way as the walk has.
-    invariant is_walked(work, from, cutoff, since, until)
-
-    earlier = work.filter(duty => duty.start < since)
-    latest = earlier.max_by(duty => duty.end) else break
-    if latest.end + @min_rest_minutes <= since { break }
-    cutoff = min(cutoff, latest.end - 1)
-    since = latest.start
-    until = max(until, latest.end)
-  }
-
-  prove every kept: List<Span> {
-    if is_cut_at(kept, work, cutoff) { stands_in_for(self, kept, work, from) }
-  } by {
-    safe_cut(self, kept, work, from, cutoff, since, until)
-  }
-
-  cutoff
+  find_cutoff(self, work, from)
 }
