@@ -136,19 +136,30 @@ fn remedy_text(remedy: Remedy) -> Text {
   }
 }
 
-fn passed_over_section(audit: Audit) -> Text {
-  period = audit.period
-  var rows = List<List<Text>>()
-  for found in audit.passed_over {
-    rows.push([
-      person_name(period, found.person),
-      remedy_text(found.remedy),
-      shift_names(period, found.missed),
-      shift_names(period, found.extra),
-    ])
-  }
+// An audit and a closing print the same table, but for its last column.
+fn passed_over_section(last_heading: Text, rows: [List<Text>]) -> Text {
+  section("PASSED OVER", ["Person", "Owed", "Missed", last_heading], rows)
+}
 
-  section("PASSED OVER", ["Person", "Owed", "Missed", "Got instead"], rows)
+fn passed_over_row(
+  period: Period,
+  id: PersonId,
+  remedy: Remedy,
+  missed: [ShiftId],
+  last_column: [ShiftId],
+) -> List<Text> {
+  [
+    person_name(period, id),
+    remedy_text(remedy),
+    shift_names(period, missed),
+    shift_names(period, last_column),
+  ]
+}
+
+fn audit_passed_over_section(audit: Audit) -> Text {
+  passed_over_section("Got instead", audit.passed_over.map(found => {
+    passed_over_row(audit.period, found.person, found.remedy, found.missed, found.extra)
+  }))
 }
 
 pub fn audit_text(audit: Audit) -> Text {
@@ -157,23 +168,14 @@ pub fn audit_text(audit: Audit) -> Text {
   owed = audit.passed_over.count(found => found.remedy is not :nothing)
   differences_section(period, audit.differences)
     + breaches_section(period, audit.breaches)
-    + passed_over_section(audit)
+    + audit_passed_over_section(audit)
     + "Shifts that match: {matching} of {period.shifts.size}. People owed a remedy: {owed}.\n"
 }
 
-fn debts_section(closing: Closing) -> Text {
-  period = closing.period
-  var rows = List<List<Text>>()
-  for debt in closing.passed_over {
-    rows.push([
-      person_name(period, debt.person),
-      remedy_text(debt.remedy),
-      shift_names(period, debt.missed),
-      shift_names(period, debt.clashing),
-    ])
-  }
-
-  section("PASSED OVER", ["Person", "Owed", "Missed", "Clashing"], rows)
+fn closing_passed_over_section(closing: Closing) -> Text {
+  passed_over_section("Clashing", closing.passed_over.map(debt => {
+    passed_over_row(closing.period, debt.person, debt.remedy, debt.missed, debt.clashing)
+  }))
 }
 
 fn unawarded_section(closing: Closing) -> Text {
@@ -186,7 +188,7 @@ pub fn closing_text(closing: Closing) -> Text {
   period = closing.period
   differences_section(period, closing.differences)
     + breaches_section(period, closing.breaches)
-    + debts_section(closing)
+    + closing_passed_over_section(closing)
     + unawarded_section(closing)
     + totals_section(period, closing.totals)
     + makeup_section(period, closing.makeup_added, closing.makeup)
@@ -201,33 +203,31 @@ fn turn_text(turn: Turn) -> Text {
   }
 }
 
-fn standings_section(period: Period, title: Str, standings: [Standing]) -> Text {
+fn standings_section(
+  period: Period,
+  title: Str,
+  standings: [Standing],
+  shows_makeup: Bool,
+) -> Text {
   var rows = List<List<Text>>()
   for standing in standings {
-    rows.push([person_name(period, standing.person), "{standing.total}", turn_text(standing.turn)])
+    var row: List<Text> = [person_name(period, standing.person), "{standing.total}"]
+    if shows_makeup { row.push("{standing.makeup}") }
+    row.push(turn_text(standing.turn))
+    rows.push(row)
   }
 
-  section(title, ["Person", "Total", "What happened"], rows, [:left, :right])
-}
-
-fn volunteers_section(period: Period, standings: [Standing]) -> Text {
-  if standings.all(standing => standing.makeup == 0) {
-    return standings_section(period, "VOLUNTEERS", standings)
+  if shows_makeup {
+    section(title, ["Person", "Total", "Makeup", "What happened"], rows, [:left, :right, :right])
+  } else {
+    section(title, ["Person", "Total", "What happened"], rows, [:left, :right])
   }
-
-  var rows = List<List<Text>>()
-  for standing in standings {
-    name = person_name(period, standing.person)
-    rows.push([name, "{standing.total}", "{standing.makeup}", turn_text(standing.turn)])
-  }
-
-  header: List<Text> = ["Person", "Total", "Makeup", "What happened"]
-  section("VOLUNTEERS", header, rows, [:left, :right, :right])
 }
 
 pub fn explanation_text(explanation: Explanation) -> Text {
   period = explanation.period
-  volunteers_section(period, explanation.volunteers)
-    + standings_section(period, "ROTATION", explanation.rotation)
+  has_makeup = explanation.volunteers.any(standing => standing.makeup != 0)
+  standings_section(period, "VOLUNTEERS", explanation.volunteers, shows_makeup: has_makeup)
+    + standings_section(period, "ROTATION", explanation.rotation, shows_makeup: false)
     + "Goes to: {outcome_text(period, explanation.outcome)}\n"
 }
