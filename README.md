@@ -1,30 +1,57 @@
 # Whose Turn for Overtime
 
-A library, with a small command, for hospital pay clerks. It offers each open shift to the eligible
-volunteer with the least overtime, and compels the next person in the rotation if nobody accepts.
-It then closes the period on the actual awards, lists the makeup turns or pay owed, and carries the
-result into the next period.
+This program helps a hospital's pay clerks to share out overtime by the union agreement. It says
+whose turn it is for each open shift. Once the shifts have been given out, it says who was wrongly
+passed over and what they're owed. It's a library, with a small command that drives it.
 
-## The command
+## How a shift is shared out
+
+You work on one *period* at a time, such as a week. A period's file lists the agreement's rules, the
+staff, and the open shifts with their volunteers.
+
+Each person has a *total*, which is the minutes of overtime that have been *charged* to them. The
+agreement says what share of a shift is charged for working it, refusing it or being compelled to
+work it.
+
+Someone is *eligible* for a shift if they have its qualifications, aren't on leave or working during
+it, and keep their rest. The agreement sets a shortest rest, and a longest *stretch* from one rest
+to the next. A shorter break counts as part of the stretch.
+
+A shift is offered to its eligible volunteers, by lowest total and then by seniority, and is *due*
+to the first who accepts. If nobody does, it falls to the first eligible person in the *rotation*,
+which lists those who can be compelled, and they go to the back. Failing that, it's uncovered.
+
+An *award* records who really got a shift. If a volunteer was due it and someone else got it, the
+*remedy* is pay or a makeup turn, as the agreement says. Pay is charged as if they had worked the
+shift. A turn adds the shift's length to their *makeup minutes*. Volunteers who have any of those
+are offered shifts first, and each offer that they work or refuse uses up that shift's length.
+
+## Settle, close and carry
+
+Run these commands from this folder. The first one builds the program.
 
     stet build src/overtime/main.stet -o tmp/overtime
-    tmp/overtime settle examples/week.json                        # who is due each shift
-    tmp/overtime audit examples/week.json examples/awards.json    # how that differs from the awards
-    tmp/overtime close examples/week.json examples/awards.json    # what's owed, and the real totals
-    tmp/overtime carry examples/week.json examples/awards.json    # the next period
-    tmp/overtime explain examples/week.json tue-night             # why, for one shift
+    tmp/overtime settle examples/week.json
+    tmp/overtime close examples/week.json examples/awards.json
+    tmp/overtime carry examples/week.json examples/awards.json > tmp/next.json
+    tmp/overtime settle tmp/next.json
 
-The first four print [settle.txt](examples/settle.txt), [audit.txt](examples/audit.txt),
-[close.txt](examples/close.txt) and [next.json](examples/next.json). The exit code is 0 whatever a
-report finds, 2 for bad input, and 3 if the output couldn't be written.
+The exit code is 0 whatever a report finds, 2 for bad input, and 3 if the output couldn't be
+written.
 
-**Clerks pay from `close`.** `audit` compares the awards with the plan that `settle` makes, so after
-one skipped call it can name the wrong person.
+### Settle the period
 
-## Closing a period, and carrying it
+`settle` prints [the plan](examples/settle.txt), which says who is due each shift. It takes the
+shifts in order of their starts. It may move one ahead of recent ones that took the people it
+needed, if that leaves fewer shifts uncovered, or as many uncovered and fewer compulsory.
+
+This isn't a search for the best order. Shifts that follow each other closely form a *group*, whose
+moves stand or fall together, and on a busy ward one group can be the whole period.
+
+### Close it on the real awards
 
 `close` judges each award by the totals, makeup minutes, work and rotation that the earlier awards
-really left. For the example week, its report has:
+really left. [Its report](examples/close.txt) includes these tables:
 
     PASSED OVER
     Person  Owed        Missed     Clashing
@@ -38,60 +65,48 @@ really left. For the example week, its report has:
     Cy           60      720      780
     Dee         300      480      780
 
-    Next rotation: Bo, Dee, Ann, Cy
+A shift *clashes* for someone who couldn't have worked it beside their real work and the shifts that
+they're already owed. `close` decides who is owed what in two rounds:
 
-Dee is paid for tue-night, and so is charged as if she had worked it. Ann was due mon-ward, but she
-couldn't have worked it as well as mon-icu, which she got, so she is owed nothing for it.
+1. Each shift that a volunteer was due and lost is owed to them, unless it clashes.
+2. Each shift that clashed is owed to the first in its *line* for whom it doesn't. The line is the
+   volunteers who accepted it and were eligible at that award, in the order of offer. It stops
+   before whoever got the shift, if they're in it.
 
-A shift that clashes like that is owed to the next in line for whom it doesn't, once everyone has
-what they were due. The line is the volunteers who accepted it and were eligible at that award, in
-the order of offer, and it stops before whoever got it if they're in it. Here Bo was next, and he
-got mon-ward, so nobody is owed it.
+Here Dee is paid for tue-night. Ann was due mon-ward, but it clashes with mon-icu, which she got. Bo
+was next in line, and he got mon-ward, so nobody is owed it.
 
 **Check the table NO AWARD,** if there is one. It lists the shifts that the awards leave out, which
 charge nobody. If one of them wasn't canceled, add its award and close again.
 
-`carry` prints the next period, which opens with those totals and that rotation. Each roster gains
-the shifts that the person really worked, so that rest holds across periods. Their `owed` gains the
-shifts that this closing owes them, so that they aren't later owed one that clashes. Save it under a
-new name, add the new shifts, rosters and leave, and settle it:
+### Carry it forward
 
-    tmp/overtime carry examples/week.json examples/awards.json > tmp/next.json
-    tmp/overtime settle tmp/next.json
+`carry` prints [the next period](examples/next.json), which opens with the closing's totals, makeup
+minutes and rotation. Each person's roster gains the shifts that they worked, so that rest holds
+across periods. Their `owed` list gains the shifts that they're owed, so that they aren't later owed
+one that clashes. Save it under a new name, add the new shifts, rosters and leave, and settle it.
 
-It refuses a total, or makeup minutes, over 4,294,967,295, since that couldn't be read back.
-
-Where the remedy is makeup turns, each shift owed adds its length to the person's makeup minutes,
-which are carried too. In every command, volunteers who have any are offered a shift first. Each
-offer that they work or refuse uses up the shift's length.
-
-There are two limits to what a closing can catch across periods:
-
-- A remedy stands even if the person works a clashing shift in a later period. `owed` never makes
-  anyone ineligible, and nothing is taken back.
-- `close` and `carry` refuse an award if that person's roster has an entry with exactly the shift's
-  start and end, as it does when a shift is listed in two periods. Any other overlap is only listed
-  as "already working". That award is charged, and someone else may be owed for it. Nor is a repeat
-  noticed if it's awarded to someone else.
-
-### Leaving the past behind
-
-Plain `carry` keeps all old work, leave and owed shifts. To drop them, say when the next period
-begins. The time is written as it is in a period, and may be before, during or after this one:
+Plain `carry` keeps all old work, leave and owed shifts. To drop those that have ended by a certain
+time, say when the next period begins, which may be before, during or after this one:
 
     tmp/overtime carry examples/week.json examples/awards.json --from 2027-01-18T00:00:00-05:00
 
-This leaves out those that ended at or before that time. Whatever ends later stays whole, and the
-staff, totals, makeup minutes and rotation are the same as without `--from`.
+**Work that someone hasn't yet rested from stays too.** So does an owed shift that a new one could
+clash with, and the work in its stretch. A later `carry --from` drops them.
 
-**Work that someone hasn't yet rested from stays too.** If Ann works until 23:00 and the next period
-begins at midnight, her roster keeps that duty, or she could be given the next shift with no rest.
-In the same way, an owed shift stays while a new one could clash with it, and so does the work in
-its stretch. A later `carry --from` drops them.
+The time is saved as the period's `from`, unless that's already later. Every command refuses a shift
+that starts before `from`, since it would be judged without what was left out.
 
-The time is saved as the period's `from`, unless that's already later, and `carry` keeps it. Every
-command refuses a period with a shift that starts before `from`, since it would be judged without
-what was left out.
+### Look into a complaint
+
+    tmp/overtime explain examples/week.json tue-night
+    tmp/overtime audit examples/week.json examples/awards.json
+
+`explain` shows where everyone stood when one shift was settled. **It follows the plan, so it can
+disagree with a closing,** and no command explains a closing.
+
+`audit` [compares the awards with the plan](examples/audit.txt), so after one skipped call it can
+name the wrong person. **Clerks pay from `close`.**
 
 ## The files
 
@@ -100,17 +115,17 @@ marked optional. A time is on a whole minute, and has its offset: `2027-01-11T07
 
 | Field | Meaning |
 |-|-|
-| `from` | Optional. No shift may start before this time. `carry --from` sets it. |
-| `agreement.rest` | `min_rest_minutes` is the shortest break that counts as rest, and is at least 1. `max_stretch_minutes` is the longest time from one rest to the next. |
+| `from` | This is optional. No shift may start before it. |
+| `agreement.rest` | `min_rest_minutes` is the shortest rest, and is at least 1. `max_stretch_minutes` is the longest stretch. |
 | `agreement.charges` | `worked_percent`, `refused_percent` and `compelled_percent` say how much of a shift's length is added to a total. |
-| `agreement.remedy` | `"makeup_turns"`, or `{"pay_percent": 150}` for pay at that share of the person's rate. |
-| `staff` | The most senior comes first. Each has a `name`, `qualifications`, `opening_minutes` and a `roster`. `leave`, `owed` and `makeup_minutes` are optional, and so is `hourly_rate` unless they're owed pay. `leave` and `owed` are written like a roster. |
-| `rotation` | Names, with the next to be compelled first. Anyone left out is exempt. |
+| `agreement.remedy` | This is `"makeup_turns"`, or `{"pay_percent": 150}` for pay at that share of the person's rate. |
+| `staff` | The most senior comes first. Each has a `name`, `qualifications`, a `roster` and their total as `opening_minutes`. `leave`, `owed` and `makeup_minutes` are optional, and so is `hourly_rate` unless they're owed pay. `leave` and `owed` are written like a roster. |
+| `rotation` | This lists names, with the next to be compelled first. Anyone left out is exempt. |
 | `shifts` | Each has a `name`, a `start`, an `end` and the qualifications that it `requires`. `volunteers` is optional, and so is `refusals`, which lists those of them who turn the offer down. |
 
 A roster holds all work that is already fixed, including overtime just before and after the period,
-but not the open shifts themselves. The actual awards, as in [awards.json](examples/awards.json),
-each name a `shift` and a `person`, who is `null` if the shift was offered and nobody worked it.
+but not the open shifts themselves. The awards, as in [awards.json](examples/awards.json), each name
+a `shift` and a `person`, who is `null` if the shift was offered and nobody worked it.
 
 These things are easy to get wrong:
 
@@ -122,189 +137,135 @@ These things are easy to get wrong:
 - Leave someone who chose between two clashing shifts off the volunteers for the one that they
   didn't choose, or it may be charged as a refusal.
 - Take a duty that leave replaces out of the roster, or it still counts against the person's rest.
-- Carry without `--from` before changing the rest rule. It keeps only the work that the old rule
-  needs.
+- Carry without `--from` before changing the rest rule, since `--from` keeps only the work that the
+  old rule needs.
+
+## Limits
+
+- Nothing limits the days worked in a row, so long as each stretch has its rest.
 - The night when the clocks go back is an hour longer, and may exceed the longest stretch. Then
   nobody is eligible for it, so it's left uncovered and nobody is owed it.
-
-## The order of the shifts
-
-Shifts are taken in order of starts, with ties as listed. A new group begins at each shift that
-starts a longest stretch plus a shortest rest, or more, after the start of the one just before it.
-Groups are settled in turn, each from the totals, makeup minutes, work and rotation that the earlier
-ones left.
-
-Within a group, a shift can be moved ahead of recent ones that took the people it needed. The group
-keeps its moves only if they leave fewer of its shifts uncovered than order of starts would, or as
-many uncovered and fewer compulsory. Audits and explanations follow the order that's kept.
-
-This isn't a search for the best order. A group's moves stand or fall together, and on a busy ward
-one group can be the whole period.
+- Remedies take effect after the last award, so one person can be owed a whole run of missed shifts.
+- A remedy stands even if the person works a clashing shift in a later period. `owed` never makes
+  anyone ineligible, and nothing is taken back.
+- `close` and `carry` refuse an award if that person's roster has an entry with exactly the shift's
+  start and end, as it does when a shift is listed in two periods. Any other overlap is only listed
+  as "already working". That award is charged, and someone else may be owed for it. Nor is a repeat
+  noticed if it's awarded to someone else.
+- `carry` refuses a total, or makeup minutes, over 4,294,967,295, since that couldn't be read back.
+- A quarter with 5,000 staff and 20,000 shifts takes a few seconds to settle, and under a second to
+  close or carry. When staff are short, the time grows steeply with the shifts in one day: 3,000 for
+  5,000 people take about 20 seconds.
 
 ## The library
 
-In your own project, run `stet add FOLDER hospital/overtime` with this folder's path, and write
-`import hospital/overtime`. [demo.stet](examples/demo.stet) is a whole program to start from, and
-[overtime.stet](overtime.stet) lists every type and call.
+In your own project, run `stet add FOLDER hospital/overtime` with this folder's path. Copy week.json
+and awards.json from examples/ into its src/, and save this as src/main.stet. `stet run` then prints
+the plan, the closing and the next period.
 
-| Call | Returns |
-|-|-|
-| `read_period(json)`, `read_awards(json, period)` | The inputs, which you can also build as plain values |
-| `settle(period)` | Each shift's outcome and charges, the closing totals and makeup minutes, and the next rotation |
-| `audit(settlement, awards)` | The differences, the ineligible awards and what's owed |
-| `close(period, awards)` | The same by the real awards, with the totals, makeup minutes and rotation that they leave |
-| `carry(closing)`, `write_period(period)` | The next period, and a period's JSON |
-| `carry_from(closing, from)`, `instant_of(time)` | The next period as `--from` leaves it, and the `from` for a Moment on a whole minute |
-| `explain(settlement, shift)` | Where everyone stood when that shift was settled |
-| `settlement_text`, `audit_text`, `closing_text`, `explanation_text` | The report that the command prints for each of those |
+```stet
+import hospital/overtime { carry, close, read_awards, read_period, settle }
 
-A settlement, an audit, a closing and an explanation each borrow the period that they were made from.
+const week_file: [u8] = embed "week.json"
+const awards_file: [u8] = embed "awards.json"
 
-Awards go by name, as in `Map.of_pairs([("night", "Ann"), ("day", none)])`, so you can keep them when
-you correct a period. `audit` and `close` fail with a `NameError` if they name a shift or a person
-that the period lacks, or if two of its people or two of its shifts have the same name. `close`
-fails with an `AlreadyRosteredError` over an award that's already in its person's roster.
+fn main() {
+  week = read_period(week_file)
+  Console.print(overtime.settlement_text(settle(week)))
 
-`read_period` and `write_period` fail with an `EarlyShiftError` if a shift starts before `from`. The
-other calls don't check that, so if you add shifts to a carried period in code, keep to its `from`.
+  closed = close(week, read_awards(awards_file, week))
+  Console.print(overtime.closing_text(closed))
+  Console.print(overtime.write_period(carry(closed)))
+}
+```
 
-A quarter with 5,000 staff and 20,000 shifts takes a few seconds. When staff are short, the time
-grows steeply with the shifts in one day: 3,000 for 5,000 people take about 20 seconds.
-Closing or carrying that quarter takes under a second.
+[overtime.stet](overtime.stet) lists every type and call, including `carry_from` for `--from`. A
+settlement, an audit, a closing and an explanation each borrow the period that they were made from.
+
+You can also build the inputs as plain values, as [demo.stet](examples/demo.stet) does for an audit.
+Awards go by name, as in `Map.of_pairs([("night", "Ann"), ("day", none)])`, so you can keep them
+when you correct a period. An unknown or repeated name is a `NameError`, and an award that's already
+in its person's roster is an `AlreadyRosteredError`.
+
+A period that you build yourself gets fewer checks than a file:
+
+- A bad id panics, as does a total that overflows.
+- Only `read_awards`, `audit`, `close` and `write_period` check it for repeated names.
+- Only `write_period` checks its rotation for repeats. Elsewhere, someone who is in the rotation
+  twice has just the first of those places.
+- Only `write_period` refuses a shift before `from`, with an `EarlyShiftError`. So if you add shifts
+  to a carried period in code, keep to its `from`.
 
 ## What's proved
 
-These rules are proved of the answers that the library's calls give, for any input. Reading the files
-and printing the reports are only tested, and the proofs don't rule out a panic or a slow run.
+These rules are proved of the answers that the library's calls give, for any input. The proofs don't
+rule out a panic or a slow run.
 
-Someone is *eligible* for a shift if they have its qualifications, aren't on leave or working during
-it, and keep their rest. That means that the shift, with any work and short breaks around it, lies
-between two full rests that are at most a longest stretch apart.
+**Settling**
 
-Of `settle`:
+- Each shift is decided once, and goes to whoever is due it after the decisions before it.
+- Everyone is eligible for each shift that they're assigned, counting all of their other work.
+- Whoever works a shift is charged for that. Anyone else is charged just if they refused it, were
+  eligible, and were ahead of any volunteer who got it. Each total rises by exactly those charges,
+  which are the agreement's shares to the nearest minute.
+- Makeup minutes fall only by the offers that are worked or refused. The rotation changes only as
+  people are compelled, and nobody who is exempt is compelled.
+- A shift goes ahead of an earlier one only if their starts are closer than a longest stretch plus a
+  shortest rest. A group goes in order of starts, unless its moves leave fewer of its shifts
+  uncovered, or as many uncovered and fewer compulsory.
+- In the end, no willing volunteer could add a compulsory or uncovered shift to their work, and
+  nobody in the rotation could add an uncovered one.
 
-- Each shift is decided exactly once. It goes ahead of an earlier shift only if their starts are
-  closer than a longest stretch plus a shortest rest.
-- Groups are settled in turn. Each goes in order of starts, with ties as listed, unless its moves
-  leave fewer of its shifts uncovered, or as many uncovered and fewer compulsory. That a helpful
-  move is found and kept is only tested.
-- Everyone is eligible for each shift that they're assigned, counting their roster and all of their
-  other assignments.
-- Each decision keeps these rules, by the totals, makeup minutes, work and rotation that the earlier
-  ones lead to:
-  - If any eligible volunteer accepts, the shift goes to the first of them: those who have makeup
-    minutes are ahead, and within each lot it's lowest total and then seniority. Otherwise it goes
-    to the first eligible person in the rotation. It's uncovered only if there's no such person.
-  - Whoever works the shift is charged for that. Anyone else is charged just if they refused it,
-    were eligible to accept, and were ahead of any volunteer who got it.
-  - Each charge is the agreement's share of the shift, to the nearest minute.
-- Each closing total is the opening total plus that person's charges, of which there is at most one
-  for each shift.
-- Makeup minutes fall by the length of each shift that's charged as worked or refused, down to 0,
-  and change in no other way.
-- The next rotation is the opening one, with each person moved to the back as they're compelled.
-  Nobody joins or leaves it, and nobody who is exempt is compelled.
-- When all is settled, no willing volunteer could still add a compulsory or uncovered shift to their
-  work, and nobody in the rotation could add an uncovered one.
+**Closing and auditing**
 
-Of `audit`:
+- Each award counts for the shift and the person that it names.
+- Both find exactly the shifts that didn't go to whoever was due them, and the awards to people who
+  weren't eligible, each with a true reason. A closing also finds exactly the shifts with no award.
+- A closing judges and charges each award by the same rules, from what the earlier ones left. It
+  closes with those figures and the remedies.
+- A closing owes just what its two rounds give. A shift is owed to one person at most, and nobody is
+  owed shifts that they couldn't all have worked beside their real work so far and their `owed`.
+- An audit owes each volunteer the minutes that they missed, less those of the shifts that they
+  accepted and got out of turn.
+- Each volunteer who lost a shift that they were due, or is owed one, is listed once as passed over,
+  and nobody else is. Their makeup turns add up to what they're owed, or their pay is right to the
+  nearest cent.
+- Awards that follow the plan, in its order and with null where uncovered, close with no
+  differences, nobody passed over, and the plan's figures.
+- Both fail over an unknown or repeated name, and a closing over an award that's already rostered.
+  Otherwise they fail only if someone who is owed pay has no rate, or working out the pay overflows
+  64 bits.
 
-- Each award counts for the shift and the person that it names, and none is added. Only those to
-  nobody are left out.
-- The differences are just the shifts that didn't go as they were settled.
-- Each award to someone who wasn't eligible, counting their roster and their other awards, is listed
-  once, with a reason that's true. No other award is listed as ineligible.
-- A volunteer whose shift went to someone else is listed once as passed over, and nobody else is.
-- They're owed for the minutes of the shifts that they missed, less those of the shifts that they
-  accepted and got out of turn, or nothing if that leaves none. Their makeup turns add up to that.
-  Their pay is the agreement's share of their own rate for it, to the nearest cent.
-- It fails if an award's name isn't in the period, or the period repeats a name. Otherwise it fails
-  only if someone who is owed pay has no rate, or the figures overflow 64 bits.
+**Carrying**
 
-Of `close`:
-
-- Each award counts for the shift and the person that it names, in its own place in the order.
-- Who was due each one, and who is charged, follow the rules above, by the totals, makeup minutes,
-  work and rotation that the earlier awards really left. Whoever got it is charged as worked if they
-  accepted it, and otherwise as compelled. A shift that's left out charges nobody.
-- The differences are just the awards that didn't go to whoever was due them, in the awards' order.
-  Ineligible awards are listed as in an audit. The shifts with no award are all listed, in the
-  period's order, and no others are.
-- A volunteer whose shift went to someone else is owed all of it, unless it clashes. That means that
-  they wouldn't be eligible for it beside their roster, their awards, their `owed` and the earlier
-  such shifts that they're owed.
-- Then each shift that clashed is owed to the first in its line for whom it doesn't, counting
-  everything owed so far. A shift is owed to one person at most.
-- Everyone who lost a shift that they were due, or is owed one, is listed once as passed over, and
-  nobody else is. Their turns add up to what they're owed, or their pay is right to the nearest
-  cent.
-- Nobody is owed for shifts that they couldn't all have worked beside their real work so far and
-  their `owed`.
-- The closing totals, makeup minutes and rotation are those that the awards left. On top of that,
-  each shift owed is charged as worked if the remedy is pay, or else added to the makeup minutes.
-- Awards that follow the settlement, in its order and with null where uncovered, close with no
-  differences and nobody passed over, and with its totals, makeup minutes and rotation.
-- It fails over names as an audit does, and over any award whose exact times are in its person's
-  roster. Otherwise it fails only over pay that can't be worked out.
-
-Of `carry` without `--from`:
-
-- The next period has the same agreement, staff and `from`, and no shifts. It opens with the
-  closing's totals, makeup minutes and rotation. Each roster is followed by that person's real
-  awards, and each `owed` by the shifts that the closing owes them.
-- It fails just if one of those figures is outside the range that a file can hold.
-
-Of `carry_from`, which is `carry` with `--from`:
-
-- It fails just when `carry` does. Otherwise only its rosters, leave, `owed` and `from` differ from
-  `carry`'s, so it has the same staff, totals, makeup minutes and rotation.
-- Its `from` is the given time, unless the period's was later.
-- All work, leave and owed shifts that end after the time stay, whole and in their order, and none
-  is added.
-- No other leave stays, and nor does any work or owed shift that was followed by a full rest from
-  both before that time.
-- Dropping them never changes who is free and rested for a shift that starts at that time or later,
-  with their owed shifts counted or not, whatever is added from then on. This assumes that you don't
-  then change the rest rule, or the work and owed shifts that began before that time.
-
-Of `write_period`: the JSON that it returns has the period's `from`, agreement, rotation and staff,
-with all of their figures and times. Its shifts are only tested, as is reading it back.
-
-Of `read_period`: no two people, and no two shifts, in a period that it accepts have the same name.
-None of its shifts starts before its `from`.
+- The next period opens with exactly what this one closed with. Carrying fails just if a file
+  couldn't hold one of those figures.
+- `--from` changes only the rosters, leave, `owed` and `from`. All that ends after the time stays
+  whole. No other leave stays, nor does work or an owed shift if a full rest from both followed it
+  by then.
+- What it drops never changes who is free and rested for a shift from that time on, with their owed
+  shifts counted or not. This assumes that you don't then change the rest rule, or the work and owed
+  shifts that began before that time.
+- What `write_period` writes has the period's `from`, agreement, rotation and staff. A period that
+  `read_period` accepts repeats no person's or shift's name, and has no shift before its `from`.
 
 ## What's only tested
 
-These are compared with a plain model that shares no functions with the library
-([clerk.tests](src/clerk.tests), [auditor.tests](src/auditor.tests),
-[bookkeeper.tests](src/bookkeeper.tests)), on small random wards, under random agreements and with
-times on any minute:
+The library is compared on small random wards with a [clerk](src/clerk.tests), an
+[auditor](src/auditor.tests) and a [bookkeeper](src/bookkeeper.tests), which are plain models that
+share no functions with it. These things rest on that comparison and on examples:
 
-- Which moves are found, and that a group keeps them when they help.
-- How the minutes owed are split into makeup turns.
-- Which reason is given when someone is ineligible in several ways, and the order of the lists of
-  ineligible awards and of those passed over.
-- The explanations.
+- Helpful moves are found and kept.
+- The minutes owed are split into the right makeup turns.
+- The right reason is given when someone is ineligible in several ways, and the ineligible awards
+  and those passed over are listed in the right order.
+- The explanations are right.
 
-That `--from` goes no further back into someone's last stretch than their rest needs is tested by a
-search over small rosters. Random next periods are also settled, audited and closed with their past
-and without it, to see that the reports are the same.
+The proofs take one closing or one carry at a time. [Random runs of periods](tests/runs.tests) test
+that nobody is owed a shift that clashes with any so far, that `--from` changes neither who is due
+nor what's owed, and that a shift that someone worked can't be awarded to them again. A search over
+small rosters tests that `--from` keeps no more of someone's last stretch than their rest needs.
 
-The proofs take one closing or one carry at a time. What they add up to is tested on random runs of
-periods ([runs.tests](tests/runs.tests)): nobody is owed a shift that clashes with any so far,
-`--from` changes neither who is due nor what's owed, and a shift that someone worked can't be
-awarded to them again.
-
-The rest of reading the files, the printed reports, and the command with its exit codes are tested
-by examples. Random periods are also written out and read back, before and after they're carried,
-and random audits are read back from their reports. Awards are read for one random period and
-audited against another. Awkward names are tried, to see that no two outcomes or lists read the
-same. A script runs a large hospital's quarter through the built program, and another adds the
-library to a new project and runs the demo there.
-
-## What's checked at run time
-
-Ids in a period that you build yourself are checked, and a bad one panics, as does a total that
-overflows. Only `read_awards`, `audit`, `close` and `write_period` check such a period for repeated
-names, and only `write_period` checks its rotation for repeats. Elsewhere, someone who is in the
-rotation twice has just the first of those places.
+The rest of reading and writing the files, the printed reports and the command's exit codes are only
+tested, by examples and on random periods. The scripts in test/ run a large hospital's quarter
+through the built program, and run the library's two examples in a new project.
