@@ -1,5 +1,5 @@
-// An auditor who checks the actual awards by hand. Like the clerk, this is written from NOTES.md,
-// and uses none of the library's functions.
+// An auditor who checks the actual awards by hand. Like the clerk, this is written from README.md
+// and NOTES.md, and uses none of the library's functions.
 import ./auditing { Audit }
 import ./awards { WorkerByShift }
 import ./breaches { Breach }

@@ -1,5 +1,5 @@
-// A bookkeeper who closes a period by hand. Like the clerk, this is written from NOTES.md, and uses
-// none of the library's functions.
+// A bookkeeper who closes a period by hand. Like the clerk, this is written from README.md and
+// NOTES.md, and uses none of the library's functions.
 import ./auditor
 import ./awards { AwardById }
 import ./breaches { Breach }

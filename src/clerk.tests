@@ -1,5 +1,5 @@
-// A clerk who rings down the list by hand. This is written from NOTES.md, and has to stay apart
-// from the library: it uses the library's types, and none of its functions.
+// A clerk who rings down the list by hand. This is written from README.md and NOTES.md, and has
+// to stay apart from the library: it uses the library's types, and none of its functions.
 import ./charges { Charge, Reason }
 import ./eligibility { Obstacle }
 import ./explanation { Explanation, Standing, Turn }
