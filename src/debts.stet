@@ -27,11 +27,8 @@ pub spec fn Debt.is_for(self, period: Period, rulings: [Ruling]) -> Bool {
 
 pub spec fn closing_can_pay(period: Period, rulings: [Ruling], id: PersonId) -> Bool {
   person = period.staff.get(id) else return true
-  can_make_good(
-    period.agreement.remedy,
-    person,
-    minutes_in(period, newly_owed(period, rulings, id)),
-  )
+  minutes = minutes_in(period, newly_owed(period, rulings, id))
+  can_make_good(period.agreement.remedy, person, minutes)
 }
 
 spec fn are_the_clashes(period: Period, rulings: [Ruling], clashed: [Bool]) -> Bool {
@@ -96,13 +93,8 @@ fn first_with_room(period: Period, rulings: [Ruling], at: Size, busy: [List<Span
   ruling = rulings[at]
   for place, id in ruling.line {
     invariant every ahead in ruling.line[..place] {
-      not fits(
-        period,
-        rulings,
-        ahead,
-        owed_during_round_two(period, rulings, at, ahead),
-        ruling.actual.shift,
-      )
+      owed = owed_during_round_two(period, rulings, at, ahead)
+      not fits(period, rulings, ahead, owed, ruling.actual.shift)
     }
 
     if has_room(period, busy, id, ruling.actual.shift) { return id }
