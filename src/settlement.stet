@@ -138,7 +138,7 @@ pub fn settle(period: Period) -> Settlement {
   while decisions.size < by_start.size {
     // The ledger holds just the decisions that were kept, and those are for whole groups.
     invariant are_books_after(period, decisions, ledger.books())
-    invariant identical(ledger.period, period)
+    invariant identical(ledger.period, period)  // Trying a group's moves doesn't change this.
     invariant is_ordered_so_far(period, by_start, decisions)
 
     start = decisions.size
@@ -212,6 +212,8 @@ fn settle_in_order(
   for at, shift_id in order {
     invariant identical(ledger.period, old ledger.period)
     invariant shifts_in(made) == order[..at]
+
+    // Each shift is decided by the books that all of the decisions before it left.
     invariant are_books_after(ledger.period, earlier + made, ledger.books())
 
     made.push(ledger.settle(shift_id))
